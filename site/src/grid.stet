@@ -1,0 +1,56 @@
+// The spots of a beach, and which of them are neighbors.
+
+// Spots are numbered row by row on a square of this side, and a beach fills its top left corner.
+pub const side = 8
+pub const spot_count = side * side
+
+pub type Spot = Int where 0 <= it < spot_count
+pub type Extent = Int where 1 <= it <= side
+
+// The sea is up, beyond row 0.
+pub table Direction | across: Int | along: Int {
+  up                | 0           | -1
+  right             | 1           | 0
+  down              | 0           | 1
+  left              | -1          | 0
+}
+
+pub fn column_of(spot: Spot) -> Int { spot % side }
+pub fn row_of(spot: Spot) -> Int { spot / side }
+
+pub fn spot_at(column: Int, row: Int) -> Spot? {
+  claim if result is some(spot) { column_of(spot) == column and row_of(spot) == row }
+
+  if 0 <= column < side and 0 <= row < side { row * side + column } else { none }
+}
+
+// The fewest steps from one spot to another, if no rock is in the way.
+pub fn distance(a: Spot, b: Spot) -> Int {
+  (column_of(a) - column_of(b)).abs() + (row_of(a) - row_of(b)).abs()
+}
+
+pub fn neighbor(spot: Spot, direction: Direction) -> Spot? {
+  claim if result is some(other) { distance(spot, other) == 1 }
+
+  spot_at(column_of(spot) + direction.across, row_of(spot) + direction.along)
+}
+
+// The part of a beach that never changes.
+pub data Ground { columns: Extent, rows: Extent, rocks: List<Spot> = [] }
+
+pub fn Ground.is_sand(self, spot: Spot) -> Bool {
+  column_of(spot) < @columns and row_of(spot) < @rows and not @rocks.has(spot)
+}
+
+pub fn Ground.sand(self) -> List<Spot> {
+  var spots = List<Spot>()
+  for spot in 0..spot_count {
+    if @is_sand(spot) { spots.push(spot) }
+  }
+
+  spots
+}
+
+pub fn Ground.sand_around(self, spot: Spot) -> List<Spot> {
+  Direction.all.filter_map(direction => neighbor(spot, direction)).filter(other => @is_sand(other))
+}

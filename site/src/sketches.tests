@@ -1,0 +1,25 @@
+// Lets a test draw a labyrinth as rows of text. An arrow (^ > v <) is a groove, @ is the raker and
+// # is a rock.
+import ./grid { Direction, Ground, Spot, neighbor, spot_at, spot_count }
+import ./labyrinth { Labyrinth }
+
+const arrows = "^>v<"
+
+pub fn at(column: Int, row: Int) -> Spot { spot_at(column, row) else panic("off the grid") }
+
+pub fn try_sketch(rows: [Str]) -> Labyrinth? {
+  var ground = Ground { columns: rows[0].size, rows: rows.size }
+  var outlets = List<Spot?>.filled(spot_count, none), raker = at(0, 0)
+  for row, marks in rows {
+    for column, mark in marks.bytes {
+      spot = at(column, row)
+      if mark == '@' { raker = spot }
+      if mark == '#' { ground.rocks.push(spot) }
+      if arrows.bytes.find(mark) is some(i) { outlets[spot] = neighbor(spot, Direction.all[i]) }
+    }
+  }
+
+  Labyrinth.of(ground, raker, outlets)
+}
+
+pub fn sketch(rows: [Str]) -> Labyrinth { try_sketch(rows) else panic("not a labyrinth") }
