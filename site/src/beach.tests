@@ -1,0 +1,58 @@
+import ./shells { Dish, Shape }
+import ./sketches { at, sketch }
+
+// One stream runs along the top row and back along the bottom one. A scallop is at its head.
+fn hairpin(dish: Spot, shape: Shape, tide: Tide) -> Beach {
+  scallop = Shell { kind: :scallop, spot: at(0, 0), dish: Dish { spot: dish, shape } }
+  Beach(sketch([">>>v", "@<<<"]), [scallop], tide)
+}
+
+fn walked(start: Beach, walk: [Spot]) -> Beach {
+  var beach = start
+  for to in walk { beach = beach.after(to) else panic("the step was refused") }
+  beach
+}
+
+const usual = Tide { stride: 2, waves: 2, reach: 3 }
+const there_and_back: List<Spot> = [at(1, 1), at(0, 1)]
+
+test "shells wait for the wave, which carries them its reach" {
+  start = hairpin(at(2, 1), :bowl, usual)
+  expect walked(start, [at(1, 1)]).shells[0].spot == at(0, 0)
+  expect walked(start, there_and_back).shells[0].spot == at(3, 0)
+}
+
+test "a bowl catches its shell in passing, and a saucer doesn't" {
+  expect walked(hairpin(at(2, 0), :bowl, usual), there_and_back).outcome() == :won
+  expect walked(hairpin(at(2, 0), :saucer, usual), there_and_back).shells[0].spot == at(3, 0)
+  expect walked(hairpin(at(3, 0), :saucer, usual), there_and_back).outcome() == :won
+}
+
+test "a shell takes the groove that was cut by the very last step, and stops at the raker" {
+  beach = walked(hairpin(at(3, 0), :bowl, usual), [at(0, 0), at(0, 1)])
+  expect beach.shells[0].spot == at(0, 1)
+}
+
+test "a shell passes over another's bowl, and one that's home stays there" {
+  scallop = Shell { kind: :scallop, spot: at(0, 0), dish: Dish { spot: at(2, 1) } }
+  mussel = Shell { kind: :mussel, spot: at(1, 0), dish: Dish { spot: at(2, 0) } }
+  first = walked(Beach(sketch([">>>v", "@<<<"]), [scallop, mussel], usual), there_and_back)
+  expect first.shells.map(shell => shell.spot) == [at(3, 0), at(2, 0)]
+  expect first.outcome() == :playing
+  expect walked(first, there_and_back).outcome() == :won
+}
+
+test "the tide is high after the last wave, and the raker can't go on" {
+  start = hairpin(at(1, 0), :saucer, usual)
+  expect walked(start, there_and_back + [at(1, 1)]).outcome() == :playing
+  flooded = walked(start, there_and_back + there_and_back)
+  expect flooded.outcome() == :flooded and flooded.after(at(1, 1)) is none
+}
+
+test "a winning walk is neither cut short, too long, nor a jump" {
+  start = hairpin(at(2, 0), :bowl, usual)
+  expect start.is_won_by(there_and_back)
+  expect not start.is_won_by([at(1, 1)])
+  expect not start.is_won_by(there_and_back + [at(1, 1)])
+  expect not start.is_won_by([at(2, 1), at(1, 1)])
+}

@@ -1,0 +1,47 @@
+// Shells, their dishes, and the way that a wave carries them.
+import ./grid { Spot }
+import ./labyrinth { Labyrinth }
+
+pub type Kind = scallop | mussel | snail | auger
+
+// A bowl catches its shell as that goes by. A saucer is flat, so its shell has to stop on it.
+pub type Shape = bowl | saucer
+pub data Dish { spot: Spot, shape: Shape = :bowl }
+
+// A shell takes no notice of other shells, or of their dishes.
+pub data Shell { key kind: Kind, spot: Spot, dish: Dish }
+
+pub fn Shell.is_home(self) -> Bool { @spot == @dish.spot }
+
+// The spots that a wave of this reach takes the shell through, starting with the one it's on.
+pub fn Shell.route(self, labyrinth: Labyrinth, reach: Size) -> List<Spot> {
+  claim 1 <= result.size <= reach + 1 and result[0] == @spot
+  claim every i in 1..result.size { labyrinth.outlets[result[i - 1]] == result[i] }
+
+  // It never leaves its dish or passes its bowl, and nothing else but the raker stops it early.
+  spec end = result[result.size - 1]
+  claim if @spot == @dish.spot { result.size == 1 }
+  claim every i in 1..result.size { @dish.shape == :saucer or result[i - 1] != @dish.spot }
+  claim if result.size <= reach and @spot != @dish.spot {
+    end == labyrinth.raker
+      or (end == @dish.spot and @dish.shape == :bowl)
+      or not labyrinth.ground.is_sand(@spot)
+  }
+
+  var spots: List<Spot> = [@spot], spot = @spot
+  if @is_home() { return spots }
+  while spots.size <= reach and not (spot == @dish.spot and @dish.shape == :bowl) {
+    invariant spots.size >= 1 and spots[spots.size - 1] == spot
+    invariant every i in 1..spots.size { labyrinth.outlets[spots[i - 1]] == spots[i] }
+
+    spot = labyrinth.outlets[spot] else break
+    spots.push(spot)
+  }
+
+  spots
+}
+
+pub fn Shell.carried(self, labyrinth: Labyrinth, reach: Size) -> Shell {
+  route = @route(labyrinth, reach)
+  Shell { ..self, spot: route[route.size - 1] }
+}
