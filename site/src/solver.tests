@@ -1,0 +1,39 @@
+import random
+import ./beach { Tide }
+import ./shells { Dish, Kind, Shape, Shell }
+import ./sketches { at, sketch }
+
+// Tries every walk, and takes none of the solver's shortcuts.
+fn can_be_won(beach: Beach) -> Bool {
+  around = beach.labyrinth.ground.sand_around(beach.labyrinth.raker)
+  beach.outcome() == :won or around.any(to => beach.after(to) is some(next) and can_be_won(next))
+}
+
+// The shells and dishes fall anywhere, so many of these beaches can't be won.
+fn scattered(seed: Int) -> Beach {
+  var rng = random.new(seed), shells = List<Shell>()
+  labyrinth = sketch([">>>v", "^#v<", "^<>@"])
+  for kind in Kind.all[..rng.between(1, 3)] {
+    spots = rng.sample(labyrinth.ground.sand(), 2)
+    dish = Dish { spot: spots[1], shape: Shape.all[rng.below(2)] }
+    shells.push(Shell { kind, spot: spots[0], dish })
+  }
+
+  Beach(labyrinth, shells, Tide { stride: 2, waves: rng.between(1, 4), reach: rng.between(1, 4) })
+}
+
+test "the solver finds a walk exactly when there is one" (seed: Int) {
+  beach = scattered(seed)
+  match solve(beach, 100_000) {
+    :found(walk) => expect beach.is_won_by(walk)
+    :hopeless => expect not can_be_won(beach)
+    :gave_up => panic("a beach this small has fewer positions than that")
+  }
+}
+
+test "running out of effort isn't mistaken for having no hope" {
+  scallop = Shell { kind: :scallop, spot: at(0, 0), dish: Dish { spot: at(2, 0) } }
+  beach = Beach(sketch([">@<"]), [scallop], Tide { stride: 3, waves: 1, reach: 2 })
+  expect solve(beach, 2) == :gave_up
+  expect solve(beach, 100) == :found([at(2, 0), at(1, 0), at(2, 0)])
+}
