@@ -79,6 +79,7 @@ fn journeys(start: Labyrinth, walk: [Spot], tide: Tide) -> List<Journey> {
   var labyrinth = copy start, found = List<Journey>()
   var adrift = start.ground.sand().map(spot => Journey { from: spot, to: spot })
   for stretch in walk.chunks(tide.stride) {
+    // allow(slow-guard): the guard looks through just a handful of rocks.
     for to in stretch { labyrinth.step(to) }
     for edit journey in adrift {
       stream = labyrinth.stream(journey.to)

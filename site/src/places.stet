@@ -1,0 +1,59 @@
+// Every beach that can be visited, and the code that stands for it in a link and in saved progress.
+import time { Date }
+import ./beach { Tide }
+import ./coast { coves, recipe }
+import ./maker { Recipe, make }
+import ./puzzle { Puzzle }
+
+pub type Breadth = small | medium | large
+
+pub type Place = cove(index: Size) | daily(day: Date) | wild(breadth: Breadth, seed: Size)
+
+fn wild_recipe(breadth: Breadth) -> Recipe {
+  tide = Tide { stride: 3, waves: 3, reach: 4 }
+  match breadth {
+    :small => recipe((5, 4), [:bowl, :saucer], Tide { ..tide, waves: 2 }, rocks: 1)
+    :medium => recipe((6, 5), [:saucer, :bowl, :saucer], tide, rocks: 3)
+    :large => recipe((7, 5), [:bowl, :saucer, :bowl, :saucer], Tide { ..tide, waves: 4 }, rocks: 4)
+  }
+}
+
+pub fn Place.puzzle(self) -> Puzzle {
+  match self {
+    :cove(index) => make(coves[index].recipe, coves[index].seed)
+    :daily(day) => make(wild_recipe(:medium), day.year * 10_000 + day.month * 100 + day.day)
+    :wild(breadth, seed) => make(wild_recipe(breadth), seed)
+  }
+}
+
+pub fn Place.title(self) -> Text {
+  match self {
+    :cove(index) => "{index + 1}. {coves[index].name}"
+    :daily(day) => "The beach of {day}"
+    :wild(breadth, _) => "A {breadth.name} wild beach"
+  }
+}
+
+pub fn Place.advice(self) -> Text {
+  match self {
+    :cove(index) => coves[index].advice
+    :daily(_) => "Everyone gets the same beach on this day. Send a friend this page's address."
+    :wild(_, _) =>
+      "This beach was made from a walk that solves it. Find that walk, or one of your own."
+  }
+}
+
+pub fn Place.code(self) -> Text {
+  match self {
+    :cove(index) => "{index + 1}"
+    :daily(day) => "{day}"
+    :wild(breadth, seed) => "{breadth.name}-{seed}"
+  }
+}
+
+pub fn Place.from_code(code: Str) -> Place? {
+  if code.to_int() is some(number) and 1 <= number <= coves.size { return :cove(number - 1) }
+  if Date.parse(code) is some(day) { return :daily(day) }
+  (name, some(digits)) = code.cut('-') else return none
+  :wild(try Breadth.from_name(name), try Size.of(try digits.to_int()))
+}

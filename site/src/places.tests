@@ -1,0 +1,31 @@
+import ./beach { Beach, Few }
+import ./coast
+import ./solver
+
+expect coves.size == coast.stretches.size * coast.coves_per_stretch
+
+test "every named beach is won by its walk, and can't be won with a wave to spare" {
+  puzzle = Place.cove(each(0..coves.size)).puzzle()
+  start = puzzle.start
+  expect start.is_won_by(puzzle.walk)
+  waves = Few.of(start.tide.waves - 1) else return
+  hurried = Beach(start.labyrinth, start.shells, Tide { ..start.tide, waves })
+  expect solver.solve(hurried, 1_000_000) == :hopeless
+}
+
+test "any seed makes a wild beach, which its code leads back to" (breadth: Breadth, seed: Size) {
+  place = Place.wild(breadth, seed)
+  expect place.puzzle().start.shells.size == Int(breadth) + 2
+  expect Place.from_code(place.code()) == place
+}
+
+test "each day has its own beach" {
+  today = Place.from_code("2027-03-01") else panic("it's a date")
+  tomorrow = Place.from_code("2027-03-02") else panic("it's a date")
+  expect today.code() == "2027-03-01" and today.puzzle().walk != tomorrow.puzzle().walk
+}
+
+expect Place.from_code("18") == Place.cove(17)
+
+expect Place.from_code(each("", "0", "19", "-1", "small", "small--1", "huge-1", "2027-02-30"))
+  is none
