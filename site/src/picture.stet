@@ -1,0 +1,46 @@
+// The canvases that fill the page. CSS lays out an empty board, and the labyrinth is painted there.
+import browser
+import ./game
+import ./paint/strokes { fresh_pen }
+import ./paint/plane { Viewport }
+import ./paint/sand { paint_sand }
+import ./paint/scene { paint_scene }
+
+pub view Picture() {
+  <canvas id="sand" aria-hidden="true"></canvas>
+  <canvas id="scene" aria-hidden="true" on.mount={await animate(element)}></canvas>
+}
+
+fn animate(canvas: HTMLCanvasElement) {
+  var sand_viewport: Viewport? = none
+  loop {
+    now = await Window.next_frame()
+    viewport = measure(canvas) else continue
+    if sand_viewport != viewport { paint_backdrop(viewport) }
+    sand_viewport = viewport
+    pen = fresh_pen(canvas, viewport) else return
+    paint_scene(pen, viewport, game.beach, now / 1000.0)
+  }
+}
+
+fn paint_backdrop(viewport: Viewport) {
+  canvas = document.element("canvas#sand")
+  pen = fresh_pen(canvas, viewport) else return
+  paint_sand(pen, viewport, game.beach.labyrinth.ground)
+}
+
+fn measure(canvas: HTMLCanvasElement) -> Viewport? {
+  whole = canvas.get_bounding_client_rect()
+  board = document.element("div#board").get_bounding_client_rect()
+  sea = document.element("header#sea").get_bounding_client_rect()
+  scale = board.width / F64(game.beach.labyrinth.ground.columns)
+  if scale < 1.0 { return none }
+  Viewport {
+    left: (whole.left - board.left) / scale,
+    top: (whole.top - board.top) / scale,
+    width: whole.width / scale,
+    height: whole.height / scale,
+    scale,
+    low_water: (sea.bottom - board.top) / scale,
+  }
+}
