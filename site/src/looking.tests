@@ -2,6 +2,8 @@
 // first spot.
 import test_tabs { BrowserTab, TestColor, css, open_blank_tab, wait }
 import ./labyrinth { Labyrinth }
+import ./beach { Beach }
+import ./shells { Kind }
 import ./paint/plane { Point, center }
 
 // Frames are costly in a test's browser, so this tab has few.
@@ -21,7 +23,7 @@ pub fn colors_at(tab: BrowserTab, columns: Int, points: [Point]) -> List<TestCol
 
 // The sand is on another canvas, so the scene is opaque between two spots only if a groove is
 // there.
-pub fn expect_grooves(tab: BrowserTab, labyrinth: Labyrinth) {
+fn expect_grooves(tab: BrowserTab, labyrinth: Labyrinth) {
   var gaps = List<Point>(), are_joined = List<Bool>()
   for a in labyrinth.ground.sand() {
     for b in labyrinth.ground.sand_around(a).filter(b => b > a) {
@@ -31,4 +33,36 @@ pub fn expect_grooves(tab: BrowserTab, labyrinth: Labyrinth) {
   }
 
   expect colors_at(tab, labyrinth.ground.columns, gaps).map(color => color.a == 255) == are_joined
+}
+
+table paint_of(kind: Kind) -> TestColor {
+  :scallop => TestColor { r: 232, g: 80, b: 63, a: 255 }
+  :mussel  => TestColor { r: 47, g: 98, b: 201, a: 255 }
+  :snail   => TestColor { r: 163, g: 73, b: 184, a: 255 }
+  :auger   => TestColor { r: 47, g: 143, b: 62, a: 255 }
+}
+
+// A shell has pale ridges, so this tries several points.
+pub fn shows_shell(tab: BrowserTab, columns: Int, kind: Kind, at: Point) -> Bool {
+  points = [0.0, 0.02, 0.04, 0.06].map(shift => at + Point(shift * 0.5, -shift))
+  colors_at(tab, columns, points).has(paint_of(kind))
+}
+
+// Checks the grooves, the raker's hat, the rim of each dish, and each shell.
+pub fn expect_picture(tab: BrowserTab, beach: Beach) {
+  columns = beach.labyrinth.ground.columns
+  expect_grooves(tab, beach.labyrinth)
+  straw = TestColor { r: 233, g: 187, b: 79, a: 255 }
+  expect colors_at(tab, columns, [center(beach.labyrinth.raker) - Point(0.0, 0.4)]) == [straw]
+
+  // A shell moves aside if it shares its spot.
+  asides = [Point(0.25, 0.22), Point(-0.25, 0.22), Point(0.32, -0.14), Point(-0.32, -0.14)]
+  for shell in beach.shells {
+    rim = center(shell.dish.spot) + Point(0.0, 0.32)
+    expect colors_at(tab, columns, [rim]) == [paint_of(shell.kind)]
+    middle = center(shell.spot)
+    expect [middle, middle + asides[Int(shell.kind)]].any(
+      at => shows_shell(tab, columns, shell.kind, at)
+    )
+  }
 }
