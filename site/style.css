@@ -50,6 +50,7 @@ main {
   --spot: min(100cqw / var(--columns), 100cqh / var(--rows), 9.5rem);
   width: calc(var(--spot) * var(--columns));
   height: calc(var(--spot) * var(--rows));
+  touch-action: none;
+  user-select: none;
 }
 
-main > footer { display: grid; justify-items: center; gap: 0.4rem; padding: 0.2rem 0.75rem 1rem; }

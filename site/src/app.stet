@@ -1,20 +1,21 @@
 import site
+import ./board { Board }
+import ./dock { Dock }
 import ./game
+import ./gauge { TideGauge }
+import ./keys
 import ./picture { Picture }
 
 const config = site.Config { base: "./" }
 
 view Page() {
-  live ground = game.beach.labyrinth.ground
-
-  <main class="light">
+  <main class="light" on.keydown={keys.press(event)}>
     <Picture/>
     <header id="sea">
       <hgroup><h1>"The Walking Sand Labyrinth"</h1><h2>{game.place.title()}</h2></hgroup>
+      <TideGauge beach={game.beach}/>
     </header>
-    <div class="stage">
-      <div id="board" style.--columns={@ground.columns} style.--rows={@ground.rows}></div>
-    </div>
-    <footer><p role="status">{game.place.advice()}</p></footer>
+    <Board/>
+    <Dock/>
   </main>
 }

@@ -6,15 +6,6 @@ import ./beach { Beach }
 import ./shells { Kind }
 import ./paint/plane { Point, center }
 
-// Frames are costly in a test's browser, so this tab has few.
-pub fn open_beach(address: Str) -> BrowserTab {
-  tab = open_blank_tab()
-  tab.set_frame_rate(5)
-  tab.visit(address)
-  wait(400ms)
-  tab
-}
-
 pub fn colors_at(tab: BrowserTab, columns: Int, points: [Point]) -> List<TestColor> {
   board = tab.bounding_box(css("#board"))
   scale = board.width / F64(columns)

@@ -1,9 +1,34 @@
 import test_tabs
-import ./looking { expect_picture, open_beach }
+import ./beach { Beach, Tide }
+import ./grid { Spot }
+import ./looking { expect_picture }
 import ./places { Place }
+import ./playing { open_beach, play }
+import ./shells { Dish, Shell }
+import ./sketches { at, sketch }
 
 with test_tabs
 
+fn ninth(rows: [Str], scallop: Spot, mussel: Spot) -> Beach {
+  shells = [
+    Shell { kind: :scallop, spot: scallop, dish: Dish { spot: at(3, 1) } },
+    Shell { kind: :mussel, spot: mussel, dish: Dish { spot: at(2, 3), shape: :saucer } },
+  ]
+
+  Beach(sketch(rows), shells, Tide { stride: 3, waves: 2, reach: 4 })
+}
+
 test "the canvas shows the grooves, the raker, the shells and their dishes" {
-  expect_picture(open_beach("/"), Place.cove(0).puzzle().start)
+  index = each(0, 17)
+  expect_picture(open_beach("/?beach={index + 1}"), Place.cove(index).puzzle().start)
+}
+
+test "the canvas follows a step, a wave and a restart" {
+  tab = open_beach("/?beach=9")
+  play(tab, "left")
+  expect_picture(tab, ninth([">>v<#", "^v<^<", "^>v@<", "^#>>^"], at(1, 2), at(3, 3)))
+  play(tab, "up up")
+  expect_picture(tab, ninth([">>v@#", "^v<^<", "^>v^<", "^#>>^"], at(4, 3), at(3, 1)))
+  play(tab, "r")
+  expect_picture(tab, ninth([">>v<#", "^v<^<", "^>vv@", "^#>>^"], at(1, 2), at(3, 3)))
 }

@@ -1,0 +1,71 @@
+import test_tabs { css, wait }
+import ./playing {
+  click_spot, description, gauge, open_beach, play, point_at_spot, status, title, winning_keys,
+}
+
+with test_tabs
+
+test "the gauge counts down to each wave, and the last one wins" {
+  tab = open_beach("/?beach=9")
+  expect gauge(tab) == "Wave in 3 steps · carries 4 spots"
+  play(tab, "left down")
+  expect gauge(tab) == "Wave in 1 step · carries 4 spots"
+  play(tab, "left up")
+  expect gauge(tab) == "Last wave in 2 steps · carries 4 spots"
+  expect [".step", ".step.spent", ".wave", ".wave.spent"].map(it => tab.count(css(it)))
+    == [6, 4, 2, 1]
+  expect description(tab)
+    == "The raker is at column 3, row 3. "
+      + "The scallop is at column 3, row 4, and its bowl at column 4, row 2. "
+      + "The mussel is in its saucer."
+  play(tab, "w d")
+  expect status(tab).starts_with("Every shell is home!") and gauge(tab) == "Home in 6 steps"
+}
+
+test "high tide names the shells that missed, and can be undone" {
+  tab = open_beach("/?beach=9")
+  play(tab, "up down up down up down up")
+  expect status(tab) == "High tide. The scallop and mussel missed their dishes."
+  expect description(tab).starts_with("The raker is at column 5, row 3.")
+  tab.click("Undo")
+  expect gauge(tab) == "Last wave in 1 step · carries 4 spots"
+  tab.click("Restart")
+  expect tab.is_disabled("Undo")
+  play(tab, "left down left up up up")
+  expect status(tab) == "High tide. The scallop missed its dish."
+}
+
+test "a step that's refused says why, and costs nothing" {
+  tab = open_beach("/?beach=9")
+  play(tab, "right")
+  expect status(tab) == "That's the edge of the labyrinth."
+  click_spot(tab, 3, 1)
+  expect status(tab) == "Take one step at a time: up, down, left or right."
+  play(tab, "up up")
+  expect status(tab) == "There's a rock in the way."
+  expect gauge(tab) == "Wave in 2 steps · carries 4 spots"
+}
+
+test "redo brings back undone steps, until a new one is taken" {
+  tab = open_beach("/?beach=9")
+  play(tab, "z left down z z z y y y")
+  expect description(tab).starts_with("The raker is at column 4, row 4.")
+  play(tab, "z z up y")
+  expect description(tab).starts_with("The raker is at column 5, row 2.")
+}
+
+test "a click steps, and a drag leads the raker until it's let go" {
+  tab = open_beach("/?beach=9")
+  click_spot(tab, 3, 2)
+  tab.pointer_down()
+  point_at_spot(tab, 3, 3)
+  point_at_spot(tab, 2, 3)
+  tab.pointer_up()
+  point_at_spot(tab, 2, 2)
+  expect description(tab).starts_with("The raker is at column 3, row 4.")
+  expect gauge(tab) == "Last wave in 3 steps · carries 4 spots"
+}
+
+test "an address that names no beach opens the first" {
+  expect title(open_beach("/?beach=99")) == "1. First Footprints"
+}

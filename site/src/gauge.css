@@ -1,0 +1,13 @@
+.gauge { display: grid; justify-items: center; gap: 0.2rem; }
+.marks { display: flex; align-items: center; gap: 0.35rem; }
+p { margin: 0; font-size: 0.95rem; font-weight: 600; }
+
+.step, .wave { transition: opacity 0.2s; }
+.spent { opacity: 0.25; }
+
+/* The steps are staggered like footprints. */
+.step { width: 0.7rem; height: 0.45rem; border-radius: 40% 60% 60% 40%; background: #ffe3a1; translate: 0 0.2rem; }
+.step:nth-child(odd) { translate: 0 -0.2rem; }
+
+.wave { display: grid; place-items: center; width: 1.6rem; height: 1.6rem; border-radius: 50%; background: white; color: var(--sea); }
+.wave:last-child { background: #ffc857; color: var(--ink); }

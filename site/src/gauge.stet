@@ -1,0 +1,18 @@
+// Shows the steps and waves that remain until high tide.
+import icons { Icon }
+import ./beach { Beach }
+import ./words
+
+pub view TideGauge(beach: Beach) {
+  <div class="gauge">
+    <div class="marks" aria-hidden="true">
+      for step in 1..=beach.tide.steps() {
+        <span class="step" class.spent={step <= beach.steps}></span>
+        if step % beach.tide.stride == 0 {
+          <span class="wave" class.spent={step <= beach.steps}><Icon name={icons.waves}/></span>
+        }
+      }
+    </div>
+    <p aria-live="polite">{words.tide_report(beach)}</p>
+  </div>
+}

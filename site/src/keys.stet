@@ -1,0 +1,38 @@
+// The keyboard's commands.
+import widgets/shortcuts { Command }
+import ./game
+import ./grid { Direction }
+
+pub type Deed = walk(Direction) | undo | redo | restart
+
+pub const commands: List<Command<Deed>> = [
+  Command { id: :walk(:up), label: "Step up", keys: "up" },
+  Command { id: :walk(:down), label: "Step down", keys: "down" },
+  Command { id: :walk(:left), label: "Step left", keys: "left" },
+  Command { id: :walk(:right), label: "Step right", keys: "right" },
+  Command { id: :undo, label: "Undo", keys: "z" },
+  Command { id: :redo, label: "Redo", keys: "y" },
+  Command { id: :restart, label: "Restart", keys: "r" },
+]
+
+// These are for hands that are used to other keys.
+const synonyms: List<Command<Deed>> = [
+  Command { id: :walk(:up), label: "Step up", keys: "w" },
+  Command { id: :walk(:down), label: "Step down", keys: "s" },
+  Command { id: :walk(:left), label: "Step left", keys: "a" },
+  Command { id: :walk(:right), label: "Step right", keys: "d" },
+  Command { id: :undo, label: "Undo", keys: "mod+z" },
+  Command { id: :redo, label: "Redo", keys: "mod+shift+z" },
+]
+
+var listener = shortcuts.Listener()
+
+pub fn press(event: KeyEvent) {
+  deed = @listener.press(event, commands + synonyms) else return
+  match deed {
+    :walk(direction) => game.step_toward(direction)
+    :undo => game.undo()
+    :redo => game.redo()
+    :restart => game.wind_to(0)
+  }
+}

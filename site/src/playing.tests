@@ -1,0 +1,40 @@
+// Helpers that play the page. Most tests use beach 9, whose waves come every 3 steps and carry 4.
+//
+//     > > v < #
+//     ^ v < ^ <     The scallop's bowl is at (3, 1).
+//     ^ > v v @     The scallop is at (1, 2).
+//     ^ # > > ^     The mussel's saucer is at (2, 3), and the mussel is at (3, 3).
+import test_tabs { BrowserTab, css, open_blank_tab, wait }
+
+pub const winning_keys = "left down left up up right"
+
+// Frames are costly in a test's browser, so this tab has few.
+pub fn open_beach(address: Str) -> BrowserTab {
+  tab = open_blank_tab()
+  tab.set_frame_rate(5)
+  tab.visit(address)
+  wait(400ms)
+  tab
+}
+
+// Presses the keys, and waits for the picture to catch up.
+pub fn play(tab: BrowserTab, keys: Str) {
+  for key in keys.split(' ') { tab.press(key) }
+  wait(400ms)
+}
+
+pub fn point_at_spot(tab: BrowserTab, column: Int, row: Int) {
+  scale = tab.bounding_box(css("#board")).width / 5.0
+  tab.point_at(css("#board"), (F64(column) + 0.5) * scale, (F64(row) + 0.5) * scale)
+}
+
+pub fn click_spot(tab: BrowserTab, column: Int, row: Int) {
+  point_at_spot(tab, column, row)
+  tab.pointer_down()
+  tab.pointer_up()
+}
+
+pub fn title(tab: BrowserTab) -> Text { tab.texts(css("#sea h2")).join("") }
+pub fn gauge(tab: BrowserTab) -> Text { tab.texts(css(".gauge p")).join("") }
+pub fn status(tab: BrowserTab) -> Text { tab.texts(css("footer [role=status]")).join("") }
+pub fn description(tab: BrowserTab) -> Text { tab.name_of(css("#board")) }

@@ -1,0 +1,30 @@
+// What the page says about a beach.
+import ./beach { Beach }
+import ./grid { Spot, column_of, row_of }
+import ./shells { Shell }
+
+pub fn description(beach: Beach) -> Text {
+  "The raker is at {position(beach.labyrinth.raker)}. {beach.shells.map(whereabouts).join(" ")}"
+}
+
+fn whereabouts(shell: Shell) -> Text {
+  (kind, dish) = (shell.kind.name, shell.dish.shape.name)
+  if shell.is_home() { return "The {kind} is in its {dish}." }
+  "The {kind} is at {position(shell.spot)}, and its {dish} at {position(shell.dish.spot)}."
+}
+
+fn position(spot: Spot) -> Text { "column {column_of(spot) + 1}, row {row_of(spot) + 1}" }
+
+pub fn tide_report(beach: Beach) -> Text {
+  if beach.outcome() == :won { return "Home in {beach.steps.with_noun("step", "steps")}" }
+  if beach.outcome() == :flooded { return "The tide is in" }
+  wave = if beach.steps_left() <= beach.tide.stride { "Last wave" } else { "Wave" }
+  "{wave} in {beach.steps_to_wave().with_noun("step", "steps")} · carries {beach.tide.reach} spots"
+}
+
+pub fn strays(beach: Beach) -> Text {
+  var names = beach.shells.filter(shell => not shell.is_home()).map(shell => shell.kind.name)
+  last = names.pop() else return ""
+  if names.is_empty() { return "The {last} missed its dish." }
+  "The {names.join(", ")} and {last} missed their dishes."
+}
