@@ -13,7 +13,7 @@ view Page() {
     <Picture/>
     <header id="sea">
       <hgroup><h1>"The Walking Sand Labyrinth"</h1><h2>{game.place.title()}</h2></hgroup>
-      <TideGauge beach={game.beach}/>
+      <TideGauge beach={game.beach} is_wave_due={game.is_wave_due}/>
     </header>
     <Board/>
     <Dock/>

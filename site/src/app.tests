@@ -1,6 +1,7 @@
 import test_tabs { css, wait }
 import ./playing {
-  click_spot, description, gauge, open_beach, play, point_at_spot, status, title, winning_keys,
+  click_spot, description, gauge, open_beach, play, point_at_spot, settle, status, title,
+  winning_keys,
 }
 
 with test_tabs
@@ -62,10 +63,27 @@ test "a click steps, and a drag leads the raker until it's let go" {
   point_at_spot(tab, 2, 3)
   tab.pointer_up()
   point_at_spot(tab, 2, 2)
+  settle(tab)
   expect description(tab).starts_with("The raker is at column 3, row 4.")
   expect gauge(tab) == "Last wave in 3 steps · carries 4 spots"
 }
 
 test "an address that names no beach opens the first" {
   expect title(open_beach("/?beach=99")) == "1. First Footprints"
+}
+
+test "the ending waits for the wave to be shown" {
+  tab = open_beach("/")
+  for key in ["right", "up", "right"] { tab.press(key) }
+  expect gauge(tab) == "Here comes the wave…" and status(tab).starts_with("Every groove drains")
+  settle(tab)
+  expect status(tab).starts_with("Every shell is home!")
+}
+
+test "a step can be taken while the picture is still rewinding" {
+  tab = open_beach("/?beach=9")
+  play(tab, winning_keys)
+  play(tab, "r up")
+  expect description(tab).starts_with("The raker is at column 5, row 2.")
+  expect gauge(tab) == "Wave in 2 steps · carries 4 spots"
 }

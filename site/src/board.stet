@@ -33,6 +33,7 @@ pub view Board() {
       id="board"
       role="img"
       aria-label={words.description(game.beach)}
+      aria-busy={not game.is_settled}
       style.--columns={@ground.columns}
       style.--rows={@ground.rows}
       on.pointerdown={press(event)}

@@ -14,7 +14,7 @@ live message = game.refusal.map(refusal => "{excuse(refusal)}") else game.place.
 pub view Dock() {
   <footer>
     <p role="status">
-      match game.beach.outcome() {
+      match game.outcome {
         :playing => "{@message}"
         :won => <strong>"Every shell is home!"</strong>
         :flooded => { <strong>"High tide. "</strong> {words.strays(game.beach)} }

@@ -3,7 +3,7 @@ import icons { Icon }
 import ./beach { Beach }
 import ./words
 
-pub view TideGauge(beach: Beach) {
+pub view TideGauge(beach: Beach, is_wave_due: Bool) {
   <div class="gauge">
     <div class="marks" aria-hidden="true">
       for step in 1..=beach.tide.steps() {
@@ -13,6 +13,8 @@ pub view TideGauge(beach: Beach) {
         }
       }
     </div>
-    <p aria-live="polite">{words.tide_report(beach)}</p>
+    <p aria-live="polite">
+      if is_wave_due { "Here comes the wave…" } else { "{words.tide_report(beach)}" }
+    </p>
   </div>
 }

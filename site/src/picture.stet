@@ -1,5 +1,6 @@
 // The canvases that fill the page. CSS lays out an empty board, and the labyrinth is painted there.
 import browser
+import ./paint/motion { Turn }
 import ./game
 import ./paint/strokes { fresh_pen }
 import ./paint/plane { Viewport }
@@ -19,7 +20,8 @@ fn animate(canvas: HTMLCanvasElement) {
     if sand_viewport != viewport { paint_backdrop(viewport) }
     sand_viewport = viewport
     pen = fresh_pen(canvas, viewport) else return
-    paint_scene(pen, viewport, game.beach, now / 1000.0)
+    seconds = if game.prefers_stillness() { 0.0 } else { now / 1000.0 }
+    paint_scene(pen, viewport, Turn.of(game.attempt, game.frame), seconds)
   }
 }
 

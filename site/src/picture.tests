@@ -1,7 +1,8 @@
 import test_tabs
 import ./beach { Beach, Tide }
 import ./grid { Spot }
-import ./looking { expect_picture }
+import ./looking { colors_at, expect_picture }
+import ./paint/plane { Point }
 import ./places { Place }
 import ./playing { open_beach, play }
 import ./shells { Dish, Shell }
@@ -31,4 +32,13 @@ test "the canvas follows a step, a wave and a restart" {
   expect_picture(tab, ninth([">>v@#", "^v<^<", "^>v^<", "^#>>^"], at(4, 3), at(3, 1)))
   play(tab, "r")
   expect_picture(tab, ninth([">>v<#", "^v<^<", "^>vv@", "^#>>^"], at(1, 2), at(3, 3)))
+}
+
+test "the sea stays over the labyrinth at high tide, but draws back after a win" {
+  tab = open_beach("/")
+  between_grooves = [Point(2.0, 2.0)]
+  play(tab, "up down up")
+  expect colors_at(tab, 4, between_grooves)[0].a > 90
+  play(tab, "r right up right")
+  expect colors_at(tab, 4, between_grooves)[0].a == 0
 }

@@ -4,23 +4,29 @@
 //     ^ v < ^ <     The scallop's bowl is at (3, 1).
 //     ^ > v v @     The scallop is at (1, 2).
 //     ^ # > > ^     The mussel's saucer is at (2, 3), and the mussel is at (3, 3).
-import test_tabs { BrowserTab, css, open_blank_tab, wait }
+import test_tabs { BrowserTab, becomes_true, css, open_blank_tab, wait }
 
 pub const winning_keys = "left down left up up right"
 
 // Frames are costly in a test's browser, so this tab has few.
 pub fn open_beach(address: Str) -> BrowserTab {
   tab = open_blank_tab()
-  tab.set_frame_rate(5)
+  tab.set_frame_rate(1)
+  tab.resize(900, 640)
   tab.visit(address)
-  wait(400ms)
+  wait(1s)
   tab
 }
 
 // Presses the keys, and waits for the picture to catch up.
 pub fn play(tab: BrowserTab, keys: Str) {
   for key in keys.split(' ') { tab.press(key) }
-  wait(400ms)
+  settle(tab)
+}
+
+pub fn settle(tab: BrowserTab) {
+  expect becomes_true(10s, () => tab.attribute(css("#board"), "aria-busy") != "true")
+  wait(1s)
 }
 
 pub fn point_at_spot(tab: BrowserTab, column: Int, row: Int) {

@@ -4,7 +4,7 @@ import math { pi }
 import ../grid { Spot, spot_count }
 import ../labyrinth { Labyrinth }
 import ./strokes { Pen, disc, line, placed, stroke, stroke_shape, chevron }
-import ./plane { Point, center }
+import ./plane { Point, center, mix }
 
 pub data Groove { from: Point, to: Point, width: F64 }
 
@@ -17,10 +17,23 @@ table Layer  | extra_width: F64 | shift: F64 | color: Str {
   water      | -0.08            | 0.012      | "#8fd3cc"
 }
 
-pub fn grooves_of(labyrinth: Labyrinth) -> List<Groove> {
-  widths = groove_widths(labyrinth)
-  labyrinth.ground.sand().filter_map(spot => {
-    Groove { from: center(spot), to: center(try labyrinth.outlets[spot]), width: widths[spot] }
+// The grooves partway through a step. The new one lengthens behind the raker, and the old one
+// draws back from them.
+pub fn grooves_between(before: Labyrinth, after: Labyrinth, share: F64) -> List<Groove> {
+  (old_widths, new_widths) = (groove_widths(before), groove_widths(after))
+  after.ground.sand().filter_map(spot => {
+    from = center(spot)
+    width = mix(old_widths[spot], new_widths[spot], share)
+    match (before.outlets[spot], after.outlets[spot]) {
+      (some(_), some(next)) => some(Groove { from, to: center(next), width })
+      (none, some(next)) => some(Groove { from, to: from.toward(center(next), share), width })
+      (some(next), none) if share < 1.0 => some(Groove {
+        from: from.toward(center(next), share),
+        to: center(next),
+        width: mix(width, 0.1, share),
+      })
+      else => none
+    }
   })
 }
 

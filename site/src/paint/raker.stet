@@ -5,12 +5,14 @@ import ./strokes { Pen, disc, fill_shape, line, oval, placed, shadow, stroke_sha
 
 const skin = "#c98a5e"
 
-pub data Pose { at: Point }
+// `swing` runs from -1 to 1 as the legs pass each other, and `hop` is a height off the sand.
+pub data Pose { at: Point, faces_left: Bool, swing: F64, hop: F64 }
 
 pub fn paint_raker(pen: Pen, pose: Pose, seconds: F64) {
   oval(pen, pose.at + Point(0.02, 0.23), 0.2, 0.08, shadow)
-  placed(pen, pose.at + Point(0.0, 0.1), 0.1, 0.0, () => {
-    paint_legs(pen)
+  placed(pen, pose.at + Point(0.0, 0.1 - pose.hop), 0.1, 0.0, () => {
+    if pose.faces_left { pen.scale(-1, 1) }
+    paint_legs(pen, pose.swing)
     pen.translate(0, 0.07 * (seconds * 2.2).sin())
     paint_rake(pen)
     paint_body(pen)
@@ -18,9 +20,9 @@ pub fn paint_raker(pen: Pen, pose: Pose, seconds: F64) {
   })
 }
 
-fn paint_legs(pen: Pen) {
+fn paint_legs(pen: Pen, swing: F64) {
   for side in [-1.0, 1.0] {
-    foot = Point(side * 0.6, 1.2)
+    foot = Point(side * (0.6 + 0.6 * swing), 1.2 + 0.3 * side * swing)
     line(pen, [Point(side * 0.5, -0.6), foot], 0.75, "#27406b")
     oval(pen, foot + Point(0.15, 0.1), 0.58, 0.38, "#f2b632")
   }

@@ -1,0 +1,98 @@
+// Where everything is, partway through a step and its wave.
+import math { pi, tau }
+import ../attempt { Attempt }
+import ../beach { Beach }
+import ../grid { Spot, column_of }
+import ../shells { Kind, Shell }
+import ../timeline { Frame }
+import ./grooves { meander }
+import ./plane { Point, center, ease, mix }
+import ./raker { Pose }
+
+// Where each kind of shell lies when it has to share a spot.
+const corners = [Point(0.25, 0.22), Point(-0.25, 0.22), Point(0.32, -0.14), Point(-0.32, -0.14)]
+
+pub data Turn { before: read Beach, after: read Beach, walked: F64, washed: F64 }
+
+pub data Drifter { kind: Kind, at: Point, size: F64, angle: F64, is_home: Bool }
+
+// How a shell lies on its spot.
+data Berth { offset: Point = Point {}, size: F64 }
+
+pub fn Turn.of(attempt: Attempt, frame: Frame) -> Turn {
+  Turn {
+    before: attempt.beaches[max(frame.turn - 1, 0)],
+    after: attempt.beaches[frame.turn],
+    walked: ease(frame.walked),
+    washed: frame.washed,
+  }
+}
+
+// This goes from 0 to 1 as a winning wave draws back.
+pub fn Turn.joy(self) -> F64 {
+  if @after.outcome() == :won { ease(@washed, start: 0.8) } else { 0.0 }
+}
+
+pub fn Turn.pose(self, seconds: F64) -> Pose {
+  (from, to) = (@before.labyrinth.raker, @after.labyrinth.raker)
+  Pose {
+    at: center(from).toward(center(to), @walked),
+    faces_left: column_of(to) < column_of(from),
+    swing: (tau * @walked).sin(),
+    hop: 0.05 * (pi * @walked).sin() + 0.16 * @joy() * (seconds * 5.0).sin().abs(),
+  }
+}
+
+pub fn Turn.drifters(self) -> List<Drifter> {
+  List.filled_by(@after.shells.size, i => @drifter(@before.shells[i], @after.shells[i]))
+}
+
+// All shells drift at one speed, so a short route ends early.
+fn Turn.drifter(self, was: Shell, now: Shell) -> Drifter {
+  route = was.route(@after.labyrinth, @after.tide.reach).map(center)
+  length = F64(route.size - 1)
+  drift = ease(@washed, start: 0.2, end: 0.9)
+  gone = min(drift * F64(@after.tide.reach), length)
+  behind = route[gone.floor().to_int_clamped()]
+  on_route = behind.toward(route[gone.ceil().to_int_clamped()], gone - gone.floor())
+
+  (left, reached) = (@before.labyrinth.raker, @after.labyrinth.raker)
+  share = if route.size == 1 { drift } else { gone / length }
+  start = berth(was, @before.shells, left).toward(berth(was, @before.shells, reached), @walked)
+  lie = start.toward(berth(now, @after.shells, reached), share)
+  Drifter {
+    kind: now.kind,
+    at: meander(on_route) + lie.offset,
+    size: lie.size,
+    angle: 0.45 * (pi * gone).sin(),
+    is_home: was.is_home() or (now.is_home() and share == 1.0),
+  }
+}
+
+fn berth(shell: Shell, shells: [Shell], raker: Spot) -> Berth {
+  is_crowded = not shell.is_home() and shells.any(other => {
+    other.kind != shell.kind and (other.spot == shell.spot or other.dish.spot == shell.spot)
+  })
+
+  if is_crowded or shell.spot == raker {
+    return Berth { offset: corners[Int(shell.kind)], size: 0.165 }
+  }
+
+  Berth { size: if shell.is_home() { 0.2 } else { 0.24 } }
+}
+
+fn Berth.toward(self, other: Berth, share: F64) -> Berth {
+  Berth { offset: @offset.toward(other.offset, share), size: mix(@size, other.size, share) }
+}
+
+// A wave runs over the whole labyrinth, and then draws back, though never as far as it was.
+pub fn Turn.sea_edge(self, low_water: F64) -> F64 {
+  farthest = F64(@after.labyrinth.ground.rows) + 0.2
+  surge = mix(waterline(@before, low_water), farthest, ease(@washed, end: 0.38))
+  mix(surge, waterline(@after, low_water), ease(@washed, start: 0.5))
+}
+
+fn waterline(beach: Beach, low_water: F64) -> F64 {
+  if beach.outcome() == :flooded { return F64(beach.labyrinth.ground.rows) - 0.1 }
+  mix(low_water, -0.05, F64(beach.waves_so_far()) / F64(beach.tide.waves))
+}
