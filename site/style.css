@@ -54,3 +54,4 @@ main {
   user-select: none;
 }
 
+#board.aiming { cursor: pointer; }

@@ -3,6 +3,14 @@ import ./game
 import ./grid { Spot, spot_at }
 import ./words
 
+var hovered: Spot? = none
+
+// The step that a click would take.
+pub live aim = if @hovered is some(spot) and game.beach.can_step(spot) { some(spot) } else { none }
+
+// A mouse that's been left on the board mustn't bend the forecast for someone who's using the keys.
+pub fn ignore_pointer() { @hovered = none }
+
 pub view Board() {
   live ground = game.beach.labyrinth.ground
 
@@ -24,6 +32,7 @@ pub view Board() {
   }
 
   fn move(event: PointerEvent) {
+    @hovered = if event.touch { none } else { spot_under(event) }
     spot = spot_under(event) else return
     if @leader == event.id and game.beach.can_step(spot) { game.step(spot) }
   }
@@ -34,10 +43,12 @@ pub view Board() {
       role="img"
       aria-label={words.description(game.beach)}
       aria-busy={not game.is_settled}
+      class.aiming={@aim is not none}
       style.--columns={@ground.columns}
       style.--rows={@ground.rows}
       on.pointerdown={press(event)}
       on.pointermove={move(event)}
+      on.pointerleave={@hovered = none}
       on.pointerup={@leader = none}
       on.pointercancel={@leader = none}
     ></div>

@@ -1,5 +1,6 @@
 // The keyboard's commands.
 import widgets/shortcuts { Command }
+import ./board
 import ./game
 import ./grid { Direction }
 
@@ -29,6 +30,7 @@ var listener = shortcuts.Listener()
 
 pub fn press(event: KeyEvent) {
   deed = @listener.press(event, commands + synonyms) else return
+  board.ignore_pointer()
   match deed {
     :walk(direction) => game.step_toward(direction)
     :undo => game.undo()

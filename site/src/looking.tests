@@ -1,6 +1,7 @@
 // Helpers that read the canvas back. Positions are in spots, so (0.5, 0.5) is the middle of the
 // first spot.
 import test_tabs { BrowserTab, TestColor, css, open_blank_tab, wait }
+import ./grid { Spot }
 import ./labyrinth { Labyrinth }
 import ./beach { Beach }
 import ./shells { Kind }
@@ -56,4 +57,10 @@ pub fn expect_picture(tab: BrowserTab, beach: Beach) {
       at => shows_shell(tab, columns, shell.kind, at)
     )
   }
+}
+
+// Whether each spot of beach 9 has the scallop's pin in its bottom right corner.
+pub fn scallop_pins(tab: BrowserTab, spots: [Spot]) -> List<Bool> {
+  rims = spots.map(spot => center(spot) + Point(0.365, 0.365))
+  colors_at(tab, 5, rims).map(color => color == paint_of(:scallop))
 }

@@ -1,11 +1,19 @@
 // The canvases that fill the page. CSS lays out an empty board, and the labyrinth is painted there.
 import browser
 import ./paint/motion { Turn }
+import ./board
+import ./paint/guides { Guides }
 import ./game
 import ./paint/strokes { fresh_pen }
 import ./paint/plane { Viewport }
 import ./paint/sand { paint_sand }
 import ./paint/scene { paint_scene }
+
+live guides = if game.is_settled and game.outcome == :playing {
+  some(Guides { aim: board.aim })
+} else {
+  none
+}
 
 pub view Picture() {
   <canvas id="sand" aria-hidden="true"></canvas>
@@ -21,7 +29,7 @@ fn animate(canvas: HTMLCanvasElement) {
     sand_viewport = viewport
     pen = fresh_pen(canvas, viewport) else return
     seconds = if game.prefers_stillness() { 0.0 } else { now / 1000.0 }
-    paint_scene(pen, viewport, Turn.of(game.attempt, game.frame), seconds)
+    paint_scene(pen, viewport, Turn.of(game.attempt, game.frame), @guides, seconds)
   }
 }
 
@@ -33,16 +41,16 @@ fn paint_backdrop(viewport: Viewport) {
 
 fn measure(canvas: HTMLCanvasElement) -> Viewport? {
   whole = canvas.get_bounding_client_rect()
-  board = document.element("div#board").get_bounding_client_rect()
+  box = document.element("div#board").get_bounding_client_rect()
   sea = document.element("header#sea").get_bounding_client_rect()
-  scale = board.width / F64(game.beach.labyrinth.ground.columns)
+  scale = box.width / F64(game.beach.labyrinth.ground.columns)
   if scale < 1.0 { return none }
   Viewport {
-    left: (whole.left - board.left) / scale,
-    top: (whole.top - board.top) / scale,
+    left: (whole.left - box.left) / scale,
+    top: (whole.top - box.top) / scale,
     width: whole.width / scale,
     height: whole.height / scale,
     scale,
-    low_water: (sea.bottom - board.top) / scale,
+    low_water: (sea.bottom - box.top) / scale,
   }
 }

@@ -1,10 +1,10 @@
 import test_tabs
 import ./beach { Beach, Tide }
 import ./grid { Spot }
-import ./looking { colors_at, expect_picture }
+import ./looking { colors_at, expect_picture, scallop_pins }
 import ./paint/plane { Point }
 import ./places { Place }
-import ./playing { open_beach, play }
+import ./playing { open_beach, play, point_at_spot, settle }
 import ./shells { Dish, Shell }
 import ./sketches { at, sketch }
 
@@ -41,4 +41,18 @@ test "the sea stays over the labyrinth at high tide, but draws back after a win"
   expect colors_at(tab, 4, between_grooves)[0].a > 90
   play(tab, "r right up right")
   expect colors_at(tab, 4, between_grooves)[0].a == 0
+}
+
+test "the pin shows where the wave would leave a shell, after the step that's aimed at" {
+  tab = open_beach("/?beach=9")
+  spots = [at(4, 3), at(3, 3), at(2, 2)]
+  expect scallop_pins(tab, spots) == [true, false, false]
+  play(tab, "left")
+  point_at_spot(tab, 2, 2)
+  settle(tab)
+  expect scallop_pins(tab, spots) == [false, false, true]
+  play(tab, "z y")
+  expect scallop_pins(tab, spots) == [true, false, false]
+  play(tab, "down")
+  expect scallop_pins(tab, spots) == [false, true, false]
 }

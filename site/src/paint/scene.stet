@@ -1,6 +1,7 @@
 // Puts the whole picture together, from the back to the front.
 import ./cheer { paint_crabs, paint_sparkles }
 import ./grooves { grooves_between, paint_grooves }
+import ./guides { Guides, forecast, paint_choices, paint_landing, paint_route }
 import ./motion { Turn }
 import ./pieces { paint_dish, paint_rock, paint_shell }
 import ./plane { Viewport, center }
@@ -8,11 +9,16 @@ import ./raker { paint_raker }
 import ./sea { paint_sea }
 import ./strokes { Pen }
 
-pub fn paint_scene(pen: Pen, viewport: Viewport, turn: Turn, seconds: F64) {
+// There are `guides` only while the game is waiting for a step.
+pub fn paint_scene(pen: Pen, viewport: Viewport, turn: Turn, guides: Guides?, seconds: F64) {
   labyrinth = turn.after.labyrinth
   paint_grooves(pen, grooves_between(turn.before.labyrinth, labyrinth, turn.walked), seconds)
+  if guides is some(shown) { paint_choices(pen, labyrinth, shown) }
   for rock in labyrinth.ground.rocks { paint_rock(pen, center(rock), F64(rock)) }
   for shell in turn.after.shells { paint_dish(pen, shell.kind, shell.dish) }
+
+  routes = guides.map(shown => forecast(turn.after, shown)) else []
+  for (kind, route) in routes { paint_route(pen, kind, route, seconds) }
   paint_raker(pen, turn.pose(seconds), seconds)
   for i, shell in turn.drifters() {
     if shell.is_home {
@@ -22,6 +28,7 @@ pub fn paint_scene(pen: Pen, viewport: Viewport, turn: Turn, seconds: F64) {
     paint_shell(pen, shell.kind, shell.at, shell.size, shell.angle)
   }
 
+  for (kind, route) in routes { paint_landing(pen, kind, route[route.size - 1]) }
   if turn.joy() > 0.0 { paint_crabs(pen, labyrinth.ground, turn.joy(), seconds) }
   paint_sea(pen, viewport, turn.sea_edge(viewport.low_water), seconds)
 }
