@@ -6,7 +6,7 @@ strong { font: 700 1.45rem/1.1 var(--font-heading); color: #0a5470; }
 
 .buttons { display: flex; flex-wrap: wrap; justify-content: center; gap: 0.5rem; }
 button { min-height: 2.75rem; padding-inline: 1rem; border-radius: 2rem; font-size: 0.95rem; touch-action: manipulation; }
-button:not(.primary) { border-color: #d3b47f; background: var(--paper); color: var(--ink); }
+button:not(.primary) { border: 1px solid #d3b47f; background: var(--paper); color: var(--ink); }
 button:not(.primary, :disabled):hover { border-color: var(--ink); }
 
 @media (width < 46rem) {

@@ -14,6 +14,7 @@ pub fn paint_scene(pen: Pen, viewport: Viewport, turn: Turn, guides: Guides?, se
   labyrinth = turn.after.labyrinth
   paint_grooves(pen, grooves_between(turn.before.labyrinth, labyrinth, turn.walked), seconds)
   if guides is some(shown) { paint_choices(pen, labyrinth, shown) }
+  paint_sea(pen, viewport, turn.sea_edge(viewport.low_water), seconds)
   for rock in labyrinth.ground.rocks { paint_rock(pen, center(rock), F64(rock)) }
   for shell in turn.after.shells { paint_dish(pen, shell.kind, shell.dish) }
 
@@ -30,5 +31,4 @@ pub fn paint_scene(pen: Pen, viewport: Viewport, turn: Turn, guides: Guides?, se
 
   for (kind, route) in routes { paint_landing(pen, kind, route[route.size - 1]) }
   if turn.joy() > 0.0 { paint_crabs(pen, labyrinth.ground, turn.joy(), seconds) }
-  paint_sea(pen, viewport, turn.sea_edge(viewport.low_water), seconds)
 }

@@ -1,4 +1,4 @@
-// The sea, which lies over everything else.
+// The sea, which runs over the sand and the grooves.
 import browser
 import ./strokes { Pen, disc, fill, line, path_through }
 import ./plane { Point, Viewport }
@@ -9,24 +9,22 @@ const shoreline_points = 72
 pub fn paint_sea(pen: Pen, viewport: Viewport, edge: F64, seconds: F64) {
   pixel = 1.0 / viewport.scale
   lap = edge + 4.0 * pixel * (seconds * 0.9).sin()
-  flood(pen, viewport, shoreline(viewport, edge + 13.0 * pixel, seconds - 0.9))
+  front = shoreline(viewport, lap, seconds)
+  damp = shoreline(viewport, edge + 13.0 * pixel, seconds - 0.9)
+  path_through(pen, front + damp.reversed())
   fill(pen, "rgb(140 100 50 / 0.16)")
 
-  front = shoreline(viewport, lap, seconds)
-  water = pen.create_linear_gradient(0, viewport.top, 0, lap + 10.0 * pixel)
   deep = ((viewport.low_water - viewport.top) / (edge - viewport.top)).clamp(0.0, 1.0)
-  water.add_color_stop(0, "#0a5470")
-  water.add_color_stop(0.62 * deep, "#127f95")
-  water.add_color_stop(min(0.88, 1.3 * deep), "rgb(52 182 188 / {0.42 + 0.4 * deep})")
-  water.add_color_stop(1, "rgb(150 228 218 / 0.45)")
-  flood(pen, viewport, front)
-  pen.fill_style = water
-  pen.fill()
-
-  for swell in 1..=4 {
-    behind = (lap - viewport.top) * F64(swell * swell) * 0.035 + 5.0 * pixel
+  paint_water(pen, viewport, front, lap + 10.0 * pixel, deep)
+  for swell in 1..=5 {
+    behind = (lap - viewport.top) * F64(swell * swell) * 0.03 + 5.0 * pixel
     crest = shoreline(viewport, lap - behind, seconds + 2.3 * F64(swell))
-    line(pen, crest, 2.5 * pixel, "rgb(255 255 255 / {0.45 / F64(swell * swell) + 0.03})")
+    line(
+      pen,
+      crest,
+      2.5 * pixel,
+      "rgb(255 255 255 / {0.45 / F64(swell * swell) + 0.03 + 0.2 * (1.0 - deep)})",
+    )
   }
 
   paint_foam(pen, front, pixel, seconds)
@@ -42,10 +40,18 @@ fn shoreline(viewport: Viewport, edge: F64, seconds: F64) -> List<Point> {
   })
 }
 
-fn flood(pen: Pen, viewport: Viewport, front: [Point]) {
+// `deep` is the share of the water that's there even at low tide.
+fn paint_water(pen: Pen, viewport: Viewport, front: [Point], bottom: F64, deep: F64) {
+  water = pen.create_linear_gradient(0, viewport.top, 0, bottom)
+  water.add_color_stop(0, "#0a5470")
+  water.add_color_stop(0.62 * deep, "#127f95")
+  water.add_color_stop(min(0.88, 1.3 * deep), "rgb(24 172 200 / 0.72)")
+  water.add_color_stop(1, "rgb(84 216 236 / 0.45)")
   path_through(pen, front)
   pen.line_to(viewport.left + viewport.width, viewport.top)
   pen.line_to(viewport.left, viewport.top)
+  pen.fill_style = water
+  pen.fill()
 }
 
 fn paint_foam(pen: Pen, front: [Point], pixel: F64, seconds: F64) {
