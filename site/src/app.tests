@@ -87,3 +87,15 @@ test "a step can be taken while the picture is still rewinding" {
   expect description(tab).starts_with("The raker is at column 5, row 2.")
   expect gauge(tab) == "Wave in 2 steps · carries 4 spots"
 }
+
+test "a hint names the next step, and first takes back any that spoiled the walk" {
+  tab = open_beach("/?beach=9")
+  play(tab, "left")
+  tab.click("Hint")
+  expect status(tab) == "There's a way home from here. Step down."
+  play(tab, "down left up left up h")
+  expect status(tab) == "Back 2 steps, where there's a sure way home. Now step up."
+  expect gauge(tab) == "Last wave in 2 steps · carries 4 spots"
+  play(tab, "up right h")
+  expect status(tab).starts_with("Every shell is home!")
+}

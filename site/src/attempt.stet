@@ -1,18 +1,22 @@
 // A player's try at a beach, which can be wound back and forth.
 import ./beach { Beach }
 import ./grid { Spot }
+import ./puzzle { Puzzle }
 
 // `beaches[n]` is the beach after n steps. Those beyond `steps` have been undone, and are kept for
 // Redo and so that the picture can play them backward.
-pub type Attempt { pub readonly beaches: List<Beach>, pub readonly steps: Int }
+pub type Attempt {
+  pub readonly puzzle: Puzzle,
+  pub readonly beaches: List<Beach>,
+  pub readonly steps: Int,
+}
   claim 0 <= @steps < @beaches.size
+  claim identical(@beaches[0], @puzzle.start)
   // No amount of undoing and redoing gains a step on the tide.
   claim every n in 0..@beaches.size { @beaches[n].steps == n }
 
-pub fn Attempt.new(start: Beach) -> Attempt {
-  require start.steps == 0
-
-  Attempt { beaches: [start], steps: 0 }
+pub fn Attempt.new(puzzle: Puzzle) -> Attempt {
+  Attempt { puzzle, beaches: [puzzle.start], steps: 0 }
 }
 
 pub fn Attempt.beach(self) -> read Beach { @beaches[@steps] }

@@ -1,15 +1,19 @@
 // The words and buttons below the labyrinth.
 import icons { Icon }
-import ./game { Refusal }
+import ./game { Remark }
 import ./words
 
-table excuse(refusal: Refusal) -> Str {
-  :rock    => "There's a rock in the way."
-  :edge    => "That's the edge of the labyrinth."
-  :too_far => "Take one step at a time: up, down, left or right."
+fn wording(remark: Remark) -> Text {
+  match remark {
+    :rock => "There's a rock in the way."
+    :edge => "That's the edge of the labyrinth."
+    :too_far => "Take one step at a time: up, down, left or right."
+    :hint(direction, 0) => "There's a way home from here. Step {direction.name}."
+    :hint(direction, undone) => "Back {undone.with_noun("step", "steps")}, where there's a sure way home. Now step {direction.name}."
+  }
 }
 
-live message = game.refusal.map(refusal => "{excuse(refusal)}") else game.place.advice()
+live message = game.remark.map(wording) else game.place.advice()
 
 pub view Dock() {
   <footer>
@@ -26,6 +30,9 @@ pub view Dock() {
       </button>
       <button disabled={game.beach.steps == 0} on.click={game.wind_to(0)}>
         <Icon name={icons.rotate_ccw}/>"Restart"
+      </button>
+      <button disabled={game.beach.outcome() == :won} on.click={game.show_hint()}>
+        <Icon name={icons.lightbulb}/>"Hint"
       </button>
     </div>
   </footer>

@@ -4,17 +4,17 @@ import ./timeline { chase, frame_at, time_after }
 import ./beach { Outcome }
 import ./attempt { Attempt }
 import ./grid { Direction, Spot, neighbor }
+import ./hints { hint_for }
 import ./places { Place }
 
-// Why the last thing that the player tried did nothing.
-pub type Refusal = rock | edge | too_far
+// The page's answer to the last thing that the player did: why a step was refused, or a hint.
+pub type Remark = rock | edge | too_far | hint(direction: Direction, undone: Int)
 
 live linked_place = Place.from_code(router.query("beach") else "") else Place.cove(0)
 
 pub var place = @linked_place
-pub live puzzle = @place.puzzle()
-pub var attempt = Attempt(@puzzle.start)
-pub var refusal: Refusal? = none
+pub var attempt = Attempt(@place.puzzle())
+pub var remark: Remark? = none
 pub live beach = @attempt.beach()
 
 var playhead = 0
@@ -49,14 +49,14 @@ task follow_address {
 
 fn arrive(destination: Place) {
   @place = destination
-  @attempt = Attempt(@puzzle.start)
+  @attempt = Attempt(@place.puzzle())
   @playhead = 0
-  @refusal = none
+  @remark = none
 }
 
 pub fn step_toward(direction: Direction) {
   if @beach.outcome() != :playing { return }
-  if neighbor(@beach.labyrinth.raker, direction) is some(to) { step(to) } else { @refusal = :edge }
+  if neighbor(@beach.labyrinth.raker, direction) is some(to) { step(to) } else { @remark = :edge }
 }
 
 pub fn step(to: Spot) {
@@ -64,18 +64,33 @@ pub fn step(to: Spot) {
 
   // A step drops the ones that were undone, which the picture may still be rewinding.
   @playhead = min(@playhead, @end_time)
-  @refusal = if @attempt.step(to) { none } else { refusal_of(to) }
+  @remark = if @attempt.step(to) { none } else { refusal_of(to) }
 }
 
-fn refusal_of(to: Spot) -> Refusal {
+fn refusal_of(to: Spot) -> Remark {
   ground = @beach.labyrinth.ground
   if ground.is_sand(to) { :too_far } else if ground.rocks.has(to) { :rock } else { :edge }
 }
 
 pub fn wind_to(steps: Int) {
   @attempt.wind_to(steps)
-  @refusal = none
+  @remark = none
 }
 
 pub fn undo() { wind_to(@attempt.steps - 1) }
 pub fn redo() { wind_to(@attempt.steps + 1) }
+
+pub fn show_hint() {
+  if @beach.outcome() == :won { return }
+  hint = hint_for(@attempt)
+  undone = @attempt.steps - hint.steps
+  @attempt.wind_to(hint.steps)
+  direction = Direction.all.first_where(it => neighbor(@beach.labyrinth.raker, it) == hint.walk[0])
+  @remark = :hint(direction else panic("a walk goes by neighbors"), undone)
+}
+
+pub live hinted = if @remark is some(:hint(direction, _)) {
+  neighbor(@beach.labyrinth.raker, direction)
+} else {
+  none
+}

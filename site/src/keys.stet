@@ -4,7 +4,7 @@ import ./board
 import ./game
 import ./grid { Direction }
 
-pub type Deed = walk(Direction) | undo | redo | restart
+pub type Deed = walk(Direction) | undo | redo | restart | hint
 
 pub const commands: List<Command<Deed>> = [
   Command { id: :walk(:up), label: "Step up", keys: "up" },
@@ -14,6 +14,7 @@ pub const commands: List<Command<Deed>> = [
   Command { id: :undo, label: "Undo", keys: "z" },
   Command { id: :redo, label: "Redo", keys: "y" },
   Command { id: :restart, label: "Restart", keys: "r" },
+  Command { id: :hint, label: "Hint", keys: "h" },
 ]
 
 // These are for hands that are used to other keys.
@@ -33,6 +34,7 @@ pub fn press(event: KeyEvent) {
   board.ignore_pointer()
   match deed {
     :walk(direction) => game.step_toward(direction)
+    :hint => game.show_hint()
     :undo => game.undo()
     :redo => game.redo()
     :restart => game.wind_to(0)

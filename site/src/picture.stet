@@ -10,7 +10,7 @@ import ./paint/sand { paint_sand }
 import ./paint/scene { paint_scene }
 
 live guides = if game.is_settled and game.outcome == :playing {
-  some(Guides { aim: board.aim })
+  some(Guides { aim: board.aim, hinted: game.hinted })
 } else {
   none
 }

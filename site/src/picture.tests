@@ -2,7 +2,7 @@ import test_tabs
 import ./beach { Beach, Tide }
 import ./grid { Spot }
 import ./looking { colors_at, expect_picture, scallop_pins }
-import ./paint/plane { Point }
+import ./paint/plane { Point, center }
 import ./places { Place }
 import ./playing { open_beach, play, point_at_spot, settle }
 import ./shells { Dish, Shell }
@@ -55,4 +55,11 @@ test "the pin shows where the wave would leave a shell, after the step that's ai
   expect scallop_pins(tab, spots) == [true, false, false]
   play(tab, "down")
   expect scallop_pins(tab, spots) == [false, true, false]
+}
+
+test "a gold ring marks the hinted spot" {
+  tab = open_beach("/?beach=9")
+  play(tab, "h")
+  rims = [at(3, 2), at(4, 1)].map(spot => center(spot) - Point(0.31, 0.31))
+  expect colors_at(tab, 5, rims).map(it => (it.r, it.g, it.b) == (240, 168, 24)) == [true, false]
 }

@@ -14,7 +14,7 @@ const lanes = [0.028, -0.028, 0.084, -0.084]
 const corners = [Point(0.3, 0.3), Point(-0.3, 0.3), Point(0.33, -0.3), Point(-0.33, -0.3)]
 
 // `aim` is the step that the pointer is resting on.
-pub data Guides { aim: Spot? }
+pub data Guides { aim: Spot?, hinted: Spot? }
 
 pub fn paint_choices(pen: Pen, labyrinth: Labyrinth, guides: Guides) {
   for spot in labyrinth.ground.sand_around(labyrinth.raker) {
@@ -22,6 +22,12 @@ pub fn paint_choices(pen: Pen, labyrinth: Labyrinth, guides: Guides) {
     pen.set_line_dash([0.05, 0.06])
     stroke(pen, 0.02, "rgb(122 77 36 / 0.6)")
     pen.set_line_dash(List<F64>())
+  }
+
+  if guides.hinted is some(spot) {
+    disc(pen, center(spot), 0.44, "rgb(255 200 60 / 0.35)")
+    stroke(pen, 0.12, "#fffdf6")
+    stroke(pen, 0.07, "#f0a818")
   }
 
   if guides.aim is some(to) { paint_aim(pen, labyrinth, to) }
