@@ -20,7 +20,7 @@ main {
   color: var(--ink);
 }
 
-#sand, #scene { position: absolute; inset: 0; z-index: -1; width: 100%; height: 100%; }
+canvas { position: absolute; inset: 0; z-index: -1; width: 100%; height: 100%; }
 
 /* The sea is painted down to the bottom of this header. */
 #sea {

@@ -32,11 +32,11 @@ task catch_up {
   run while not @is_settled
 
   var last_frame = await Window.next_frame()
-  if prefers_stillness() { @playhead = @end_time }
   loop {
     now = await Window.next_frame()
     elapsed = (now - last_frame).round().to_int_clamped(1, 1000)
-    @playhead = chase(@playhead, @attempt.steps, @beach.tide, u16(elapsed))
+    chased = chase(@playhead, @attempt.steps, @beach.tide, u16(elapsed))
+    @playhead = if prefers_stillness() { @end_time } else { chased }
     last_frame = now
   }
 }

@@ -7,13 +7,18 @@ import ./beach { Beach }
 import ./shells { Kind }
 import ./paint/plane { Point, center }
 
-pub fn colors_at(tab: BrowserTab, columns: Int, points: [Point]) -> List<TestColor> {
+pub fn colors_at(
+  tab: BrowserTab,
+  columns: Int,
+  points: [Point],
+  canvas: Str = "#scene",
+) -> List<TestColor> {
   board = tab.bounding_box(css("#board"))
   scale = board.width / F64(columns)
-  points.map(at => tab.color_at(css("#scene"), board.x + at.x * scale, board.y + at.y * scale))
+  points.map(at => tab.color_at(css(canvas), board.x + at.x * scale, board.y + at.y * scale))
 }
 
-// The sand is on another canvas, so the scene is opaque between two spots only if a groove is
+// The sand is on another canvas, so this one is opaque between two spots only if a groove is
 // there.
 fn expect_grooves(tab: BrowserTab, labyrinth: Labyrinth) {
   var gaps = List<Point>(), are_joined = List<Bool>()
@@ -24,7 +29,9 @@ fn expect_grooves(tab: BrowserTab, labyrinth: Labyrinth) {
     }
   }
 
-  expect colors_at(tab, labyrinth.ground.columns, gaps).map(color => color.a == 255) == are_joined
+  expect colors_at(tab, labyrinth.ground.columns, gaps, canvas: "#grooves")
+      .map(color => color.a == 255)
+    == are_joined
 }
 
 table paint_of(kind: Kind) -> TestColor {

@@ -4,7 +4,8 @@ import ./paint/motion { Turn }
 import ./board
 import ./paint/guides { Guides }
 import ./game
-import ./paint/strokes { fresh_pen }
+import ./paint/strokes { repaint }
+import ./paint/grooves { Groove, paint_grooves }
 import ./paint/plane { Viewport }
 import ./paint/sand { paint_sand }
 import ./paint/scene { paint_scene }
@@ -17,26 +18,33 @@ live guides = if game.is_settled and game.outcome == :playing {
 
 pub view Picture() {
   <canvas id="sand" aria-hidden="true"></canvas>
+  <canvas id="grooves" aria-hidden="true"></canvas>
   <canvas id="scene" aria-hidden="true" on.mount={await animate(element)}></canvas>
 }
 
+// The sand and the grooves are slow to paint, so their canvases are redone only when they change.
 fn animate(canvas: HTMLCanvasElement) {
-  var sand_viewport: Viewport? = none
+  var last_viewport: Viewport? = none, last_grooves = List<Groove>()
   loop {
     now = await Window.next_frame()
     viewport = measure(canvas) else continue
-    if sand_viewport != viewport { paint_backdrop(viewport) }
-    sand_viewport = viewport
-    pen = fresh_pen(canvas, viewport) else return
-    seconds = if game.prefers_stillness() { 0.0 } else { now / 1000.0 }
-    paint_scene(pen, viewport, Turn.of(game.attempt, game.frame), @guides, seconds)
-  }
-}
+    turn = Turn.of(game.attempt, game.frame)
+    grooves = turn.grooves()
+    if last_viewport != viewport {
+      repaint(document.element("canvas#sand"), viewport, pen => {
+        paint_sand(pen, viewport, turn.after.labyrinth.ground)
+      })
+    }
 
-fn paint_backdrop(viewport: Viewport) {
-  canvas = document.element("canvas#sand")
-  pen = fresh_pen(canvas, viewport) else return
-  paint_sand(pen, viewport, game.beach.labyrinth.ground)
+    if last_viewport != viewport or last_grooves != grooves {
+      repaint(document.element("canvas#grooves"), viewport, pen => paint_grooves(pen, grooves))
+    }
+
+    seconds = if game.prefers_stillness() { 0.0 } else { now / 1000.0 }
+    repaint(canvas, viewport, pen => paint_scene(pen, viewport, turn, @guides, seconds))
+    last_viewport = viewport
+    last_grooves = grooves
+  }
 }
 
 fn measure(canvas: HTMLCanvasElement) -> Viewport? {

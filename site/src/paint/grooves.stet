@@ -59,8 +59,8 @@ fn Groove.course(self) -> List<Point> {
   List.filled_by(9, i => meander(@from.toward(@to, F64(i) / 8.0)))
 }
 
-// This has to be the first thing on its canvas, since the tine marks erase what's between them.
-pub fn paint_grooves(pen: Pen, grooves: [Groove], seconds: F64) {
+// This needs a canvas to itself, since the tine marks erase what's between them.
+pub fn paint_grooves(pen: Pen, grooves: [Groove]) {
   courses = grooves.map(groove => groove.course())
   paint_tine_marks(pen, courses)
   for layer in Layer.all {
@@ -74,8 +74,6 @@ pub fn paint_grooves(pen: Pen, grooves: [Groove], seconds: F64) {
       }
     })
   }
-
-  for groove in grooves { paint_current(pen, groove, seconds) }
 }
 
 // Each mark is a wide stroke along all the grooves, with a narrower one rubbed out of it.
@@ -95,7 +93,7 @@ fn paint_tine_marks(pen: Pen, courses: [List<Point>]) {
 }
 
 // An arrow drifts down each groove, and fades as the next one appears.
-fn paint_current(pen: Pen, groove: Groove, seconds: F64) {
+pub fn paint_current(pen: Pen, groove: Groove, seconds: F64) {
   run = groove.to - groove.from
   for lag in [0.0, 0.5] {
     age = (seconds * 0.35 + lag).floor_mod(1.0)

@@ -5,7 +5,7 @@ import ../beach { Beach }
 import ../grid { Spot, column_of }
 import ../shells { Kind, Shell }
 import ../timeline { Frame }
-import ./grooves { meander }
+import ./grooves { Groove, grooves_between, meander }
 import ./plane { Point, center, ease, mix }
 import ./raker { Pose }
 
@@ -26,6 +26,10 @@ pub fn Turn.of(attempt: Attempt, frame: Frame) -> Turn {
     walked: ease(frame.walked),
     washed: frame.washed,
   }
+}
+
+pub fn Turn.grooves(self) -> List<Groove> {
+  grooves_between(@before.labyrinth, @after.labyrinth, @walked)
 }
 
 // This goes from 0 to 1 as a winning wave draws back.

@@ -1,6 +1,6 @@
-// Puts the whole picture together, from the back to the front.
+// Paints all that lies over the grooves, from the back to the front.
 import ./cheer { paint_crabs, paint_sparkles }
-import ./grooves { grooves_between, paint_grooves }
+import ./grooves { paint_current }
 import ./guides { Guides, forecast, paint_choices, paint_landing, paint_route }
 import ./motion { Turn }
 import ./pieces { paint_dish, paint_rock, paint_shell }
@@ -12,7 +12,7 @@ import ./strokes { Pen }
 // There are `guides` only while the game is waiting for a step.
 pub fn paint_scene(pen: Pen, viewport: Viewport, turn: Turn, guides: Guides?, seconds: F64) {
   labyrinth = turn.after.labyrinth
-  paint_grooves(pen, grooves_between(turn.before.labyrinth, labyrinth, turn.walked), seconds)
+  for groove in turn.grooves() { paint_current(pen, groove, seconds) }
   if guides is some(shown) { paint_choices(pen, labyrinth, shown) }
   paint_sea(pen, viewport, turn.sea_edge(viewport.low_water), seconds)
   for rock in labyrinth.ground.rocks { paint_rock(pen, center(rock), F64(rock)) }

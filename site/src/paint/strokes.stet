@@ -8,21 +8,21 @@ pub type Pen = CanvasRenderingContext2D
 pub const shadow = "rgb(92 58 20 / 0.25)"
 pub const chevron = "M-.5 -1 L.6 0 L-.5 1"
 
-// Wipes the canvas, and returns a pen that measures in spots.
-pub fn fresh_pen(canvas: HTMLCanvasElement, viewport: Viewport) -> Pen? {
+// Wipes the canvas, and gives `draw` a pen that measures in spots.
+pub fn repaint(canvas: HTMLCanvasElement, viewport: Viewport, draw: fn(Pen)) {
   pixels = viewport.scale * min(window.device_pixel_ratio, 2.0)
   width = (viewport.width * pixels).round().to_int_clamped()
   height = (viewport.height * pixels).round().to_int_clamped()
   if canvas.width != width { canvas.width = width }
   if canvas.height != height { canvas.height = height }
-  pen = try canvas.get_context("2d")
+  pen = canvas.get_context("2d") else return
   pen.reset_transform()
   pen.clear_rect(0, 0, width, height)
   pen.scale(pixels, pixels)
   pen.translate(-viewport.left, -viewport.top)
   pen.line_cap = :round
   pen.line_join = :round
-  pen
+  draw(pen)
 }
 
 // Runs `draw` with the origin moved to `at`.
