@@ -39,7 +39,7 @@ canvas { position: absolute; inset: 0; z-index: -1; width: 100%; height: 100%; }
   color: #bfeaf0;
 }
 
-#sea h2 { margin: 0; font: 600 1.7rem/1.25 var(--font-heading); color: white; }
+#sea hgroup h2 { margin: 0; font: 600 1.7rem/1.25 var(--font-heading); color: white; }
 
 .stage { position: relative; container-type: size; margin: 2.6rem 0.5rem 0; }
 
@@ -55,3 +55,16 @@ canvas { position: absolute; inset: 0; z-index: -1; width: 100%; height: 100%; }
 }
 
 #board.aiming { cursor: pointer; }
+
+dialog { width: min(42rem, 100vw - 1.5rem); max-width: none; background: var(--paper); color: var(--ink); }
+.leaf { display: grid; gap: 0.5rem; }
+.leaf header { display: flex; align-items: center; justify-content: space-between; }
+.leaf h2 { margin: 0; font: 600 1.6rem var(--font-heading); }
+
+@media (width < 46rem) {
+  #sea { grid-template-columns: 1fr auto; padding: 0.75rem 0.75rem 3.4rem; }
+  #sea h1 { font-size: 0.6rem; letter-spacing: 0.1em; }
+  #sea hgroup h2 { font-size: 1.15rem; }
+  #sea .gauge { grid-area: 2 / 1 / 3 / 3; }
+  .stage { margin: 1.5rem 0.25rem 0; }
+}

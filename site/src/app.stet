@@ -4,6 +4,7 @@ import ./dock { Dock }
 import ./game
 import ./gauge { TideGauge }
 import ./keys
+import ./menu { Menu }
 import ./picture { Picture }
 
 const config = site.Config { base: "./" }
@@ -14,6 +15,7 @@ view Page() {
     <header id="sea">
       <hgroup><h1>"The Walking Sand Labyrinth"</h1><h2>{game.place.title()}</h2></hgroup>
       <TideGauge beach={game.beach} is_wave_due={game.is_wave_due}/>
+      <Menu/>
     </header>
     <Board/>
     <Dock/>

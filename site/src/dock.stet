@@ -1,6 +1,7 @@
 // The words and buttons below the labyrinth.
 import icons { Icon }
 import ./game { Remark }
+import ./travel
 import ./words
 
 fn wording(remark: Remark) -> Text {
@@ -20,7 +21,10 @@ pub view Dock() {
     <p role="status">
       match game.outcome {
         :playing => "{@message}"
-        :won => <strong>"Every shell is home!"</strong>
+        :won => {
+          <strong>"Every shell is home! "</strong>
+          if game.prize_on_offer == :pearl { "You took no hints, so the pearl is yours." }
+        }
         :flooded => { <strong>"High tide. "</strong> {words.strays(game.beach)} }
       }
     </p>
@@ -31,9 +35,13 @@ pub view Dock() {
       <button disabled={game.beach.steps == 0} on.click={game.wind_to(0)}>
         <Icon name={icons.rotate_ccw}/>"Restart"
       </button>
-      <button disabled={game.beach.outcome() == :won} on.click={game.show_hint()}>
-        <Icon name={icons.lightbulb}/>"Hint"
-      </button>
+      if game.outcome == :won {
+        <button class="primary" autofocus on.click={travel.go_on_from(game.place)}>
+          "Next beach"<Icon name={icons.arrow_right}/>
+        </button>
+      } else {
+        <button on.click={game.show_hint()}><Icon name={icons.lightbulb}/>"Hint"</button>
+      }
     </div>
   </footer>
 }

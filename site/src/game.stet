@@ -1,5 +1,7 @@
 // The beach that's being played, and what the player can do to it.
 import router
+import ./travel
+import ./collection { Prize }
 import ./timeline { chase, frame_at, time_after }
 import ./beach { Outcome }
 import ./attempt { Attempt }
@@ -10,11 +12,10 @@ import ./places { Place }
 // The page's answer to the last thing that the player did: why a step was refused, or a hint.
 pub type Remark = rock | edge | too_far | hint(direction: Direction, undone: Int)
 
-live linked_place = Place.from_code(router.query("beach") else "") else Place.cove(0)
-
-pub var place = @linked_place
+pub var place = travel.starting_place()
 pub var attempt = Attempt(@place.puzzle())
 pub var remark: Remark? = none
+pub var prize_on_offer = Prize.pearl
 pub live beach = @attempt.beach()
 
 var playhead = 0
@@ -41,16 +42,21 @@ task catch_up {
   }
 }
 
+// The address always names the beach, so that it can be shared and Back returns to it.
 task follow_address {
-  restart on @linked_place
+  restart on travel.linked_place
 
-  if @place != @linked_place { arrive(@linked_place) }
+  match travel.linked_place {
+    some(linked) => if linked != @place { arrive(linked) }
+    none => router.replace("?beach={@place.code()}")
+  }
 }
 
 fn arrive(destination: Place) {
   @place = destination
   @attempt = Attempt(@place.puzzle())
   @playhead = 0
+  @prize_on_offer = :pearl
   @remark = none
 }
 
@@ -65,6 +71,7 @@ pub fn step(to: Spot) {
   // A step drops the ones that were undone, which the picture may still be rewinding.
   @playhead = min(@playhead, @end_time)
   @remark = if @attempt.step(to) { none } else { refusal_of(to) }
+  if @beach.outcome() == :won { travel.award(@place, @prize_on_offer) }
 }
 
 fn refusal_of(to: Spot) -> Remark {
@@ -82,6 +89,7 @@ pub fn redo() { wind_to(@attempt.steps + 1) }
 
 pub fn show_hint() {
   if @beach.outcome() == :won { return }
+  @prize_on_offer = :tick
   hint = hint_for(@attempt)
   undone = @attempt.steps - hint.steps
   @attempt.wind_to(hint.steps)

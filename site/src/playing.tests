@@ -40,7 +40,7 @@ pub fn click_spot(tab: BrowserTab, column: Int, row: Int) {
   tab.pointer_up()
 }
 
-pub fn title(tab: BrowserTab) -> Text { tab.texts(css("#sea h2")).join("") }
+pub fn title(tab: BrowserTab) -> Text { tab.texts(css("hgroup h2")).join("") }
 pub fn gauge(tab: BrowserTab) -> Text { tab.texts(css(".gauge p")).join("") }
 pub fn status(tab: BrowserTab) -> Text { tab.texts(css("footer [role=status]")).join("") }
 pub fn description(tab: BrowserTab) -> Text { tab.name_of(css("#board")) }

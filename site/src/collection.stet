@@ -1,0 +1,39 @@
+// What the player has won, which is saved in their browser.
+import json { Json }
+import ./coast { coves }
+import ./places { Place }
+
+// A pearl is for a beach that was solved with no hints.
+pub type Prize = tick | pearl
+Prize is Json
+
+// The keys are the places' codes.
+pub data Collection { prizes: Map<Text, Prize> = Map() }
+pub Collection is Json
+
+pub fn Collection.award(edit self, code: Str, prize: Prize) {
+  claim (@prizes.get(code) == :pearl) == (prize == :pearl or (old @prizes).get(code) == :pearl)
+  claim @prizes.has(code)
+
+  // Playing again never costs a prize.
+  claim every other, had in old @prizes {
+    @prizes.get(other) == had or @prizes.get(other) == :pearl
+  }
+
+  if @prizes.get(code) != :pearl { @prizes[code] = prize }
+}
+
+pub fn Collection.prize_at(self, place: Place) -> Prize? { @prizes.get(place.code()) }
+
+pub fn Collection.first_unsolved(self) -> Place? {
+  for index in 0..coves.size {
+    if @prize_at(:cove(index)) is none { return :cove(index) }
+  }
+
+  none
+}
+
+pub fn Collection.tally(self) -> Text {
+  pearls = @prizes.count((_, prize) => prize == :pearl)
+  "{@prizes.size.with_noun("beach", "beaches")} solved, {pearls.with_noun("pearl", "pearls")}"
+}

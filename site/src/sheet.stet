@@ -1,0 +1,17 @@
+import icons { Icon }
+import widgets/dialog { Dialog }
+
+// A dialog with a title and a button that closes it.
+pub view Sheet(title: Str, children: view(), on.close) {
+  <Dialog aria-label={title} on.close={on.close()}>
+    <div class="leaf">
+      <header>
+        <h2>{title}</h2>
+        <button class="ghost icon" aria-label="Close" on.click={on.close()}>
+          <Icon name={icons.x}/>
+        </button>
+      </header>
+      children()
+    </div>
+  </Dialog>
+}

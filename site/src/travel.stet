@@ -1,0 +1,34 @@
+// Which beach the address names, how to get to another, and the prizes won on the way.
+import locale
+import router
+import storage
+import time
+import ./coast { coves }
+import ./collection { Collection, Prize }
+import ./places { Breadth, Place }
+
+live saved = storage.slot("sand-labyrinth.collection", Collection {})
+pub live collection = @saved.value
+
+pub live linked_place = Place.from_code(router.query("beach") else "")
+
+pub fn starting_place() -> Place { @linked_place else @collection.first_unsolved() else today() }
+
+pub fn today() -> Place {
+  :daily(locale.local_date(Clock.now()) else time.date(Clock.now()))
+}
+
+pub fn somewhere_wild(breadth: Breadth) -> Place { :wild(breadth, Random.below(1_000_000)) }
+
+pub fn go_to(place: Place) { router.push("?beach={place.code()}") }
+
+pub fn go_on_from(place: Place) {
+  go_to(match place {
+    :cove(index) if index + 1 < coves.size => :cove(index + 1)
+    :cove(_) => somewhere_wild(:large)
+    :daily(_) => somewhere_wild(:medium)
+    :wild(breadth, _) => somewhere_wild(breadth)
+  })
+}
+
+pub fn award(place: Place, prize: Prize) { @saved.change(it => it.award(place.code(), prize)) }

@@ -1,0 +1,63 @@
+import test_tabs { BrowserTab, css }
+import ./playing { description, gauge, open_beach, play, settle, title }
+
+with test_tabs
+
+fn tally(tab: BrowserTab) -> Text {
+  tab.click("Beaches")
+  text = tab.texts(css("dialog strong")).join("")
+  tab.click("Close")
+  text
+}
+
+test "a win is remembered, and the next visit starts at the first unsolved beach" {
+  tab = open_beach("/")
+  expect tally(tab) == "0 beaches solved, 0 pearls."
+  play(tab, "right up right")
+  expect title(tab) == "1. First Footprints"
+  tab.visit("/")
+  expect title(tab) == "2. Second Wave" and tally(tab) == "1 beach solved, 1 pearl."
+  tab.click("Beaches")
+  expect tab.texts(css("dialog button:has(.pearl)")) == ["1. First Footprints"]
+  expect tab.texts(css("dialog [aria-current=true]")) == ["2. Second Wave"]
+}
+
+test "a hint costs the pearl even after a restart, but a later visit can earn it" {
+  tab = open_beach("/")
+  play(tab, "h r right up right")
+  expect tally(tab) == "1 beach solved, 0 pearls."
+  tab.click("Next beach")
+  expect title(tab) == "2. Second Wave"
+  tab.back()
+  play(tab, "right up right")
+  expect tally(tab) == "1 beach solved, 1 pearl."
+}
+
+test "leaving in the middle of the winning wave keeps the prize" {
+  tab = open_beach("/")
+  for key in ["right", "up", "right"] { tab.press(key) }
+  tab.click("Beaches")
+  tab.click("11. Choppy Water")
+  settle(tab)
+  expect gauge(tab) == "Wave in 2 steps · carries 2 spots"
+  expect tally(tab) == "1 beach solved, 1 pearl."
+}
+
+test "the daily beach and a wild one have addresses that can be shared" {
+  tab = open_beach("/")
+  tab.click("Beaches")
+  tab.click("Today's beach")
+  expect tab.address() == "/?beach=2027-03-01"
+  tab.click("Beaches")
+  tab.click("A large wild beach")
+  first_sight = description(tab)
+  tab.reload()
+  expect title(tab) == "A large wild beach" and description(tab) == first_sight
+}
+
+test "keys don't move the raker behind a dialog" {
+  tab = open_beach("/")
+  tab.click("Beaches")
+  play(tab, "right escape")
+  expect tab.is_disabled("Undo")
+}
