@@ -1,4 +1,5 @@
 import site
+import widgets/tooltips { Tooltips }
 import ./board { Board }
 import ./dock { Dock }
 import ./game
@@ -19,5 +20,6 @@ view Page() {
     </header>
     <Board/>
     <Dock/>
+    <Tooltips/>
   </main>
 }

@@ -1,0 +1,49 @@
+// Listens to the game, and plays a sound for each step, wave and homecoming.
+import browser
+import storage
+import ./game
+import ./synth
+
+live setting = storage.slot("sand-labyrinth.sound", true)
+pub live is_on = @setting.value
+
+var context: AudioContext? = none
+
+// A shell counts once the picture has carried it in, which is late in the wave.
+live turn_shown = if game.frame.washed > 0.8 {
+  game.frame.turn
+} else {
+  max(game.frame.turn - 1, 0)
+}
+
+live shells_home = game.attempt.beaches[@turn_shown].shells.count(shell => shell.is_home())
+
+pub fn toggle() { @setting.set(not @is_on) }
+
+// A browser allows sound only after a click or a key press, so the context is made when it's
+// needed.
+fn play(sound: fn(AudioContext)) {
+  if not @is_on or not window.supports("AudioContext") { return }
+  audio = @context else AudioContext()
+  @context = audio
+  sound(audio)
+}
+
+task footsteps {
+  loop {
+    steps = game.attempt.steps
+    await until game.attempt.steps != steps
+    if game.attempt.steps < steps { continue }
+    play(synth.scrape)
+    if game.is_wave_due { play(synth.surf) }
+  }
+}
+
+task homecomings {
+  loop {
+    count = @shells_home
+    await until @shells_home != count
+    notes = if @shells_home == game.beach.shells.size { 5 } else { @shells_home }
+    if @shells_home > count { play(audio => synth.chime(audio, notes)) }
+  }
+}
