@@ -60,6 +60,11 @@ dialog { width: min(42rem, 100vw - 1.5rem); max-width: none; background: var(--p
 .leaf { display: grid; gap: 0.5rem; }
 .leaf header { display: flex; align-items: center; justify-content: space-between; }
 .leaf h2 { margin: 0; font: 600 1.6rem var(--font-heading); }
+.leaf dl.shortcuts { margin: 0; padding-top: 0.5rem; border-top: 1px solid #e0c391; }
+
+@media (hover: none) {
+  .leaf dl.shortcuts { display: none; }
+}
 
 @media (width < 46rem) {
   #sea { grid-template-columns: 1fr auto; padding: 0.75rem 0.75rem 3.4rem; }
@@ -67,4 +72,15 @@ dialog { width: min(42rem, 100vw - 1.5rem); max-width: none; background: var(--p
   #sea hgroup h2 { font-size: 1.15rem; }
   #sea .gauge { grid-area: 2 / 1 / 3 / 3; }
   .stage { margin: 1.5rem 0.25rem 0; }
+}
+
+/* A phone that's on its side has no height to spare, so the words go beside the labyrinth. */
+@media (height < 32rem) and (orientation: landscape) {
+  main { grid-template: auto minmax(12rem, 1fr) / minmax(0, 1fr) 21rem; }
+  #sea { grid-column: 1 / 3; grid-template-columns: 1fr auto auto; padding: 0.3rem 1rem 2rem; }
+  #sea h1 { display: none; }
+  #sea hgroup h2 { font-size: 1.1rem; }
+  #sea .gauge { grid-area: auto; }
+  .stage { margin: 0.9rem 0.25rem 0.25rem; }
+  main > footer { align-content: center; }
 }

@@ -99,3 +99,37 @@ test "a hint names the next step, and first takes back any that spoiled the walk
   play(tab, "up right h")
   expect status(tab).starts_with("Every shell is home!")
 }
+
+test "the help opens and closes without disturbing the game" {
+  tab = open_beach("/?beach=9")
+  play(tab, "left")
+  tab.click("How to play")
+  expect tab.is_visible("Get every shell into its matching dish before high tide.")
+  tab.press("escape")
+  expect tab.count(css("dialog")) == 0 and gauge(tab) == "Wave in 2 steps · carries 4 spots"
+}
+
+test "the largest beach fits a phone, whichever way it's held" {
+  (width, height) = each((360, 700), (780, 360))
+  tab = open_beach("/?beach=18")
+  tab.resize(width, height)
+  board = tab.bounding_box(css("#board"))
+  hint = tab.bounding_box("Hint")
+  expect not tab.overflows_horizontally(css("html"))
+  expect board.width / 7.0 >= 40.0 and hint.y + hint.height <= F64(height)
+}
+
+test "a finger's drag that's interrupted keeps the steps that it took" {
+  tab = open_beach("/?beach=9")
+  scale = tab.bounding_box(css("#board")).width / 5.0
+  tab.finger_down(css("#board"), 4.5 * scale, 2.5 * scale)
+  tab.finger_move(css("#board"), 2.5 * scale, 2.5 * scale)
+  tab.cancel_touch()
+  point_at_spot(tab, 1, 2)
+  expect description(tab).starts_with("The raker is at column 3, row 3.")
+}
+
+test "random use never breaks the page" {
+  set_time_limit(120s)
+  open_beach(each("/", "/?beach=11")).run_random_steps(40)
+}

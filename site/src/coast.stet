@@ -17,7 +17,7 @@ pub fn recipe(size: (Extent, Extent), dishes: [Shape], tide: Tide, rocks: Size =
 pub const coves: List<Cove> = [
   Cove {
     name: "First Footprints",
-    advice: "Every groove drains to you. Walk through the red bowl, and the wave will wash the scallop along your trail.",
+    advice: "Every groove drains to you. Tap a ring or use the arrow keys to walk to the bowl, and the wave will bring the scallop.",
     recipe: recipe((4, 3), [:bowl], Tide { stride: 3, waves: 1, reach: 4 }),
     seed: 102,
   },

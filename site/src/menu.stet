@@ -1,13 +1,16 @@
 // The buttons in the header, and the dialogs that they open.
 import icons { Icon }
 import ./chart { Chart }
+import ./help { Help }
 import ./sound
 
+type Panel = chart | help
+
 pub view Menu() {
-  var is_choosing = false
+  var open: Panel? = none
 
   <div class="tools">
-    <button on.click={@is_choosing = true}><Icon name={icons.map}/><span>"Beaches"</span></button>
+    <button on.click={@open = :chart}><Icon name={icons.map}/><span>"Beaches"</span></button>
     <button
       aria-label="Sound"
       data-tip="Sound"
@@ -16,6 +19,10 @@ pub view Menu() {
     >
       <Icon name={if sound.is_on { icons.volume_2 } else { icons.volume_x }}/>
     </button>
+    <button aria-label="How to play" data-tip="How to play" on.click={@open = :help}>
+      <Icon name={icons.circle_question_mark}/>
+    </button>
   </div>
-  if @is_choosing { <Chart on.close={@is_choosing = false}/> }
+  if @open == :chart { <Chart on.close={@open = none}/> }
+  if @open == :help { <Help on.close={@open = none}/> }
 }
