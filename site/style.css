@@ -60,7 +60,7 @@ dialog { width: min(42rem, 100vw - 1.5rem); max-width: none; background: var(--p
 .leaf { display: grid; gap: 0.5rem; }
 .leaf header { display: flex; align-items: center; justify-content: space-between; }
 .leaf h2 { margin: 0; font: 600 1.6rem var(--font-heading); }
-.leaf dl.shortcuts { margin: 0; padding-top: 0.5rem; border-top: 1px solid #e0c391; }
+.leaf dl.shortcuts { margin: 0; padding-top: 0.5rem; border-top: 1px solid #e0c391; display: block; columns: 2; column-gap: 2.5rem; }
 
 @media (hover: none) {
   .leaf dl.shortcuts { display: none; }
@@ -82,5 +82,5 @@ dialog { width: min(42rem, 100vw - 1.5rem); max-width: none; background: var(--p
   #sea hgroup h2 { font-size: 1.1rem; }
   #sea .gauge { grid-area: auto; }
   .stage { margin: 0.9rem 0.25rem 0.25rem; }
-  main > footer { align-content: center; }
+  main > footer { align-self: center; margin-right: 0.75rem; border-radius: var(--radius); background: #faedcd; }
 }

@@ -149,7 +149,7 @@ pub const coves: List<Cove> = [
   },
   Cove {
     name: "Spring Tide",
-    advice: "This is the widest beach of all. Take your time: the sea waits for your steps.",
+    advice: "This is the largest beach of all. Take your time: the sea waits for your steps.",
     recipe: recipe(
       (7, 6),
       [:bowl, :saucer, :bowl, :saucer],

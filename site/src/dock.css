@@ -6,10 +6,15 @@ strong { font: 700 1.45rem/1.1 var(--font-heading); color: #0a5470; }
 
 .buttons { display: flex; flex-wrap: wrap; justify-content: center; gap: 0.5rem; }
 button { min-height: 2.75rem; padding-inline: 1rem; border-radius: 2rem; font-size: 0.95rem; touch-action: manipulation; }
+
+/* Hint gives way to Next beach, which mustn't push the others aside. */
+button:last-child { min-width: 8.4rem; }
+
 button:not(.primary) { border: 1px solid #d3b47f; background: var(--paper); color: var(--ink); }
 button:not(.primary, :disabled):hover { border-color: var(--ink); }
 
 @media (width < 46rem) {
   p { min-height: 4.2rem; font-size: 0.95rem; }
+  strong { display: block; }
   button { padding-inline: 0.75rem; }
 }

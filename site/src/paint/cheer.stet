@@ -2,7 +2,7 @@
 import browser
 import math { tau }
 import ../grid { Ground }
-import ./plane { Point, polar }
+import ./plane { Point, Viewport, polar }
 import ./strokes { Pen, disc, fill_shape, oval, placed, shadow, stroke_shape }
 
 const crab_red = "#e2683c"
@@ -19,15 +19,29 @@ pub fn paint_sparkles(pen: Pen, around: Point, seconds: F64) {
 }
 
 // They scuttle in from either side as `joy` goes from 0 to 1.
-pub fn paint_crabs(pen: Pen, ground: Ground, joy: F64, seconds: F64) {
-  for i in 0..6 {
+pub fn paint_crabs(pen: Pen, viewport: Viewport, ground: Ground, joy: F64, seconds: F64) {
+  for i, mark in dance_floor(viewport, ground) {
     beat = seconds * 5.0 + F64(i)
-    out = 0.6 + 0.45 * F64(i % 3 % 2) + 3.0 * (1.0 - joy) + 0.12 * (beat / 2.0).sin()
-    x = if i < 3 { -out } else { F64(ground.columns) + out }
-    at = Point(x, F64(ground.rows) * (0.24 + 0.28 * F64(i % 3)))
+    entrance = if mark.x < F64(ground.columns) / 2.0 { -3.0 } else { 3.0 }
+    at = mark + Point(entrance * (1.0 - joy) + 0.12 * (beat / 2.0).sin(), 0.0)
     oval(pen, at + Point(0.02, 0.15), 0.26 * joy, 0.06 * joy, shadow)
     placed(pen, at, 0.17 * joy, 0.12 * beat.sin(), () => paint_crab(pen, beat))
   }
+}
+
+// The crabs stand beside the labyrinth if there's room, and otherwise below it.
+fn dance_floor(viewport: Viewport, ground: Ground) -> List<Point> {
+  (width, height) = (F64(ground.columns), F64(ground.rows))
+  if viewport.left > -1.0 {
+    return [0.2, 0.5, 0.8].map(share => Point(width * share, height + 0.1))
+  }
+
+  var marks = List<Point>()
+  for (out, share) in [(0.6, 0.24), (1.05, 0.52), (0.6, 0.8)] {
+    marks.extend([Point(-out, height * share), Point(width + out, height * share)])
+  }
+
+  marks
 }
 
 fn paint_crab(pen: Pen, beat: F64) {

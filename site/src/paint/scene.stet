@@ -30,5 +30,7 @@ pub fn paint_scene(pen: Pen, viewport: Viewport, turn: Turn, guides: Guides?, se
   }
 
   for (kind, route) in routes { paint_landing(pen, kind, route[route.size - 1]) }
-  if turn.joy() > 0.0 { paint_crabs(pen, labyrinth.ground, turn.joy(), seconds) }
+  if turn.joy() > 0.0 {
+    paint_crabs(pen, viewport, labyrinth.ground, turn.joy(), seconds)
+  }
 }
