@@ -133,3 +133,16 @@ test "random use never breaks the page" {
   set_time_limit(120s)
   open_beach(each("/", "/?beach=11")).run_random_steps(40)
 }
+
+test "someone who prefers less motion gets the ending at once" {
+  tab = open_beach("/")
+  tab.set_reduced_motion(true)
+  tab.set_frame_rate(5)
+  wait(1s)
+  for key in ["right", "up", "right"] {
+    tab.press(key)
+    wait(600ms)
+  }
+
+  expect status(tab) == "Every shell is home! You took no hints, so the pearl is yours."
+}

@@ -1,5 +1,5 @@
 import test_tabs { BrowserTab, css }
-import ./playing { description, gauge, open_beach, play, settle, title }
+import ./playing { description, gauge, open_beach, play, settle, status, title, winning_keys }
 
 with test_tabs
 
@@ -60,4 +60,19 @@ test "keys don't move the raker behind a dialog" {
   tab.click("Beaches")
   play(tab, "right escape")
   expect tab.is_disabled("Undo")
+}
+
+test "a double click on Next beach neither skips a beach nor takes a hint" {
+  tab = open_beach("/")
+  play(tab, "right up right")
+  tab.double_click("Next beach")
+  expect title(tab) == "2. Second Wave" and status(tab).starts_with("A wave carries a shell")
+}
+
+test "wins in two tabs are both kept" {
+  first = open_beach("/?beach=1")
+  second = open_beach("/?beach=9")
+  play(first, "right up right")
+  play(second, winning_keys)
+  expect tally(first) == "2 beaches solved, 2 pearls."
 }
