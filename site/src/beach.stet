@@ -1,5 +1,5 @@
 // A game in progress: the raker steps, the waves come, and in the end the tide is high.
-import ./grid { Spot, spot_count }
+import ./grid { Spot, distance, spot_count }
 import ./labyrinth { Labyrinth }
 import ./shells { Shell }
 
@@ -42,7 +42,10 @@ pub fn Beach.can_step(self, to: Spot) -> Bool { @outcome() == :playing and @laby
 // The beach after one step, and after the wave if that step brings one. It's none if the step
 // isn't allowed.
 pub fn Beach.after(self, to: Spot) -> Beach? {
-  claim (result is not none) == (@outcome() == :playing and @labyrinth.can_step(to))
+  claim (result is not none)
+    == (@outcome() == :playing
+      and @labyrinth.ground.is_sand(to)
+      and distance(@labyrinth.raker, to) == 1)
   claim if result is some(next) {
     next.steps == @steps + 1 and next.tide == @tide and next.shells.size == @shells.size
   }

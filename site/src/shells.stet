@@ -42,6 +42,9 @@ pub fn Shell.route(self, labyrinth: Labyrinth, reach: Size) -> List<Spot> {
 }
 
 pub fn Shell.carried(self, labyrinth: Labyrinth, reach: Size) -> Shell {
+  claim @route(labyrinth, reach).last() == result.spot
+  claim result.kind == @kind and result.dish == @dish
+
   route = @route(labyrinth, reach)
   Shell { ..self, spot: route[route.size - 1] }
 }
