@@ -40,8 +40,7 @@ pub view Dock() {
           "Next beach"<Icon name={icons.arrow_right}/>
         </button>
       } else {
-        // The second half of a double click on Next beach lands here, and mustn't cost a pearl.
-        <button on.click={if event.click_count < 2 { game.show_hint() }}>
+        <button on.click={game.show_hint()}>
           <Icon name={icons.lightbulb}/>"Hint"
         </button>
       }
