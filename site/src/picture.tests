@@ -2,6 +2,7 @@ import test_tabs
 import ./beach { Beach, Tide }
 import ./grid { Spot }
 import ./looking { colors_at, expect_picture, scallop_pins }
+import ./paint/grooves { meander }
 import ./paint/plane { Point, center }
 import ./places { Place }
 import ./playing { open_beach, play, point_at_spot, settle }
@@ -62,4 +63,18 @@ test "a gold ring marks the hinted spot" {
   play(tab, "h")
   rims = [at(3, 2), at(4, 1)].map(spot => center(spot) - Point(0.31, 0.31))
   expect colors_at(tab, 5, rims).map(it => (it.r, it.g, it.b) == (240, 168, 24)) == [true, false]
+}
+
+test "the arrows in the grooves point downstream" {
+  tab = open_beach("/?beach=9")
+
+  // With less motion, each arrow rests halfway along its groove.
+  tab.set_reduced_motion(true)
+  settle(tab)
+  for (from, to) in [(at(0, 0), at(1, 0)), (at(3, 0), at(2, 0)), (at(0, 2), at(0, 1))] {
+    middle = meander(center(from).toward(center(to), 0.5)) + Point(0.007, 0.012)
+    ahead = (center(to) - center(from)) * 0.03
+    expect colors_at(tab, 5, [middle + ahead, middle - ahead]).map(it => it.a > 128)
+      == [true, false]
+  }
 }
