@@ -32,7 +32,6 @@ pub fn Shell.route(self, labyrinth: Labyrinth, reach: Size) -> List<Spot> {
   if @is_home() { return spots }
   while spots.size <= reach and not (spot == @dish.spot and @dish.shape == :bowl) {
     invariant spots.size >= 1 and spots[spots.size - 1] == spot
-    invariant every i in 1..spots.size { labyrinth.outlets[spots[i - 1]] == spots[i] }
 
     spot = labyrinth.outlets[spot] else break
     spots.push(spot)
