@@ -23,3 +23,17 @@ pub fn try_sketch(rows: [Str]) -> Labyrinth? {
 }
 
 pub fn sketch(rows: [Str]) -> Labyrinth { try_sketch(rows) else panic("not a labyrinth") }
+
+// The rows that `sketch` would make this labyrinth from.
+pub fn rows_of(labyrinth: Labyrinth) -> List<Text> {
+  List.filled_by(labyrinth.ground.rows, row => {
+    List.filled_by(labyrinth.ground.columns, column => mark_at(labyrinth, at(column, row))).join("")
+  })
+}
+
+fn mark_at(labyrinth: Labyrinth, spot: Spot) -> Text {
+  if spot == labyrinth.raker { return "@" }
+  next = labyrinth.outlets[spot] else return "#"
+  index = Direction.all.find_where(it => neighbor(spot, it) == next) else panic("not a neighbor")
+  "{Char(arrows[index])}"
+}
