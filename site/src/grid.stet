@@ -19,6 +19,7 @@ pub fn column_of(spot: Spot) -> Int { spot % side }
 pub fn row_of(spot: Spot) -> Int { spot / side }
 
 pub fn spot_at(column: Int, row: Int) -> Spot? {
+  claim (result is not none) == (0 <= column < side and 0 <= row < side)
   claim if result is some(spot) { column_of(spot) == column and row_of(spot) == row }
 
   if 0 <= column < side and 0 <= row < side { row * side + column } else { none }
@@ -26,11 +27,20 @@ pub fn spot_at(column: Int, row: Int) -> Spot? {
 
 // The fewest steps from one spot to another, if no rock is in the way.
 pub fn distance(a: Spot, b: Spot) -> Int {
+  // One step is never diagonal, and never goes from the end of a row to the start of the next.
+  claim (result == 1) == ((a - b).abs() == side or ((a - b).abs() == 1 and max(a, b) % side != 0))
+
   (column_of(a) - column_of(b)).abs() + (row_of(a) - row_of(b)).abs()
 }
 
 pub fn neighbor(spot: Spot, direction: Direction) -> Spot? {
   claim if result is some(other) { distance(spot, other) == 1 }
+  claim result == match direction {
+    :up => spot_at(column_of(spot), row_of(spot) - 1)
+    :down => spot_at(column_of(spot), row_of(spot) + 1)
+    :left => spot_at(column_of(spot) - 1, row_of(spot))
+    :right => spot_at(column_of(spot) + 1, row_of(spot))
+  }
 
   spot_at(column_of(spot) + direction.across, row_of(spot) + direction.along)
 }
@@ -39,10 +49,15 @@ pub fn neighbor(spot: Spot, direction: Direction) -> Spot? {
 pub data Ground { columns: Extent, rows: Extent, rocks: List<Spot> = [] }
 
 pub fn Ground.is_sand(self, spot: Spot) -> Bool {
+  claim result
+    == (spot % side < @columns and spot < @rows * side and every rock in @rocks { rock != spot })
+
   column_of(spot) < @columns and row_of(spot) < @rows and not @rocks.has(spot)
 }
 
 pub fn Ground.sand(self) -> List<Spot> {
+  claim every spot in 0..spot_count { result.has(spot) == @is_sand(spot) }
+
   var spots = List<Spot>()
   for spot in 0..spot_count {
     if @is_sand(spot) { spots.push(spot) }
@@ -52,5 +67,9 @@ pub fn Ground.sand(self) -> List<Spot> {
 }
 
 pub fn Ground.sand_around(self, spot: Spot) -> List<Spot> {
+  claim every other in 0..spot_count {
+    result.has(other) == (@is_sand(other) and distance(spot, other) == 1)
+  }
+
   Direction.all.filter_map(direction => neighbor(spot, direction)).filter(other => @is_sand(other))
 }
