@@ -19,8 +19,12 @@ pub type Beach {
   pub readonly steps: Int,
 }
   claim 0 <= @steps <= @tide.stride * @tide.waves
+  // No shell or dish is ever on a rock, or off the beach.
+  claim every shell in @shells { shell.is_on_sand(@labyrinth.ground) }
 
 pub fn Beach.new(labyrinth: Labyrinth, shells: [Shell], tide: Tide) -> Beach {
+  proved require every shell in shells { shell.is_on_sand(labyrinth.ground) }
+
   Beach { labyrinth, shells, tide, steps: 0 }
 }
 
@@ -49,6 +53,8 @@ pub fn Beach.after(self, to: Spot) -> Beach? {
   claim if result is some(next) {
     next.steps == @steps + 1 and next.tide == @tide and next.shells.size == @shells.size
   }
+
+  claim if result is some(next) { identical(next.labyrinth.ground, @labyrinth.ground) }
 
   claim if result is some(next) {
     next.labyrinth.raker == to and every spot in 0..spot_count {

@@ -32,6 +32,10 @@ pub type Labyrinth {
 
 // Returns none unless the grooves keep the rules above.
 pub fn Labyrinth.of(ground: Ground, raker: Spot, outlets: Outlets) -> Labyrinth? {
+  claim if result is some(made) {
+    identical(made.ground, ground) and made.raker == raker and made.outlets == outlets
+  }
+
   heights = List.filled_by(spot_count, spot => grooves_below(outlets, spot))
   if not ground.is_sand(raker) { return none }
   for spot in 0..spot_count {
@@ -75,8 +79,14 @@ pub fn Labyrinth.step(edit self, to: Spot) {
 
 // The spots that water passes on its way from `source` to the raker, including both.
 pub fn Labyrinth.stream(self, source: Spot) -> List<Spot> {
+  claim result.first() == source
+  claim every i in 1..result.size { @outlets[result[i - 1]] == result[i] }
+  claim if @ground.is_sand(source) { result.last() == @raker }
+
   var spots: List<Spot> = [source], spot = source
   while @outlets[spot] is some(next) {
+    invariant spots.last() == spot
+
     spots.push(next)
     spot = next
   }

@@ -17,6 +17,10 @@ pub data Recipe { columns: Extent, rows: Extent, rocks: Size, dishes: List<Shape
 // The waves of the recorded walk take whatever starts at `from`, and one of them leaves it at `to`.
 data Journey { from: Spot, to: Spot }
 
+spec fn are_on_sand(trips: [Journey], ground: Ground) -> Bool {
+  every trip in trips { ground.is_sand(trip.from) and ground.is_sand(trip.to) }
+}
+
 // The same recipe and seed always give the same puzzle.
 pub fn make(recipe: Recipe, seed: Int) -> Puzzle {
   var rng = random.new(seed)
@@ -76,6 +80,8 @@ fn stroll(labyrinth: Labyrinth, steps: Int, edit rng: Rng) -> List<Spot> {
 
 // This leaves out any journey that the grooves would make without the raker's help.
 fn journeys(start: Labyrinth, walk: [Spot], tide: Tide) -> List<Journey> {
+  claim are_on_sand(result, start.ground)
+
   var labyrinth = copy start, found = List<Journey>()
   var adrift = start.ground.sand().map(spot => Journey { from: spot, to: spot })
   for stretch in walk.chunks(tide.stride) {
@@ -94,6 +100,12 @@ fn journeys(start: Labyrinth, walk: [Spot], tide: Tide) -> List<Journey> {
 
 // Takes the first journeys that give the raker, each shell and each dish a spot to itself.
 fn lay_out(options: [Journey], dishes: [Shape], raker: Spot) -> List<Shell>? {
+  claim if result is some(laid) {
+    every shell in laid {
+      options.has(Journey { from: shell.spot, to: shell.dish.spot })
+    }
+  }
+
   var shells = List<Shell>(), taken: List<Spot> = [raker]
   for i, shape in dishes {
     journey = try options.first_where(it => not taken.has(it.from) and not taken.has(it.to))

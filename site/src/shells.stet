@@ -1,5 +1,5 @@
 // Shells, their dishes, and the way that a wave carries them.
-import ./grid { Spot }
+import ./grid { Ground, Spot }
 import ./labyrinth { Labyrinth }
 
 pub type Kind = scallop | mussel | snail | auger
@@ -12,6 +12,10 @@ pub data Dish { spot: Spot, shape: Shape = :bowl }
 pub data Shell { key kind: Kind, spot: Spot, dish: Dish }
 
 pub fn Shell.is_home(self) -> Bool { @spot == @dish.spot }
+
+pub spec fn Shell.is_on_sand(self, ground: Ground) -> Bool {
+  ground.is_sand(@spot) and ground.is_sand(@dish.spot)
+}
 
 // The spots that a wave of this reach takes the shell through, starting with the one it's on.
 pub fn Shell.route(self, labyrinth: Labyrinth, reach: Size) -> List<Spot> {
@@ -43,6 +47,7 @@ pub fn Shell.route(self, labyrinth: Labyrinth, reach: Size) -> List<Spot> {
 pub fn Shell.carried(self, labyrinth: Labyrinth, reach: Size) -> Shell {
   claim @route(labyrinth, reach).last() == result.spot
   claim result.kind == @kind and result.dish == @dish
+  claim if labyrinth.ground.is_sand(@spot) { labyrinth.ground.is_sand(result.spot) }
 
   route = @route(labyrinth, reach)
   Shell { ..self, spot: route[route.size - 1] }
