@@ -95,8 +95,30 @@ pub fn Beach.after(self, to: Spot) -> Beach? {
   Beach { labyrinth, shells, tide: @tide, steps }
 }
 
+// The beach at the end of a walk. It's none if any of the steps isn't allowed.
+pub spec fn Beach.after_all(self, walk: [Spot]) -> Beach? {
+  if walk.is_empty() { return self }
+  (try @after(walk[0])).after_all(walk[1..])
+}
+
 // Whether every step of the walk is allowed, and its last one leaves every shell in its dish.
 pub fn Beach.is_won_by(self, walk: [Spot]) -> Bool {
+  claim result
+    == (@after_all(walk) is some(end)
+      and every shell in end.shells { shell.spot == shell.dish.spot })
+
+  // A player is never promised a walk that jumps, leaves the sand or outlasts the tide.
+  claim if result { @steps + walk.size <= @tide.stride * @tide.waves }
+  claim if result {
+    every i in 0..walk.size {
+      @labyrinth.ground.is_sand(walk[i])
+        and distance(if i == 0 { @labyrinth.raker } else { walk[i - 1] }, walk[i]) == 1
+    }
+  }
+
+  // Only a wave can win the game.
+  claim if result and not walk.is_empty() { (@steps + walk.size) % @tide.stride == 0 }
+
   to = walk.first() else return @outcome() == :won
   next = @after(to) else return false
   next.is_won_by(walk[1..])
