@@ -1,3 +1,7 @@
+import random
+import ./book { Book }
+import ./coast { coves }
+import ./places { Place }
 import ./shells { Dish, Shape }
 import ./sketches { at, sketch }
 
@@ -55,4 +59,26 @@ test "a winning walk is neither cut short, too long, nor a jump" {
   expect not start.is_won_by([at(1, 1)])
   expect not start.is_won_by(there_and_back + [at(1, 1)])
   expect not start.is_won_by([at(2, 1), at(1, 1)])
+}
+
+// Each walk follows the recorded one for a while and then strays, so that some win and some just
+// miss.
+test "every named beach plays as the book says" (seed: Int) {
+  var rng = random.new(seed)
+  for index in 0..coves.size {
+    puzzle = Place.cove(index).puzzle()
+    faithful = rng.below(puzzle.walk.size + 1)
+    var beach = copy puzzle.start, book = Book.of(puzzle.start), walk = List<Spot>()
+    while not book.is_over() {
+      expect beach.outcome() == :playing and not puzzle.start.is_won_by(walk)
+      to = if walk.size < faithful { puzzle.walk[walk.size] } else { rng.below(spot_count) }
+      expect book.step(to) == (beach.after(to) is not none)
+      beach = beach.after(to) else continue
+      walk.push(to)
+      expect Book.of(beach) == book
+    }
+
+    expect beach.outcome() == if book.is_won() { :won } else { :flooded }
+    expect puzzle.start.is_won_by(walk) == book.is_won()
+  }
 }

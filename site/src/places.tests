@@ -1,4 +1,5 @@
 import ./beach { Beach, Few }
+import ./book { is_solved_by_the_book }
 import ./coast
 import ./solver
 
@@ -7,7 +8,7 @@ expect coves.size == coast.stretches.size * coast.coves_per_stretch
 test "every named beach is won by its walk, and can't be won with a wave to spare" {
   puzzle = Place.cove(each(0..coves.size)).puzzle()
   start = puzzle.start
-  expect start.is_won_by(puzzle.walk)
+  expect start.is_won_by(puzzle.walk) and is_solved_by_the_book(puzzle)
   waves = Few.of(start.tide.waves - 1) else return
   hurried = Beach(start.labyrinth, start.shells, Tide { ..start.tide, waves })
   expect solver.solve(hurried, 1_000_000) == :hopeless
@@ -16,6 +17,13 @@ test "every named beach is won by its walk, and can't be won with a wave to spar
 test "any seed makes a wild beach, which its code leads back to" (breadth: Breadth, seed: Size) {
   place = Place.wild(breadth, seed)
   expect place.puzzle().start.shells.size == Int(breadth) + 2
+  expect is_solved_by_the_book(place.puzzle())
+  expect Place.from_code(place.code()) == place
+}
+
+test "any day has a beach, which its code leads back to" (day: Date) {
+  place = Place.daily(day)
+  expect is_solved_by_the_book(place.puzzle())
   expect Place.from_code(place.code()) == place
 }
 
