@@ -14,8 +14,18 @@ pub type Attempt {
   claim identical(@beaches[0], @puzzle.start)
   // No amount of undoing and redoing gains a step on the tide.
   claim every n in 0..@beaches.size { @beaches[n].steps == n }
+  // Each beach is what one allowed step makes of the one before it.
+  claim every n in 1..@beaches.size {
+    @beaches[n - 1].after(@beaches[n].labyrinth.raker) == @beaches[n]
+  }
+  // The player is always on the ground and under the tide that they were given.
+  claim every beach in @beaches {
+    beach.labyrinth.ground == @puzzle.start.labyrinth.ground and beach.tide == @puzzle.start.tide
+  }
 
 pub fn Attempt.new(puzzle: Puzzle) -> Attempt {
+  claim identical(result.puzzle, puzzle) and result.beaches.size == 1
+
   Attempt { puzzle, beaches: [puzzle.start], steps: 0 }
 }
 
@@ -27,6 +37,10 @@ pub fn Attempt.step(edit self, to: Spot) -> Bool {
   claim result == before.can_step(to)
   claim if result { before.after(to) == @beaches[@steps] } else { identical(self, old self) }
   claim every n in 0..=old @steps { identical(@beaches[n], (old @beaches)[n]) }
+  claim identical(@puzzle, old @puzzle)
+
+  // A new step leaves nothing to redo.
+  claim if result { @steps == old @steps + 1 and @beaches.size == @steps + 1 }
 
   next = @beach().after(to) else return false
   @beaches.truncate(@steps + 1)
@@ -37,8 +51,10 @@ pub fn Attempt.step(edit self, to: Spot) -> Bool {
 
 // Goes back or forward to the beach after this many steps, or as near to it as there is.
 pub fn Attempt.wind_to(edit self, steps: Int) {
-  claim identical(@beaches, old @beaches)
+  claim identical(@beaches, old @beaches) and identical(@puzzle, old @puzzle)
   claim if 0 <= steps < @beaches.size { @steps == steps }
+  claim if steps < 0 { @steps == 0 }
+  claim if steps >= @beaches.size { @steps == @beaches.size - 1 }
 
   @steps = steps.clamp(0, @beaches.size - 1)
 }

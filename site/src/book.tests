@@ -1,5 +1,5 @@
-// The game as SPEC.md and README.md tell it, with none of the game's own rules. Keep it that way, or
-// one slip would change both.
+// The game as SPEC.md and README.md tell it, with none of the game's own rules. Keep it that way,
+// or one slip would change both.
 import ./beach { Beach, Tide }
 import ./grid { Spot }
 import ./puzzle { Puzzle }

@@ -7,6 +7,9 @@ pub type Puzzle { pub readonly start: Beach, pub readonly walk: List<Spot> }
   claim @start.is_won_by(@walk)
 
 pub fn Puzzle.of(start: Beach, walk: [Spot]) -> Puzzle? {
+  claim (result is not none) == (start.steps == 0 and not walk.is_empty() and start.is_won_by(walk))
+  claim if result is some(puzzle) { identical(puzzle.start, start) and puzzle.walk == walk }
+
   is_fresh = start.steps == 0 and start.outcome() == :playing
   if is_fresh and start.is_won_by(walk) { Puzzle { start, walk } } else { none }
 }
