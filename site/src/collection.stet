@@ -15,6 +15,11 @@ pub fn Collection.award(edit self, code: Str, prize: Prize) {
   claim (@prizes.get(code) == :pearl) == (prize == :pearl or (old @prizes).get(code) == :pearl)
   claim @prizes.has(code)
 
+  // No other beach gains, loses or changes its prize.
+  claim every other: Text {
+    other == code or @prizes.get(other) == (old @prizes).get(other)
+  }
+
   // Playing again never costs a prize.
   claim every other, had in old @prizes {
     @prizes.get(other) == had or @prizes.get(other) == :pearl
@@ -26,6 +31,13 @@ pub fn Collection.award(edit self, code: Str, prize: Prize) {
 pub fn Collection.prize_at(self, place: Place) -> Prize? { @prizes.get(place.code()) }
 
 pub fn Collection.first_unsolved(self) -> Place? {
+  claim match result {
+    some(:cove(index)) => @prize_at(:cove(index)) is none
+      and every earlier in 0..index { @prize_at(:cove(earlier)) is not none }
+    some(_) => false
+    none => every index in 0..coves.size { @prize_at(:cove(index)) is not none }
+  }
+
   for index in 0..coves.size {
     if @prize_at(:cove(index)) is none { return :cove(index) }
   }

@@ -7,7 +7,9 @@ import ./puzzle { Puzzle }
 
 pub type Breadth = small | medium | large
 
-pub type Place = cove(index: Size) | daily(day: Date) | wild(breadth: Breadth, seed: Size)
+pub type CoveIndex = Int where 0 <= it < coves.size
+
+pub type Place = cove(index: CoveIndex) | daily(day: Date) | wild(breadth: Breadth, seed: Size)
 
 fn wild_recipe(breadth: Breadth) -> Recipe {
   tide = Tide { stride: 3, waves: 3, reach: 4 }
@@ -57,3 +59,6 @@ pub fn Place.from_code(code: Str) -> Place? {
   (name, some(digits)) = code.cut('-') else return none
   :wild(try Breadth.from_name(name), try Size.of(try digits.to_int()))
 }
+
+// So a link opens the beach that it was made on, and no two beaches share a prize.
+pub proof fn a_code_leads_back(place: Place) { claim Place.from_code(place.code()) == place }

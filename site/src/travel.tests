@@ -10,6 +10,13 @@ fn tally(tab: BrowserTab) -> Text {
   text
 }
 
+fn open_with_prizes(prizes: Str) -> BrowserTab {
+  tab = open_beach("/")
+  tab.store(:local, "sand-labyrinth.collection", "\{\"prizes\":\{{prizes}\}\}")
+  tab.visit("/")
+  tab
+}
+
 test "a win is remembered, and the next visit starts at the first unsolved beach" {
   tab = open_beach("/")
   expect tally(tab) == "0 beaches solved, 0 pearls."
@@ -75,4 +82,24 @@ test "wins in two tabs are both kept" {
   play(first, "right up right")
   play(second, winning_keys)
   expect tally(first) == "2 beaches solved, 2 pearls."
+}
+
+test "prizes that were saved earlier are shown on their own beaches" {
+  tab = open_with_prizes(`"1":"tick","3":"pearl","2027-03-01":"pearl","small-5":"tick","18":"tick"`)
+  expect title(tab) == "2. Second Wave" and tally(tab) == "5 beaches solved, 2 pearls."
+  tab.click("Beaches")
+  expect tab.texts(css("dialog button:has(.pearl)")) == ["3. Odd Couple", "Today's beach"]
+  expect tab.texts(css("dialog button:has([aria-label=solved])"))
+    == ["1. First Footprints", "18. Spring Tide"]
+}
+
+test "once every named beach is solved, a visit starts at today's" {
+  tab = open_with_prizes(List.filled_by(18, i => "\"{i + 1}\":\"tick\"").join(","))
+  expect title(tab) == "The beach of 2027-03-01"
+}
+
+test "high tide earns no prize" {
+  tab = open_beach("/")
+  play(tab, "up down up")
+  expect gauge(tab) == "The tide is in" and tally(tab) == "0 beaches solved, 0 pearls."
 }
