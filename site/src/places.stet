@@ -28,6 +28,21 @@ pub fn Place.puzzle(self) -> Puzzle {
   }
 }
 
+// Where Next beach leads. `seed` picks the beach if that's a wild one.
+pub fn Place.next(self, seed: Size) -> Place {
+  // No named beach is skipped, and nothing but the one before leads to it.
+  claim every index: CoveIndex {
+    (result == :cove(index)) == (self is :cove(previous) and previous == index - 1)
+  }
+
+  match self {
+    :cove(index) if index + 1 < coves.size => :cove(index + 1)
+    :cove(_) => :wild(:large, seed)
+    :daily(_) => :wild(:medium, seed)
+    :wild(breadth, _) => :wild(breadth, seed)
+  }
+}
+
 pub fn Place.title(self) -> Text {
   match self {
     :cove(index) => "{index + 1}. {coves[index].name}"

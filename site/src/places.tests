@@ -37,3 +37,14 @@ expect Place.from_code("18") == Place.cove(17)
 
 expect Place.from_code(each("", "0", "19", "-1", "small", "small--1", "huge-1", "2027-02-30"))
   is none
+
+fn code_after(code: Str) -> Text? { (try Place.from_code(code)).next(77).code() }
+
+test code_after {
+  "1"          => "2"
+  "17"         => "18"
+  "18"         => "large-77"
+  "2027-03-01" => "medium-77"
+  "small-5"    => "small-77"
+  "large-5"    => "large-77"
+}

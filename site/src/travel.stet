@@ -18,17 +18,12 @@ pub fn today() -> Place {
   :daily(locale.local_date(Clock.now()) else time.date(Clock.now()))
 }
 
-pub fn somewhere_wild(breadth: Breadth) -> Place { :wild(breadth, Random.below(1_000_000)) }
+fn new_seed() -> Size { Random.below(1_000_000) }
+
+pub fn somewhere_wild(breadth: Breadth) -> Place { :wild(breadth, new_seed()) }
 
 pub fn go_to(place: Place) { router.push("?beach={place.code()}") }
 
-pub fn go_on_from(place: Place) {
-  go_to(match place {
-    :cove(index) if index + 1 < coves.size => :cove(index + 1)
-    :cove(_) => somewhere_wild(:large)
-    :daily(_) => somewhere_wild(:medium)
-    :wild(breadth, _) => somewhere_wild(breadth)
-  })
-}
+pub fn go_on_from(place: Place) { go_to(place.next(new_seed())) }
 
 pub fn award(place: Place, prize: Prize) { @saved.change(it => it.award(place.code(), prize)) }

@@ -1,4 +1,4 @@
-import test_tabs { BrowserTab, css }
+import test_tabs { BrowserTab, css, open_blank_tab }
 import ./playing { description, gauge, open_beach, play, settle, status, title, winning_keys }
 
 with test_tabs
@@ -15,6 +15,19 @@ fn open_with_prizes(prizes: Str) -> BrowserTab {
   tab.store(:local, "sand-labyrinth.collection", "\{\"prizes\":\{{prizes}\}\}")
   tab.visit("/")
   tab
+}
+
+// Wins by doing just what the hints say.
+fn follow_hints(tab: BrowserTab, steps: Int) {
+  for _ in 0..steps {
+    tab.press("h")
+    advice =
+      status(tab).strip_prefix("There's a way home from here. Step ") else panic("no way home")
+    tab.press(advice.replace(".", ""))
+  }
+
+  settle(tab)
+  expect status(tab) == "Every shell is home!"
 }
 
 test "a win is remembered, and the next visit starts at the first unsolved beach" {
@@ -102,4 +115,45 @@ test "high tide earns no prize" {
   tab = open_beach("/")
   play(tab, "up down up")
   expect gauge(tab) == "The tide is in" and tally(tab) == "0 beaches solved, 0 pearls."
+}
+
+test "Next beach leads through the last named beach, and on to a wild one" {
+  set_time_limit(120s)
+  tab = open_beach("/?beach=17")
+  follow_hints(tab, 12)
+  tab.click("Next beach")
+  expect title(tab) == "18. Spring Tide"
+  follow_hints(tab, 15)
+  tab.click("Next beach")
+  expect title(tab) == "A large wild beach"
+}
+
+test "each wild beach is a new one, from the chart or by Next beach" {
+  set_time_limit(120s)
+  tab = open_beach("/")
+  var addresses = Set<Text>()
+  for _ in 0..2 {
+    tab.click("Beaches")
+    tab.click("A small wild beach")
+    _ = addresses.add(tab.address())
+    follow_hints(tab, 6)
+    tab.click("Next beach")
+    _ = addresses.add(tab.address())
+  }
+
+  expect addresses.size == 4 and title(tab) == "A small wild beach"
+}
+
+// A test's clock starts at 09:00 UTC on March 1.
+test "today's beach goes by the player's own date" {
+  tab = open_blank_tab()
+  tab.set_time_zone("Pacific/Honolulu")
+  tab.visit("/")
+  tab.click("Beaches")
+  tab.click("Today's beach")
+  expect tab.address() == "/?beach=2027-02-28"
+}
+
+test "the address names the beach, even if the visit began without one" {
+  expect open_beach(each("/", "/?beach=nowhere")).address() == "/?beach=1"
 }
