@@ -1,3 +1,5 @@
+import ./book { wins_by_the_book }
+import ./coast { coves }
 import ./grid { Direction, neighbor }
 import ./places { Place }
 
@@ -16,4 +18,55 @@ test "after any blunders, hints lead home and never go back twice" (
     expect hint.steps == attempt.steps
     expect attempt.step(hint.walk[0])
   }
+}
+
+// Goes through every position that can still be won from here.
+fn expect_steps_kept(attempt: Attempt) {
+  beach = attempt.beach()
+  if solver.solve(beach, 1_000_000) == :hopeless { return }
+  hint = hint_for(attempt)
+  expect hint.steps == attempt.steps and wins_by_the_book(beach, hint.walk)
+  for to in beach.labyrinth.ground.sand_around(beach.labyrinth.raker) {
+    var longer = copy attempt
+    if longer.step(to) { expect_steps_kept(longer) }
+  }
+}
+
+test "on a named beach, a hint takes back no step while the game can still be won" {
+  expect_steps_kept(Attempt(Place.cove(each(0..coves.size)).puzzle()))
+}
+
+fn walk_on(edit attempt: Attempt, directions: Str) {
+  for name in directions.words() {
+    direction = Direction.from_name(name) else panic("not a direction")
+    to = neighbor(attempt.beach().labyrinth.raker, direction) else panic("off the grid")
+    expect attempt.step(to)
+  }
+}
+
+// These leave the recorded walk, and the search looks at 2,370 to 5,979 positions to get home.
+test "on a large beach, a hint keeps the player's own start and takes back just the blunder" {
+  (seed, start, way_home, blunder) = each(
+    (
+      29,
+      "up",
+      "right right down down left right up down left left left",
+      "down up down up down up",
+    ),
+    (93, "down left up", "down left up up up left down down left", "right left right left"),
+    (770, "right up right", "left up up up down down right down right", "up down up down"),
+    (193, "up", "left left right up up right down down up up up", "down up down up down up"),
+  )
+
+  var attempt = Attempt(Place.wild(:large, seed).puzzle())
+  walk_on(edit attempt, start)
+  kept = attempt.steps
+  expect not attempt.beach().is_won_by(attempt.puzzle.walk[kept..])
+  expect hint_for(attempt).steps == kept
+  walk_on(edit attempt, way_home)
+  expect attempt.beach().outcome() == :won
+  attempt.wind_to(kept)
+  walk_on(edit attempt, blunder)
+  expect solver.solve(attempt.beaches[kept + 1], 1_000_000) == :hopeless
+  expect hint_for(attempt).steps == kept
 }

@@ -1,5 +1,6 @@
 import random
 import ./beach { Tide }
+import ./places { CoveIndex, Place }
 import ./shells { Dish, Kind, Shape, Shell }
 import ./sketches { at, sketch }
 
@@ -28,6 +29,24 @@ test "the solver finds a walk exactly when there is one" (seed: Int) {
     :found(walk) => expect beach.is_won_by(walk)
     :hopeless => expect not can_be_won(beach)
     :gave_up => panic("a beach this small has fewer positions than that")
+  }
+}
+
+// This starts partway through a game, where there are few enough steps left to try every walk.
+test "the solver misses no way home in the last steps of a named beach" (
+  index: CoveIndex,
+  seed: Int,
+) {
+  puzzle = Place.cove(index).puzzle()
+  var rng = random.new(seed), beach = copy puzzle.start
+  for to in puzzle.walk[..max(puzzle.walk.size - 6, 0)] {
+    beach = beach.after(to) else panic("the step was refused")
+  }
+
+  while beach.outcome() == :playing {
+    expect (solve(beach, 100_000) is :found(_)) == can_be_won(beach)
+    around = beach.labyrinth.ground.sand_around(beach.labyrinth.raker)
+    beach = beach.after(around[rng.below(around.size)]) else panic("the step was refused")
   }
 }
 
