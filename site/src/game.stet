@@ -6,7 +6,7 @@ import ./timeline { chase, frame_at, time_after }
 import ./beach { Outcome }
 import ./attempt { Attempt }
 import ./grid { Direction, Spot, neighbor }
-import ./hints { hint_for }
+import ./hints { take_hint }
 import ./places { Place }
 
 // The page's answer to the last thing that the player did: why a step was refused, or a hint.
@@ -90,11 +90,9 @@ pub fn redo() { wind_to(@attempt.steps + 1) }
 pub fn show_hint() {
   if @beach.outcome() == :won { return }
   @prize_on_offer = :tick
-  hint = hint_for(@attempt)
-  undone = @attempt.steps - hint.steps
-  @attempt.wind_to(hint.steps)
-  direction = Direction.all.first_where(it => neighbor(@beach.labyrinth.raker, it) == hint.walk[0])
-  @remark = :hint(direction else panic("a walk goes by neighbors"), undone)
+  steps = @attempt.steps
+  direction = take_hint(edit @attempt)
+  @remark = :hint(direction, steps - @attempt.steps)
 }
 
 pub live hinted = if @remark is some(:hint(direction, _)) {

@@ -45,6 +45,14 @@ pub fn neighbor(spot: Spot, direction: Direction) -> Spot? {
   spot_at(column_of(spot) + direction.across, row_of(spot) + direction.along)
 }
 
+pub fn direction_between(from: Spot, to: Spot) -> Direction {
+  proved require distance(from, to) == 1
+  claim neighbor(from, result) == to
+  claim never panics
+
+  Direction.all.first_where(it => neighbor(from, it) == to) else panic("they aren't neighbors")
+}
+
 // The part of a beach that never changes.
 pub data Ground { columns: Extent, rows: Extent, rocks: List<Spot> = [] }
 

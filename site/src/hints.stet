@@ -1,6 +1,6 @@
 // Finds a way home that keeps as much of the player's own walk as it can.
 import ./attempt { Attempt }
-import ./grid { Spot }
+import ./grid { Direction, Spot, direction_between, neighbor }
 import ./solver
 
 const effort = 6000
@@ -9,8 +9,17 @@ const effort = 6000
 pub data Hint { steps: Int, walk: List<Spot> }
 
 pub fn hint_for(attempt: Attempt) -> Hint {
+  claim terminates
   claim 0 <= result.steps <= attempt.steps
   claim attempt.beaches[result.steps].is_won_by(result.walk)
+  claim if attempt.beaches[attempt.steps].outcome() != :won { not result.walk.is_empty() }
+
+  // It takes back a step only if neither the recorded walk nor the search gets home from there.
+  claim every undone in result.steps + 1..=attempt.steps {
+    solver.solve(attempt.beaches[undone], effort) is not :found(_)
+      and (undone > attempt.puzzle.walk.size
+        or not attempt.beaches[undone].is_won_by(attempt.puzzle.walk[undone..]))
+  }
 
   recorded = attempt.puzzle.walk
   for steps in reverse 1..=attempt.steps {
@@ -23,4 +32,18 @@ pub fn hint_for(attempt: Attempt) -> Hint {
   }
 
   Hint { steps: 0, walk: recorded }
+}
+
+// Winds the attempt back as far as its hint needs, and returns the way to step from there.
+pub fn take_hint(edit attempt: Attempt) -> Direction {
+  require attempt.beach().outcome() != :won
+  spec expected = hint_for(old attempt)
+  claim identical(attempt.beaches, old attempt.beaches) and attempt.steps == expected.steps
+  claim neighbor(attempt.beach().labyrinth.raker, result) is some(to)
+    and attempt.beach().after(to) is some(next)
+    and next.is_won_by(expected.walk[1..])
+
+  hint = hint_for(attempt)
+  attempt.wind_to(hint.steps)
+  direction_between(attempt.beach().labyrinth.raker, hint.walk[0])
 }

@@ -82,10 +82,12 @@ pub fn Labyrinth.stream(self, source: Spot) -> List<Spot> {
   claim result.first() == source
   claim every i in 1..result.size { @outlets[result[i - 1]] == result[i] }
   claim if @ground.is_sand(source) { result.last() == @raker }
+  claim terminates
 
   var spots: List<Spot> = [source], spot = source
   while @outlets[spot] is some(next) {
     invariant spots.last() == spot
+    decreases @height(spot) - @height(@raker)
 
     spots.push(next)
     spot = next

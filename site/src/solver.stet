@@ -6,6 +6,7 @@ pub type Answer = found(walk: List<Spot>) | hopeless | gave_up
 
 // `effort` is how many positions it may look at, which keeps the page from freezing.
 pub fn solve(beach: Beach, effort: Int) -> Answer {
+  claim terminates
   claim if result is :found(walk) { beach.is_won_by(walk) }
 
   var effort_left = effort
@@ -13,6 +14,7 @@ pub fn solve(beach: Beach, effort: Int) -> Answer {
 }
 
 fn search(beach: Beach, edit effort: Int) -> Answer {
+  decreases beach.steps_left()
   claim if result is :found(walk) { beach.is_won_by(walk) }
 
   if beach.outcome() == :won { return :found([]) }
@@ -47,6 +49,8 @@ fn is_out_of_time(beach: Beach) -> Bool {
 }
 
 fn shortest_tour(from: Spot, stops: [Spot]) -> Int {
+  decreases stops.size
+
   lengths = stops.map(
     first => distance(from, first) + shortest_tour(first, stops.filter(stop => stop != first))
   )
