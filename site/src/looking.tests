@@ -5,6 +5,7 @@ import ./grid { Spot }
 import ./labyrinth { Labyrinth }
 import ./beach { Beach }
 import ./shells { Kind }
+import ./paint/grooves { meander }
 import ./paint/plane { Point, center }
 
 pub fn colors_at(
@@ -70,4 +71,34 @@ pub fn expect_picture(tab: BrowserTab, beach: Beach) {
 pub fn scallop_pins(tab: BrowserTab, spots: [Spot]) -> List<Bool> {
   rims = spots.map(spot => center(spot) + Point(0.365, 0.365))
   colors_at(tab, 5, rims).map(color => color == paint_of(:scallop))
+}
+
+// The spots that have this kind's pin in its own corner. A saucer's corner has the same color, so
+// this looks just beyond that.
+pub fn pinned_spots(tab: BrowserTab, labyrinth: Labyrinth, kind: Kind) -> List<Spot> {
+  rims = [Point(0.365, 0.365), Point(-0.365, 0.365), Point(0.395, -0.365), Point(-0.395, -0.365)]
+  spots = labyrinth.ground.sand()
+  painted(tab, labyrinth, kind, spots, spots.map(spot => center(spot) + rims[Int(kind)]))
+}
+
+// The spots whose groove out has this kind's dots. They have to be at rest, with less motion.
+pub fn dotted_spots(tab: BrowserTab, labyrinth: Labyrinth, kind: Kind) -> List<Spot> {
+  (share, lane) = [(0.5, 0.028), (0.375, -0.028), (0.5, 0.084), (0.375, -0.084)][Int(kind)]
+  spots = labyrinth.ground.sand().filter(spot => spot != labyrinth.raker)
+  dots = spots.map(spot => {
+    next = labyrinth.outlets[spot] else panic("only the raker's spot has no groove")
+    meander(center(spot).toward(center(next), share)) + Point(lane, lane)
+  })
+
+  painted(tab, labyrinth, kind, spots, dots)
+}
+
+// Those of the spots whose point has this kind's color.
+fn painted(tab: BrowserTab, labyrinth: Labyrinth, kind: Kind, spots: [Spot], points: [Point]) -> List<Spot> {
+  var found = List<Spot>()
+  for i, color in colors_at(tab, labyrinth.ground.columns, points) {
+    if color == paint_of(kind) { found.push(spots[i]) }
+  }
+
+  found
 }

@@ -1,12 +1,12 @@
 import test_tabs
 import ./beach { Beach, Tide }
 import ./grid { Spot }
-import ./looking { colors_at, expect_picture, scallop_pins }
+import ./looking { colors_at, dotted_spots, expect_picture, pinned_spots, scallop_pins }
 import ./paint/grooves { meander }
 import ./paint/plane { Point, center }
 import ./places { Place }
 import ./playing { open_beach, play, point_at_spot, settle }
-import ./shells { Dish, Shell }
+import ./shells { Dish, Kind, Shell }
 import ./sketches { at, sketch }
 
 with test_tabs
@@ -56,6 +56,34 @@ test "the pin shows where the wave would leave a shell, after the step that's ai
   expect scallop_pins(tab, spots) == [true, false, false]
   play(tab, "down")
   expect scallop_pins(tab, spots) == [false, true, false]
+}
+
+// The waves on beach 18 carry 6. The scallop and the snail get to the raker sooner.
+test "every kind of shell has dots along its whole route, and one pin at the end" {
+  tab = open_beach("/?beach=18")
+  tab.set_reduced_motion(true)
+  settle(tab)
+  labyrinth = sketch([">>>v>>v", "^v^>^v<", "v<#^#v^", "v#v#>v#", "v<>@<v<", ">>^^<<^"])
+  routes: List<List<Spot>> = [
+    [at(3, 5), at(3, 4)],
+    [at(6, 0), at(6, 1), at(5, 1), at(5, 2), at(5, 3), at(5, 4), at(5, 5)],
+    [at(0, 4), at(0, 5), at(1, 5), at(2, 5), at(2, 4), at(3, 4)],
+    [at(6, 1), at(5, 1), at(5, 2), at(5, 3), at(5, 4), at(5, 5), at(4, 5)],
+  ]
+
+  for i, route in routes {
+    last = route.size - 1
+    expect pinned_spots(tab, labyrinth, Kind.all[i]) == [route[last]]
+    expect dotted_spots(tab, labyrinth, Kind.all[i]) == route[..last].sorted()
+  }
+}
+
+test "a shell that's home has no pin" {
+  tab = open_beach("/?beach=9")
+  labyrinth = Place.cove(8).puzzle().start.labyrinth
+  expect pinned_spots(tab, labyrinth, :mussel) == [at(4, 2)]
+  play(tab, "left down left up")
+  expect pinned_spots(tab, labyrinth, :mussel).is_empty()
 }
 
 test "a gold ring marks the hinted spot" {

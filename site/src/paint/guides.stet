@@ -1,6 +1,5 @@
 // Marks that help the player to plan: where they can step, and what the wave would then do.
 import browser
-import ../beach { Beach }
 import ../grid { Spot }
 import ../labyrinth { Labyrinth }
 import ../shells { Kind }
@@ -51,16 +50,6 @@ fn paint_aim(pen: Pen, labyrinth: Labyrinth, to: Spot) {
     run.y.atan2(run.x),
     () => stroke_shape(pen, chevron, 0.5, "#0e5c6c"),
   )
-}
-
-// Each shell's route if the wave came now, or just after the step that's aimed at.
-pub fn forecast(beach: Beach, guides: Guides) -> List<(Kind, List<Point>)> {
-  var labyrinth = copy beach.labyrinth
-  if guides.aim is some(to) and labyrinth.can_step(to) { labyrinth.step(to) }
-  beach.shells.filter_map(shell => {
-    route = shell.route(labyrinth, beach.tide.reach)
-    if route.size > 1 { some((shell.kind, route.map(center))) } else { none }
-  })
 }
 
 pub fn paint_route(pen: Pen, kind: Kind, route: [Point], seconds: F64) {

@@ -1,7 +1,8 @@
 // Paints all that lies over the grooves, from the back to the front.
+import ../forecast { forecast }
 import ./cheer { paint_crabs, paint_sparkles }
 import ./grooves { paint_current }
-import ./guides { Guides, forecast, paint_choices, paint_landing, paint_route }
+import ./guides { Guides, paint_choices, paint_landing, paint_route }
 import ./motion { Turn }
 import ./pieces { paint_dish, paint_rock, paint_shell }
 import ./plane { Viewport, center }
@@ -18,8 +19,8 @@ pub fn paint_scene(pen: Pen, viewport: Viewport, turn: Turn, guides: Guides?, se
   for rock in labyrinth.ground.rocks { paint_rock(pen, center(rock), F64(rock)) }
   for shell in turn.after.shells { paint_dish(pen, shell.kind, shell.dish) }
 
-  routes = guides.map(shown => forecast(turn.after, shown)) else []
-  for (kind, route) in routes { paint_route(pen, kind, route, seconds) }
+  routes = guides.map(shown => forecast(turn.after, shown.aim)) else []
+  for route in routes { paint_route(pen, route.kind, route.spots.map(center), seconds) }
   paint_raker(pen, turn.pose(seconds), seconds)
   for i, shell in turn.drifters() {
     if shell.is_home {
@@ -29,7 +30,11 @@ pub fn paint_scene(pen: Pen, viewport: Viewport, turn: Turn, guides: Guides?, se
     paint_shell(pen, shell.kind, shell.at, shell.size, shell.angle)
   }
 
-  for (kind, route) in routes { paint_landing(pen, kind, route[route.size - 1]) }
+  // A shell that would stay where it is gets no pin.
+  for route in routes {
+    if route.spots[1..].last() is some(end) { paint_landing(pen, route.kind, center(end)) }
+  }
+
   if turn.joy() > 0.0 {
     paint_crabs(pen, viewport, labyrinth.ground, turn.joy(), seconds)
   }
