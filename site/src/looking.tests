@@ -48,18 +48,23 @@ pub fn shows_shell(tab: BrowserTab, columns: Int, kind: Kind, at: Point) -> Bool
   colors_at(tab, columns, points).has(paint_of(kind))
 }
 
-// Checks the grooves, the raker's hat, the rim of each dish, and each shell.
+// Checks the grooves, the rocks, the raker's hat, the rim and shape of each dish, and each shell.
 pub fn expect_picture(tab: BrowserTab, beach: Beach) {
   columns = beach.labyrinth.ground.columns
   expect_grooves(tab, beach.labyrinth)
   straw = TestColor { r: 233, g: 187, b: 79, a: 255 }
   expect colors_at(tab, columns, [center(beach.labyrinth.raker) - Point(0.0, 0.4)]) == [straw]
 
+  stone = TestColor { r: 143, g: 139, b: 134, a: 255 }
+  expect colors_at(tab, columns, beach.labyrinth.ground.rocks.map(center)).all(it => it == stone)
+
   // A shell moves aside if it shares its spot.
   asides = [Point(0.25, 0.22), Point(-0.25, 0.22), Point(0.32, -0.14), Point(-0.32, -0.14)]
   for shell in beach.shells {
     rim = center(shell.dish.spot) + Point(0.0, 0.32)
     expect colors_at(tab, columns, [rim]) == [paint_of(shell.kind)]
+    corner = center(shell.dish.spot) + Point(-0.315, -0.24)
+    expect (colors_at(tab, columns, [corner]) == [paint_of(shell.kind)]) == (shell.dish.shape == :saucer)
     middle = center(shell.spot)
     expect [middle, middle + asides[Int(shell.kind)]].any(
       at => shows_shell(tab, columns, shell.kind, at)
