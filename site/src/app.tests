@@ -36,6 +36,12 @@ test "high tide names the shells that missed, and can be undone" {
   expect status(tab) == "High tide. The scallop missed its dish."
 }
 
+test "high tide names all four shells, if they all missed" {
+  tab = open_beach("/?beach=15")
+  play(tab, "down up down up down up down up down up down up")
+  expect status(tab) == "High tide. The scallop, mussel, snail and auger missed their dishes."
+}
+
 test "a step that's refused says why, and costs nothing" {
   tab = open_beach("/?beach=9")
   play(tab, "right")
@@ -68,6 +74,26 @@ test "a click steps, and a drag leads the raker until it's let go" {
   expect gauge(tab) == "Last wave in 3 steps · carries 4 spots"
 }
 
+test "the other keys do what the usual ones do" {
+  tab = open_beach("/?beach=9")
+  for (key, column, row) in [
+    ("a", 4, 3), ("w", 4, 2), ("d", 5, 2), ("s", 5, 3), ("ctrl+z", 5, 2), ("ctrl+shift+z", 5, 3),
+  ] {
+    tab.press(key)
+    expect description(tab).starts_with("The raker is at column {column}, row {row}.")
+  }
+}
+
+test "a right click takes no step" {
+  // The middle of beach 16 is just below the one that these keys lead to.
+  tab = open_beach("/?beach=16")
+  play(tab, "right right down")
+  tab.right_click(css("#board"))
+  expect description(tab).starts_with("The raker is at column 4, row 2.")
+  tab.click(css("#board"))
+  expect description(tab).starts_with("The raker is at column 4, row 3.")
+}
+
 test "an address that names no beach opens the first" {
   expect title(open_beach("/?beach=99")) == "1. First Footprints"
 }
@@ -98,6 +124,27 @@ test "a hint names the next step, and first takes back any that spoiled the walk
   expect gauge(tab) == "Last wave in 2 steps · carries 4 spots"
   play(tab, "up right h")
   expect status(tab).starts_with("Every shell is home!")
+}
+
+test "a hint is gone after a step, an undo, a restart or a change of beach" {
+  tab = open_beach("/?beach=9")
+  for key in ["down", "z", "r"] {
+    play(tab, "r left h")
+    expect status(tab) == "There's a way home from here. Step down."
+    play(tab, key)
+    expect status(tab).starts_with("Shells stop at your feet")
+  }
+
+  play(tab, "h")
+  tab.click("Beaches")
+  tab.click("2. Second Wave")
+  expect status(tab).starts_with("A wave carries a shell")
+}
+
+test "asking for a hint after a win doesn't cost the pearl" {
+  tab = open_beach("/")
+  play(tab, "right up right h")
+  expect status(tab) == "Every shell is home! You took no hints, so the pearl is yours."
 }
 
 test "the help opens and closes without disturbing the game" {
