@@ -31,46 +31,65 @@ The [spec](SPEC.md) leaves these open, and this is what the game does.
   may go back further than it had to.
 - A hint costs the pearl for that visit to the beach. Prizes and the sound setting are saved in the
   browser, and a walk in progress isn't.
+- Today's beach goes by the player's own date. Next beach goes through the named beaches in order,
+  and from any other place, or the last of them, to a new wild one.
 
 ## The rules that it keeps
 
-These are **proved**, in the files named, which are in site/src.
+These are **proved**, in the files named, which are in site/src. The proofs are about calls that
+return, and about the game's values. None says what the page passes to them, or what it draws.
 
 | Rule | File |
 |-|-|
 | Every spot but the raker's has exactly one groove out, to a spot beside it. The grooves never loop, and they all drain to the raker. | labyrinth.stet |
 | A step cuts a groove from the old spot, smooths the one that left the new spot, and changes no other. | labyrinth.stet |
-| A step is allowed just when it's onto neighboring sand and the game isn't over. | beach.stet |
+| A step is allowed just when it's onto neighboring sand and the game isn't over. | beach.stet, grid.stet |
+| Shells and dishes are always on sand. No step changes the rocks, the beach's size or the tide's timetable. | beach.stet, maker.stet |
 | Shells move only when a wave is due, and only along the grooves that are there when it arrives. | beach.stet, shells.stet |
-| A wave carries a shell that's on the sand its full reach, unless it's home or meets the raker or its bowl. A shell that's home stays there. | shells.stet, beach.stet |
-| Undo and redo never gain a step on the tide. | attempt.stet |
-| The walk behind a hint wins, from the step that the hint goes back to. | hints.stet |
-| Awarding a prize never loses or lowers another. | collection.stet |
+| A wave carries a shell its full reach, unless it's home or meets the raker or its bowl. A shell that's home stays there. | shells.stet, beach.stet |
+| A walk counts as winning just when each step is allowed and it ends with every shell in its dish. | beach.stet |
+| The forecast is each shell's route for a wave now, or after the step that's aimed at. If that step brings the wave, every shell lands as forecast. | forecast.stet |
+| Each position that undo or redo can reach is the start, or follows from the one before by an allowed step. So they never gain a step on the tide. | attempt.stet |
+| The search for a hint ends. The step that a hint names is allowed, and begins a walk that wins from where the hint goes back to. | hints.stet |
+| A hint takes back a step only if neither the rest of the recorded walk nor the search gets home from there. How much the search finds is only tested. | hints.stet |
+| Awarding a prize never lowers that beach's, and changes no other beach's. | collection.stet |
+| The code in a beach's address leads back to the same number, day, or size and seed. So no two of those share a prize. | places.stet |
+| Next beach skips no named beach, and the first unsolved one is found if there is one. | places.stet, collection.stet |
 
-**Every beach is solved by its recorded walk.** The maker strolls through a random labyrinth, and
-sets the dishes where the waves left the shells. The rule is then checked on every call: the walk
-is replayed, and the beach is thrown away unless it wins. It's proved that no `Puzzle` gets past
-that check.
+These are **checked at run time**.
+
+- **Every beach is solved by its recorded walk.** The maker strolls through a random labyrinth, and
+  sets the dishes where the waves left the shells. The rule is then checked on every call: the walk
+  is replayed, and the beach is thrown away unless it wins. It's proved that no `Puzzle` gets past
+  that check.
+- The maker's stroll keeps to neighboring sand, and the page takes no hint once the game is won.
 
 These are **only tested**.
 
-- The maker finds a beach for each seed tried, and a separate model of the rules agrees that its
-  walk wins. It would panic after 5,000 failed attempts.
-- The solver misses no solution, on beaches small enough to try every walk. By its search, no named
-  beach can be won with a wave to spare.
-- The page: keys, mouse and touch, its words and figures, the direction that a hint names,
-  addresses, saving, and fitting a phone.
-- The picture. Tests read pixels back for the grooves and their arrows, the raker, shells, dishes,
-  the scallop's pin, the hint and the tide.
+- The maker finds a beach for each seed and day tried. It would panic after 5,000 failed attempts.
+- A separate model of the rules, in book.tests, agrees that the recorded walk wins on every named
+  beach, and on the daily and wild ones tried. On the named ones, it also agrees with the game after
+  each step of random walks.
+- An address goes on opening the same beach. addresses.tests records all 18 named beaches, 6 daily
+  ones and 8 wild ones. No two of 396 days in a row share a beach, and every bit of a seed counts.
+- The solver misses no solution, on small beaches and in the last six steps of named ones, where
+  every walk can be tried. By its search, no named beach can be won with a wave to spare.
+- On a named beach, a hint takes back no step from any position that a far longer search can win.
+  It also keeps the player's steps in four hard positions on large wild beaches.
+- The page: keys, mouse and touch, its words and figures, which prize it awards and when, addresses,
+  Next beach, saving, and fitting a phone.
+- The picture. Tests read pixels back for the grooves and their arrows, the rocks, the raker, shells,
+  dishes and their shapes, each kind of shell's dots and pin, the hint and the tide.
 
-The sounds are played in tests, but nothing checks how they sound.
+The sounds are played in tests, but nothing checks how they sound, or that turning them off silences
+them.
 
 ## The code
 
-The files above, with grid, puzzle, maker, solver, coast, places and timeline, have no vars or
+The files above, with puzzle, solver, coast and timeline, have no vars or
 views. game.stet and travel.stet hold the state, paint/ draws the canvases, and app.stet puts the
 views together. A beach is a recipe and a seed, so a change to the maker's random choices changes
-every beach, including those in shared links.
+every beach, including those in shared links. addresses.tests fails if that happens.
 
 The page uses Stet's look, icons, dialog, shortcuts and tooltips. It leaves two parts that might
 have fit. extra/undo hides its earlier versions, which the rewinding picture and the hints have to
