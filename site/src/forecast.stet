@@ -22,5 +22,8 @@ pub fn forecast(beach: Beach, aim: Spot?) -> List<Route> {
 
   var labyrinth = copy beach.labyrinth
   if aim is some(to) and beach.can_step(to) { labyrinth.step(to) }
-  beach.shells.map(shell => Route { kind: shell.kind, spots: shell.route(labyrinth, beach.tide.reach) })
+  beach.shells.map(shell => Route {
+    kind: shell.kind,
+    spots: shell.route(labyrinth, beach.tide.reach),
+  })
 }

@@ -64,7 +64,8 @@ pub fn expect_picture(tab: BrowserTab, beach: Beach) {
     rim = center(shell.dish.spot) + Point(0.0, 0.32)
     expect colors_at(tab, columns, [rim]) == [paint_of(shell.kind)]
     corner = center(shell.dish.spot) + Point(-0.315, -0.24)
-    expect (colors_at(tab, columns, [corner]) == [paint_of(shell.kind)]) == (shell.dish.shape == :saucer)
+    expect (colors_at(tab, columns, [corner]) == [paint_of(shell.kind)])
+      == (shell.dish.shape == :saucer)
     middle = center(shell.spot)
     expect [middle, middle + asides[Int(shell.kind)]].any(
       at => shows_shell(tab, columns, shell.kind, at)
@@ -99,7 +100,13 @@ pub fn dotted_spots(tab: BrowserTab, labyrinth: Labyrinth, kind: Kind) -> List<S
 }
 
 // Those of the spots whose point has this kind's color.
-fn painted(tab: BrowserTab, labyrinth: Labyrinth, kind: Kind, spots: [Spot], points: [Point]) -> List<Spot> {
+fn painted(
+  tab: BrowserTab,
+  labyrinth: Labyrinth,
+  kind: Kind,
+  spots: [Spot],
+  points: [Point],
+) -> List<Spot> {
   var found = List<Spot>()
   for i, color in colors_at(tab, labyrinth.ground.columns, points) {
     if color == paint_of(kind) { found.push(spots[i]) }

@@ -20,7 +20,10 @@ pub fn paint_scene(pen: Pen, viewport: Viewport, turn: Turn, guides: Guides?, se
   for shell in turn.after.shells { paint_dish(pen, shell.kind, shell.dish) }
 
   routes = guides.map(shown => forecast(turn.after, shown.aim)) else []
-  for route in routes { paint_route(pen, route.kind, route.spots.map(center), seconds) }
+  for route in routes {
+    paint_route(pen, route.kind, route.spots.map(center), seconds)
+  }
+
   paint_raker(pen, turn.pose(seconds), seconds)
   for i, shell in turn.drifters() {
     if shell.is_home {
