@@ -70,3 +70,18 @@ test "on a large beach, a hint keeps the player's own start and takes back just 
   expect solver.solve(attempt.beaches[kept + 1], 1_000_000) == :hopeless
   expect hint_for(attempt).steps == kept
 }
+
+// The search looks at up to 67,437 positions to get home from these.
+test "a hint keeps a good step, however long the search for the rest takes" {
+  (seed, start, way_home) = each(
+    (544, "right", "left down down left left up up down down down down"),
+    (3201, "down", "down left up up up down down left up down down"),
+    (3201, "left", "down down up up up down down left up down down"),
+  )
+
+  var attempt = Attempt(Place.wild(:large, seed).puzzle())
+  walk_on(edit attempt, "{start} {way_home}")
+  expect attempt.beach().outcome() == :won
+  attempt.wind_to(1)
+  expect hint_for(attempt).steps == 1
+}
