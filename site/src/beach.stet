@@ -123,3 +123,7 @@ pub fn Beach.is_won_by(self, walk: [Spot]) -> Bool {
   next = @after(to) else return false
   next.is_won_by(walk[1..])
 }
+
+pub spec fn Beach.is_lost(self) -> Bool {
+  every walk: List<Spot> { not @is_won_by(walk) }
+}

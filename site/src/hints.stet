@@ -14,12 +14,8 @@ pub fn hint_for(attempt: Attempt) -> Hint {
   claim attempt.beaches[result.steps].is_won_by(result.walk)
   claim if attempt.beaches[attempt.steps].outcome() != :won { not result.walk.is_empty() }
 
-  // It takes back a step only if neither the recorded walk nor the search gets home from there.
-  claim every undone in result.steps + 1..=attempt.steps {
-    solver.solve(attempt.beaches[undone], effort) is not :found(_)
-      and (undone > attempt.puzzle.walk.size
-        or not attempt.beaches[undone].is_won_by(attempt.puzzle.walk[undone..]))
-  }
+  // It takes back a step only if no walk at all wins from there.
+  claim every undone in result.steps + 1..=attempt.steps { attempt.beaches[undone].is_lost() }
 
   recorded = attempt.puzzle.walk
   for steps in reverse 1..=attempt.steps {
