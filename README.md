@@ -27,8 +27,7 @@ The [spec](SPEC.md) leaves these open, and this is what the game does.
 - The raker can't stand still, step diagonally or cross a rock. A rock isn't a spot, and has no groove.
 - The last wave still carries the shells, and high tide comes just after it.
 - Any walk that gets the shells home wins, whether or not it's the recorded one.
-- A hint takes back steps until it finds a way home. Its search is limited, so on a large beach it
-  may go back further than it had to.
+- A hint takes back as few steps as leave a way home.
 - A hint costs the pearl for that visit to the beach. Prizes and the sound setting are saved in the
   browser, and a walk in progress isn't.
 - Today's beach goes by the player's own date. Next beach goes through the named beaches in order,
@@ -51,7 +50,7 @@ return, and about the game's values. None says what the page passes to them, or 
 | The forecast is each shell's route for a wave now, or after the step that's aimed at. If that step brings the wave, every shell lands as forecast. | forecast.stet |
 | Each position that undo or redo can reach is the start, or follows from the one before by an allowed step. So they never gain a step on the tide. | attempt.stet |
 | The search for a hint ends. The step that a hint names is allowed, and begins a walk that wins from where the hint goes back to. | hints.stet |
-| A hint takes back a step only if neither the rest of the recorded walk nor the search gets home from there. How much the search finds is only tested. | hints.stet |
+| A hint takes back a step only if no walk at all wins from there. | hints.stet, solver.stet, pruning.stet |
 | Awarding a prize never lowers that beach's, and changes no other beach's. | collection.stet |
 | The code in a beach's address leads back to the same number, day, or size and seed. So no two of those share a prize. | places.stet |
 | Next beach skips no named beach, and the first unsolved one is found if there is one. | places.stet, collection.stet |
@@ -72,10 +71,7 @@ These are **only tested**.
   each step of random walks.
 - An address goes on opening the same beach. addresses.tests records all 18 named beaches, 6 daily
   ones and 8 wild ones. No two of 396 days in a row share a beach, and every bit of a seed counts.
-- The solver misses no solution, on small beaches and in the last six steps of named ones, where
-  every walk can be tried. By its search, no named beach can be won with a wave to spare.
-- On a named beach, a hint takes back no step from any position that a far longer search can win.
-  It also keeps the player's steps in four hard positions on large wild beaches.
+- No named beach can be won with a wave to spare.
 - The page: keys, mouse and touch, its words and figures, which prize it awards and when, addresses,
   Next beach, saving, and fitting a phone.
 - The picture. Tests read pixels back for the grooves and their arrows, the rocks, the raker, shells,
@@ -86,7 +82,7 @@ them.
 
 ## The code
 
-The files above, with puzzle, solver, coast and timeline, have no vars or
+The files above, with puzzle, coast and timeline, have no vars or
 views. game.stet and travel.stet hold the state, paint/ draws the canvases, and app.stet puts the
 views together. A beach is a recipe and a seed, so a change to the maker's random choices changes
 every beach, including those in shared links. addresses.tests fails if that happens.

@@ -3,8 +3,6 @@ import ./attempt { Attempt }
 import ./grid { Direction, Spot, direction_between, neighbor }
 import ./solver
 
-const effort = 6000
-
 // Keep this many `steps` of the attempt, and go on by `walk`.
 pub data Hint { steps: Int, walk: List<Spot> }
 
@@ -24,7 +22,7 @@ pub fn hint_for(attempt: Attempt) -> Hint {
       return Hint { steps, walk: recorded[steps..] }
     }
 
-    if solver.solve(beach, effort) is :found(walk) { return Hint { steps, walk } }
+    if solver.way_home(beach) is some(walk) { return Hint { steps, walk } }
   }
 
   Hint { steps: 0, walk: recorded }

@@ -1,27 +1,47 @@
 // Searches for a walk that wins, for hints and to turn down beaches that are too easy.
 import ./beach { Beach }
-import ./grid { Spot, distance }
+import ./grid { Spot }
+import ./pruning { is_out_of_time }
 
 pub type Answer = found(walk: List<Spot>) | hopeless | gave_up
 
-// `effort` is how many positions it may look at, which keeps the page from freezing.
+pub fn way_home(beach: Beach) -> List<Spot>? {
+  claim terminates
+  claim if result is some(walk) { beach.is_won_by(walk) } else { beach.is_lost() }
+
+  var no_limit: Int? = none
+  if search(beach, edit no_limit) is :found(walk) { walk } else { none }
+}
+
+// A quicker search, which may look at only `effort` positions.
 pub fn solve(beach: Beach, effort: Int) -> Answer {
   claim terminates
   claim if result is :found(walk) { beach.is_won_by(walk) }
+  claim if result == :hopeless { beach.is_lost() }
 
-  var effort_left = effort
+  var effort_left: Int? = effort
   search(beach, edit effort_left)
 }
 
-fn search(beach: Beach, edit effort: Int) -> Answer {
+fn search(beach: Beach, edit effort: Int?) -> Answer {
   decreases beach.steps_left()
   claim if result is :found(walk) { beach.is_won_by(walk) }
+  claim if result == :hopeless { beach.is_lost() }
+  claim if (old effort) is none { effort is none and result != :gave_up }
 
   if beach.outcome() == :won { return :found([]) }
   if is_out_of_time(beach) { return :hopeless }
-  for to in beach.labyrinth.ground.sand_around(beach.labyrinth.raker) {
-    if effort <= 0 { return :gave_up }
-    effort -= 1
+  choices = beach.labyrinth.ground.sand_around(beach.labyrinth.raker)
+  for i, to in choices {
+    invariant every tried in choices[..i] {
+      if beach.after(tried) is some(next) { next.is_lost() }
+    }
+
+    if effort is some(left) {
+      if left <= 0 { return :gave_up }
+      effort = left - 1
+    }
+
     next = beach.after(to) else continue
     match search(next, edit effort) {
       :found(rest) => return :found([to] + rest)
@@ -31,28 +51,4 @@ fn search(beach: Beach, edit effort: Int) -> Answer {
   }
 
   :hopeless
-}
-
-// A shell leaves its stream only at a spot that the raker visits, and from then on it stays on the
-// raker's trail. So the raker has to visit every dish that isn't downstream of its shell.
-fn is_out_of_time(beach: Beach) -> Bool {
-  reach_left = (beach.tide.waves - beach.waves_so_far()) * beach.tide.reach
-  var to_visit = List<Spot>()
-  for shell in beach.shells {
-    if distance(shell.spot, shell.dish.spot) > reach_left { return true }
-    if not beach.labyrinth.stream(shell.spot).has(shell.dish.spot) {
-      to_visit.push(shell.dish.spot)
-    }
-  }
-
-  shortest_tour(beach.labyrinth.raker, to_visit) > beach.steps_left()
-}
-
-fn shortest_tour(from: Spot, stops: [Spot]) -> Int {
-  decreases stops.size
-
-  lengths = stops.map(
-    first => distance(from, first) + shortest_tour(first, stops.filter(stop => stop != first))
-  )
-  lengths.min() else 0
 }
