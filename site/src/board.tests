@@ -1,6 +1,6 @@
 import test_tabs { BrowserTab, css, wait }
 import ./places { Place }
-import ./playing { gauge, open_beach, status, title }
+import ./playing { gauge, open_beach, point_at_spot, status, title }
 
 with test_tabs
 
@@ -15,11 +15,10 @@ test "a double click on a beach in the chart takes no step on it" {
 // A finger never comes down in quite the same place twice.
 fn double_tap(tab: BrowserTab, target: Str) {
   box = tab.bounding_box(target)
-  for slip in [0.0, 8.0] {
-    tab.finger_down(css("html"), box.x + box.width / 2.0 + slip, box.y + box.height / 2.0 + slip)
-    tab.finger_up()
-    wait(250ms)
-  }
+  tab.tap(target)
+  wait(250ms)
+  tab.finger_down(css("html"), box.x + box.width / 2.0 + 8.0, box.y + box.height / 2.0 + 8.0)
+  tab.finger_up()
 }
 
 test "no double click or tap on what closes a dialog reaches the sand" {
@@ -41,4 +40,26 @@ test "no double click or tap on what closes a dialog reaches the sand" {
     expect title(tab) == place.title() and status(tab) == place.advice()
     expect tab.is_disabled("Undo")
   }
+}
+
+test "nor does a double click beside a dialog, which closes it too" {
+  tab = open_beach("/?beach=16")
+  tab.resize(1280, 1000)
+  board = tab.bounding_box(css("#board"))
+  tab.click("How to play")
+  dialog = tab.bounding_box(css("dialog"))
+  tab.point_at(css("dialog"), board.x + 10.0 - dialog.x, board.y + 10.0 - dialog.y)
+  tab.double_click(css("dialog"))
+  expect tab.count(css("dialog")) == 0 and status(tab) == Place.cove(15).advice()
+}
+
+// The button for beach 9 lies over the spot above its raker.
+test "after a dialog closes, a press still steps if it's later or elsewhere" {
+  tab = open_beach("/")
+  tab.click("Beaches")
+  tab.click("9. Cup and Saucer")
+  if each(false, true) { wait(600ms) } else { point_at_spot(tab, 3, 2) }
+  tab.pointer_down()
+  tab.pointer_up()
+  expect gauge(tab) == "Wave in 2 steps · carries 4 spots"
 }

@@ -1,9 +1,10 @@
 import icons { Icon }
 import widgets/dialog { Dialog }
+import ./board
 
 // A dialog with a title and a button that closes it.
 pub view Sheet(title: Str, children: view(), on.close) {
-  <Dialog aria-label={title} on.close={on.close()}>
+  <Dialog aria-label={title} on.close={on.close()} on.pointerup={board.note_press_in_dialog(event)}>
     <div class="leaf">
       <header>
         <h2>{title}</h2>
