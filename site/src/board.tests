@@ -1,6 +1,6 @@
 import test_tabs { BrowserTab, css, wait }
 import ./places { Place }
-import ./playing { gauge, open_beach, point_at_spot, status, title }
+import ./playing { gauge, open_beach, point_at_spot, settle, status, title }
 
 with test_tabs
 
@@ -61,5 +61,29 @@ test "after a dialog closes, a press still steps if it's later or elsewhere" {
   if each(false, true) { wait(600ms) } else { point_at_spot(tab, 3, 2) }
   tab.pointer_down()
   tab.pointer_up()
+  expect gauge(tab) == "Wave in 2 steps · carries 4 spots"
+}
+
+test "a drag that wavers on the line between two spots takes one step" {
+  tab = open_beach("/?beach=9")
+  scale = tab.bounding_box(css("#board")).width / 5.0
+  point_at_spot(tab, 4, 2)
+  tab.pointer_down()
+  for pixels in [1.0, -1.0, 1.0, -1.0, 1.0, -1.0, 1.0] {
+    tab.point_at(css("#board"), 4.0 * scale + pixels, 2.5 * scale)
+  }
+
+  point_at_spot(tab, 3, 2)
+  settle(tab)
+  expect gauge(tab) == "Wave in 2 steps · carries 4 spots"
+}
+
+test "a drag goes on after another finger brushes the sand" {
+  tab = open_beach("/?beach=9")
+  scale = tab.bounding_box(css("#board")).width / 5.0
+  tab.finger_down(css("#board"), 4.5 * scale, 2.5 * scale)
+  tab.finger_down(css("#board"), 0.5 * scale, 0.5 * scale, finger: 2)
+  tab.finger_up(finger: 2)
+  tab.finger_move(css("#board"), 3.5 * scale, 2.5 * scale)
   expect gauge(tab) == "Wave in 2 steps · carries 4 spots"
 }
