@@ -1,6 +1,9 @@
+import random
 import test_tabs { BrowserTab, css, wait }
+import ./paint/plane { Point, center }
 import ./places { Place }
-import ./playing { gauge, open_beach, point_at_spot, settle, status, title }
+import ./playing { description, gauge, open_beach, point_at_spot, settle, status, title }
+import ./words
 
 with test_tabs
 
@@ -86,4 +89,29 @@ test "a drag goes on after another finger brushes the sand" {
   tab.finger_up(finger: 2)
   tab.finger_move(css("#board"), 3.5 * scale, 2.5 * scale)
   expect gauge(tab) == "Wave in 2 steps · carries 4 spots"
+}
+
+test "a shaky drag along any walk takes just its steps, whatever else touches the screen" {
+  set_time_limit(120s)
+  var rng = random.new(each(0..3)), beach = copy Place.cove(8).puzzle().start
+  tab = open_beach("/?beach=9")
+  scale = tab.bounding_box(css("#board")).width / 5.0
+  rock = center(beach.labyrinth.ground.rocks[0]) * scale
+  point_at_spot(tab, 4, 2)
+  tab.pointer_down()
+  while beach.outcome() == :playing {
+    from = beach.labyrinth.raker
+    to = rng.choice(beach.labyrinth.ground.sand_around(from)) else panic("the raker is walled in")
+    for share in [0.25, 0.5, 0.5, 0.5, 0.5, 0.5, 0.75, 1.0] {
+      shake = Point(rng.float() - 0.5, rng.float() - 0.5) * 0.2
+      hand = (center(from).toward(center(to), share) + shake) * scale
+      tab.point_at(css("#board"), hand.x, hand.y)
+    }
+
+    tab.finger_down(css("#board"), rock.x, rock.y)
+    if rng.chance(0.5) { tab.finger_up() } else { tab.cancel_touch() }
+    beach = beach.after(to) else panic("the step was refused")
+    expect tab.count(css(".step.spent")) == beach.steps
+    expect description(tab) == words.description(beach)
+  }
 }
