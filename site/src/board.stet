@@ -1,11 +1,17 @@
 // The box that the labyrinth is painted in. It takes the pointer, and speaks for the picture.
 import ./game
-import ./grid { Spot, spot_at }
+import ./grid { Spot, column_of, row_of, spot_at }
 import ./words
 
 // The halves of a double click or tap are at most this far apart.
 const double_press_ms = 500.0
 const double_press_pixels = 30.0
+
+// A drag has to go this much of a spot past the line, or a shaky hand would step to and fro on it.
+const slack = 0.15
+
+// The pointer that's leading the raker, and the spot that it has got to.
+data Leader { id: Int, spot: Spot }
 
 // Where in the window a press was, and when.
 data Press { x: F64, y: F64, time: F64 }
@@ -31,30 +37,42 @@ fn is_meant_for_dialog(event: PointerEvent) -> Bool {
     and (event.client_x - first.x).hypot(event.client_y - first.y) < double_press_pixels
 }
 
+// The column or row at a position, for a pointer that may be coming from another.
+fn line_at(position: F64, from: Int?) -> Int? {
+  if from is some(line) and -slack < position - F64(line) < 1.0 + slack { return line }
+  position.to_int()
+}
+
 pub view Board() {
   live ground = game.beach.labyrinth.ground
 
-  // The pointer that's leading the raker.
-  var leader: Int? = none
+  var leader: Leader? = none
 
-  fn spot_under(event: PointerEvent) -> Spot? {
+  fn spot_under(event: PointerEvent, from: Spot? = none) -> Spot? {
     if not (0.0 <= event.x < event.width and 0.0 <= event.y < event.height) { return none }
-    column = event.x / event.width * F64(@ground.columns)
-    row = event.y / event.height * F64(@ground.rows)
-    spot_at(try column.to_int(), try row.to_int())
+    column = line_at(event.x / event.width * F64(@ground.columns), from.map(column_of))
+    row = line_at(event.y / event.height * F64(@ground.rows), from.map(row_of))
+    spot_at(try column, try row)
   }
 
   fn press(event: PointerEvent) {
     if event.button != 0 or is_meant_for_dialog(event) { return }
     spot = spot_under(event) else return
     game.step(spot)
-    if spot == game.beach.labyrinth.raker { @leader = event.id }
+    if spot == game.beach.labyrinth.raker { @leader = Leader { id: event.id, spot } }
   }
 
   fn move(event: PointerEvent) {
     @hovered = if event.touch { none } else { spot_under(event) }
-    spot = spot_under(event) else return
-    if @leader == event.id and game.beach.can_step(spot) { game.step(spot) }
+    Leader { id, spot: from } = @leader else return
+    if event.id != id { return }
+    spot = spot_under(event, from: from) else return
+    if spot != from and game.beach.can_step(spot) { game.step(spot) }
+    @leader = Leader { id, spot }
+  }
+
+  fn let_go(event: PointerEvent) {
+    if @leader?.id == event.id { @leader = none }
   }
 
   <div class="stage">
@@ -69,8 +87,8 @@ pub view Board() {
       on.pointerdown={press(event)}
       on.pointermove={move(event)}
       on.pointerleave={@hovered = none}
-      on.pointerup={@leader = none}
-      on.pointercancel={@leader = none}
+      on.pointerup={let_go(event)}
+      on.pointercancel={let_go(event)}
     ></div>
   </div>
 }

@@ -115,3 +115,13 @@ test "a shaky drag along any walk takes just its steps, whatever else touches th
     expect description(tab) == words.description(beach)
   }
 }
+
+test "a step that's undone with the button still down stays undone" {
+  tab = open_beach("/?beach=9")
+  scale = tab.bounding_box(css("#board")).width / 5.0
+  point_at_spot(tab, 3, 2)
+  tab.pointer_down()
+  tab.press("z")
+  tab.point_at(css("#board"), 3.5 * scale + 1.0, 2.5 * scale)
+  expect gauge(tab) == "Wave in 3 steps · carries 4 spots"
+}
