@@ -125,3 +125,14 @@ test "a step that's undone with the button still down stays undone" {
   tab.point_at(css("#board"), 3.5 * scale + 1.0, 2.5 * scale)
   expect gauge(tab) == "Wave in 3 steps · carries 4 spots"
 }
+
+test "the mouse doesn't go on aiming at a spot of the last beach" {
+  tab = open_beach("/?beach=17")
+  tab.click("Beaches")
+  tab.click("9. Cup and Saucer")
+
+  // On beach 17 this is a ring too, but it's further left.
+  point_at_spot(tab, 3, 1)
+  tab.back()
+  expect title(tab) == "17. Delta" and tab.count(css(".aiming")) == 0
+}
