@@ -136,3 +136,20 @@ test "the mouse doesn't go on aiming at a spot of the last beach" {
   tab.back()
   expect title(tab) == "17. Delta" and tab.count(css(".aiming")) == 0
 }
+
+test "however the sand shifts under a resting mouse, it aims only if it's on a ring" {
+  set_time_limit(120s)
+  tab = open_beach("/?beach=17")
+  tab.click("Beaches")
+  tab.click("9. Cup and Saucer")
+  board = tab.bounding_box(css("#board"))
+
+  // Each of these is a ring on one of the two beaches.
+  (column, row) = each((2.5, 0.5), (3.5, 1.5), (3.5, 2.5))
+  mouse = Point(board.x, board.y) + Point(column, row) * (board.width / 5.0)
+  tab.point_at(css("html"), mouse.x, mouse.y)
+  if each(false, true) { tab.back() } else { tab.resize(1200, 640) }
+  aims_at_rest = tab.count(css(".aiming"))
+  tab.point_at(css("html"), mouse.x + 1.0, mouse.y)
+  expect aims_at_rest <= tab.count(css(".aiming"))
+}
