@@ -25,6 +25,16 @@ pub live aim = if @hovered is some(spot) and game.beach.can_step(spot) { some(sp
 // A mouse that's been left on the board mustn't bend the forecast for someone who's using the keys.
 pub fn ignore_pointer() { @hovered = none }
 
+// When the sand shifts, the spot under a resting mouse isn't known until that next moves.
+task forget_pointer {
+  restart on game.place
+
+  loop {
+    ignore_pointer()
+    await Window.wait_for(["resize", "scroll"])
+  }
+}
+
 // If the first half of a double click closes a dialog, the second lands on the board. Stet would
 // drop its click, but the board acts before that, as the pointer goes down.
 pub fn note_press_in_dialog(event: PointerEvent) {
