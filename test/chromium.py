@@ -1,0 +1,94 @@
+"""Opens the built site in Chromium, for what a page test can't see or do."""
+import contextlib
+import functools
+import http.server
+import json
+import os
+import pathlib
+import shutil
+import subprocess
+import tempfile
+import threading
+import time
+
+
+class QuietHandler(http.server.SimpleHTTPRequestHandler):
+    def log_message(self, *_):
+        pass
+
+
+class Tab:
+    """Speaks the DevTools protocol, whose messages are JSON that ends in a zero byte."""
+
+    def __init__(self, process):
+        self.process, self.calls, self.session = process, 0, {}
+        target = self.call("Target.createTarget", url="about:blank")
+        self.session = self.call("Target.attachToTarget", flatten=True, **target)
+
+    def call(self, method, **params):
+        self.calls += 1
+        message = {"id": self.calls, "method": method, "params": params, **self.session}
+        self.process.stdin.write(json.dumps(message).encode() + b"\0")
+        self.process.stdin.flush()
+        while (reply := self.receive()).get("id") != self.calls:
+            pass
+        assert "result" in reply, reply
+        return reply["result"]
+
+    def receive(self):
+        message = bytearray()
+        while (byte := self.process.stdout.read(1)) != b"\0":
+            assert byte, "Chromium has stopped"
+            message += byte
+        return json.loads(message)
+
+    def run(self, script):
+        reply = self.call("Runtime.evaluate", expression=script, returnByValue=True)
+        assert "exceptionDetails" not in reply, reply
+        return reply["result"].get("value")
+
+    def becomes_true(self, script, seconds=30):
+        deadline = time.monotonic() + seconds
+        while not self.run(script):
+            if time.monotonic() > deadline:
+                return False
+            time.sleep(0.02)
+        return True
+
+    def press(self, keys):
+        for key in keys:
+            for kind in ("keyDown", "keyUp"):
+                self.call("Input.dispatchKeyEvent", type=kind, key=key, code=f"Key{key.upper()}")
+
+
+@contextlib.contextmanager
+def open_beach(code, first_script=""):
+    handler = functools.partial(QuietHandler, directory=os.environ["SITE"])
+    server = http.server.ThreadingHTTPServer(("127.0.0.1", 0), handler)
+    threading.Thread(target=server.serve_forever, daemon=True).start()
+    profile = tempfile.mkdtemp()
+    command = [os.environ.get("CHROME_PATH") or "chromium", f"--user-data-dir={profile}"]
+    command += ["--headless", "--remote-debugging-pipe", "--disable-background-networking"]
+    if os.geteuid() == 0:
+        command.append("--no-sandbox")  # Chromium has no sandbox for root.
+
+    # Chromium's pipes are descriptors 3 and 4.
+    process = subprocess.Popen(
+        ["sh", "-c", 'exec "$@" 3<&0 4>&1 >/dev/null 2>&1', "sh", *command],
+        stdin=subprocess.PIPE,
+        stdout=subprocess.PIPE,
+    )
+    watchdog = threading.Timer(240, process.kill)
+    watchdog.start()
+    try:
+        tab = Tab(process)
+        tab.call("Page.enable")
+        tab.call("Page.addScriptToEvaluateOnNewDocument", source=first_script)
+        tab.call("Page.navigate", url=f"http://127.0.0.1:{server.server_port}/?beach={code}")
+        assert tab.becomes_true("document.querySelector('#board') != null"), "the page didn't open"
+        yield tab
+    finally:
+        process.terminate()
+        process.wait()
+        watchdog.cancel()
+        shutil.rmtree(profile, ignore_errors=True)
