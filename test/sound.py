@@ -20,14 +20,27 @@ window.isAudible = () => analysers.some(analyser => {
 
 # These keys win the first beach, with three footsteps, a wave and a chime.
 WIN = "dwd"
+IS_WON = "document.body.innerText.includes('Every shell is home')"
 
 
 def toggle_sound(tab):
     tab.run("document.querySelector('[aria-label=Sound]').click()")
 
 
+def turn_off_in_another_tab(tab):
+    # A page hears of a frame's write just as it does of a tab's.
+    tab.run("""document.body.appendChild(document.createElement("iframe"))
+      .contentWindow.localStorage.setItem("sand-labyrinth.sound", "false")""")
+
+
 with open_beach("1", MICROPHONE) as tab:
-    tab.press(WIN)
-    assert tab.becomes_true("isAudible()"), "the wave made no sound"
-    toggle_sound(tab)
-    assert tab.becomes_true("!isAudible()", seconds=1.5), "the wave went on with the sound off"
+    # Whichever way it's turned off, nothing that's playing or that starts later is heard.
+    for turn_off in (toggle_sound, turn_off_in_another_tab):
+        tab.press("r" + WIN)
+        assert tab.becomes_true("isAudible()"), "nothing was heard with the sound on"
+        turn_off(tab)
+        assert tab.becomes_true("!isAudible()", seconds=1.5), f"no quiet after {turn_off.__name__}"
+        tab.press("r" + WIN)
+        assert tab.becomes_true(f"isAudible() || {IS_WON}"), "the beach wasn't won"
+        assert not tab.becomes_true("isAudible()", seconds=0.5), "a sound began while it was off"
+        toggle_sound(tab)
