@@ -29,6 +29,15 @@ fn play(sound: fn(AudioContext)) {
   sound(audio)
 }
 
+// A wave lasts for seconds, so turning the sound off also has to stop what's playing.
+task hush {
+  run while not @is_on
+
+  audio = @context else return
+  @context = none
+  await audio.close()
+}
+
 task footsteps {
   loop {
     steps = game.attempt.steps
