@@ -1,4 +1,4 @@
-import test_tabs
+import test_tabs { css }
 import ./beach { Beach, Tide }
 import ./grid { Spot }
 import ./looking { colors_at, dotted_spots, expect_picture, pinned_spots, scallop_pins }
@@ -104,5 +104,14 @@ test "the arrows in the grooves point downstream" {
     ahead = (center(to) - center(from)) * 0.03
     expect colors_at(tab, 5, [middle + ahead, middle - ahead]).map(it => it.a > 128)
       == [true, false]
+  }
+}
+
+test "every canvas is sharp after the window moves to a finer screen" {
+  tab = open_beach("/?beach=9")
+  tab.resize(900, 640, pixel_ratio: 2.0)
+  settle(tab)
+  for canvas in ["#scene", "#grooves", "#sand"] {
+    expect tab.attribute(css(canvas), "width") == "1800"
   }
 }
