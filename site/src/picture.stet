@@ -16,6 +16,9 @@ live guides = if game.is_settled and game.outcome == :playing {
   none
 }
 
+// What the sand and the grooves were painted for, or none if they may be blank.
+var last_viewport: Viewport? = none
+
 pub view Picture() {
   <canvas id="sand" aria-hidden="true"></canvas>
   <canvas id="grooves" aria-hidden="true"></canvas>
@@ -24,25 +27,28 @@ pub view Picture() {
 
 // The sand and the grooves are slow to paint, so their canvases are redone only when they change.
 fn animate(canvas: HTMLCanvasElement) {
-  var last_viewport: Viewport? = none, last_grooves = List<Groove>()
+  // When the GPU has been reset, the browser hands each canvas back empty.
+  document.on_contextrestored(_ => @last_viewport = none, capture: true)
+
+  var last_grooves = List<Groove>()
   loop {
     now = await Window.next_frame()
     viewport = measure(canvas) else continue
     turn = Turn.of(game.attempt, game.frame)
     grooves = turn.grooves()
-    if last_viewport != viewport {
+    if @last_viewport != viewport {
       repaint(document.element("canvas#sand"), viewport, pen => {
         paint_sand(pen, viewport, turn.after.labyrinth.ground)
       })
     }
 
-    if last_viewport != viewport or last_grooves != grooves {
+    if @last_viewport != viewport or last_grooves != grooves {
       repaint(document.element("canvas#grooves"), viewport, pen => paint_grooves(pen, grooves))
     }
 
     seconds = if game.prefers_stillness() { 0.0 } else { now / 1000.0 }
     repaint(canvas, viewport, pen => paint_scene(pen, viewport, turn, @guides, seconds))
-    last_viewport = viewport
+    @last_viewport = viewport
     last_grooves = grooves
   }
 }
@@ -59,6 +65,7 @@ fn measure(canvas: HTMLCanvasElement) -> Viewport? {
     width: whole.width / scale,
     height: whole.height / scale,
     scale,
+    pixels: scale * min(window.device_pixel_ratio, 2.0),
     low_water: (sea.bottom - box.top) / scale,
   }
 }

@@ -10,7 +10,7 @@ pub const chevron = "M-.5 -1 L.6 0 L-.5 1"
 
 // Wipes the canvas, and gives `draw` a pen that measures in spots.
 pub fn repaint(canvas: HTMLCanvasElement, viewport: Viewport, draw: fn(Pen)) {
-  pixels = viewport.scale * min(window.device_pixel_ratio, 2.0)
+  pixels = viewport.pixels
   width = (viewport.width * pixels).round().to_int_clamped()
   height = (viewport.height * pixels).round().to_int_clamped()
   if canvas.width != width { canvas.width = width }
