@@ -193,3 +193,10 @@ test "someone who prefers less motion gets the ending at once" {
 
   expect status(tab) == "Every shell is home! You took no hints, so the pearl is yours."
 }
+
+test "the last wave of the longest tide shows on a narrow phone" {
+  tab = open_beach("/?beach=18")
+  tab.resize(320, 568)
+  wave = tab.bounding_box(css(".wave:last-child"))
+  expect wave.x + wave.width <= 320.0
+}
