@@ -200,3 +200,15 @@ test "the last wave of the longest tide shows on a narrow phone" {
   wave = tab.bounding_box(css(".wave:last-child"))
   expect wave.x + wave.width <= 320.0
 }
+
+test "every kind of beach fits the narrowest screen of each layout" {
+  set_time_limit(120s)
+  (width, height) = each((320, 568), (568, 320), (736, 520))
+  tab = open_beach("/")
+  tab.resize(width, height)
+  named = List.filled_by(18, index => "{index + 1}")
+  for code in named + ["2027-03-01", "small-1", "medium-1", "large-1"] {
+    tab.visit("/?beach={code}")
+    expect not tab.overflows_horizontally(css("html, #sea, .marks"))
+  }
+}
