@@ -1,5 +1,5 @@
 .gauge { display: grid; justify-items: center; gap: 0.2rem; }
-.marks { display: flex; align-items: center; gap: 0.35rem; }
+.marks { display: flex; align-items: center; gap: min(0.35rem, 0.9vw); }
 p { margin: 0; font-size: 0.95rem; font-weight: 600; }
 
 .step, .wave { transition: opacity 0.2s; }
