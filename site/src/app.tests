@@ -212,3 +212,11 @@ test "every kind of beach fits the narrowest screen of each layout" {
     expect not tab.overflows_horizontally(css("html, #sea, .marks"))
   }
 }
+
+test "the labyrinth stays put on a tablet when a wave comes" {
+  tab = open_beach("/?beach=2")
+  tab.resize(768, 1024)
+  board = tab.bounding_box(css("#board"))
+  for key in ["down", "up", "down"] { tab.press(key) }
+  expect gauge(tab) == "Here comes the wave…" and tab.bounding_box(css("#board")) == board
+}
