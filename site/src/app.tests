@@ -220,3 +220,20 @@ test "the labyrinth stays put on a tablet when a wave comes" {
   for key in ["down", "up", "down"] { tab.press(key) }
   expect gauge(tab) == "Here comes the wave…" and tab.bounding_box(css("#board")) == board
 }
+
+test "no words on the page move the labyrinth while there are steps to take" {
+  set_time_limit(120s)
+  (width, height) = each((320, 700), (360, 700), (568, 320), (667, 375), (740, 600), (820, 700))
+  tab = open_beach("/")
+  tab.resize(width, height)
+
+  // These bring advice, refusals, both kinds of hint, a wave and each countdown.
+  for (code, keys) in [("1", "left h"), ("2", "up down up down up down h"), ("9", "up up h")] {
+    tab.visit("/?beach={code}")
+    board = tab.bounding_box(css("#board"))
+    for key in keys.words() {
+      tab.press(key)
+      expect tab.bounding_box(css("#board")) == board
+    }
+  }
+}
