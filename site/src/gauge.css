@@ -1,6 +1,8 @@
 .gauge { display: grid; justify-items: center; gap: 0.2rem; }
 .marks { display: flex; align-items: center; gap: min(0.35rem, 0.9vw); }
-p { margin: 0; font-size: 0.95rem; font-weight: 600; }
+
+/* If the words set the width, they could rewrap the title and so shift the labyrinth. */
+p { display: flex; justify-content: center; width: 18rem; margin: 0; font-size: 0.95rem; font-weight: 600; white-space: nowrap; }
 
 .step, .wave { transition: opacity 0.2s; }
 .spent { opacity: 0.25; }
