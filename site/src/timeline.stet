@@ -32,6 +32,9 @@ pub fn chase(playhead: Int, steps: Int, tide: Tide, elapsed: u16) -> Int {
   spec end = time_after(steps, tide)
   claim min(playhead, end) <= result <= max(playhead, end)
 
+  // It never stalls, which would keep the ending from the player.
+  claim if elapsed > 0 and playhead != end { result != playhead }
+
   goal = time_after(steps, tide)
   turn = frame_at(if playhead < goal { playhead + 1 } else { playhead }, tide).turn
   speed = 1 + hurry * (turn - steps).abs()

@@ -20,4 +20,12 @@ pub fn ease(value: F64, start: F64 = 0.0, end: F64 = 1.0) -> F64 {
 
 // The part of the plane that the canvas shows. A spot is `scale` CSS pixels wide, or `pixels` of
 // the canvas's own. The sea ends at `low_water` until the first wave.
-pub data Viewport { left: F64, top: F64, width: F64, height: F64, scale: F64, pixels: F64, low_water: F64 }
+pub data Viewport {
+  left: F64,
+  top: F64,
+  width: F64,
+  height: F64,
+  scale: F64,
+  pixels: F64,
+  low_water: F64,
+}
