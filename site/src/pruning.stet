@@ -24,7 +24,6 @@ pub fn is_out_of_time(beach: Beach) -> Bool {
 
     stream = beach.labyrinth.stream(shell.spot)
     if not stream.has(shell.dish.spot) {
-      prove is_basin(beach.labyrinth, stream)
       prove every walk: List<Spot> {
         if beach.is_won_by(walk) { walk.has(shell.dish.spot) }
       } by {
@@ -35,12 +34,7 @@ pub fn is_out_of_time(beach: Beach) -> Bool {
     }
   }
 
-  tour = shortest_tour(beach.labyrinth.raker, to_visit)
-  prove every walk: List<Spot> {
-    if beach.is_won_by(walk) { is_tour(beach.labyrinth.raker, to_visit, walk) }
-  }
-
-  tour > beach.steps_left()
+  shortest_tour(beach.labyrinth.raker, to_visit) > beach.steps_left()
 }
 
 fn shortest_tour(from: Spot, stops: [Spot]) -> Int {
@@ -119,9 +113,7 @@ proof fn waves_limit_a_shell(beach: Beach, walk: [Spot], i: Int) {
     waves_limit_a_shell(next, walk[1..], i)
     a_wave_limits_a_shell(shell, next.labyrinth, beach.tide.reach)
     prove next.waves_so_far()
-        == beach.waves_so_far() + (if next.steps % beach.tide.stride == 0 { 1 } else { 0 }) by {
-      cases beach.tide.stride
-    }
+      == beach.waves_so_far() + (if next.steps % beach.tide.stride == 0 { 1 } else { 0 })
   }
 }
 
@@ -162,7 +154,4 @@ proof fn a_shell_stays_in_its_basin(
 ) {
   require is_basin(labyrinth, basin) and basin.has(shell.spot)
   claim basin.has(shell.carried(labyrinth, reach).spot)
-
-  route = shell.route(labyrinth, reach)
-  prove every i in 0..route.size { basin.has(route[i]) }
 }
