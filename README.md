@@ -9,10 +9,24 @@ Every beach has its own address to share. Solving one without a hint earns its p
 
     stet run --watch    # serves it at http://127.0.0.1:8080
     stet test           # needs Node 22.15 or later, and Chromium
+    stet test --scripts # also runs test/, which needs Python 3
     stet prove
     stet release        # writes the site to site/dist
 
 It's written in Stet, whose pages are experimental. It has been tried only in Chromium.
+
+## Open questions
+
+The spec doesn't settle these, so they're for its owner.
+
+- Should a walk in progress be saved? A reload, Back or a change of beach drops it without asking.
+  It's at most 15 steps.
+- Should a hint cost the pearl for good? Now a player can follow the hints, reload, and walk the
+  same way for the pearl. Otherwise one hint would rule it out forever.
+- Should there be a Redo button? Only the keyboard has Redo, so on a phone a slip onto Restart
+  loses the walk. A fourth button would need a second row there.
+- Should choosing the beach that you're on start a new visit? Now it keeps the walk, and the cost
+  of any hint.
 
 ## Playing
 
@@ -27,7 +41,9 @@ The [spec](SPEC.md) leaves these open, and this is what the game does.
 - The raker can't stand still, step diagonally or cross a rock. A rock isn't a spot, and has no groove.
 - The last wave still carries the shells, and high tide comes just after it.
 - Any walk that gets the shells home wins, whether or not it's the recorded one.
-- A hint takes back as few steps as leave a way home.
+- A drag steps once it's a little way into the next spot, so a shaky hand takes no extra steps.
+- A hint takes back as few steps as leave a way home. Its search has no limit, and the page waits
+  for it. That's a few milliseconds on most beaches, and tenths of a second on the rare worst.
 - A hint costs the pearl for that visit to the beach. Prizes and the sound setting are saved in the
   browser, and a walk in progress isn't.
 - Today's beach goes by the player's own date. Next beach goes through the named beaches in order,
@@ -71,21 +87,23 @@ These are **only tested**.
   each step of random walks.
 - An address goes on opening the same beach. addresses.tests records all 18 named beaches, 6 daily
   ones and 8 wild ones. No two of 396 days in a row share a beach, and every bit of a seed counts.
-- No named beach can be won with a wave to spare.
+- No named beach can be won with a wave to spare. About 1 in 1,000 large wild ones can, since the
+  maker's search for a shortcut is limited.
 - The page: keys, mouse and touch, its words and figures, which prize it awards and when, addresses,
-  Next beach, saving, and fitting a phone.
+  Next beach, saving, fitting a phone, and keeping the labyrinth still during a walk.
 - The picture. Tests read pixels back for the grooves and their arrows, the rocks, the raker, shells,
   dishes and their shapes, each kind of shell's dots and pin, the hint and the tide.
+  test/canvas.py checks that it comes back after a canvas is wiped or the screen changes.
+- Turning the sound off silences it at once, which test/sound.py listens for.
 
-The sounds are played in tests, but nothing checks how they sound, or that turning them off silences
-them.
+Nothing checks how the sounds sound.
 
 ## The code
 
-The files above, with puzzle, coast and timeline, have no vars or
-views. game.stet and travel.stet hold the state, paint/ draws the canvases, and app.stet puts the
-views together. A beach is a recipe and a seed, so a change to the maker's random choices changes
-every beach, including those in shared links. addresses.tests fails if that happens.
+The files above, with puzzle, coast and timeline, have no vars or views. game.stet and travel.stet
+hold the state, paint/ draws the canvases, and app.stet puts the views together. A beach is a recipe
+and a seed, so a change to the maker's random choices changes every beach, including those in shared
+links. addresses.tests fails if that happens.
 
 The page uses Stet's look, icons, dialog, shortcuts and tooltips. It leaves two parts that might
 have fit. extra/undo hides its earlier versions, which the rewinding picture and the hints have to
