@@ -25,9 +25,8 @@ def wipe(tab, name):
 
 def picture_from_scratch(tab, width, pixel_ratio):
     set_screen(tab, width, pixel_ratio)
-    tab.run("window.isOld = true")
-    tab.call("Page.reload")
-    assert tab.becomes_true(f"!window.isOld && window.scene?.width == {width * pixel_ratio}")
+    tab.load(tab.run("location.href"))
+    assert tab.becomes_true(f"window.scene?.width == {width * pixel_ratio}")
     return tab.run(PICTURE)
 
 

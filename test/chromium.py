@@ -22,8 +22,11 @@ class Tab:
 
     def __init__(self, process):
         self.process, self.calls, self.session = process, 0, {}
+        self.finished_loads = set()
         target = self.call("Target.createTarget", url="about:blank")
         self.session = self.call("Target.attachToTarget", flatten=True, **target)
+        self.call("Page.enable")
+        self.call("Page.setLifecycleEventsEnabled", enabled=True)
 
     def call(self, method, **params):
         self.calls += 1
@@ -36,11 +39,20 @@ class Tab:
         return reply["result"]
 
     def receive(self):
-        message = bytearray()
+        text = bytearray()
         while (byte := self.process.stdout.read(1)) != b"\0":
             assert byte, "Chromium has stopped"
-            message += byte
-        return json.loads(message)
+            text += byte
+        message = json.loads(text)
+        if message.get("method") == "Page.lifecycleEvent" and message["params"]["name"] == "load":
+            self.finished_loads.add(message["params"]["loaderId"])
+        return message
+
+    def load(self, url):
+        """Waits without polling, as Chromium refuses a script that arrives between two pages."""
+        load = self.call("Page.navigate", url=url)["loaderId"]
+        while load not in self.finished_loads:
+            self.receive()
 
     def run(self, script):
         reply = self.call("Runtime.evaluate", expression=script, returnByValue=True)
@@ -82,9 +94,8 @@ def open_beach(code, first_script=""):
     watchdog.start()
     try:
         tab = Tab(process)
-        tab.call("Page.enable")
         tab.call("Page.addScriptToEvaluateOnNewDocument", source=first_script)
-        tab.call("Page.navigate", url=f"http://127.0.0.1:{server.server_port}/?beach={code}")
+        tab.load(f"http://127.0.0.1:{server.server_port}/?beach={code}")
         assert tab.becomes_true("document.querySelector('#board') != null"), "the page didn't open"
         yield tab
     finally:
