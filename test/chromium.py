@@ -69,8 +69,17 @@ class Tab:
 
     def press(self, keys):
         for key in keys:
-            for kind in ("keyDown", "keyUp"):
-                self.call("Input.dispatchKeyEvent", type=kind, key=key, code=f"Key{key.upper()}")
+            self.press_at(key.upper(), key)
+
+    def press_at(self, place, typed, modifiers=0):
+        """Presses the key that bears the letter `place` on a US keyboard."""
+        key = {"key": typed, "code": f"Key{place}", "modifiers": modifiers}
+        for kind in ("keyDown", "keyUp"):
+            self.call("Input.dispatchKeyEvent", type=kind, **key)
+
+    def has_raker_at(self, column, row):
+        words = f"The raker is at column {column}, row {row}."
+        return self.becomes_true(f"window.board?.ariaLabel.startsWith('{words}')")
 
 
 @contextlib.contextmanager
