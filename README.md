@@ -41,6 +41,8 @@ The [spec](SPEC.md) leaves these open, and this is what the game does.
 - The raker can't stand still, step diagonally or cross a rock. A rock isn't a spot, and has no groove.
 - The last wave still carries the shells, and high tide comes just after it.
 - Any walk that gets the shells home wins, whether or not it's the recorded one.
+- A key that types a letter outside the Latin alphabet acts as the key in its place on a US
+  keyboard. So does one that types a vowel sign or tone mark, as in Thai.
 - A drag steps once it's a little way into the next spot, so a shaky hand takes no extra steps.
 - A hint takes back as few steps as leave a way home. Its search has no limit, and the page waits
   for it. That's a few milliseconds on most beaches, and tenths of a second on the rare worst.
@@ -94,6 +96,7 @@ These are **only tested**.
 - The picture. Tests read pixels back for the grooves and their arrows, the rocks, the raker, shells,
   dishes and their shapes, each kind of shell's dots and pin, the hint and the tide.
   test/canvas.py checks that it comes back after a canvas is wiped or the screen changes.
+- Keys on six other keyboard layouts, which test/keys.py compares with a US one.
 - Turning the sound off silences it at once, which test/sound.py listens for.
 
 Nothing checks how the sounds sound.

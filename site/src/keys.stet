@@ -1,4 +1,5 @@
 // The keyboard's commands.
+import unicode
 import widgets/shortcuts { Command }
 import ./board
 import ./game
@@ -29,8 +30,21 @@ const synonyms: List<Command<Deed>> = [
 
 var listener = shortcuts.Listener()
 
+// Thai and Hindi have vowels on their letter keys that Unicode counts as marks.
+fn is_non_latin_letter(typed: Char) -> Bool {
+  (unicode.is_letter(typed) or unicode.mark_category(typed) is not none)
+    and unicode.script(typed) != :latin
+}
+
+// A key that types another alphabet's letter acts as the one in its place on a US keyboard.
+fn in_latin(event: KeyEvent) -> KeyEvent {
+  letter = event.code.strip_prefix("Key") else return event
+  if not event.key.chars.any(is_non_latin_letter) { return event }
+  KeyEvent { ..event, key: letter.lower_ascii() }
+}
+
 pub fn press(event: KeyEvent) {
-  deed = @listener.press(event, commands + synonyms) else return
+  deed = @listener.press(in_latin(event), commands + synonyms) else return
   board.ignore_pointer()
   match deed {
     :walk(direction) => game.step_toward(direction)
