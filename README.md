@@ -15,19 +15,6 @@ Every beach has its own address to share. Solving one without a hint earns its p
 
 It's written in Stet, whose pages are experimental. It has been tried only in Chromium.
 
-## Open questions
-
-The spec doesn't settle these, so they're for its owner.
-
-- Should a walk in progress be saved? A reload, Back or a change of beach drops it without asking.
-  It's at most 15 steps.
-- Should a hint cost the pearl for good? Now a player can follow the hints, reload, and walk the
-  same way for the pearl. Otherwise one hint would rule it out forever.
-- Should there be a Redo button? Only the keyboard has Redo, so on a phone a slip onto Restart
-  loses the walk. A fourth button would need a second row there.
-- Should choosing the beach that you're on start a new visit? Now it keeps the walk, and the cost
-  of any hint.
-
 ## Playing
 
 Tap a ringed spot, drag the raker, or use the arrow keys or WASD. Z undoes, Y redoes, R restarts
@@ -46,10 +33,30 @@ The [spec](SPEC.md) leaves these open, and this is what the game does.
 - A drag steps once it's a little way into the next spot, so a shaky hand takes no extra steps.
 - A hint takes back as few steps as leave a way home. Its search has no limit, and the page waits
   for it. That's a few milliseconds on most beaches, and tenths of a second on the rare worst.
-- A hint costs the pearl for that visit to the beach. Prizes and the sound setting are saved in the
-  browser, and a walk in progress isn't.
+- A hint costs the pearl until the beach starts afresh, or its walk is dropped. Restart doesn't clear
+  it, and nor does leaving an unfinished walk.
+- There's no Redo button, but Undo takes back a Restart. That lasts until a step, a Redo or a hint is
+  taken, or the beach is left or reloaded. A refused step or a second Restart doesn't end it.
+- An address whose `beach` names none, even an empty one, opens the same beach as an address without
+  it: the first unsolved one, or else today's. The page says so until the player acts.
 - Today's beach goes by the player's own date. Next beach goes through the named beaches in order,
   and from any other place, or the last of them, to a new wild one.
+
+## What's saved
+
+Prizes, walks and the sound setting are saved in the browser.
+
+- Each beach keeps its steps, its undone steps, and whether a hint was taken. Coming back by any
+  route shows it where it stood, even at high tide, with no replay and no sound.
+- A beach that was left standing won starts afresh instead.
+- Choosing the beach that you're on is like leaving it and coming back.
+- The walks of all 18 named beaches are kept, and of the 30 others whose walks changed last. Only
+  looking at a beach pushes none out, and a won beach has no walk to count.
+- Two tabs on different beaches keep both walks. On one beach the later change is kept whole, with
+  that tab's record of hints, and neither tab moves by itself.
+- A saved walk that's damaged, or that breaks the rules, is dropped whole.
+- Restoring a walk awards no prize. A Redo that wins does, like any winning step.
+- Where the browser can't save, the game still plays, and walks last until the page is reloaded.
 
 ## The rules that it keeps
 
