@@ -20,7 +20,7 @@ test "the gauge counts down to each wave, and the last one wins" {
       + "The scallop is at column 3, row 4, and its bowl at column 4, row 2. "
       + "The mussel is in its saucer."
   play(tab, "w d")
-  expect status(tab).starts_with("Every shell is home!") and gauge(tab) == "Home in 6 steps"
+  expect status(tab).starts_with("Every shell is home!") and gauge(tab) == "Solved in 6 steps"
 }
 
 test "high tide names the shells that missed, and can be undone" {

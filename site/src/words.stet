@@ -16,7 +16,7 @@ fn whereabouts(shell: Shell) -> Text {
 fn position(spot: Spot) -> Text { "column {column_of(spot) + 1}, row {row_of(spot) + 1}" }
 
 pub fn tide_report(beach: Beach) -> Text {
-  if beach.outcome() == :won { return "Home in {beach.steps.with_noun("step", "steps")}" }
+  if beach.outcome() == :won { return "Solved in {beach.steps.with_noun("step", "steps")}" }
   if beach.outcome() == :flooded { return "The tide is in" }
   wave = if beach.steps_left() <= beach.tide.stride { "Last wave" } else { "Wave" }
   "{wave} in {beach.steps_to_wave().with_noun("step", "steps")} · carries {beach.tide.reach} spots"
