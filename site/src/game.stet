@@ -9,12 +9,13 @@ import ./grid { Direction, Spot, neighbor }
 import ./hints { take_hint }
 import ./places { Place }
 
-// The page's answer to the last thing that the player did: why a step was refused, or a hint.
-pub type Remark = rock | edge | too_far | hint(direction: Direction, undone: Int)
+// The page's answer to the last thing that the player did: why a step or a link was refused, or a
+// hint.
+pub type Remark = rock | edge | too_far | no_such_beach | hint(direction: Direction, undone: Int)
 
 pub var place = travel.starting_place()
 pub var attempt = Attempt(@place.puzzle())
-pub var remark: Remark? = none
+pub var remark = if travel.is_link_mistyped { some(Remark.no_such_beach) } else { none }
 pub var prize_on_offer = Prize.pearl
 pub live beach = @attempt.beach()
 

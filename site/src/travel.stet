@@ -11,6 +11,7 @@ live saved = storage.slot("sand-labyrinth.collection", Collection {})
 pub live collection = @saved.value
 
 pub live linked_place = Place.from_code(router.query("beach") else "")
+pub live is_link_mistyped = router.query("beach") is not none and @linked_place is none
 
 pub fn starting_place() -> Place { @linked_place else @collection.first_unsolved() else today() }
 

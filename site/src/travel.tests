@@ -157,3 +157,28 @@ test "today's beach goes by the player's own date" {
 test "the address names the beach, even if the visit began without one" {
   expect open_beach(each("/", "/?beach=nowhere")).address() == "/?beach=1"
 }
+
+const no_such_beach = "That address names no beach, so here's another."
+
+test "a mistyped link says so, until the player acts" {
+  (code, key) = each(("19", "right"), ("large-abc", "up"), ("2027-02-30", "d"), ("", "r"))
+  tab = open_beach("/?beach={code}")
+  expect title(tab) == "1. First Footprints" and status(tab) == no_such_beach
+  play(tab, key)
+  expect status(tab).starts_with("Every groove drains")
+}
+
+test "a mistyped link opens the first unsolved beach, and its word stays behind there" {
+  tab = open_with_prizes(`"1":"tick"`)
+  tab.visit("/?beach=19")
+  expect title(tab) == "2. Second Wave" and status(tab) == no_such_beach
+  tab.click("Beaches")
+  tab.click("3. Odd Couple")
+  expect status(tab).starts_with("Each shell has its own bowl")
+  tab.back()
+  expect status(tab).starts_with("A wave carries a shell")
+}
+
+test "an address that asks for no beach, or for a real one, gets the beach's advice" {
+  expect status(open_beach(each("/", "/?from=mail", "/?beach=01"))).starts_with("Every groove")
+}
