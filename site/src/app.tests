@@ -1,7 +1,7 @@
 import test_tabs { css, wait }
 import ./playing {
-  click_spot, description, gauge, open_beach, play, point_at_spot, settle, status, title,
-  winning_keys,
+  click_spot, description, gauge, has_raker_at, open_beach, play, point_at_spot, settle, status,
+  title, winning_keys,
 }
 
 with test_tabs
@@ -31,7 +31,7 @@ test "high tide names the shells that missed, and can be undone" {
   tab.click("Undo")
   expect gauge(tab) == "Last wave in 1 step · carries 4 spots"
   tab.click("Restart")
-  expect tab.is_disabled("Undo")
+  expect tab.is_disabled("Restart") and tab.is_enabled("Undo")
   play(tab, "left down left up up up")
   expect status(tab) == "High tide. The scallop missed its dish."
 }
@@ -59,6 +59,36 @@ test "redo brings back undone steps, until a new one is taken" {
   expect description(tab).starts_with("The raker is at column 4, row 4.")
   play(tab, "z z up y")
   expect description(tab).starts_with("The raker is at column 5, row 2.")
+}
+
+test "Undo takes back a Restart, even after a second one and a refused step" {
+  tab = open_beach("/?beach=9")
+  play(tab, "left down left up r r right")
+  expect status(tab) == "That's the edge of the labyrinth."
+  tab.click("Undo")
+  expect has_raker_at(tab, 3, 3) and description(tab).ends_with("The mussel is in its saucer.")
+  tab.click("Undo")
+  expect has_raker_at(tab, 3, 4)
+  tab.click("Restart")
+  play(tab, "left")
+  tab.click("Undo")
+  expect has_raker_at(tab, 5, 3) and tab.is_disabled("Undo")
+}
+
+test "a Restart that's taken back keeps the undone steps, or the win" {
+  tab = open_beach("/?beach=9")
+  play(tab, "{winning_keys} z z r z")
+  expect has_raker_at(tab, 3, 3)
+  play(tab, "y y r z")
+  expect gauge(tab) == "Solved in 6 steps"
+}
+
+test "there's no Restart to take back after a step, a Redo or a hint, or with no walk" {
+  tab = open_beach("/?beach=9")
+  play(tab, each("left down r up z", "left down r y z", "left down r h", "r", "left z r"))
+  expect tab.is_disabled("Undo")
+  play(tab, "z")
+  expect has_raker_at(tab, 5, 3)
 }
 
 test "a click steps, and a drag leads the raker until it's let go" {

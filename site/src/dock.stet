@@ -30,10 +30,10 @@ pub view Dock() {
       }
     </p>
     <div class="buttons">
-      <button disabled={game.beach.steps == 0} on.click={game.undo()}>
+      <button disabled={not game.attempt.can_undo()} on.click={game.undo()}>
         <Icon name={icons.undo_2}/>"Undo"
       </button>
-      <button disabled={game.beach.steps == 0} on.click={game.wind_to(0)}>
+      <button disabled={game.beach.steps == 0} on.click={game.restart()}>
         <Icon name={icons.rotate_ccw}/>"Restart"
       </button>
       if game.outcome == :won {

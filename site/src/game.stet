@@ -80,13 +80,14 @@ fn refusal_of(to: Spot) -> Remark {
   if ground.is_sand(to) { :too_far } else if ground.rocks.has(to) { :rock } else { :edge }
 }
 
-pub fn wind_to(steps: Int) {
-  @attempt.wind_to(steps)
+fn wind(move: fn(edit Attempt)) {
+  move(edit @attempt)
   @remark = none
 }
 
-pub fn undo() { wind_to(@attempt.steps - 1) }
-pub fn redo() { wind_to(@attempt.steps + 1) }
+pub fn undo() { wind(it => it.undo()) }
+pub fn redo() { wind(it => it.redo()) }
+pub fn restart() { wind(it => it.restart()) }
 
 pub fn show_hint() {
   if @beach.outcome() == :won { return }

@@ -51,6 +51,6 @@ pub fn press(event: KeyEvent) {
     :hint => game.show_hint()
     :undo => game.undo()
     :redo => game.redo()
-    :restart => game.wind_to(0)
+    :restart => game.restart()
   }
 }

@@ -44,3 +44,7 @@ pub fn title(tab: BrowserTab) -> Text { tab.texts(css("hgroup h2")).join("") }
 pub fn gauge(tab: BrowserTab) -> Text { tab.texts(css(".gauge p")).join("") }
 pub fn status(tab: BrowserTab) -> Text { tab.texts(css("footer [role=status]")).join("") }
 pub fn description(tab: BrowserTab) -> Text { tab.name_of(css("#board")) }
+
+pub fn has_raker_at(tab: BrowserTab, column: Int, row: Int) -> Bool {
+  description(tab).starts_with("The raker is at column {column}, row {row}.")
+}
