@@ -11,6 +11,7 @@ pub type Attempt {
   pub readonly steps: Int,
   // Where the walk stood before a Restart, for as long as Undo can take that back.
   pub readonly restarted_from: Int? = none,
+  pub readonly is_hinted: Bool = false,
 }
   claim 0 <= @steps < @beaches.size
   claim if @restarted_from is some(stood) { @steps == 0 and 0 < stood < @beaches.size }
@@ -27,7 +28,7 @@ pub type Attempt {
   }
 
 pub fn Attempt.new(puzzle: Puzzle) -> Attempt {
-  claim identical(result.puzzle, puzzle) and result.beaches.size == 1
+  claim identical(result.puzzle, puzzle) and result.beaches.size == 1 and not result.is_hinted
 
   Attempt { puzzle, beaches: [puzzle.start], steps: 0 }
 }
@@ -40,7 +41,7 @@ pub fn Attempt.step(edit self, to: Spot) -> Bool {
   claim result == before.can_step(to)
   claim if result { before.after(to) == @beaches[@steps] } else { identical(self, old self) }
   claim every n in 0..=old @steps { identical(@beaches[n], (old @beaches)[n]) }
-  claim identical(@puzzle, old @puzzle)
+  claim identical(@puzzle, old @puzzle) and @is_hinted == old @is_hinted
 
   // A new step leaves nothing to redo, and no Restart to take back.
   claim if result { @steps == old @steps + 1 and @beaches.size == @steps + 1 }
@@ -60,11 +61,13 @@ pub fn Attempt.wind_to(edit self, steps: Int) {
   claim if 0 <= steps < @beaches.size { @steps == steps }
   claim if steps < 0 { @steps == 0 }
   claim if steps >= @beaches.size { @steps == @beaches.size - 1 }
-  claim @restarted_from is none
+  claim @restarted_from is none and @is_hinted == old @is_hinted
 
   @steps = steps.clamp(0, @beaches.size - 1)
   @restarted_from = none
 }
+
+pub fn Attempt.note_hint(edit self) { @is_hinted = true }
 
 pub fn Attempt.restart(edit self) {
   claim identical(self, Attempt { ..old self, steps: 0, restarted_from: @restarted_from })

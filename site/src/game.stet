@@ -16,7 +16,7 @@ pub type Remark = rock | edge | too_far | no_such_beach | hint(direction: Direct
 pub var place = travel.starting_place()
 pub var attempt = Attempt(@place.puzzle())
 pub var remark = if travel.is_link_mistyped { some(Remark.no_such_beach) } else { none }
-pub var prize_on_offer = Prize.pearl
+pub live prize_on_offer = if @attempt.is_hinted { Prize.tick } else { Prize.pearl }
 pub live beach = @attempt.beach()
 
 var playhead = 0
@@ -57,7 +57,6 @@ fn arrive(destination: Place) {
   @place = destination
   @attempt = Attempt(@place.puzzle())
   @playhead = 0
-  @prize_on_offer = :pearl
   @remark = none
 }
 
@@ -91,7 +90,6 @@ pub fn restart() { wind(it => it.restart()) }
 
 pub fn show_hint() {
   if @beach.outcome() == :won { return }
-  @prize_on_offer = :tick
   steps = @attempt.steps
   direction = take_hint(edit @attempt)
   @remark = :hint(direction, steps - @attempt.steps)

@@ -36,8 +36,10 @@ pub fn take_hint(edit attempt: Attempt) -> Direction {
   claim neighbor(attempt.beach().labyrinth.raker, result) is some(to)
     and attempt.beach().after(to) is some(next)
     and next.is_won_by(expected.walk[1..])
+  claim attempt.is_hinted and attempt.restarted_from is none
 
   hint = hint_for(attempt)
   attempt.wind_to(hint.steps)
+  attempt.note_hint()
   direction_between(attempt.beach().labyrinth.raker, hint.walk[0])
 }
