@@ -44,3 +44,18 @@ with open_beach("1", MICROPHONE) as tab:
         assert tab.becomes_true(f"isAudible() || {IS_WON}"), "the beach wasn't won"
         assert not tab.becomes_true("isAudible()", seconds=0.5), "a sound began while it was off"
         toggle_sound(tab)
+
+with open_beach("9", MICROPHONE) as tab:
+    # These keys bring a wave, and the mussel home.
+    tab.press("asaw")
+    tab.load(tab.run("location.href"))
+    assert tab.has_raker_at(3, 3)
+    tab.run("document.querySelector('.tools button').click()")
+    assert tab.becomes_true("document.querySelector('.coves') != null")
+    tab.run("document.querySelector('.coves button').click()")
+    assert tab.has_raker_at(1, 3)
+    tab.run("history.back()")
+    assert tab.has_raker_at(3, 3)
+    assert not tab.becomes_true("analysers.length > 0", seconds=1), "coming back made a sound"
+    tab.press("w")
+    assert tab.becomes_true("isAudible()"), "the next step wasn't heard"

@@ -26,7 +26,10 @@ pub view Dock() {
           <strong>"Every shell is home! "</strong>
           if game.prize_on_offer == :pearl { "You took no hints, so the pearl is yours." }
         }
-        :flooded => { <strong>"High tide. "</strong> {words.strays(game.beach)} }
+        :flooded => {
+          <strong>"High tide. "</strong>
+          {game.remark.map(wording) else words.strays(game.beach)}
+        }
       }
     </p>
     <div class="buttons">

@@ -7,6 +7,8 @@ import ./beach { Outcome }
 import ./attempt { Attempt }
 import ./grid { Direction, Spot, neighbor }
 import ./hints { take_hint }
+import ./logbook
+import ./walk { Walk }
 import ./places { Place }
 
 // The page's answer to the last thing that the player did: why a step or a link was refused, or a
@@ -14,13 +16,16 @@ import ./places { Place }
 pub type Remark = rock | edge | too_far | no_such_beach | hint(direction: Direction, undone: Int)
 
 pub var place = travel.starting_place()
-pub var attempt = Attempt(@place.puzzle())
+pub var attempt = logbook.resume(@place)
 pub var remark = if travel.is_link_mistyped { some(Remark.no_such_beach) } else { none }
 pub live prize_on_offer = if @attempt.is_hinted { Prize.tick } else { Prize.pearl }
 pub live beach = @attempt.beach()
 
-var playhead = 0
+// This changes whenever a walk is put in place, as against played.
+pub var arrivals = 0
+
 live end_time = time_after(@attempt.steps, @beach.tide)
+var playhead = @end_time
 pub live frame = frame_at(@playhead, @beach.tide)
 pub live is_settled = @playhead == @end_time
 pub live is_wave_due = @attempt.steps % @beach.tide.stride == 0 and @playhead < @end_time
@@ -55,9 +60,24 @@ task follow_address {
 
 fn arrive(destination: Place) {
   @place = destination
-  @attempt = Attempt(@place.puzzle())
-  @playhead = 0
+  @attempt = logbook.resume(@place)
+  @playhead = @end_time
   @remark = none
+  @arrivals += 1
+}
+
+// Every move goes through here. One that changes nothing saves nothing, or it would replace another
+// tab's later walk.
+fn play<R: Owned>(move: fn(edit Attempt) -> R) -> R {
+  before = Walk.of(@attempt)
+  answer = move(edit @attempt)
+  @remark = none
+  if Walk.of(@attempt) != before {
+    logbook.save(@place, @attempt)
+    if @beach.outcome() == :won { travel.award(@place, @prize_on_offer) }
+  }
+
+  answer
 }
 
 pub fn step_toward(direction: Direction) {
@@ -70,8 +90,7 @@ pub fn step(to: Spot) {
 
   // A step drops the ones that were undone, which the picture may still be rewinding.
   @playhead = min(@playhead, @end_time)
-  @remark = if @attempt.step(to) { none } else { refusal_of(to) }
-  if @beach.outcome() == :won { travel.award(@place, @prize_on_offer) }
+  if not play(it => it.step(to)) { @remark = refusal_of(to) }
 }
 
 fn refusal_of(to: Spot) -> Remark {
@@ -79,19 +98,14 @@ fn refusal_of(to: Spot) -> Remark {
   if ground.is_sand(to) { :too_far } else if ground.rocks.has(to) { :rock } else { :edge }
 }
 
-fn wind(move: fn(edit Attempt)) {
-  move(edit @attempt)
-  @remark = none
-}
-
-pub fn undo() { wind(it => it.undo()) }
-pub fn redo() { wind(it => it.redo()) }
-pub fn restart() { wind(it => it.restart()) }
+pub fn undo() { play(it => it.undo()) }
+pub fn redo() { play(it => it.redo()) }
+pub fn restart() { play(it => it.restart()) }
 
 pub fn show_hint() {
   if @beach.outcome() == :won { return }
   steps = @attempt.steps
-  direction = take_hint(edit @attempt)
+  direction = play(take_hint)
   @remark = :hint(direction, steps - @attempt.steps)
 }
 

@@ -48,3 +48,15 @@ pub fn description(tab: BrowserTab) -> Text { tab.name_of(css("#board")) }
 pub fn has_raker_at(tab: BrowserTab, column: Int, row: Int) -> Bool {
   description(tab).starts_with("The raker is at column {column}, row {row}.")
 }
+
+pub fn tally(tab: BrowserTab) -> Text {
+  tab.click("Beaches")
+  text = tab.texts(css("dialog strong")).join("")
+  tab.click("Close")
+  text
+}
+
+pub fn choose(tab: BrowserTab, beach: Str) {
+  tab.click("Beaches")
+  tab.click(beach)
+}

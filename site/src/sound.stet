@@ -39,6 +39,8 @@ task hush {
 }
 
 task footsteps {
+  restart on game.arrivals
+
   loop {
     steps = game.attempt.steps
     await until game.attempt.steps != steps
@@ -49,6 +51,8 @@ task footsteps {
 }
 
 task homecomings {
+  restart on game.arrivals
+
   loop {
     count = @shells_home
     await until @shells_home != count

@@ -1,14 +1,9 @@
 import test_tabs { BrowserTab, css, open_blank_tab }
-import ./playing { description, gauge, open_beach, play, settle, status, title, winning_keys }
+import ./playing {
+  description, gauge, open_beach, play, settle, status, tally, title, winning_keys,
+}
 
 with test_tabs
-
-fn tally(tab: BrowserTab) -> Text {
-  tab.click("Beaches")
-  text = tab.texts(css("dialog strong")).join("")
-  tab.click("Close")
-  text
-}
 
 fn open_with_prizes(prizes: Str) -> BrowserTab {
   tab = open_beach("/")
@@ -181,4 +176,13 @@ test "a mistyped link opens the first unsolved beach, and its word stays behind 
 
 test "an address that asks for no beach, or for a real one, gets the beach's advice" {
   expect status(open_beach(each("/", "/?from=mail", "/?beach=01"))).starts_with("Every groove")
+}
+
+test "a mistyped link says so even if the other beach was left at high tide" {
+  tab = open_beach("/")
+  play(tab, "up down up")
+  tab.visit("/?beach=19")
+  expect status(tab) == "High tide. {no_such_beach}"
+  play(tab, "z y")
+  expect status(tab) == "High tide. The scallop missed its dish."
 }
