@@ -4,6 +4,9 @@ from chromium import open_beach
 
 CTRL, SHIFT = 2, 8
 
+# Each of some 2,500 presses would wait for a frame to be painted.
+NO_FRAMES = "window.requestAnimationFrame = () => 0"
+
 # What each layout types at these places. Q and X have no command on a US keyboard.
 PLACES = "WASDZYRHQX"
 NOT_LATIN = {"Russian": "цфывянкрйч", "Arabic": "صشسيئغقاضء", "Thai": "ไฟหกผ\u0e31พ\u0e49ๆป"}
@@ -20,7 +23,7 @@ def effect(tab, place, letter, modifiers):
     return after_key, tab.run(words)
 
 
-with open_beach("5") as tab:
+with open_beach("5", NO_FRAMES) as tab:
     wrong = []
 
     # Doing nothing counts as one of the effects.
