@@ -22,7 +22,7 @@ class Tab:
 
     def __init__(self, process):
         self.process, self.calls, self.session = process, 0, {}
-        self.finished_loads = set()
+        self.finished_loads, self.thaws = set(), 0
         target = self.call("Target.createTarget", url="about:blank")
         self.session = self.call("Target.attachToTarget", flatten=True, **target)
         self.call("Page.enable")
@@ -46,12 +46,23 @@ class Tab:
         message = json.loads(text)
         if message.get("method") == "Page.lifecycleEvent" and message["params"]["name"] == "load":
             self.finished_loads.add(message["params"]["loaderId"])
+        if message.get("params", {}).get("type") == "BackForwardCacheRestore":
+            self.thaws += 1
         return message
 
     def load(self, url):
         """Waits without polling, as Chromium refuses a script that arrives between two pages."""
         load = self.call("Page.navigate", url=url)["loaderId"]
         while load not in self.finished_loads:
+            self.receive()
+
+    def go_back(self):
+        """Waits for the page before the last `load`, which Chromium may thaw or load again."""
+        before = (self.thaws, len(self.finished_loads))
+        history = self.call("Page.getNavigationHistory")
+        entry = history["entries"][history["currentIndex"] - 1]
+        self.call("Page.navigateToHistoryEntry", entryId=entry["id"])
+        while (self.thaws, len(self.finished_loads)) == before:
             self.receive()
 
     def run(self, script):

@@ -8,7 +8,7 @@ import ./travel
 
 pub view Chart(on.close) {
   fn choose(place: Place) {
-    travel.go_to(place)
+    game.choose(place)
     on.close()
   }
 

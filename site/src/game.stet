@@ -58,6 +58,21 @@ task follow_address {
   }
 }
 
+// Back from another page may thaw this one as it was left, without loading it again.
+task follow_thaws {
+  loop {
+    await Window.wait_for(["pagehide"])
+    await Window.wait_for(["pageshow"])
+    arrive(@place)
+  }
+}
+
+// Choosing the beach that you're on is like leaving it and coming back.
+pub fn choose(chosen: Place) {
+  if chosen == @place { arrive(chosen) }
+  travel.go_to(chosen)
+}
+
 fn arrive(destination: Place) {
   @place = destination
   @attempt = logbook.resume(@place)

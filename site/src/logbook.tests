@@ -49,14 +49,39 @@ test "a hint costs the pearl after a reload, until the beach is left standing wo
   expect status(tab) == with_pearl and tally(tab) == "1 beach solved, 1 pearl."
 }
 
+test "choosing the beach that you've won with a hint starts it afresh, with the pearl on offer" {
+  tab = open_beach("/?beach=1")
+  play(tab, "h")
+  tab.reload()
+  play(tab, "right up right")
+  expect status(tab) == "Every shell is home!" and tally(tab) == "1 beach solved, 0 pearls."
+  choose(tab, "1. First Footprints solved")
+  play(tab, "y")
+  expect has_raker_at(tab, 1, 3) and tab.is_disabled("Undo")
+  play(tab, "right up right")
+  expect status(tab) == with_pearl and tally(tab) == "1 beach solved, 1 pearl."
+}
+
+test "choosing the beach that you're on keeps any other walk and its hint, saved or not" {
+  tab = open_beach("/?beach=9")
+  tab.set_storage_full(each(false, true))
+  play(tab, "h left down left up up z")
+  choose(tab, "9. Cup and Saucer")
+  expect_four_steps(tab)
+  play(tab, "y right")
+  expect status(tab) == "Every shell is home!"
+}
+
 test "a Restart can't be taken back once the beach is left, but its steps can be redone" {
   tab = open_beach("/?beach=9")
   play(tab, "left down left up r")
-  if each(false, true) {
-    tab.reload()
-  } else {
-    choose(tab, "1. First Footprints")
-    tab.back()
+  match each("reload", "choose", "back") {
+    "reload" => tab.reload()
+    "choose" => choose(tab, "9. Cup and Saucer")
+    else => {
+      choose(tab, "1. First Footprints")
+      tab.back()
+    }
   }
 
   expect has_raker_at(tab, 5, 3) and tab.is_disabled("Undo")
