@@ -3,9 +3,11 @@
 import json
 import ./attempt { Attempt }
 import ./places { Place }
+import ./recent { shelve }
 import ./walk { Walk }
 
 const prefix = "sand-labyrinth.walk/"
+const order_key = "sand-labyrinth.recent"
 
 // A save that the browser refused. It stands in until another tab replaces what was `stored`.
 data Unsaved { text: Text?, stored: Text? }
@@ -20,14 +22,20 @@ pub fn resume(place: Place) -> Attempt {
     return attempt
   }
 
-  _ = Storage.set(:local, prefix + place.code(), none)
+  forget(place.code())
   Attempt(puzzle)
 }
 
 // A won beach will start afresh, so it has nothing to keep.
 pub fn save(place: Place, attempt: Attempt) {
-  if attempt.beach().outcome() == :won { return write_text(place.code(), none) }
-  write_text(place.code(), json.encode(Walk.of(attempt)))
+  code = place.code()
+  text = if attempt.beach().outcome() == :won { none } else { some(json.encode(Walk.of(attempt))) }
+  if Storage.set(:local, prefix + code, text) {
+    _ = @unsaved.swap_remove(code)
+    if text is not none { make_room(code) }
+  } else {
+    @unsaved[code] = Unsaved { text, stored: Storage.get(:local, prefix + code) }
+  }
 }
 
 fn read_text(code: Str) -> Text? {
@@ -35,10 +43,12 @@ fn read_text(code: Str) -> Text? {
   if @unsaved.get(code) is some(held) and held.stored == stored { held.text } else { stored }
 }
 
-fn write_text(code: Str, text: Text?) {
-  if Storage.set(:local, prefix + code, text) {
-    _ = @unsaved.swap_remove(code)
-  } else {
-    @unsaved[code] = Unsaved { text, stored: Storage.get(:local, prefix + code) }
-  }
+fn make_room(changed: Text) {
+  order = json.try_decode<List<Text>>(Storage.get(:local, order_key) else "[]") else []
+  stored = Storage.keys(:local).filter_map(key => key.strip_prefix(prefix).map(code => Text(code)))
+  shelf = shelve(order, stored, changed) else return
+  for code in shelf.dropped { forget(code) }
+  _ = Storage.set(:local, order_key, json.encode(shelf.kept))
 }
+
+fn forget(code: Str) { _ = Storage.set(:local, prefix + code, none) }

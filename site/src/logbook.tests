@@ -1,4 +1,5 @@
 import test_tabs { BrowserTab, css }
+import ./grid { direction_between }
 import ./playing {
   choose, description, gauge, has_raker_at, open_beach, play, status, tally, title, winning_keys,
 }
@@ -186,4 +187,38 @@ test "another tab's later walk replaces one that couldn't be saved" {
   choose(tab, "1. First Footprints")
   tab.back()
   expect has_raker_at(tab, 4, 3)
+}
+
+fn steps_on_arrival(tab: BrowserTab, seed: Size) -> Int {
+  tab.visit("/?beach=small-{seed}")
+  tab.count(css(".step.spent"))
+}
+
+fn take_first_step(tab: BrowserTab, seed: Size) {
+  tab.visit("/?beach=small-{seed}")
+  puzzle = Place.wild(:small, seed).puzzle()
+  tab.press(direction_between(puzzle.start.labyrinth.raker, puzzle.walk[0]).name)
+}
+
+test "a named beach keeps its walk, and so do the 30 others that changed last" {
+  set_time_limit(120s)
+  tab = open_beach("/?beach=1")
+  play(tab, "up up right")
+  for seed in 1..=31 { take_first_step(tab, seed) }
+  expect steps_on_arrival(tab, 32) == 0
+  expect steps_on_arrival(tab, 1) == 0 and steps_on_arrival(tab, 2) == 1
+
+  // An undo is a change, and a look isn't.
+  tab.press("z")
+  expect steps_on_arrival(tab, 3) == 1
+  take_first_step(tab, 32)
+  expect steps_on_arrival(tab, 3) == 0 and steps_on_arrival(tab, 4) == 1
+  expect steps_on_arrival(tab, 2) == 0
+  tab.press("y")
+  expect tab.is_enabled("Undo")
+
+  tab.visit("/?beach=1")
+  expect gauge(tab) == "The tide is in" and status(tab) == "High tide. The scallop missed its dish."
+  expect description(tab)
+    .starts_with("The raker is at column 2, row 1. The scallop is at column 2, row 1,")
 }
