@@ -25,6 +25,8 @@ The [spec](SPEC.md) leaves these open, and this is what the game does.
 
 - A round **bowl** catches its shell in passing. A square **saucer** needs its shell to stop on it.
 - Shells stop at the raker's feet. They share spots freely, and slide over each other's dishes.
+- Only a shell that's home is drawn inside a dish, and the raker stands back for it. Others on that
+  spot lie outside the rim, and then the one that's home has a tick in place of its sparkles.
 - The raker can't stand still, step diagonally or cross a rock. A rock isn't a spot, and has no groove.
 - The last wave still carries the shells, and high tide comes just after it.
 - Any walk that gets the shells home wins, whether or not it's the recorded one.

@@ -35,7 +35,7 @@ fn expect_grooves(tab: BrowserTab, labyrinth: Labyrinth) {
     == are_joined
 }
 
-table paint_of(kind: Kind) -> TestColor {
+pub table paint_of(kind: Kind) -> TestColor {
   :scallop => TestColor { r: 232, g: 80, b: 63, a: 255 }
   :mussel  => TestColor { r: 47, g: 98, b: 201, a: 255 }
   :snail   => TestColor { r: 163, g: 73, b: 184, a: 255 }
@@ -60,6 +60,7 @@ pub fn expect_picture(tab: BrowserTab, beach: Beach) {
 
   // A shell moves aside if it shares its spot.
   asides = [Point(0.25, 0.22), Point(-0.25, 0.22), Point(0.32, -0.14), Point(-0.32, -0.14)]
+  by_dish = [Point {}, Point(0.43, -0.08), Point(0.0, 0.45), Point(-0.43, 0.08)]
   for shell in beach.shells {
     rim = center(shell.dish.spot) + Point(0.0, 0.32)
     expect colors_at(tab, columns, [rim]) == [paint_of(shell.kind)]
@@ -67,9 +68,12 @@ pub fn expect_picture(tab: BrowserTab, beach: Beach) {
     expect (colors_at(tab, columns, [corner]) == [paint_of(shell.kind)])
       == (shell.dish.shape == :saucer)
     middle = center(shell.spot)
-    expect [middle, middle + asides[Int(shell.kind)]].any(
-      at => shows_shell(tab, columns, shell.kind, at)
-    )
+    aside = match beach.shells.first_where(other => other.dish.spot == shell.spot) {
+      some(owner) => by_dish[(Int(shell.kind) + 4 - Int(owner.kind)) % 4]
+      none => asides[Int(shell.kind)]
+    }
+
+    expect [middle, middle + aside].any(at => shows_shell(tab, columns, shell.kind, at))
   }
 }
 

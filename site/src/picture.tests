@@ -1,9 +1,9 @@
-import test_tabs { css }
+import test_tabs { TestColor, css }
 import ./beach { Beach, Tide }
 import ./grid { Spot }
-import ./looking { colors_at, dotted_spots, expect_picture, pinned_spots, scallop_pins }
+import ./looking { colors_at, dotted_spots, expect_picture, paint_of, pinned_spots, scallop_pins }
 import ./paint/grooves { meander }
-import ./paint/plane { Point, center }
+import ./paint/plane { Point, center, polar }
 import ./places { Place }
 import ./playing { open_beach, play, point_at_spot, settle }
 import ./shells { Dish, Kind, Shell }
@@ -114,4 +114,26 @@ test "every canvas is sharp after the window moves to a finer screen" {
   for canvas in ["#scene", "#grooves", "#sand"] {
     expect tab.attribute(css(canvas), "width") == "1800"
   }
+}
+
+test "a crowded saucer shows its corners, with its own shell ticked inside and the rest outside" {
+  set_time_limit(120s)
+  tab = open_beach("/?beach=18")
+  tab.resize(each(1280, 360), 720)
+  play(tab, "down right right up down up down left left left")
+  middle = center(at(2, 5))
+  corners = [Point(1.0, 1.0), Point(1.0, -1.0), Point(-1.0, 1.0), Point(-1.0, -1.0)]
+  expect colors_at(tab, 7, corners.map(corner => middle + corner * 0.312))
+    .all(color => color == paint_of(:mussel))
+
+  gold = TestColor { r: 255, g: 201, b: 60, a: 255 }
+  for i, offset in [Point(-0.43, 0.08), Point(0.0, 0.09), Point(0.43, -0.08), Point(0.0, 0.45)] {
+    (kind, shell) = (Kind.all[i], middle + offset)
+    expect colors_at(tab, 7, ring(shell, 0.07)).has(paint_of(kind))
+    expect colors_at(tab, 7, ring(shell + Point(0.15, 0.08), 0.07)).has(gold) == (kind == :mussel)
+  }
+}
+
+fn ring(middle: Point, radius: F64) -> List<Point> {
+  List.filled_by(6, i => middle + polar(F64(i), radius))
 }

@@ -1,4 +1,4 @@
-// The sparkles round a shell that's home, and the crabs that come out to dance for a win.
+// The marks of a shell that's home, and the crabs that come out to dance for a win.
 import browser
 import math { tau }
 import ../grid { Ground }
@@ -16,6 +16,14 @@ pub fn paint_sparkles(pen: Pen, around: Point, seconds: F64) {
       fill_shape(pen, star, "#fffbe0")
     })
   }
+}
+
+pub fn paint_tick(pen: Pen, shell: Point) {
+  placed(pen, shell + Point(0.15, 0.08), 0.1, 0.0, () => {
+    disc(pen, Point {}, 1.15, "#fffdf6")
+    disc(pen, Point {}, 1.0, "#ffc93c")
+    stroke_shape(pen, "M-.5 0 L-.15 .4 L.5 -.4", 0.32, "#33200f")
+  })
 }
 
 // They scuttle in from either side as `joy` goes from 0 to 1.

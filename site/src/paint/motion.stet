@@ -9,8 +9,12 @@ import ./grooves { Groove, grooves_between, meander }
 import ./plane { Point, center, ease, mix }
 import ./raker { Pose }
 
-// Where each kind of shell lies when it has to share a spot.
+// Where each kind of shell lies when it has to share bare sand.
 const corners = [Point(0.25, 0.22), Point(-0.25, 0.22), Point(0.32, -0.14), Point(-0.32, -0.14)]
+
+// Where the three other kinds lie by a dish. They're outside it, and clear of the corners that tell
+// a saucer from a bowl. The sides are staggered, in case the next spot has a dish too.
+const outskirts = [Point(0.43, -0.08), Point(0.0, 0.45), Point(-0.43, 0.08)]
 
 pub data Turn { before: read Beach, after: read Beach, walked: F64, washed: F64 }
 
@@ -39,12 +43,24 @@ pub fn Turn.joy(self) -> F64 {
 
 pub fn Turn.pose(self, seconds: F64) -> Pose {
   (from, to) = (@before.labyrinth.raker, @after.labyrinth.raker)
+  walking = mix(room_for(@before.shells, from), room_for(@before.shells, to), @walked)
   Pose {
     at: center(from).toward(center(to), @walked),
     faces_left: column_of(to) < column_of(from),
     swing: (tau * @walked).sin(),
     hop: 0.05 * (pi * @walked).sin() + 0.16 * @joy() * (seconds * 5.0).sin().abs(),
+    standing_back: mix(walking, room_for(@after.shells, to), ease(@washed, start: 0.2, end: 0.5)),
   }
+}
+
+// A shell that's home keeps its place in the dish, so the raker has to make room for it.
+fn room_for(shells: [Shell], raker: Spot) -> F64 {
+  if shells.any(shell => shell.is_home() and shell.spot == raker) { 1.0 } else { 0.0 }
+}
+
+// The shells as they were or as they will be, whichever is nearer.
+pub fn Turn.lying(self) -> [Shell] {
+  if @washed < 0.5 { @before.shells } else { @after.shells }
 }
 
 pub fn Turn.drifters(self) -> List<Drifter> {
@@ -74,15 +90,22 @@ fn Turn.drifter(self, was: Shell, now: Shell) -> Drifter {
 }
 
 fn berth(shell: Shell, shells: [Shell], raker: Spot) -> Berth {
-  is_crowded = not shell.is_home() and shells.any(other => {
-    other.kind != shell.kind and (other.spot == shell.spot or other.dish.spot == shell.spot)
-  })
+  if shell.is_home() {
+    if shell.spot == raker { return Berth { offset: Point(0.0, 0.09), size: 0.18 } }
+    return Berth { size: 0.2 }
+  }
 
+  if shells.first_where(other => other.dish.spot == shell.spot) is some(owner) {
+    side = (Int(shell.kind) - Int(owner.kind)).floor_mod(Kind.all.size) - 1
+    return Berth { offset: outskirts[side], size: 0.135 }
+  }
+
+  is_crowded = shells.any(other => other.kind != shell.kind and other.spot == shell.spot)
   if is_crowded or shell.spot == raker {
     return Berth { offset: corners[Int(shell.kind)], size: 0.165 }
   }
 
-  Berth { size: if shell.is_home() { 0.2 } else { 0.24 } }
+  Berth { size: 0.24 }
 }
 
 fn Berth.toward(self, other: Berth, share: F64) -> Berth {

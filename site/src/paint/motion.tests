@@ -1,5 +1,7 @@
+import random
 import ../places { Place }
 import ../sketches { at }
+import ../timeline { frame_at, time_after }
 
 test "a drifting shell goes round by the grooves, and not straight to its dish" {
   // On the first beach, this walk takes the scallop from (2, 2) by (1, 2) and (1, 1) to (2, 1).
@@ -10,3 +12,22 @@ test "a drifting shell goes round by the grooves, and not straight to its dish" 
   expect at(scallop.at.x.to_int_clamped(), scallop.at.y.to_int_clamped()) == spot
   expect scallop.is_home == (washed == 1.0)
 }
+
+test "a shell lies within a dish just when it's home, and none lies on another" (seed: Int) {
+  var rng = random.new(seed)
+  var attempt = Attempt(Place.cove(14 + rng.below(4)).puzzle())
+  while attempt.beach().outcome() == :playing {
+    around = attempt.beach().labyrinth.ground.sand_around(attempt.beach().labyrinth.raker)
+    expect attempt.step(rng.choice(around) else panic("the raker is walled in"))
+    shells = attempt.beach().shells
+    tide = attempt.beach().tide
+    drawn = Turn.of(attempt, frame_at(time_after(attempt.steps, tide), tide)).drifters()
+    for i, shell in drawn {
+      is_in_a_dish = shells.any(other => gap(shell.at, center(other.dish.spot)) < 0.4)
+      expect is_in_a_dish == shells[i].is_home()
+      expect drawn[..i].all(other => gap(shell.at, other.at) > max(shell.size, other.size))
+    }
+  }
+}
+
+fn gap(a: Point, b: Point) -> F64 { (a.x - b.x).hypot(a.y - b.y) }

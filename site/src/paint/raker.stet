@@ -1,16 +1,19 @@
 // The raker, in a striped shirt and a straw hat.
 import browser
-import ./plane { Point }
+import ./plane { Point, mix }
 import ./strokes { Pen, disc, fill_shape, line, oval, placed, shadow, stroke_shape }
 
 const skin = "#c98a5e"
 
 // `swing` runs from -1 to 1 as the legs pass each other, and `hop` is a height off the sand.
-pub data Pose { at: Point, faces_left: Bool, swing: F64, hop: F64 }
+// `standing_back` goes from 0 to 1 as the raker moves to the far side of the spot.
+pub data Pose { at: Point, faces_left: Bool, swing: F64, hop: F64, standing_back: F64 }
 
 pub fn paint_raker(pen: Pen, pose: Pose, seconds: F64) {
-  oval(pen, pose.at + Point(0.02, 0.23), 0.2, 0.08, shadow)
-  placed(pen, pose.at + Point(0.0, 0.1 - pose.hop), 0.1, 0.0, () => {
+  at = pose.at - Point(0.0, 0.19 * pose.standing_back)
+  size = mix(1.0, 0.75, pose.standing_back)
+  oval(pen, at + Point(0.02, 0.23) * size, 0.2 * size, 0.08 * size, shadow)
+  placed(pen, at + Point(0.0, 0.1 * size - pose.hop), 0.1 * size, 0.0, () => {
     if pose.faces_left { pen.scale(-1, 1) }
     paint_legs(pen, pose.swing)
     pen.translate(0, 0.07 * (seconds * 2.2).sin())

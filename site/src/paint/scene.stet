@@ -1,6 +1,6 @@
 // Paints all that lies over the grooves, from the back to the front.
 import ../forecast { forecast }
-import ./cheer { paint_crabs, paint_sparkles }
+import ./cheer { paint_crabs, paint_sparkles, paint_tick }
 import ./grooves { paint_current }
 import ./guides { Guides, paint_choices, paint_landing, paint_route }
 import ./motion { Turn }
@@ -26,11 +26,12 @@ pub fn paint_scene(pen: Pen, viewport: Viewport, turn: Turn, guides: Guides?, se
 
   paint_raker(pen, turn.pose(seconds), seconds)
   for i, shell in turn.drifters() {
-    if shell.is_home {
-      paint_sparkles(pen, center(turn.after.shells[i].dish.spot), seconds)
-    }
-
+    // Sparkles would seem to belong to any other shells round the dish, so there it gets a tick.
+    dish = turn.after.shells[i].dish.spot
+    has_company = turn.lying().any(other => other.spot == dish and other.kind != shell.kind)
+    if shell.is_home and not has_company { paint_sparkles(pen, center(dish), seconds) }
     paint_shell(pen, shell.kind, shell.at, shell.size, shell.angle)
+    if shell.is_home and has_company { paint_tick(pen, shell.at) }
   }
 
   // A shell that would stay where it is gets no pin.
