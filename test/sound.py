@@ -59,3 +59,10 @@ with open_beach("9", MICROPHONE) as tab:
     assert not tab.becomes_true("analysers.length > 0", seconds=1), "coming back made a sound"
     tab.press("w")
     assert tab.becomes_true("isAudible()"), "the next step wasn't heard"
+
+    # A page that's frozen in the middle of a wave mustn't play the rest when it's thawed.
+    tab.press("rasa")
+    tab.load(tab.run("location.href") + "&again")
+    tab.go_back()
+    assert tab.has_raker_at(3, 4)
+    assert not tab.becomes_true("isAudible()", seconds=1), "Back brought the wave's sound back"
