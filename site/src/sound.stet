@@ -33,6 +33,20 @@ fn play(sound: fn(AudioContext)) {
 task hush {
   run while not @is_on
 
+  stop_sounds()
+}
+
+// So does leaving the page, or Back would play the rest.
+task hush_on_leaving {
+  loop {
+    await Window.wait_for(["pagehide"])
+    stop_sounds()
+  }
+}
+
+action stop_sounds() {
+  overlap if running
+
   audio = @context else return
   @context = none
   await audio.close()
