@@ -40,7 +40,8 @@ The [spec](SPEC.md) leaves these open, and this is what the game does.
 - There's no Redo button, but Undo takes back a Restart. That lasts until a step, a Redo or a hint is
   taken, or the beach is left or reloaded. A refused step or a second Restart doesn't end it.
 - An address whose `beach` names none, even an empty one, opens the same beach as an address without
-  it: the first unsolved one, or else today's. The page says so until the player acts.
+  it: the first unsolved one, or else today's. The page says so until the player acts, even if that
+  beach was left at high tide.
 - Today's beach goes by the player's own date. Next beach goes through the named beaches in order,
   and from any other place, or the last of them, to a new wild one.
 
@@ -76,6 +77,11 @@ return, and about the game's values. None says what the page passes to them, or 
 | A walk counts as winning just when each step is allowed and it ends with every shell in its dish. | beach.stet |
 | The forecast is each shell's route for a wave now, or after the step that's aimed at. If that step brings the wave, every shell lands as forecast. | forecast.stet |
 | Each position that undo or redo can reach is the start, or follows from the one before by an allowed step. So they never gain a step on the tide. | attempt.stet |
+| Undo after a Restart, or after two, brings the walk back exactly as it stood. A step or a hint ends that chance, and a refused step doesn't. | attempt.stet, hints.stet |
+| A hint marks the walk, and no step, Restart, or move back or forth clears the mark. | hints.stet, attempt.stet |
+| A restored walk has the saved steps, undone steps and hint mark. Each of its positions is exactly what those steps make of the beach's start. | walk.stet |
+| A saved walk that can be read is dropped just when a step isn't allowed, its count of steps is out of range, or it stands won. | walk.stet |
+| Making room keeps the walk that changed, and the 29 other unnamed ones that are last in the saved order. It drops no named beach's. Keeping that order is only tested. | recent.stet |
 | The search for a hint ends. The step that a hint names is allowed, and begins a walk that wins from where the hint goes back to. | hints.stet |
 | A hint takes back a step only if no walk at all wins from there. | hints.stet, solver.stet, pruning.stet |
 | Awarding a prize never lowers that beach's, and changes no other beach's. | collection.stet |
@@ -101,21 +107,24 @@ These are **only tested**.
 - No named beach can be won with a wave to spare. About 1 in 1,000 large wild ones can, since the
   maker's search for a shortcut is limited.
 - The page: keys, mouse and touch, its words and figures, which prize it awards and when, addresses,
-  Next beach, saving, fitting a phone, and keeping the labyrinth still during a walk.
+  Next beach, fitting a phone, and keeping the labyrinth still during a walk.
+- Saving: when a walk is written and read, damaged text, two tabs, full storage, and that restoring
+  awards no prize. test/walks.py tries Back to a frozen page, and a browser that refuses storage.
 - The picture. Tests read pixels back for the grooves and their arrows, the rocks, the raker, shells,
-  dishes and their shapes, each kind of shell's dots and pin, the hint and the tide.
+  dishes and their shapes, each kind of shell's dots and pin, the hint, the tide and a crowded saucer.
   test/canvas.py checks that it comes back after a canvas is wiped or the screen changes.
 - Keys on six other keyboard layouts, which test/keys.py compares with a US one.
-- Turning the sound off silences it at once, which test/sound.py listens for.
+- Turning the sound off silences it at once, and coming back to a walk is silent. test/sound.py
+  listens for both.
 
 Nothing checks how the sounds sound.
 
 ## The code
 
 The files above, with puzzle, coast and timeline, have no vars or views. game.stet and travel.stet
-hold the state, paint/ draws the canvases, and app.stet puts the views together. A beach is a recipe
-and a seed, so a change to the maker's random choices changes every beach, including those in shared
-links. addresses.tests fails if that happens.
+hold the state, logbook.stet saves the walks, paint/ draws the canvases, and app.stet puts the views
+together. A beach is a recipe and a seed, so a change to the maker's random choices changes every
+beach, including those in shared links and saved walks. addresses.tests fails if that happens.
 
 The page uses Stet's look, icons, dialog, shortcuts and tooltips. It leaves two parts that might
 have fit. extra/undo hides its earlier versions, which the rewinding picture and the hints have to
