@@ -8,6 +8,12 @@ pub data Shelf { kept: List<Text>, dropped: List<Text> }
 
 fn is_named(code: Str) -> Bool { Place.from_code(code) is some(:cove(_)) }
 
+pub proof fn only_named_beaches_are_spared(place: Place) {
+  claim is_named(place.code()) == (place is :cove(_))
+
+  places.a_code_leads_back(place)
+}
+
 // A walk that the order lacks counts as new, since another tab may have saved it just now.
 fn rank(order: [Text], code: Text) -> Int { order.find(code) else order.size }
 
