@@ -4,8 +4,9 @@ A puzzle on a beach where every groove drains to you. Each step cuts one groove 
 another, and every few steps a wave carries the shells downstream. Get each shell into its dish
 before high tide.
 
-There are 18 named beaches that teach the game, a beach for each day, and wild ones in three sizes.
-Every beach has its own address to share. Solving one without a hint earns its pearl.
+There are 18 named beaches that teach the game, a beach for each day, wild ones in three sizes, and
+any that you make. Every beach has its own address to share. Solving one without a hint earns its
+pearl.
 
     stet run --watch    # serves it at http://127.0.0.1:8080
     stet test           # needs Node 22.15 or later, and Chromium
@@ -44,10 +45,34 @@ The [spec](SPEC.md) leaves these open, and this is what the game does.
   beach was left at high tide.
 - Today's beach goes by the player's own date. Next beach goes through the named beaches in order,
   and from any other place, or the last of them, to a new wild one.
+- The win that solves the last unsolved named beach says "That's all 18 beaches!" No later one does.
+
+## Making a beach
+
+Beaches has "Make a beach", which starts a draft from the current beach's start, without its dishes.
+Its size and rocks stay fixed. Making awards no prize, and changes no beach's saved walk.
+
+1. **Lay out.** The raker walks with no waves and no limit, and where it stands is the start. Each
+   kind of shell can be put on any sand that has no other, or taken off. A wave comes every 2 to 5
+   steps, and carries 1 to 6 spots. Record needs a shell, and none under the raker.
+2. **Record.** The raker walks for as many whole waves as fit in 12 steps. Just after a wave, a bowl
+   or a saucer can be set under a shell that has none, but not on another dish, nor where that
+   shell started.
+3. **Finish.** Once every shell has a dish, steps are refused, and the beach can be named. Its last
+   wave is the first at which the recorded walk, played on it, has every shell home.
+
+- Undo, Redo and Restart act on the stage's steps and other changes alike. There's no Hint.
+- Going back to Lay out keeps the recording until something there changes, even by Undo. Taking that
+  change back doesn't bring the recording back.
+- A name has up to 30 characters as a reader counts them, so a letter with its accents is one, and
+  so is an emoji. A longer one is refused, not cut. A blank one becomes "A homemade beach".
+- The address holds the name, the beach and the walk as far as the last wave. It names no beach if
+  it's cut short, exceeds 7 columns or 6 rows, or breaks a rule above.
+- A made beach plays like a wild one, and Next beach leads to a medium wild one.
 
 ## What's saved
 
-Prizes, walks and the sound setting are saved in the browser.
+Prizes, walks, one draft, the list of made beaches and the sound setting are saved in the browser.
 
 - Each beach keeps its steps, its undone steps, and whether a hint was taken. Coming back by any
   route shows it where it stood, even at high tide, with no replay and no sound.
@@ -60,6 +85,10 @@ Prizes, walks and the sound setting are saved in the browser.
 - A saved walk that's damaged, or that breaks the rules, is dropped whole.
 - Restoring a walk awards no prize. A Redo that wins does, like any winning step.
 - Where the browser can't save, the game still plays, and walks last until the page is reloaded.
+  So does the draft, and a beach can still be finished and shared.
+- The draft survives reloading and leaving, all but Lay out's Undo history. Beaches asks before
+  another replaces it. A damaged draft is dropped whole.
+- Beaches lists the 12 that were last finished in this browser, newest first, each address once.
 
 ## The rules that it keeps
 
