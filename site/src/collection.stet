@@ -45,6 +45,20 @@ pub fn Collection.first_unsolved(self) -> Place? {
   none
 }
 
+// Whether a win here would leave no named beach unsolved, for the first time.
+pub fn Collection.lacks_only(self, place: Place) -> Bool {
+  claim result
+    == (place is :cove(last)
+      and every index in 0..coves.size { (@prize_at(:cove(index)) is none) == (index == last) })
+
+  :cove(last) = place else return false
+  for index in 0..coves.size {
+    if (@prize_at(:cove(index)) is none) != (index == last) { return false }
+  }
+
+  true
+}
+
 pub fn Collection.tally(self) -> Text {
   pearls = @prizes.count((_, prize) => prize == :pearl)
   "{@prizes.size.with_noun("beach", "beaches")} solved, {pearls.with_noun("pearl", "pearls")}"

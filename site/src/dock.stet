@@ -1,5 +1,6 @@
 // The words and buttons below the labyrinth.
 import icons { Icon }
+import ./coast { coves }
 import ./game { Remark }
 import ./travel
 import ./words
@@ -24,6 +25,7 @@ pub view Dock() {
         :playing => "{@message}"
         :won => {
           <strong>"Every shell is home! "</strong>
+          if game.is_final_win { "That's all {coves.size} beaches! " }
           if game.prize_on_offer == :pearl { "You took no hints, so the pearl is yours." }
         }
         :flooded => {

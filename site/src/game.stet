@@ -21,6 +21,9 @@ pub var remark = if travel.is_link_mistyped { some(Remark.no_such_beach) } else 
 pub live prize_on_offer = if @attempt.is_hinted { Prize.tick } else { Prize.pearl }
 pub live beach = @attempt.beach()
 
+// Whether the latest move solved the last of the named beaches.
+pub var is_final_win = false
+
 // This changes whenever a walk is put in place, as against played.
 pub var arrivals = 0
 
@@ -89,6 +92,7 @@ fn play<R: Owned>(move: fn(edit Attempt) -> R) -> R {
   @remark = none
   if Walk.of(@attempt) != before {
     logbook.save(@place, @attempt)
+    @is_final_win = @beach.outcome() == :won and travel.collection.lacks_only(@place)
     if @beach.outcome() == :won { travel.award(@place, @prize_on_offer) }
   }
 

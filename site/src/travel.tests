@@ -106,6 +106,35 @@ test "once every named beach is solved, a visit starts at today's" {
   expect title(tab) == "The beach of 2027-03-01"
 }
 
+fn ticks_but_for(unsolved: [Int]) -> Text {
+  List
+    .filled_by(18, i => i + 1)
+    .filter(n => not unsolved.has(n))
+    .map(n => "\"{n}\":\"tick\"")
+    .join(",")
+}
+
+test "the win that solves the last named beach says so, and no later one does" {
+  tab = open_with_prizes(ticks_but_for([9]))
+  play(tab, winning_keys)
+  expect status(tab)
+    == "Every shell is home! That's all 18 beaches! You took no hints, so the pearl is yours."
+  play(tab, "z y")
+  expect status(tab) == "Every shell is home! You took no hints, so the pearl is yours."
+  tab.visit("/?beach=1")
+  play(tab, "right up right")
+  expect status(tab) == "Every shell is home! You took no hints, so the pearl is yours."
+}
+
+test "a win with a hint can be the last, but not while another beach is unsolved" {
+  tab = open_with_prizes(ticks_but_for([1, 9]))
+  play(tab, "h right up right")
+  expect status(tab) == "Every shell is home!"
+  tab.visit("/?beach=9")
+  play(tab, "h {winning_keys}")
+  expect status(tab) == "Every shell is home! That's all 18 beaches!"
+}
+
 test "high tide earns no prize" {
   tab = open_beach("/")
   play(tab, "up down up")
