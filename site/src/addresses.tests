@@ -17,7 +17,11 @@ fn square(spot: Spot) -> Text { "{Char("abcdefgh"[column_of(spot)])}{row_of(spot
 fn beach_at(code: Str) -> Text {
   start = place_at(code).puzzle().start
   tide = "{start.tide.stride}/{start.tide.waves}/{start.tide.reach}"
-  shells = start.shells.map(it => "{square(it.spot)} {it.dish.shape.name} {square(it.dish.spot)}")
+  shells = start.shells.map(shell => {
+    dish = shell.dish else panic("a shell has no dish")
+    "{square(shell.spot)} {dish.shape.name} {square(dish.spot)}"
+  })
+
   "{rows_of(start.labyrinth).join(" ")}, {tide}, {shells.join(", ")}"
 }
 

@@ -34,7 +34,7 @@ pub fn Beach.waves_so_far(self) -> Int { @steps / @tide.stride }
 
 // The last wave still carries the shells, so it can win the game.
 pub fn Beach.outcome(self) -> Outcome {
-  claim (result == :won) == every shell in @shells { shell.spot == shell.dish.spot }
+  claim (result == :won) == every shell in @shells { shell.dish?.spot == shell.spot }
   claim (result == :flooded) == (result != :won and @steps == @tide.stride * @tide.waves)
 
   if @shells.all(shell => shell.is_home()) { return :won }
@@ -105,7 +105,7 @@ pub spec fn Beach.after_all(self, walk: [Spot]) -> Beach? {
 pub fn Beach.is_won_by(self, walk: [Spot]) -> Bool {
   claim result
     == (@after_all(walk) is some(end)
-      and every shell in end.shells { shell.spot == shell.dish.spot })
+      and every shell in end.shells { shell.dish?.spot == shell.spot })
 
   // A player is never promised a walk that jumps, leaves the sand or outlasts the tide.
   claim if result { @steps + walk.size <= @tide.stride * @tide.waves }

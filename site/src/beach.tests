@@ -46,6 +46,12 @@ test "a shell passes over another's bowl, and one that's home stays there" {
   expect walked(first, there_and_back).outcome() == :won
 }
 
+test "a shell with no dish goes the wave's whole reach, and is never home" {
+  start = Beach(sketch([">>>v", "@<<<"]), [Shell { kind: :snail, spot: at(0, 0) }], usual)
+  expect walked(start, there_and_back).shells[0].spot == at(3, 0)
+  expect walked(start, there_and_back + there_and_back).outcome() == :flooded
+}
+
 test "the tide is high after the last wave, and the raker can't go on" {
   start = hairpin(at(1, 0), :saucer, usual)
   expect walked(start, there_and_back + [at(1, 1)]).outcome() == :playing

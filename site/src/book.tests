@@ -17,7 +17,7 @@ pub fn Book.of(beach: Beach) -> Book {
   }
 }
 
-pub fn Book.is_won(self) -> Bool { @shells.all(shell => shell.spot == shell.dish.spot) }
+pub fn Book.is_won(self) -> Bool { @shells.all(shell => shell.dish?.spot == shell.spot) }
 pub fn Book.is_over(self) -> Bool { @is_won() or @steps == @tide.stride * @tide.waves }
 
 // Returns false if the step isn't allowed.
@@ -31,7 +31,7 @@ pub fn Book.step(edit self, to: Spot) -> Bool {
   if @steps % @tide.stride != 0 { return true }
   for edit shell in @shells {
     for moved in 0..@tide.reach {
-      if shell.spot == shell.dish.spot and (moved == 0 or shell.dish.shape == :bowl) { break }
+      if shell.dish?.spot == shell.spot and (moved == 0 or shell.dish?.shape == :bowl) { break }
       shell.spot = @grooves[shell.spot] else shell.spot
     }
   }

@@ -62,13 +62,16 @@ pub fn expect_picture(tab: BrowserTab, beach: Beach) {
   asides = [Point(0.25, 0.22), Point(-0.25, 0.22), Point(0.32, -0.14), Point(-0.32, -0.14)]
   by_dish = [Point {}, Point(0.43, -0.08), Point(0.0, 0.45), Point(-0.43, 0.08)]
   for shell in beach.shells {
-    rim = center(shell.dish.spot) + Point(0.0, 0.32)
-    expect colors_at(tab, columns, [rim]) == [paint_of(shell.kind)]
-    corner = center(shell.dish.spot) + Point(-0.315, -0.24)
-    expect (colors_at(tab, columns, [corner]) == [paint_of(shell.kind)])
-      == (shell.dish.shape == :saucer)
+    if shell.dish is some(dish) {
+      rim = center(dish.spot) + Point(0.0, 0.32)
+      expect colors_at(tab, columns, [rim]) == [paint_of(shell.kind)]
+      corner = center(dish.spot) + Point(-0.315, -0.24)
+      expect (colors_at(tab, columns, [corner]) == [paint_of(shell.kind)])
+        == (dish.shape == :saucer)
+    }
+
     middle = center(shell.spot)
-    aside = match beach.shells.first_where(other => other.dish.spot == shell.spot) {
+    aside = match beach.shells.first_where(other => other.dish?.spot == shell.spot) {
       some(owner) => by_dish[(Int(shell.kind) + 4 - Int(owner.kind)) % 4]
       none => asides[Int(shell.kind)]
     }

@@ -102,7 +102,7 @@ fn journeys(start: Labyrinth, walk: [Spot], tide: Tide) -> List<Journey> {
 fn lay_out(options: [Journey], dishes: [Shape], raker: Spot) -> List<Shell>? {
   claim if result is some(laid) {
     every shell in laid {
-      options.has(Journey { from: shell.spot, to: shell.dish.spot })
+      shell.dish is some(dish) and options.has(Journey { from: shell.spot, to: dish.spot })
     }
   }
 

@@ -15,9 +15,9 @@ test "a beach is solved by the walk that it was made from" (seed: Int) {
 test "a beach follows its recipe, and nothing starts on top of anything else" (seed: Int) {
   start = make(recipe, seed).start
   expect start.labyrinth.ground.sand().size == 17 and start.tide == recipe.tide
-  expect start.shells.map(shell => shell.dish.shape) == recipe.dishes
+  expect start.shells.map(shell => dish_of(shell).shape) == recipe.dishes
   var spots: List<Spot> = [start.labyrinth.raker]
-  for shell in start.shells { spots.extend([shell.spot, shell.dish.spot]) }
+  for shell in start.shells { spots.extend([shell.spot, dish_of(shell).spot]) }
   expect Set.of(spots).size == 7 and spots.all(spot => start.labyrinth.ground.is_sand(spot))
 }
 
@@ -29,6 +29,8 @@ test "the seed decides the beach" {
 test "no shell starts upstream of its dish, where it would need no help" (seed: Int) {
   start = make(recipe, seed).start
   for shell in start.shells {
-    expect not start.labyrinth.stream(shell.spot).has(shell.dish.spot)
+    expect not start.labyrinth.stream(shell.spot).has(dish_of(shell).spot)
   }
 }
+
+fn dish_of(shell: Shell) -> Dish { shell.dish else panic("a shell has no dish") }

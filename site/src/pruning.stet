@@ -12,9 +12,10 @@ pub fn is_out_of_time(beach: Beach) -> Bool {
   reach_left = (beach.tide.waves - beach.waves_so_far()) * beach.tide.reach
   var to_visit = List<Spot>()
   for i, shell in beach.shells {
-    invariant every dish in to_visit { has_to_visit(beach, dish) }
+    invariant every spot in to_visit { has_to_visit(beach, spot) }
 
-    if distance(shell.spot, shell.dish.spot) > reach_left {
+    dish = shell.dish else continue
+    if distance(shell.spot, dish.spot) > reach_left {
       prove every walk: List<Spot> { not beach.is_won_by(walk) } by {
         waves_limit_a_shell(beach, walk, i)
       }
@@ -23,14 +24,14 @@ pub fn is_out_of_time(beach: Beach) -> Bool {
     }
 
     stream = beach.labyrinth.stream(shell.spot)
-    if not stream.has(shell.dish.spot) {
+    if not stream.has(dish.spot) {
       prove every walk: List<Spot> {
-        if beach.is_won_by(walk) { walk.has(shell.dish.spot) }
+        if beach.is_won_by(walk) { walk.has(dish.spot) }
       } by {
         a_shell_needs_the_raker(beach, walk, i, stream)
       }
 
-      to_visit.push(shell.dish.spot)
+      to_visit.push(dish.spot)
     }
   }
 
@@ -104,8 +105,8 @@ proof fn waves_limit_a_shell(beach: Beach, walk: [Spot], i: Int) {
   require 0 <= i < beach.shells.size
 
   spec shell = beach.shells[i]
-  claim if beach.is_won_by(walk) {
-    distance(shell.spot, shell.dish.spot)
+  claim if beach.is_won_by(walk) and shell.dish is some(dish) {
+    distance(shell.spot, dish.spot)
       <= (beach.tide.waves - beach.waves_so_far()) * beach.tide.reach
   }
 
@@ -137,8 +138,9 @@ proof fn a_shell_needs_the_raker(beach: Beach, walk: [Spot], i: Int, basin: [Spo
   require is_basin(beach.labyrinth, basin) and basin.has(beach.shells[i].spot)
   decreases walk.size
 
-  spec dish = beach.shells[i].dish.spot
-  claim if beach.is_won_by(walk) { basin.has(dish) or walk.has(dish) }
+  claim if beach.is_won_by(walk) and beach.shells[i].dish is some(dish) {
+    basin.has(dish.spot) or walk.has(dish.spot)
+  }
 
   if walk.first() is some(to) and beach.after(to) is some(next) {
     a_shell_stays_in_its_basin(beach.shells[i], next.labyrinth, beach.tide.reach, basin + [to])

@@ -8,13 +8,14 @@ pub type Kind = scallop | mussel | snail | auger
 pub type Shape = bowl | saucer
 pub data Dish { spot: Spot, shape: Shape = :bowl }
 
-// A shell takes no notice of other shells, or of their dishes.
-pub data Shell { key kind: Kind, spot: Spot, dish: Dish }
+// A shell takes no notice of other shells, or of their dishes. It lacks a dish of its own only on a
+// beach that's being made.
+pub data Shell { key kind: Kind, spot: Spot, dish: Dish? = none }
 
-pub fn Shell.is_home(self) -> Bool { @spot == @dish.spot }
+pub fn Shell.is_home(self) -> Bool { @dish?.spot == @spot }
 
 pub spec fn Shell.is_on_sand(self, ground: Ground) -> Bool {
-  ground.is_sand(@spot) and ground.is_sand(@dish.spot)
+  ground.is_sand(@spot) and if @dish is some(dish) { ground.is_sand(dish.spot) }
 }
 
 // The spots that a wave of this reach takes the shell through, starting with the one it's on.
@@ -24,17 +25,17 @@ pub fn Shell.route(self, labyrinth: Labyrinth, reach: Size) -> List<Spot> {
 
   // It never leaves its dish or passes its bowl, and nothing else but the raker stops it early.
   spec end = result[result.size - 1]
-  claim if @spot == @dish.spot { result.size == 1 }
-  claim every i in 1..result.size { @dish.shape == :saucer or result[i - 1] != @dish.spot }
-  claim if result.size <= reach and @spot != @dish.spot {
+  claim if @dish?.spot == @spot { result.size == 1 }
+  claim every i in 1..result.size { @dish != Dish { spot: result[i - 1], shape: :bowl } }
+  claim if result.size <= reach and @dish?.spot != @spot {
     end == labyrinth.raker
-      or (end == @dish.spot and @dish.shape == :bowl)
+      or @dish == Dish { spot: end, shape: :bowl }
       or not labyrinth.ground.is_sand(@spot)
   }
 
   var spots: List<Spot> = [@spot], spot = @spot
   if @is_home() { return spots }
-  while spots.size <= reach and not (spot == @dish.spot and @dish.shape == :bowl) {
+  while spots.size <= reach and not (@dish is some(dish) and dish.spot == spot and dish.shape == :bowl) {
     invariant spots.size >= 1 and spots[spots.size - 1] == spot
 
     spot = labyrinth.outlets[spot] else break

@@ -8,9 +8,10 @@ pub fn description(beach: Beach) -> Text {
 }
 
 fn whereabouts(shell: Shell) -> Text {
-  (kind, dish) = (shell.kind.name, shell.dish.shape.name)
-  if shell.is_home() { return "The {kind} is in its {dish}." }
-  "The {kind} is at {position(shell.spot)}, and its {dish} at {position(shell.dish.spot)}."
+  kind = shell.kind.name
+  dish = shell.dish else return "The {kind} is at {position(shell.spot)}."
+  if shell.is_home() { return "The {kind} is in its {dish.shape.name}." }
+  "The {kind} is at {position(shell.spot)}, and its {dish.shape.name} at {position(dish.spot)}."
 }
 
 fn position(spot: Spot) -> Text { "column {column_of(spot) + 1}, row {row_of(spot) + 1}" }

@@ -95,7 +95,7 @@ fn berth(shell: Shell, shells: [Shell], raker: Spot) -> Berth {
     return Berth { size: 0.2 }
   }
 
-  if shells.first_where(other => other.dish.spot == shell.spot) is some(owner) {
+  if shells.first_where(other => other.dish?.spot == shell.spot) is some(owner) {
     side = (Int(shell.kind) - Int(owner.kind)).floor_mod(Kind.all.size) - 1
     return Berth { offset: outskirts[side], size: 0.135 }
   }

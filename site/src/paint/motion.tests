@@ -23,7 +23,8 @@ test "a shell lies within a dish just when it's home, and none lies on another" 
     tide = attempt.beach().tide
     drawn = Turn.of(attempt, frame_at(time_after(attempt.steps, tide), tide)).drifters()
     for i, shell in drawn {
-      is_in_a_dish = shells.any(other => gap(shell.at, center(other.dish.spot)) < 0.4)
+      is_in_a_dish =
+        shells.any(other => other.dish is some(dish) and gap(shell.at, center(dish.spot)) < 0.4)
       expect is_in_a_dish == shells[i].is_home()
       expect drawn[..i].all(other => gap(shell.at, other.at) > max(shell.size, other.size))
     }

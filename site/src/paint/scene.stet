@@ -17,7 +17,9 @@ pub fn paint_scene(pen: Pen, viewport: Viewport, turn: Turn, guides: Guides?, se
   if guides is some(shown) { paint_choices(pen, labyrinth, shown) }
   paint_sea(pen, viewport, turn.sea_edge(viewport.low_water), seconds)
   for rock in labyrinth.ground.rocks { paint_rock(pen, center(rock), F64(rock)) }
-  for shell in turn.after.shells { paint_dish(pen, shell.kind, shell.dish) }
+  for shell in turn.after.shells {
+    if shell.dish is some(dish) { paint_dish(pen, shell.kind, dish) }
+  }
 
   routes = guides.map(shown => forecast(turn.after, shown.aim)) else []
   for route in routes {
@@ -27,9 +29,9 @@ pub fn paint_scene(pen: Pen, viewport: Viewport, turn: Turn, guides: Guides?, se
   paint_raker(pen, turn.pose(seconds), seconds)
   for i, shell in turn.drifters() {
     // Sparkles would seem to belong to any other shells round the dish, so there it gets a tick.
-    dish = turn.after.shells[i].dish.spot
-    has_company = turn.lying().any(other => other.spot == dish and other.kind != shell.kind)
-    if shell.is_home and not has_company { paint_sparkles(pen, center(dish), seconds) }
+    spot = turn.after.shells[i].spot
+    has_company = turn.lying().any(other => other.spot == spot and other.kind != shell.kind)
+    if shell.is_home and not has_company { paint_sparkles(pen, center(spot), seconds) }
     paint_shell(pen, shell.kind, shell.at, shell.size, shell.angle)
     if shell.is_home and has_company { paint_tick(pen, shell.at) }
   }
