@@ -7,9 +7,7 @@ import ./words
 
 fn wording(remark: Remark) -> Text {
   match remark {
-    :rock => "There's a rock in the way."
-    :edge => "That's the edge of the labyrinth."
-    :too_far => "Take one step at a time: up, down, left or right."
+    :refused(refusal) => refusal.reason()
     :no_such_beach => "That address names no beach, so here's another."
     :hint(direction, 0) => "There's a way home from here. Step {direction.name}."
     :hint(direction, undone) => "Back {undone.with_noun("step", "steps")}, where there's a sure way home. Now step {direction.name}."

@@ -10,10 +10,11 @@ import ./hints { take_hint }
 import ./logbook
 import ./walk { Walk }
 import ./places { Place }
+import ./refusal { Refusal, obstacle_at }
 
 // The page's answer to the last thing that the player did: why a step or a link was refused, or a
 // hint.
-pub type Remark = rock | edge | too_far | no_such_beach | hint(direction: Direction, undone: Int)
+pub type Remark = refused(Refusal) | no_such_beach | hint(direction: Direction, undone: Int)
 
 pub var place = travel.starting_place()
 pub var attempt = logbook.resume(@place)
@@ -101,7 +102,7 @@ fn play<R: Owned>(move: fn(edit Attempt) -> R) -> R {
 
 pub fn step_toward(direction: Direction) {
   if @beach.outcome() != :playing { return }
-  if neighbor(@beach.labyrinth.raker, direction) is some(to) { step(to) } else { @remark = :edge }
+  if neighbor(@beach.labyrinth.raker, direction) is some(to) { step(to) } else { @remark = :refused(:edge) }
 }
 
 pub fn step(to: Spot) {
@@ -109,12 +110,7 @@ pub fn step(to: Spot) {
 
   // A step drops the ones that were undone, which the picture may still be rewinding.
   @playhead = min(@playhead, @end_time)
-  if not play(it => it.step(to)) { @remark = refusal_of(to) }
-}
-
-fn refusal_of(to: Spot) -> Remark {
-  ground = @beach.labyrinth.ground
-  if ground.is_sand(to) { :too_far } else if ground.rocks.has(to) { :rock } else { :edge }
+  if not play(it => it.step(to)) { @remark = :refused(obstacle_at(@beach.labyrinth.ground, to)) }
 }
 
 pub fn undo() { play(it => it.undo()) }
