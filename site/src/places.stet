@@ -2,14 +2,16 @@
 import time { Date }
 import ./beach { Tide }
 import ./coast { coves, recipe }
+import ./homemade { Homemade }
 import ./maker { Recipe, make }
+import ./parcel { Parcel }
 import ./puzzle { Puzzle }
 
 pub type Breadth = small | medium | large
 
 pub type CoveIndex = Int where 0 <= it < coves.size
 
-pub type Place = cove(index: CoveIndex) | daily(day: Date) | wild(breadth: Breadth, seed: Size)
+pub type Place = cove(index: CoveIndex) | daily(day: Date) | wild(breadth: Breadth, seed: Size) | made(Homemade)
 
 fn wild_recipe(breadth: Breadth) -> Recipe {
   tide = Tide { stride: 3, waves: 3, reach: 4 }
@@ -25,6 +27,7 @@ pub fn Place.puzzle(self) -> Puzzle {
     :cove(index) => make(coves[index].recipe, coves[index].seed)
     :daily(day) => make(wild_recipe(:medium), day.year * 10_000 + day.month * 100 + day.day)
     :wild(breadth, seed) => make(wild_recipe(breadth), seed)
+    :made(beach) => beach.puzzle()
   }
 }
 
@@ -38,7 +41,7 @@ pub fn Place.next(self, seed: Size) -> Place {
   match self {
     :cove(index) if index + 1 < coves.size => :cove(index + 1)
     :cove(_) => :wild(:large, seed)
-    :daily(_) => :wild(:medium, seed)
+    :daily(_) | :made(_) => :wild(:medium, seed)
     :wild(breadth, _) => :wild(breadth, seed)
   }
 }
@@ -48,6 +51,7 @@ pub fn Place.title(self) -> Text {
     :cove(index) => "{index + 1}. {coves[index].name}"
     :daily(day) => "The beach of {day}"
     :wild(breadth, _) => "A {breadth.name} wild beach"
+    :made(beach) => beach.parcel.name
   }
 }
 
@@ -57,6 +61,7 @@ pub fn Place.advice(self) -> Text {
     :daily(_) => "Everyone gets the same beach on this day. Send a friend this page's address."
     :wild(_, _) =>
       "This beach was made from a walk that solves it. Find that walk, or one of your own."
+    :made(_) => "A player made this beach from a walk that solves it. Send a friend its link."
   }
 }
 
@@ -65,14 +70,16 @@ pub fn Place.code(self) -> Text {
     :cove(index) => "{index + 1}"
     :daily(day) => "{day}"
     :wild(breadth, seed) => "{breadth.name}-{seed}"
+    :made(beach) => "made-{beach.parcel.code()}"
   }
 }
 
 pub fn Place.from_code(code: Str) -> Place? {
   if code.to_int() is some(number) and 1 <= number <= coves.size { return :cove(number - 1) }
   if Date.parse(code) is some(day) { return :daily(day) }
-  (name, some(digits)) = code.cut('-') else return none
-  :wild(try Breadth.from_name(name), try Size.of(try digits.to_int()))
+  (name, some(rest)) = code.cut('-') else return none
+  if name == "made" { return :made(try Homemade.of(try Parcel.from_code(rest))) }
+  :wild(try Breadth.from_name(name), try Size.of(try rest.to_int()))
 }
 
 // So a link opens the beach that it was made on, and no two beaches share a prize.
