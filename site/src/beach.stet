@@ -1,7 +1,7 @@
 // A game in progress: the raker steps, the waves come, and in the end the tide is high.
 import ./grid { Spot, distance, spot_count }
 import ./labyrinth { Labyrinth }
-import ./shells { Shell }
+import ./shells { Dish, Shape, Shell }
 
 pub type Few = Int where 1 <= it <= 9
 
@@ -93,6 +93,15 @@ pub fn Beach.after(self, to: Spot) -> Beach? {
   if steps % @tide.stride != 0 { return Beach { ..self, labyrinth, steps } }
   shells = @shells.map(shell => shell.carried(labyrinth, @tide.reach))
   Beach { labyrinth, shells, tide: @tide, steps }
+}
+
+// Sets a dish under one of the shells, on a beach that's being made.
+pub fn Beach.with_dish(self, index: Int, shape: Shape) -> Beach {
+  require 0 <= index < @shells.size
+
+  var beach = self
+  beach.shells[index].dish = Dish { spot: @shells[index].spot, shape }
+  beach
 }
 
 // The beach at the end of a walk. It's none if any of the steps isn't allowed.

@@ -10,6 +10,14 @@ pub type Refusal =
   | not_laid(Kind)
   | no_shells
   | under_raker(Kind)
+  | out_of_steps
+  | all_home
+  | no_wave
+  | has_dish(Kind)
+  | on_dish(shell: Kind, owner: Kind)
+  | at_start(Kind)
+  | lacks_dishes
+  | long_name(length: Int)
 
 // Why the raker can't step to this spot, or why a shell can't lie there.
 pub fn obstacle_at(ground: Ground, spot: Spot) -> Refusal {
@@ -25,5 +33,13 @@ pub fn Refusal.reason(self) -> Text {
     :not_laid(kind) => "The {kind.name} isn't on the beach."
     :no_shells => "There's no shell to record. Put one on the sand first."
     :under_raker(kind) => "The {kind.name} is under the raker. Move one of them first."
+    :out_of_steps => "That was the last wave, so there are no more steps. Set the dishes, or Undo."
+    :all_home => "Every shell has a dish, so the walk is over. Finish, or Undo."
+    :no_wave => "A dish can be set only just after a wave. Walk on to the next one."
+    :has_dish(kind) => "The {kind.name} has its dish already."
+    :on_dish(shell, owner) => "The {shell.name} is on the {owner.name}'s dish, and two dishes can't share a spot."
+    :at_start(kind) => "The {kind.name} is where it started, so its dish can't go there."
+    :lacks_dishes => "Every shell needs a dish first."
+    :long_name(length) => "A name can have up to 30 characters, and that one has {length}."
   }
 }
