@@ -64,7 +64,7 @@ pub type Layout {
 
 // Returns none unless the plan keeps the rules above, and those of a labyrinth.
 pub fn Layout.of(plan: Plan) -> Layout? {
-  claim if result is some(layout) { Plan.of(layout.beach()) == plan }
+  claim if result is some(layout) { layout.plan() == plan }
 
   if plan.columns > most_columns or plan.rows > most_rows { return none }
   labyrinth = try Labyrinth.of(plan.ground(), plan.raker, plan.outlets)
@@ -88,6 +88,8 @@ pub fn Layout.beach(self) -> Beach {
   shells = @pieces.map(piece => Shell { kind: piece.kind, spot: piece.spot })
   Beach(@labyrinth, shells, Tide { stride: @stride, waves: most_steps / @stride, reach: @reach })
 }
+
+pub fn Layout.plan(self) -> Plan { Plan.of(@beach()) }
 
 pub fn Layout.spot_of(self, kind: Kind) -> Spot? {
   @pieces.first_where(piece => piece.kind == kind)?.spot

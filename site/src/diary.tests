@@ -1,0 +1,71 @@
+import ./book { Book }
+import ./draft { Change, half_made }
+import ./grid { Direction, neighbor }
+import ./history { Winding }
+import ./layout { layout_at }
+import ./places { CoveIndex }
+import ./shells { Kind, Shape }
+import ./sketches { at }
+
+type Deed =
+  | walk(List<Direction>)
+  | change(Change)
+  | dishes(Shape)
+  | wind(Winding)
+  | record
+  | lay_out
+
+fn act(edit draft: Draft, deed: Deed) {
+  match deed {
+    :walk(directions) => for direction in directions {
+      if neighbor(draft.beach().labyrinth.raker, direction) is some(to) {
+        _ = draft.step(to) catch _ {}
+      }
+    }
+    :change(change) => draft.change(change)
+    :dishes(shape) => for kind in Kind.all {
+      _ = draft.make(:dish(kind, shape)) catch _ {}
+    }
+    :wind(winding) => draft.wind(winding)
+    :record => draft.record()
+    :lay_out => draft.lay_out()
+  }
+}
+
+fn recorded_beaches(draft: Draft) -> List<Book> {
+  (draft.recordings else return []).versions[1..].map(it => Book.of(it.beach))
+}
+
+test "any draft comes back as it stood" (index: CoveIndex, deeds: List<Deed>, name: Text) {
+  var draft = Draft(layout_at(:cove(index)))
+  draft.name = name
+  for deed in deeds {
+    _ = act(edit draft, deed) catch _ {}
+    var back = json.decode<Diary>(json.encode(Diary.of(draft))).resume() else panic("it's dropped")
+    expect Book.of(back.beach()) == Book.of(draft.beach())
+    expect recorded_beaches(back) == recorded_beaches(draft)
+    expect back.is_recording == draft.is_recording and back.name == name
+    back.lay_out()
+    back.wind(:restart)
+    expect back.layouts.now().plan() == layout_at(:cove(index)).plan()
+  }
+}
+
+test "a draft that breaks a rule anywhere is dropped whole" {
+  var diary = Diary { ..Diary.of(half_made()), made: 1, is_recording: each(false, true) }
+  expect diary.resume() is not none
+  match each(0..10) {
+    0 => diary.made = 5
+    1 => diary.made = -1
+    2 => diary.moves.swap(2, 3)
+    3 => diary.moves.push(:step(at(0, 0)))
+    4 => diary.layout.outlets[at(0, 2)] = at(0, 3)
+    5 => diary.layout.outlets[at(0, 3)] = none
+    6 => diary.layout.pieces[0].spot = at(4, 2)
+    7 => diary.layout.reach = 7
+    8 => diary.origin.pieces[0].kind = :mussel
+    else => diary.origin = layout_at(:cove(0)).plan()
+  }
+
+  expect diary.resume() is none
+}

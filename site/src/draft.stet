@@ -1,0 +1,94 @@
+// A beach that's being made, in its two stages.
+import ./beach { Beach }
+import ./grid { Spot }
+import ./history { History, Winding }
+import ./homemade { Homemade }
+import ./layout { Layout, Reach, Stride }
+import ./recording { Move, Recording }
+import ./refusal { Refusal }
+import ./shells { Kind }
+
+pub type Change = step(Spot) | put(Kind, Spot) | take_off(Kind) | waves(Stride, Reach)
+
+pub type Draft {
+  pub readonly layouts: History<Layout>,
+  // These are kept on going back to Lay out, until something there changes.
+  pub readonly recordings: History<Recording>? = none,
+  pub readonly is_recording: Bool = false,
+  pub name: Text = "",
+}
+  claim if @is_recording { @recordings is not none }
+  // The size and the rocks stay fixed.
+  claim every layout in @layouts.versions {
+    layout.labyrinth.ground == @layouts.versions[0].labyrinth.ground
+  }
+  // No recording outlives the layout that it was made on.
+  claim if @recordings is some(history) {
+    every recording in history.versions { recording.layout.plan() == @layouts.now().plan() }
+  }
+
+pub fn Draft.new(layout: Layout) -> Draft { Draft { layouts: History(layout) } }
+
+// To Undo, all that led from one layout to the other is a single change.
+pub fn Draft.resume(origin: Layout, layout: Layout) -> Draft? {
+  if origin.labyrinth.ground != layout.labyrinth.ground { return none }
+  var layouts = History(origin)
+  if layout.plan() != origin.plan() { layouts.push(layout) }
+  Draft { layouts }
+}
+
+// It's none in Lay out.
+pub fn Draft.recording(self) -> read Recording? {
+  if @is_recording and @recordings is some(history) { history.now() } else { none }
+}
+
+pub fn Draft.beach(self) -> Beach { @recording()?.beach else @layouts.now().beach() }
+
+// One that changes nothing leaves nothing to undo, and keeps the recording.
+pub fn Draft.change(edit self, change: Change) {
+  var layout = copy @layouts.now()
+  match change {
+    :step(to) => layout.step(to)
+    :put(kind, spot) => layout.put(kind, spot)
+    :take_off(kind) => layout.take_off(kind)
+    :waves(stride, reach) => layout.set_waves(stride, reach)
+  }
+
+  if layout.plan() == @layouts.now().plan() { return }
+  @layouts.push(layout)
+  @recordings = none
+  @is_recording = false
+}
+
+pub fn Draft.record(edit self) {
+  if @recordings is none { @recordings = History(Recording(@layouts.now())) }
+  @is_recording = true
+}
+
+pub fn Draft.lay_out(edit self) { @is_recording = false }
+
+pub fn Draft.make(edit self, move: Move) {
+  var recording = copy (@recording() else fail Refusal.no_wave)
+  recording.make(move)
+  if edit @recordings is some(history) { history.push(recording) }
+}
+
+pub fn Draft.step(edit self, to: Spot) {
+  if @is_recording { @make(:step(to)) } else { @change(:step(to)) }
+}
+
+pub fn Draft.can_wind(self, winding: Winding) -> Bool {
+  if @is_recording and @recordings is some(history) { return history.can_wind(winding) }
+  @layouts.can_wind(winding)
+}
+
+pub fn Draft.wind(edit self, winding: Winding) {
+  if @is_recording and edit @recordings is some(history) { return history.wind(winding) }
+  before = @layouts.now().plan()
+  @layouts.wind(winding)
+  if @layouts.now().plan() != before { @recordings = none }
+}
+
+pub fn Draft.finish(self) -> Homemade {
+  (@recording() else fail Refusal.lacks_dishes).finish(@name)
+}

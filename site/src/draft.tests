@@ -1,0 +1,81 @@
+import ./homemade { walk_from }
+import ./layout { layout_at }
+import ./sketches { at }
+
+pub fn walk_on(edit draft: Draft, directions: Str) {
+  for to in walk_from(draft.beach().labyrinth.raker, directions) { draft.step(to) }
+}
+
+// Beach 9 in Record, with three steps taken and the mussel in its bowl.
+pub fn half_made() -> Draft {
+  var draft = Draft(layout_at(:cove(8)))
+  draft.record()
+  walk_on(edit draft, "up left left")
+  draft.make(:dish(:mussel, :bowl))
+  draft
+}
+
+fn progress(draft: Draft) -> (Int, Int) {
+  (draft.beach().steps, draft.beach().shells.count(shell => shell.is_home()))
+}
+
+fn progress_after(windings: Str) -> (Int, Int) {
+  var draft = half_made()
+  walk_on(edit draft, "up")
+  for name in windings.words() {
+    draft.wind(Winding.from_name(name) else panic("no such winding"))
+  }
+
+  progress(draft)
+}
+
+test progress_after {
+  "redo"                     => (4, 1)
+  "undo"                     => (3, 1)
+  "undo undo"                => (3, 0)
+  "undo undo undo"           => (2, 0)
+  "undo undo undo redo redo" => (3, 1)
+  "restart"                  => (0, 0)
+  "restart redo"             => (1, 0)
+  "restart redo undo undo"   => (0, 0)
+  "restart restart undo"     => (4, 1)
+  "undo restart undo redo"   => (4, 1)
+}
+
+test "a new move drops what was undone, and a refused one doesn't" {
+  var draft = half_made()
+  draft.wind(:undo)
+  expect draft.step(at(0, 0)) fails :too_far
+  expect draft.can_wind(:redo)
+  walk_on(edit draft, "up")
+  expect not draft.can_wind(:redo) and progress(draft) == (4, 0)
+}
+
+test "Lay out keeps the recording until something there changes" {
+  var draft = half_made()
+  draft.lay_out()
+  expect progress(draft) == (0, 0) and not draft.can_wind(:undo)
+  draft.wind(each(Winding.all))
+  expect draft.step(at(4, 0)) fails :rock
+  draft.change(:put(:mussel, at(3, 3)))
+  draft.change(:waves(3, 4))
+  draft.record()
+  expect progress(draft) == (3, 1)
+
+  draft.lay_out()
+  walk_on(edit draft, "left")
+  draft.record()
+  expect progress(draft) == (0, 0) and not draft.can_wind(:redo)
+  walk_on(edit draft, "up")
+  draft.lay_out()
+  draft.wind(:undo)
+  draft.record()
+  expect progress(draft) == (0, 0) and draft.beach().labyrinth.raker == at(4, 2)
+}
+
+test "a draft that can't be recorded stays in Lay out" {
+  var draft = Draft(layout_at(:cove(0)))
+  walk_on(edit draft, "right right")
+  expect draft.record() fails :under_raker(:scallop)
+  expect not draft.is_recording
+}
