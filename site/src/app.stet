@@ -2,6 +2,7 @@ import site
 import widgets/tooltips { Tooltips }
 import ./board { Board }
 import ./dock { Dock }
+import ./film
 import ./game
 import ./gauge { TideGauge }
 import ./keys
@@ -15,7 +16,7 @@ view Page() {
     <Picture/>
     <header id="sea">
       <hgroup><h1>"The Walking Sand Labyrinth"</h1><h2>{game.place.title()}</h2></hgroup>
-      <TideGauge beach={game.beach} is_wave_due={game.is_wave_due}/>
+      <TideGauge beach={game.beach} is_wave_due={film.is_wave_due}/>
       <Menu/>
     </header>
     <Board/>

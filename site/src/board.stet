@@ -1,4 +1,5 @@
 // The box that the labyrinth is painted in. It takes the pointer, and speaks for the picture.
+import ./film
 import ./game
 import ./grid { Spot, column_of, row_of, spot_at }
 import ./words
@@ -54,7 +55,7 @@ fn line_at(position: F64, from: Int?) -> Int? {
 }
 
 pub view Board() {
-  live ground = game.beach.labyrinth.ground
+  live ground = film.beach.labyrinth.ground
 
   var leader: Leader? = none
 
@@ -69,7 +70,7 @@ pub view Board() {
     if event.button != 0 or is_meant_for_dialog(event) { return }
     spot = spot_under(event) else return
     game.step(spot)
-    if spot == game.beach.labyrinth.raker { @leader = Leader { id: event.id, spot } }
+    if spot == film.beach.labyrinth.raker { @leader = Leader { id: event.id, spot } }
   }
 
   fn move(event: PointerEvent) {
@@ -89,8 +90,8 @@ pub view Board() {
     <div
       id="board"
       role="img"
-      aria-label={words.description(game.beach)}
-      aria-busy={not game.is_settled}
+      aria-label={words.description(film.beach)}
+      aria-busy={not film.is_settled}
       class.aiming={@aim is not none}
       style.--columns={@ground.columns}
       style.--rows={@ground.rows}

@@ -2,7 +2,7 @@
 import router
 import ./travel
 import ./collection { Prize }
-import ./timeline { chase, frame_at, time_after }
+import ./film
 import ./beach { Outcome }
 import ./attempt { Attempt }
 import ./grid { Direction, Spot, neighbor }
@@ -25,32 +25,8 @@ pub live beach = @attempt.beach()
 // Whether the latest move solved the last of the named beaches.
 pub var is_final_win = false
 
-// This changes whenever a walk is put in place, as against played.
-pub var arrivals = 0
-
-live end_time = time_after(@attempt.steps, @beach.tide)
-var playhead = @end_time
-pub live frame = frame_at(@playhead, @beach.tide)
-pub live is_settled = @playhead == @end_time
-pub live is_wave_due = @attempt.steps % @beach.tide.stride == 0 and @playhead < @end_time
-
 // The page keeps the ending to itself until the picture has shown it.
-pub live outcome = if @is_settled { @beach.outcome() } else { Outcome.playing }
-
-pub fn prefers_stillness() -> Bool { Window.matches_media("(prefers-reduced-motion: reduce)") }
-
-task catch_up {
-  run while not @is_settled
-
-  var last_frame = await Window.next_frame()
-  loop {
-    now = await Window.next_frame()
-    elapsed = (now - last_frame).round().to_int_clamped(1, 1000)
-    chased = chase(@playhead, @attempt.steps, @beach.tide, u16(elapsed))
-    @playhead = if prefers_stillness() { @end_time } else { chased }
-    last_frame = now
-  }
-}
+pub live outcome = if film.is_settled { @beach.outcome() } else { Outcome.playing }
 
 // The address always names the beach, so that it can be shared and Back returns to it.
 task follow_address {
@@ -80,9 +56,8 @@ pub fn choose(chosen: Place) {
 fn arrive(destination: Place) {
   @place = destination
   @attempt = logbook.resume(@place)
-  @playhead = @end_time
   @remark = none
-  @arrivals += 1
+  film.cut()
 }
 
 // Every move goes through here. One that changes nothing saves nothing, or it would replace another
@@ -107,9 +82,7 @@ pub fn step_toward(direction: Direction) {
 
 pub fn step(to: Spot) {
   if @beach.outcome() != :playing or to == @beach.labyrinth.raker { return }
-
-  // A step drops the ones that were undone, which the picture may still be rewinding.
-  @playhead = min(@playhead, @end_time)
+  film.stop_rewinding()
   if not play(it => it.step(to)) { @remark = :refused(obstacle_at(@beach.labyrinth.ground, to)) }
 }
 

@@ -3,6 +3,7 @@ import browser
 import ./paint/motion { Turn }
 import ./board
 import ./paint/guides { Guides }
+import ./film
 import ./game
 import ./paint/strokes { repaint }
 import ./paint/grooves { Groove, paint_grooves }
@@ -10,7 +11,7 @@ import ./paint/plane { Viewport }
 import ./paint/sand { paint_sand }
 import ./paint/scene { paint_scene }
 
-live guides = if game.is_settled and game.outcome == :playing {
+live guides = if film.is_settled and game.outcome == :playing {
   some(Guides { aim: board.aim, hinted: game.hinted })
 } else {
   none
@@ -34,7 +35,7 @@ fn animate(canvas: HTMLCanvasElement) {
   loop {
     now = await Window.next_frame()
     viewport = measure(canvas) else continue
-    turn = Turn.of(game.attempt, game.frame)
+    turn = Turn.of(film.before, film.after, film.frame)
     grooves = turn.grooves()
     if @last_viewport != viewport {
       repaint(document.element("canvas#sand"), viewport, pen => {
@@ -46,7 +47,7 @@ fn animate(canvas: HTMLCanvasElement) {
       repaint(document.element("canvas#grooves"), viewport, pen => paint_grooves(pen, grooves))
     }
 
-    seconds = if game.prefers_stillness() { 0.0 } else { now / 1000.0 }
+    seconds = if film.prefers_stillness() { 0.0 } else { now / 1000.0 }
     repaint(canvas, viewport, pen => paint_scene(pen, viewport, turn, @guides, seconds))
     @last_viewport = viewport
     last_grooves = grooves
@@ -57,7 +58,7 @@ fn measure(canvas: HTMLCanvasElement) -> Viewport? {
   whole = canvas.get_bounding_client_rect()
   box = document.element("div#board").get_bounding_client_rect()
   sea = document.element("header#sea").get_bounding_client_rect()
-  scale = box.width / F64(game.beach.labyrinth.ground.columns)
+  scale = box.width / F64(film.beach.labyrinth.ground.columns)
   if scale < 1.0 { return none }
   Viewport {
     left: (whole.left - box.left) / scale,

@@ -1,7 +1,7 @@
 // Listens to the game, and plays a sound for each step, wave and homecoming.
 import browser
 import storage
-import ./game
+import ./film
 import ./synth
 
 live setting = storage.slot("sand-labyrinth.sound", true)
@@ -10,13 +10,8 @@ pub live is_on = @setting.value
 var context: AudioContext? = none
 
 // A shell counts once the picture has carried it in, which is late in the wave.
-live turn_shown = if game.frame.washed > 0.8 {
-  game.frame.turn
-} else {
-  max(game.frame.turn - 1, 0)
-}
-
-live shells_home = game.attempt.beaches[@turn_shown].shells.count(shell => shell.is_home())
+live shown = if film.frame.washed > 0.8 { film.after } else { film.before }
+live shells_home = @shown.shells.count(shell => shell.is_home())
 
 pub fn toggle() { @setting.set(not @is_on) }
 
@@ -53,24 +48,24 @@ action stop_sounds() {
 }
 
 task footsteps {
-  restart on game.arrivals
+  restart on film.arrivals
 
   loop {
-    steps = game.attempt.steps
-    await until game.attempt.steps != steps
-    if game.attempt.steps < steps { continue }
+    steps = film.turns
+    await until film.turns != steps
+    if film.turns < steps { continue }
     play(synth.scrape)
-    if game.is_wave_due { play(synth.surf) }
+    if film.is_wave_due { play(synth.surf) }
   }
 }
 
 task homecomings {
-  restart on game.arrivals
+  restart on film.arrivals
 
   loop {
     count = @shells_home
     await until @shells_home != count
-    notes = if @shells_home == game.beach.shells.size { 5 } else { @shells_home }
+    notes = if @shells_home == film.beach.shells.size { 5 } else { @shells_home }
     if @shells_home > count { play(audio => synth.chime(audio, notes)) }
   }
 }

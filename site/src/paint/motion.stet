@@ -1,6 +1,5 @@
 // Where everything is, partway through a step and its wave.
 import math { pi, tau }
-import ../attempt { Attempt }
 import ../beach { Beach }
 import ../grid { Spot, column_of }
 import ../shells { Kind, Shell }
@@ -23,13 +22,8 @@ pub data Drifter { kind: Kind, at: Point, size: F64, angle: F64, is_home: Bool }
 // How a shell lies on its spot.
 data Berth { offset: Point = Point {}, size: F64 }
 
-pub fn Turn.of(attempt: Attempt, frame: Frame) -> Turn {
-  Turn {
-    before: attempt.beaches[max(frame.turn - 1, 0)],
-    after: attempt.beaches[frame.turn],
-    walked: ease(frame.walked),
-    washed: frame.washed,
-  }
+pub fn Turn.of(before: Beach, after: Beach, frame: Frame) -> Turn {
+  Turn { before, after, walked: ease(frame.walked), washed: frame.washed }
 }
 
 pub fn Turn.grooves(self) -> List<Groove> {

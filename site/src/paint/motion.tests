@@ -1,4 +1,5 @@
 import random
+import ../attempt { Attempt }
 import ../places { Place }
 import ../sketches { at }
 import ../timeline { frame_at, time_after }
@@ -8,7 +9,7 @@ test "a drifting shell goes round by the grooves, and not straight to its dish" 
   var attempt = Attempt(Place.cove(0).puzzle())
   for to in [at(1, 2), at(1, 1), at(2, 1)] { expect attempt.step(to) }
   (washed, spot) = each((0.1, at(2, 2)), (0.55, at(1, 1)), (1.0, at(2, 1)))
-  scallop = Turn.of(attempt, Frame { turn: 3, walked: 1.0, washed }).drifters()[0]
+  scallop = last_turn(attempt, Frame { turn: 3, walked: 1.0, washed }).drifters()[0]
   expect at(scallop.at.x.to_int_clamped(), scallop.at.y.to_int_clamped()) == spot
   expect scallop.is_home == (washed == 1.0)
 }
@@ -21,7 +22,7 @@ test "a shell lies within a dish just when it's home, and none lies on another" 
     expect attempt.step(rng.choice(around) else panic("the raker is walled in"))
     shells = attempt.beach().shells
     tide = attempt.beach().tide
-    drawn = Turn.of(attempt, frame_at(time_after(attempt.steps, tide), tide)).drifters()
+    drawn = last_turn(attempt, frame_at(time_after(attempt.steps, tide), tide)).drifters()
     for i, shell in drawn {
       is_in_a_dish =
         shells.any(other => other.dish is some(dish) and gap(shell.at, center(dish.spot)) < 0.4)
@@ -32,3 +33,7 @@ test "a shell lies within a dish just when it's home, and none lies on another" 
 }
 
 fn gap(a: Point, b: Point) -> F64 { (a.x - b.x).hypot(a.y - b.y) }
+
+fn last_turn(attempt: Attempt, frame: Frame) -> Turn {
+  Turn.of(attempt.beaches[attempt.steps - 1], attempt.beach(), frame)
+}

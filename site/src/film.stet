@@ -1,0 +1,44 @@
+// What the picture is showing, as it catches up with the player's moves.
+import ./game
+import ./timeline { chase, frame_at, time_after }
+
+pub live beach = game.beach
+pub live turns = game.attempt.steps
+
+// This changes whenever a walk is put in place, as against played.
+pub var arrivals = 0
+
+live end_time = time_after(@turns, @beach.tide)
+var playhead = @end_time
+pub live frame = frame_at(@playhead, @beach.tide)
+pub live is_settled = @playhead == @end_time
+pub live is_wave_due = @turns % @beach.tide.stride == 0 and @playhead < @end_time
+
+// The beach at each end of the turn that's being shown.
+live turn = @frame.turn
+pub live before = game.attempt.beaches[max(@turn - 1, 0)]
+pub live after = game.attempt.beaches[@turn]
+
+pub fn prefers_stillness() -> Bool { Window.matches_media("(prefers-reduced-motion: reduce)") }
+
+task catch_up {
+  run while not @is_settled
+
+  var last_frame = await Window.next_frame()
+  loop {
+    now = await Window.next_frame()
+    elapsed = (now - last_frame).round().to_int_clamped(1, 1000)
+    chased = chase(@playhead, @turns, @beach.tide, u16(elapsed))
+    @playhead = if prefers_stillness() { @end_time } else { chased }
+    last_frame = now
+  }
+}
+
+// Shows things as they stand, with no replay and no sound.
+pub fn cut() {
+  @playhead = @end_time
+  @arrivals += 1
+}
+
+// A new move drops the ones that were undone, which the picture may still be rewinding.
+pub fn stop_rewinding() { @playhead = min(@playhead, @end_time) }
