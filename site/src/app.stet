@@ -1,26 +1,36 @@
 import site
 import widgets/tooltips { Tooltips }
 import ./board { Board }
-import ./dock { Dock }
+import ./dock { Bench, Dock }
 import ./film
 import ./game
 import ./gauge { TideGauge }
 import ./keys
 import ./menu { Menu }
 import ./picture { Picture }
+import ./sheet { Questions }
+import ./swell { Swell }
+import ./workshop
 
 const config = site.Config { base: "./" }
+
+live title = if workshop.is_open { "Lay out a beach" } else { game.place.title() }
 
 view Page() {
   <main class="light" on.keydown={keys.press(event)}>
     <Picture/>
     <header id="sea">
-      <hgroup><h1>"The Walking Sand Labyrinth"</h1><h2>{game.place.title()}</h2></hgroup>
-      <TideGauge beach={game.beach} is_wave_due={film.is_wave_due}/>
+      <hgroup><h1>"The Walking Sand Labyrinth"</h1><h2>{@title}</h2></hgroup>
+      if workshop.draft is some(draft) and not draft.is_recording {
+        <Swell layout={draft.layouts.now()}/>
+      } else {
+        <TideGauge beach={film.beach} is_wave_due={film.is_wave_due}/>
+      }
       <Menu/>
     </header>
     <Board/>
-    <Dock/>
+    if workshop.draft is some(draft) { <Bench draft={draft}/> } else { <Dock/> }
+    <Questions/>
     <Tooltips/>
   </main>
 }

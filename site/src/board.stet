@@ -3,6 +3,7 @@ import ./film
 import ./game
 import ./grid { Spot, column_of, row_of, spot_at }
 import ./words
+import ./workshop
 
 // The halves of a double click or tap are at most this far apart.
 const double_press_ms = 500.0
@@ -21,14 +22,22 @@ var hovered: Spot? = none
 var press_in_dialog: Press? = none
 
 // The step that a click would take.
-pub live aim = if @hovered is some(spot) and game.beach.can_step(spot) { some(spot) } else { none }
+pub live aim = if @hovered is some(spot) and can_step(spot) { some(spot) } else { none }
+
+fn can_step(to: Spot) -> Bool {
+  if workshop.is_open { workshop.can_step(to) } else { game.beach.can_step(to) }
+}
+
+fn step(to: Spot) {
+  if workshop.is_open { workshop.step(to) } else { game.step(to) }
+}
 
 // A mouse that's been left on the board mustn't bend the forecast for someone who's using the keys.
 pub fn ignore_pointer() { @hovered = none }
 
 // When the sand shifts, the spot under a resting mouse isn't known until that next moves.
 task forget_pointer {
-  restart on game.place
+  restart on game.place, film.tide is none, workshop.is_open
 
   loop {
     ignore_pointer()
@@ -69,7 +78,7 @@ pub view Board() {
   fn press(event: PointerEvent) {
     if event.button != 0 or is_meant_for_dialog(event) { return }
     spot = spot_under(event) else return
-    game.step(spot)
+    step(spot)
     if spot == film.beach.labyrinth.raker { @leader = Leader { id: event.id, spot } }
   }
 
@@ -78,7 +87,7 @@ pub view Board() {
     Leader { id, spot: from } = @leader else return
     if event.id != id { return }
     spot = spot_under(event, from: from) else return
-    if spot != from and game.beach.can_step(spot) { game.step(spot) }
+    if spot != from and can_step(spot) { step(spot) }
     @leader = Leader { id, spot }
   }
 

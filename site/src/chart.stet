@@ -1,10 +1,12 @@
 // The dialog for choosing a beach.
 import icons { Icon }
+import widgets/dialog
 import ./coast { coves, coves_per_stretch, stretches }
 import ./game
 import ./places { Breadth, Place }
 import ./sheet { Sheet }
 import ./travel
+import ./workshop
 
 pub view Chart(on.close) {
   fn choose(place: Place) {
@@ -26,6 +28,8 @@ pub view Chart(on.close) {
     }
     <h3>"The Open Coast"</h3>
     <OpenCoast on.choose={choose(value)}/>
+    <h3>"Your Own Beaches"</h3>
+    <Making on.close={on.close()}/>
   </Sheet>
 }
 
@@ -42,8 +46,45 @@ view OpenCoast(on.choose: Place) {
   </div>
 }
 
+view Making(on.close) {
+  var has_draft = workshop.has_draft()
+
+  action begin() {
+    skip if running
+
+    if workshop.has_draft() {
+      is_sure = await dialog.confirm(
+        "Start another beach?",
+        detail: "The one that you're making will be lost.",
+        accept: "Start another",
+        decline: "Keep it",
+        is_destructive: true,
+      )
+      if not is_sure { return }
+    }
+
+    workshop.begin(game.place)
+    await on.close()
+  }
+
+  <div class="coves open">
+    <button on.click={begin()}>"Make a beach"</button>
+    if @has_draft {
+      <button
+        aria-current={workshop.is_open}
+        on.click={
+          workshop.go_on(game.place)
+          on.close()
+        }
+      >
+        "Go on making"
+      </button>
+    }
+  </div>
+}
+
 view Stop(place: Place, label: Str, on.choose: Place) {
-  <button aria-current={place == game.place} on.click={on.choose(place)}>
+  <button aria-current={place == game.place and not workshop.is_open} on.click={on.choose(place)}>
     <span>{label}</span>
     match travel.collection.prize_at(place) {
       some(:pearl) => <span class="prize pearl" role="img" aria-label="pearl"></span>

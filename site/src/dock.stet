@@ -1,9 +1,12 @@
 // The words and buttons below the labyrinth.
 import icons { Icon }
 import ./coast { coves }
+import ./draft { Draft }
 import ./game { Remark }
+import ./history { Winding }
 import ./travel
 import ./words
+import ./workshop
 
 fn wording(remark: Remark) -> Text {
   match remark {
@@ -50,4 +53,22 @@ pub view Dock() {
       }
     </div>
   </footer>
+}
+
+// This takes the dock's place while a beach is being made.
+pub view Bench(draft: Draft) {
+  <footer>
+    <p role="status">{workshop.refused?.reason() else words.next_task(draft)}</p>
+    <div class="buttons crowded">
+      <Wind draft={draft} winding={:undo} label="Undo"><Icon name={icons.undo_2}/></Wind>
+      <Wind draft={draft} winding={:redo} label="Redo"><Icon name={icons.redo_2}/></Wind>
+      <Wind draft={draft} winding={:restart} label="Restart"><Icon name={icons.rotate_ccw}/></Wind>
+    </div>
+  </footer>
+}
+
+view Wind(draft: Draft, winding: Winding, label: Str, children: view()) {
+  <button disabled={not draft.can_wind(winding)} on.click={workshop.wind(winding)}>
+    children()<span>{label}</span>
+  </button>
 }

@@ -44,6 +44,26 @@ pub fn Draft.recording(self) -> read Recording? {
 
 pub fn Draft.beach(self) -> Beach { @recording()?.beach else @layouts.now().beach() }
 
+// The picture takes a turn for each step in Record, and for each change in Lay out.
+pub fn Draft.turns(self) -> Int { @recording()?.beach.steps else @layouts.at }
+
+// The turn may be one that was undone.
+pub fn Draft.beach_after(self, turn: Int) -> Beach {
+  if turn == @turns() { return @beach() }
+  if @is_recording and @recordings is some(history) {
+    return history.versions.last_where(it => it.beach.steps == turn)?.beach
+      else panic("no such step")
+  }
+
+  @layouts.versions[turn].beach()
+}
+
+// A shell that's put down or taken off doesn't drift there, so its turn begins with that done.
+pub fn Draft.beach_before(self, turn: Int) -> Beach {
+  (before, after) = (@beach_after(max(turn - 1, 0)), @beach_after(turn))
+  if @is_recording or before.shells == after.shells { before } else { after }
+}
+
 // One that changes nothing leaves nothing to undo, and keeps the recording.
 pub fn Draft.change(edit self, change: Change) {
   var layout = copy @layouts.now()

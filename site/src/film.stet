@@ -1,23 +1,27 @@
-// What the picture is showing, as it catches up with the player's moves.
+// What the picture is showing, as it catches up with the moves in the game or in the draft.
 import ./game
 import ./timeline { chase, frame_at, time_after }
+import ./workshop
 
-pub live beach = game.beach
-pub live turns = game.attempt.steps
+pub live beach = workshop.draft?.beach() else game.beach
+pub live turns = workshop.draft?.turns() else game.attempt.steps
+pub live tide = if workshop.draft?.is_recording == false { none } else { some(@beach.tide) }
 
-// This changes whenever a walk is put in place, as against played.
+// This changes whenever a walk or a draft is put in place, as against played.
 pub var arrivals = 0
 
-live end_time = time_after(@turns, @beach.tide)
+live end_time = time_after(@turns, @tide)
 var playhead = @end_time
-pub live frame = frame_at(@playhead, @beach.tide)
+pub live frame = frame_at(@playhead, @tide)
 pub live is_settled = @playhead == @end_time
-pub live is_wave_due = @turns % @beach.tide.stride == 0 and @playhead < @end_time
+
+pub live is_wave_due =
+  @tide is some(coming) and @turns % coming.stride == 0 and @playhead < @end_time
 
 // The beach at each end of the turn that's being shown.
 live turn = @frame.turn
-pub live before = game.attempt.beaches[max(@turn - 1, 0)]
-pub live after = game.attempt.beaches[@turn]
+pub live before = workshop.draft?.beach_before(@turn) else game.attempt.beaches[max(@turn - 1, 0)]
+pub live after = workshop.draft?.beach_after(@turn) else game.attempt.beaches[@turn]
 
 pub fn prefers_stillness() -> Bool { Window.matches_media("(prefers-reduced-motion: reduce)") }
 
@@ -28,7 +32,7 @@ task catch_up {
   loop {
     now = await Window.next_frame()
     elapsed = (now - last_frame).round().to_int_clamped(1, 1000)
-    chased = chase(@playhead, @turns, @beach.tide, u16(elapsed))
+    chased = chase(@playhead, @turns, @tide, u16(elapsed))
     @playhead = if prefers_stillness() { @end_time } else { chased }
     last_frame = now
   }

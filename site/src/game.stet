@@ -1,5 +1,4 @@
 // The beach that's being played, and what the player can do to it.
-import router
 import ./travel
 import ./collection { Prize }
 import ./film
@@ -9,6 +8,7 @@ import ./grid { Direction, Spot, neighbor }
 import ./hints { take_hint }
 import ./logbook
 import ./walk { Walk }
+import ./workshop
 import ./places { Place }
 import ./refusal { Refusal, obstacle_at }
 
@@ -30,11 +30,11 @@ pub live outcome = if film.is_settled { @beach.outcome() } else { Outcome.playin
 
 // The address always names the beach, so that it can be shared and Back returns to it.
 task follow_address {
-  restart on travel.linked_place
+  restart on travel.linked_place, travel.is_making
 
   match travel.linked_place {
-    some(linked) => if linked != @place { arrive(linked) }
-    none => router.replace("?beach={@place.code()}")
+    some(linked) => if linked != @place or travel.is_making != workshop.is_open { arrive(linked) }
+    none => travel.stay_at(@place)
   }
 }
 
@@ -57,7 +57,9 @@ fn arrive(destination: Place) {
   @place = destination
   @attempt = logbook.resume(@place)
   @remark = none
+  workshop.follow_address()
   film.cut()
+  if travel.is_making and not workshop.is_open { travel.stay_at(@place) }
 }
 
 // Every move goes through here. One that changes nothing saves nothing, or it would replace another
@@ -77,7 +79,11 @@ fn play<R: Owned>(move: fn(edit Attempt) -> R) -> R {
 
 pub fn step_toward(direction: Direction) {
   if @beach.outcome() != :playing { return }
-  if neighbor(@beach.labyrinth.raker, direction) is some(to) { step(to) } else { @remark = :refused(:edge) }
+  if neighbor(@beach.labyrinth.raker, direction) is some(to) {
+    step(to)
+  } else {
+    @remark = :refused(:edge)
+  }
 }
 
 pub fn step(to: Spot) {

@@ -4,10 +4,11 @@ import widgets/shortcuts { Command }
 import ./board
 import ./game
 import ./grid { Direction }
+import ./workshop
 
 pub type Deed = walk(Direction) | undo | redo | restart | hint
 
-pub const commands: List<Command<Deed>> = [
+const every_command: List<Command<Deed>> = [
   Command { id: :walk(:up), label: "Step up", keys: "up" },
   Command { id: :walk(:down), label: "Step down", keys: "down" },
   Command { id: :walk(:left), label: "Step left", keys: "left" },
@@ -17,6 +18,8 @@ pub const commands: List<Command<Deed>> = [
   Command { id: :restart, label: "Restart", keys: "r" },
   Command { id: :hint, label: "Hint", keys: "h" },
 ]
+
+pub live commands = every_command.filter(command => command.id != :hint or not workshop.is_open)
 
 // These are for hands that are used to other keys.
 const synonyms: List<Command<Deed>> = [
@@ -44,8 +47,22 @@ fn in_latin(event: KeyEvent) -> KeyEvent {
 }
 
 pub fn press(event: KeyEvent) {
-  deed = @listener.press(in_latin(event), commands + synonyms) else return
+  deed = @listener.press(in_latin(event), @commands + synonyms) else return
   board.ignore_pointer()
+  if workshop.is_open { make(deed) } else { play(deed) }
+}
+
+fn make(deed: Deed) {
+  match deed {
+    :walk(direction) => workshop.step_toward(direction)
+    :hint => {}
+    :undo => workshop.wind(:undo)
+    :redo => workshop.wind(:redo)
+    :restart => workshop.wind(:restart)
+  }
+}
+
+fn play(deed: Deed) {
   match deed {
     :walk(direction) => game.step_toward(direction)
     :hint => game.show_hint()

@@ -2,6 +2,7 @@
 // save nor damage to another walk can touch it. They aren't slots, which would follow other tabs.
 import json
 import ./attempt { Attempt }
+import ./locker
 import ./places { Place }
 import ./recent { shelve }
 import ./walk { Walk }
@@ -9,15 +10,10 @@ import ./walk { Walk }
 const prefix = "sand-labyrinth.walk/"
 const order_key = "sand-labyrinth.recent"
 
-// A save that the browser refused. It stands in until another tab replaces what was `stored`.
-data Unsaved { text: Text?, stored: Text? }
-
-var unsaved = Map<Text, Unsaved>()
-
 // The beach's walk where it stood, or else a fresh start.
 pub fn resume(place: Place) -> Attempt {
   puzzle = place.puzzle()
-  text = read_text(place.code()) else return Attempt(puzzle)
+  text = locker.get(prefix + place.code()) else return Attempt(puzzle)
   if json.try_decode<Walk>(text) is some(saved) and saved.resume(puzzle) is some(attempt) {
     return attempt
   }
@@ -30,17 +26,7 @@ pub fn resume(place: Place) -> Attempt {
 pub fn save(place: Place, attempt: Attempt) {
   code = place.code()
   text = if attempt.beach().outcome() == :won { none } else { some(json.encode(Walk.of(attempt))) }
-  if Storage.set(:local, prefix + code, text) {
-    _ = @unsaved.swap_remove(code)
-    if text is not none { make_room(code) }
-  } else {
-    @unsaved[code] = Unsaved { text, stored: Storage.get(:local, prefix + code) }
-  }
-}
-
-fn read_text(code: Str) -> Text? {
-  stored = Storage.get(:local, prefix + code)
-  if @unsaved.get(code) is some(held) and held.stored == stored { held.text } else { stored }
+  if locker.set(prefix + code, text) and text is not none { make_room(code) }
 }
 
 fn make_room(changed: Text) {

@@ -84,7 +84,9 @@ fn read_outlets(grooves: [u8]) -> Outlets? {
   for spot in 0..spot_count {
     pair = Int(grooves.get(spot / 2) else break)
     mark = if spot % 2 == 0 { pair / 16 } else { pair % 16 }
-    if mark > 0 { outlets[spot] = try neighbor(spot, try Direction.all.get(mark - 1)) }
+    if mark > 0 {
+      outlets[spot] = try neighbor(spot, try Direction.all.get(mark - 1))
+    }
   }
 
   outlets

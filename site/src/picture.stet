@@ -11,8 +11,8 @@ import ./paint/plane { Viewport }
 import ./paint/sand { paint_sand }
 import ./paint/scene { paint_scene }
 
-live guides = if film.is_settled and game.outcome == :playing {
-  some(Guides { aim: board.aim, hinted: game.hinted })
+live guides = if film.is_settled and (film.tide is none or film.beach.outcome() == :playing) {
+  some(Guides { aim: board.aim, hinted: game.hinted, has_forecast: film.tide is not none })
 } else {
   none
 }

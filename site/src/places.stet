@@ -11,7 +11,11 @@ pub type Breadth = small | medium | large
 
 pub type CoveIndex = Int where 0 <= it < coves.size
 
-pub type Place = cove(index: CoveIndex) | daily(day: Date) | wild(breadth: Breadth, seed: Size) | made(Homemade)
+pub type Place =
+  | cove(index: CoveIndex)
+  | daily(day: Date)
+  | wild(breadth: Breadth, seed: Size)
+  | made(Homemade)
 
 fn wild_recipe(breadth: Breadth) -> Recipe {
   tide = Tide { stride: 3, waves: 3, reach: 4 }

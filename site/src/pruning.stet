@@ -106,8 +106,7 @@ proof fn waves_limit_a_shell(beach: Beach, walk: [Spot], i: Int) {
 
   spec shell = beach.shells[i]
   claim if beach.is_won_by(walk) and shell.dish is some(dish) {
-    distance(shell.spot, dish.spot)
-      <= (beach.tide.waves - beach.waves_so_far()) * beach.tide.reach
+    distance(shell.spot, dish.spot) <= (beach.tide.waves - beach.waves_so_far()) * beach.tide.reach
   }
 
   if walk.first() is some(to) and beach.after(to) is some(next) {

@@ -37,7 +37,8 @@ pub fn Refusal.reason(self) -> Text {
     :all_home => "Every shell has a dish, so the walk is over. Finish, or Undo."
     :no_wave => "A dish can be set only just after a wave. Walk on to the next one."
     :has_dish(kind) => "The {kind.name} has its dish already."
-    :on_dish(shell, owner) => "The {shell.name} is on the {owner.name}'s dish, and two dishes can't share a spot."
+    :on_dish(shell, owner) =>
+      "The {shell.name} is on the {owner.name}'s dish, and two dishes can't share a spot."
     :at_start(kind) => "The {kind.name} is where it started, so its dish can't go there."
     :lacks_dishes => "Every shell needs a dish first."
     :long_name(length) => "A name can have up to 30 characters, and that one has {length}."

@@ -1,5 +1,5 @@
 import icons { Icon }
-import widgets/dialog { Dialog }
+import widgets/dialog { ConfirmDialog, Dialog }
 import ./board
 
 // A dialog with a title and a button that closes it.
@@ -15,4 +15,11 @@ pub view Sheet(title: Str, children: view(), on.close) {
       children()
     </div>
   </Dialog>
+}
+
+// Shows the questions that `dialog.confirm` asks.
+pub view Questions() {
+  <div on.pointerup={board.note_press_in_dialog(event)} style.display="contents">
+    <ConfirmDialog/>
+  </div>
 }

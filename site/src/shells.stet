@@ -35,7 +35,8 @@ pub fn Shell.route(self, labyrinth: Labyrinth, reach: Size) -> List<Spot> {
 
   var spots: List<Spot> = [@spot], spot = @spot
   if @is_home() { return spots }
-  while spots.size <= reach and not (@dish is some(dish) and dish.spot == spot and dish.shape == :bowl) {
+  while spots.size <= reach
+      and not (@dish is some(dish) and dish.spot == spot and dish.shape == :bowl) {
     invariant spots.size >= 1 and spots[spots.size - 1] == spot
 
     spot = labyrinth.outlets[spot] else break

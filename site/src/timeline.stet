@@ -10,11 +10,13 @@ const hurry = 4
 // `washed` go from 0 to 1, though `washed` stays at 0 for a step that brings no wave.
 pub data Frame { turn: Int, walked: F64, washed: F64 }
 
-pub fn time_after(steps: Int, tide: Tide) -> Int {
-  steps * step_time + steps / tide.stride * wave_time
+// There's no tide while a beach is being laid out.
+pub fn time_after(steps: Int, tide: Tide?) -> Int {
+  waves = if tide is some(coming) { steps / coming.stride } else { 0 }
+  steps * step_time + waves * wave_time
 }
 
-pub fn frame_at(playhead: Int, tide: Tide) -> Frame {
+pub fn frame_at(playhead: Int, tide: Tide?) -> Frame {
   var turn = 0
   while time_after(turn, tide) < playhead { turn += 1 }
   if turn == 0 { return Frame { turn, walked: 1.0, washed: 0.0 } }
@@ -28,7 +30,7 @@ pub fn frame_at(playhead: Int, tide: Tide) -> Frame {
 
 // Moves the playhead toward the end of step number `steps`. It hurries through any earlier step,
 // and when it's rewinding.
-pub fn chase(playhead: Int, steps: Int, tide: Tide, elapsed: u16) -> Int {
+pub fn chase(playhead: Int, steps: Int, tide: Tide?, elapsed: u16) -> Int {
   spec end = time_after(steps, tide)
   claim min(playhead, end) <= result <= max(playhead, end)
 

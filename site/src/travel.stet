@@ -13,6 +13,9 @@ pub live collection = @saved.value
 pub live linked_place = Place.from_code(router.query("beach") else "")
 pub live is_link_mistyped = router.query("beach") is not none and @linked_place is none
 
+// The address goes on naming a beach while the draft is shown, so that it's still the current one.
+pub live is_making = @linked_place is not none and router.query("making") is not none
+
 pub fn starting_place() -> Place { @linked_place else @collection.first_unsolved() else today() }
 
 pub fn today() -> Place {
@@ -24,6 +27,11 @@ fn new_seed() -> Size { Random.below(1_000_000) }
 pub fn somewhere_wild(breadth: Breadth) -> Place { :wild(breadth, new_seed()) }
 
 pub fn go_to(place: Place) { router.push("?beach={place.code()}") }
+
+// Has the address name this beach, and adds nothing for Back to return to.
+pub fn stay_at(place: Place) { router.replace("?beach={place.code()}") }
+
+pub fn go_to_draft(place: Place) { router.push("?beach={place.code()}&making") }
 
 pub fn go_on_from(place: Place) { go_to(place.next(new_seed())) }
 

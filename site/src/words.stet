@@ -1,5 +1,6 @@
 // What the page says about a beach.
 import ./beach { Beach }
+import ./draft { Draft }
 import ./grid { Spot, column_of, row_of }
 import ./shells { Shell }
 
@@ -28,4 +29,8 @@ pub fn strays(beach: Beach) -> Text {
   last = names.pop() else return ""
   if names.is_empty() { return "The {last} missed its dish." }
   "The {names.join(", ")} and {last} missed their dishes."
+}
+
+pub fn next_task(draft: Draft) -> Text {
+  "Walk to rake the sand, pick a shell below to place it, and set the waves. Then Record."
 }

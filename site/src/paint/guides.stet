@@ -13,7 +13,7 @@ const lanes = [0.028, -0.028, 0.084, -0.084]
 const corners = [Point(0.3, 0.3), Point(-0.3, 0.3), Point(0.33, -0.3), Point(-0.33, -0.3)]
 
 // `aim` is the step that the pointer is resting on.
-pub data Guides { aim: Spot?, hinted: Spot? }
+pub data Guides { aim: Spot?, hinted: Spot?, has_forecast: Bool }
 
 pub fn paint_choices(pen: Pen, labyrinth: Labyrinth, guides: Guides) {
   for spot in labyrinth.ground.sand_around(labyrinth.raker) {

@@ -21,7 +21,12 @@ pub fn paint_scene(pen: Pen, viewport: Viewport, turn: Turn, guides: Guides?, se
     if shell.dish is some(dish) { paint_dish(pen, shell.kind, dish) }
   }
 
-  routes = guides.map(shown => forecast(turn.after, shown.aim)) else []
+  routes = if guides is some(shown) and shown.has_forecast {
+    forecast(turn.after, shown.aim)
+  } else {
+    []
+  }
+
   for route in routes {
     paint_route(pen, route.kind, route.spots.map(center), seconds)
   }
