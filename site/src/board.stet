@@ -78,12 +78,18 @@ pub view Board() {
   fn press(event: PointerEvent) {
     if event.button != 0 or is_meant_for_dialog(event) { return }
     spot = spot_under(event) else return
+    if workshop.held is not none {
+      workshop.hold_over(spot)
+      return workshop.put_down()
+    }
+
     step(spot)
     if spot == film.beach.labyrinth.raker { @leader = Leader { id: event.id, spot } }
   }
 
   fn move(event: PointerEvent) {
     @hovered = if event.touch { none } else { spot_under(event) }
+    if @hovered is some(over) { workshop.hold_over(over) }
     Leader { id, spot: from } = @leader else return
     if event.id != id { return }
     spot = spot_under(event, from: from) else return
@@ -101,9 +107,12 @@ pub view Board() {
       role="img"
       aria-label={words.description(film.beach)}
       aria-busy={not film.is_settled}
-      class.aiming={@aim is not none}
+      class.aiming={@aim is not none or workshop.held is not none}
       style.--columns={@ground.columns}
       style.--rows={@ground.rows}
+      tabindex={if workshop.is_open { some(-1) } else { none }}
+      on.keydown.enter={workshop.put_down()}
+      on.keydown.space.prevent={workshop.put_down()}
       on.pointerdown={press(event)}
       on.pointermove={move(event)}
       on.pointerleave={@hovered = none}

@@ -5,6 +5,7 @@ import ./draft { Draft }
 import ./game { Remark }
 import ./history { Winding }
 import ./travel
+import ./tray { ShellTray }
 import ./words
 import ./workshop
 
@@ -58,7 +59,8 @@ pub view Dock() {
 // This takes the dock's place while a beach is being made.
 pub view Bench(draft: Draft) {
   <footer>
-    <p role="status">{workshop.refused?.reason() else words.next_task(draft)}</p>
+    <p role="status">{workshop.refused?.reason() else words.next_task(draft, workshop.held)}</p>
+    <ShellTray/>
     <div class="buttons crowded">
       <Wind draft={draft} winding={:undo} label="Undo"><Icon name={icons.undo_2}/></Wind>
       <Wind draft={draft} winding={:redo} label="Redo"><Icon name={icons.redo_2}/></Wind>

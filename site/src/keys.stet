@@ -6,9 +6,9 @@ import ./game
 import ./grid { Direction }
 import ./workshop
 
-pub type Deed = walk(Direction) | undo | redo | restart | hint
+pub type Deed = walk(Direction) | undo | redo | restart | hint | take_off | let_go
 
-const every_command: List<Command<Deed>> = [
+const for_walking: List<Command<Deed>> = [
   Command { id: :walk(:up), label: "Step up", keys: "up" },
   Command { id: :walk(:down), label: "Step down", keys: "down" },
   Command { id: :walk(:left), label: "Step left", keys: "left" },
@@ -16,10 +16,22 @@ const every_command: List<Command<Deed>> = [
   Command { id: :undo, label: "Undo", keys: "z" },
   Command { id: :redo, label: "Redo", keys: "y" },
   Command { id: :restart, label: "Restart", keys: "r" },
-  Command { id: :hint, label: "Hint", keys: "h" },
 ]
 
-pub live commands = every_command.filter(command => command.id != :hint or not workshop.is_open)
+const for_playing: List<Command<Deed>> = [Command { id: :hint, label: "Hint", keys: "h" }]
+
+const for_a_held_shell: List<Command<Deed>> = [
+  Command { id: :take_off, label: "Take the shell off", keys: "delete" },
+  Command { id: :let_go, label: "Leave the shell as it was", keys: "escape" },
+]
+
+pub live commands = for_walking + if workshop.held is not none {
+  for_a_held_shell
+} else if workshop.is_open {
+  []
+} else {
+  for_playing
+}
 
 // These are for hands that are used to other keys.
 const synonyms: List<Command<Deed>> = [
@@ -49,25 +61,14 @@ fn in_latin(event: KeyEvent) -> KeyEvent {
 pub fn press(event: KeyEvent) {
   deed = @listener.press(in_latin(event), @commands + synonyms) else return
   board.ignore_pointer()
-  if workshop.is_open { make(deed) } else { play(deed) }
-}
-
-fn make(deed: Deed) {
   match deed {
-    :walk(direction) => workshop.step_toward(direction)
-    :hint => {}
-    :undo => workshop.wind(:undo)
-    :redo => workshop.wind(:redo)
-    :restart => workshop.wind(:restart)
-  }
-}
-
-fn play(deed: Deed) {
-  match deed {
+    :walk(direction) if workshop.is_open => workshop.step_toward(direction)
     :walk(direction) => game.step_toward(direction)
     :hint => game.show_hint()
-    :undo => game.undo()
-    :redo => game.redo()
-    :restart => game.restart()
+    :undo => if workshop.is_open { workshop.wind(:undo) } else { game.undo() }
+    :redo => if workshop.is_open { workshop.wind(:redo) } else { game.redo() }
+    :restart => if workshop.is_open { workshop.wind(:restart) } else { game.restart() }
+    :take_off => workshop.take_off()
+    :let_go => workshop.let_go()
   }
 }

@@ -10,9 +10,10 @@ import ./paint/grooves { Groove, paint_grooves }
 import ./paint/plane { Viewport }
 import ./paint/sand { paint_sand }
 import ./paint/scene { paint_scene }
+import ./workshop
 
 live guides = if film.is_settled and (film.tide is none or film.beach.outcome() == :playing) {
-  some(Guides { aim: board.aim, hinted: game.hinted, has_forecast: film.tide is not none })
+  some(Guides { aim: board.aim, hinted: game.hinted, held: workshop.held, has_forecast: film.tide is not none })
 } else {
   none
 }

@@ -8,6 +8,7 @@ pub type Refusal =
   | too_far
   | on_shell(Kind)
   | not_laid(Kind)
+  | nothing_held
   | no_shells
   | under_raker(Kind)
   | out_of_steps
@@ -31,6 +32,7 @@ pub fn Refusal.reason(self) -> Text {
     :too_far => "Take one step at a time: up, down, left or right."
     :on_shell(kind) => "The {kind.name} is there already. Pick a spot with no shell."
     :not_laid(kind) => "The {kind.name} isn't on the beach."
+    :nothing_held => "First pick the shell to take off."
     :no_shells => "There's no shell to record. Put one on the sand first."
     :under_raker(kind) => "The {kind.name} is under the raker. Move one of them first."
     :out_of_steps => "That was the last wave, so there are no more steps. Set the dishes, or Undo."

@@ -2,6 +2,7 @@
 import ./beach { Beach }
 import ./draft { Draft }
 import ./grid { Spot, column_of, row_of }
+import ./layout { Piece }
 import ./shells { Shell }
 
 pub fn description(beach: Beach) -> Text {
@@ -31,6 +32,10 @@ pub fn strays(beach: Beach) -> Text {
   "The {names.join(", ")} and {last} missed their dishes."
 }
 
-pub fn next_task(draft: Draft) -> Text {
+pub fn next_task(draft: Draft, held: Piece?) -> Text {
+  if held is some(piece) {
+    return "Tap a spot for the {piece.kind.name}, or use the arrow keys and Enter. It's over {position(piece.spot)}."
+  }
+
   "Walk to rake the sand, pick a shell below to place it, and set the waves. Then Record."
 }

@@ -5,10 +5,11 @@ import ./draft { Change, Draft }
 import ./film
 import ./grid { Direction, Spot, neighbor }
 import ./history { Winding }
-import ./layout { Layout, Plan }
+import ./layout { Layout, Piece, Plan }
 import ./locker
 import ./places { Place }
-import ./refusal { Refusal }
+import ./refusal { Refusal, obstacle_at }
+import ./shells { Kind }
 import ./travel
 
 const draft_key = "sand-labyrinth.draft"
@@ -18,6 +19,9 @@ pub live is_open = @draft is not none
 
 // Why the last thing that the maker tried wasn't allowed.
 pub var refused: Refusal? = none
+
+// The shell that's been picked, and the spot that it's held over.
+pub var held: Piece? = none
 
 fn linked_draft() -> Draft? {
   if travel.is_making { saved_draft() } else { none }
@@ -40,6 +44,7 @@ pub fn follow_address() { show(linked_draft()) }
 fn show(shown: Draft?) {
   @draft = shown
   @refused = none
+  @held = none
   film.cut()
 }
 
@@ -66,7 +71,7 @@ fn work(change: fn(edit Draft) fails Refusal) {
 
   if Diary.of(changed) != before { save(changed) }
   @draft = changed
-  @refused = none
+  let_go()
 }
 
 pub fn change(made: Change) {
@@ -76,7 +81,7 @@ pub fn change(made: Change) {
 
 pub fn wind(winding: Winding) { work(it => it.wind(winding)) }
 
-pub fn can_step(to: Spot) -> Bool { film.beach.labyrinth.can_step(to) }
+pub fn can_step(to: Spot) -> Bool { @held is none and film.beach.labyrinth.can_step(to) }
 
 pub fn step(to: Spot) {
   if to == film.beach.labyrinth.raker { return }
@@ -84,10 +89,49 @@ pub fn step(to: Spot) {
   work(it => it.step(to))
 }
 
+// This moves the shell that's held, if there is one, and otherwise the raker.
 pub fn step_toward(direction: Direction) {
-  if neighbor(film.beach.labyrinth.raker, direction) is some(to) {
-    step(to)
-  } else {
+  labyrinth = film.beach.labyrinth
+  to = neighbor(@held?.spot else labyrinth.raker, direction) else {
     @refused = :edge
+    return
   }
+
+  if @held is none { step(to) } else { hold_over(to) }
+}
+
+// Picking the shell that's held lets it go. The board takes the focus, so that Enter can put it
+// down.
+pub fn pick(kind: Kind) {
+  if @held?.kind == kind { return let_go() }
+  layout = @draft?.layouts.now() else return
+  @held = Piece { kind, spot: layout.spot_of(kind) else layout.labyrinth.raker }
+  @refused = none
+  Window.focus("board")
+}
+
+pub fn hold_over(spot: Spot) {
+  piece = @held else return
+  if spot == piece.spot { return }
+  if obstacle_at(film.beach.labyrinth.ground, spot) == :edge {
+    @refused = :edge
+    return
+  }
+
+  @held = Piece { ..piece, spot }
+  @refused = none
+  Window.focus("board")
+}
+
+pub fn put_down() {
+  if @held is some(piece) { change(:put(piece.kind, piece.spot)) }
+}
+
+pub fn take_off() {
+  if @held is some(piece) { change(:take_off(piece.kind)) } else { @refused = :nothing_held }
+}
+
+pub fn let_go() {
+  @held = none
+  @refused = none
 }

@@ -1,4 +1,9 @@
 import test_tabs { BrowserTab, css, wait }
+import ./beach { Beach, Tide }
+import ./looking { colors_at, expect_picture, pinned_spots }
+import ./paint/plane { Point }
+import ./shells { Shell }
+import ./sketches { at, sketch }
 import ./playing {
   choose, click_spot, description, gauge, has_raker_at, open_beach, play, point_at_spot, status,
   title,
@@ -54,6 +59,59 @@ test "in Lay out, a click or a drag walks too, and a refusal says why" {
   point_at_spot(tab, 2, 2)
   tab.pointer_up()
   expect has_raker_at(tab, 3, 3) and status(tab).starts_with("Walk to rake the sand")
+}
+
+// Beach 9 has the scallop at column 2, row 3.
+test "a shell is put, moved and taken off by the mouse or a finger" {
+  is_finger = each(false, true)
+  tab = make_from("9")
+  for (label, column, row, words) in [
+    ("Snail", 1, 2, "The scallop is there already. Pick a spot with no shell."),
+    ("", 4, 0, "There's a rock in the way."),
+    ("", 3, 2, "Walk to rake the sand"),
+    ("Scallop", 0, 0, "Walk to rake the sand"),
+  ] {
+    if label != "" { press_button(tab, label) }
+    if is_finger { tap_spot(tab, column, row) } else { click_spot(tab, column, row) }
+    expect status(tab).starts_with(words)
+  }
+
+  press_button(tab, "Take off")
+  expect status(tab) == "First pick the shell to take off."
+  for label in ["Auger", "Take off"] { press_button(tab, label) }
+  expect status(tab) == "The auger isn't on the beach."
+  for label in ["Mussel", "Take off"] { press_button(tab, label) }
+  expect description(tab)
+    == "The raker is at column 5, row 3. "
+      + "The scallop is at column 1, row 1. The snail is at column 4, row 3."
+  play(tab, "z z z")
+  expect description(tab) == "The raker is at column 5, row 3. {ninth_shells}"
+}
+
+fn tap_spot(tab: BrowserTab, column: Int, row: Int) {
+  scale = tab.bounding_box(css("#board")).width / 5.0
+  tab.finger_down(css("#board"), (F64(column) + 0.5) * scale, (F64(row) + 0.5) * scale)
+  tab.finger_up()
+}
+
+test "or by the keys, which move the raker again once the shell is let go" {
+  tab = make_from("9")
+  tab.press_in("Auger", "enter")
+  play(tab, "right")
+  expect status(tab) == "That's the edge of the labyrinth."
+  play(tab, "up up left")
+  expect status(tab).ends_with("It's over column 4, row 1.")
+  expect colors_at(tab, 5, [Point(3.19, 0.81)]).map(it => (it.r, it.g, it.b)) == [(240, 168, 24)]
+  play(tab, "{each("enter", "space")} left")
+  tab.press_in("Scallop", "enter")
+  play(tab, "up escape left")
+  tab.press_in("Mussel", "space")
+  play(tab, "delete")
+  scallop = Shell { kind: :scallop, spot: at(1, 2) }
+  auger = Shell { kind: :auger, spot: at(3, 0) }
+  raked = sketch([">>v<#", "^v<^<", "^>@<<", "^#>>^"])
+  expect_picture(tab, Beach(raked, [scallop, auger], Tide { stride: 3, waves: 4, reach: 4 }))
+  expect pinned_spots(tab, raked, :scallop).is_empty()
 }
 
 fn waves(tab: BrowserTab) -> Text { "{tab.value("A wave every")}/{tab.value("Carrying")}" }

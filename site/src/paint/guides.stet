@@ -2,9 +2,10 @@
 import browser
 import ../grid { Spot }
 import ../labyrinth { Labyrinth }
+import ../layout { Piece }
 import ../shells { Kind }
 import ./grooves { meander }
-import ./pieces { color_of, outline_of }
+import ./pieces { color_of, outline_of, paint_shell }
 import ./plane { Point, center }
 import ./strokes { Pen, chevron, disc, fill_shape, line, placed, stroke, stroke_shape }
 
@@ -12,10 +13,11 @@ import ./strokes { Pen, chevron, disc, fill_shape, line, placed, stroke, stroke_
 const lanes = [0.028, -0.028, 0.084, -0.084]
 const corners = [Point(0.3, 0.3), Point(-0.3, 0.3), Point(0.33, -0.3), Point(-0.33, -0.3)]
 
-// `aim` is the step that the pointer is resting on.
-pub data Guides { aim: Spot?, hinted: Spot?, has_forecast: Bool }
+// `aim` is the step that the pointer is resting on, and `held` is a shell that a maker is placing.
+pub data Guides { aim: Spot?, hinted: Spot?, held: Piece?, has_forecast: Bool }
 
 pub fn paint_choices(pen: Pen, labyrinth: Labyrinth, guides: Guides) {
+  if guides.held is not none { return }
   for spot in labyrinth.ground.sand_around(labyrinth.raker) {
     disc(pen, center(spot), 0.42, "rgb(255 255 255 / {if guides.aim == spot { 0.5 } else { 0.2 }})")
     pen.set_line_dash([0.05, 0.06])
@@ -23,13 +25,20 @@ pub fn paint_choices(pen: Pen, labyrinth: Labyrinth, guides: Guides) {
     pen.set_line_dash(List<F64>())
   }
 
-  if guides.hinted is some(spot) {
-    disc(pen, center(spot), 0.44, "rgb(255 200 60 / 0.35)")
-    stroke(pen, 0.12, "#fffdf6")
-    stroke(pen, 0.07, "#f0a818")
-  }
-
+  if guides.hinted is some(spot) { paint_gold_ring(pen, spot) }
   if guides.aim is some(to) { paint_aim(pen, labyrinth, to) }
+}
+
+fn paint_gold_ring(pen: Pen, spot: Spot) {
+  disc(pen, center(spot), 0.44, "rgb(255 200 60 / 0.35)")
+  stroke(pen, 0.12, "#fffdf6")
+  stroke(pen, 0.07, "#f0a818")
+}
+
+// The shell hangs on the ring's rim, clear of whatever is on the spot.
+pub fn paint_held(pen: Pen, held: Piece) {
+  paint_gold_ring(pen, held.spot)
+  paint_shell(pen, held.kind, center(held.spot) + Point(0.3, -0.3), 0.19, 0.3)
 }
 
 // Sketches the groove that a step would cut, and crosses out the one that it would smooth.

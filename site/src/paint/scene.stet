@@ -2,7 +2,7 @@
 import ../forecast { forecast }
 import ./cheer { paint_crabs, paint_sparkles, paint_tick }
 import ./grooves { paint_current }
-import ./guides { Guides, paint_choices, paint_landing, paint_route }
+import ./guides { Guides, paint_choices, paint_held, paint_landing, paint_route }
 import ./motion { Turn }
 import ./pieces { paint_dish, paint_rock, paint_shell }
 import ./plane { Viewport, center }
@@ -46,6 +46,7 @@ pub fn paint_scene(pen: Pen, viewport: Viewport, turn: Turn, guides: Guides?, se
     if route.spots[1..].last() is some(end) { paint_landing(pen, route.kind, center(end)) }
   }
 
+  if guides?.held is some(held) { paint_held(pen, held) }
   if turn.joy() > 0.0 {
     paint_crabs(pen, viewport, labyrinth.ground, turn.joy(), seconds)
   }
