@@ -14,7 +14,10 @@ import ./workshop
 
 const config = site.Config { base: "./" }
 
-live title = if workshop.is_open { "Lay out a beach" } else { game.place.title() }
+live title = match workshop.draft {
+  some(draft) => if draft.is_recording { "Record a walk" } else { "Lay out a beach" }
+  none => game.place.title()
+}
 
 view Page() {
   <main class="light" on.keydown={keys.press(event)}>
@@ -24,7 +27,11 @@ view Page() {
       if workshop.draft is some(draft) and not draft.is_recording {
         <Swell layout={draft.layouts.now()}/>
       } else {
-        <TideGauge beach={film.beach} is_wave_due={film.is_wave_due}/>
+        <TideGauge
+          beach={film.beach}
+          is_wave_due={film.is_wave_due}
+          is_recording={workshop.is_open}
+        />
       }
       <Menu/>
     </header>

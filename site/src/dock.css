@@ -21,6 +21,6 @@ button:not(.primary, :disabled):hover { border-color: var(--ink); }
 
 /* Where four buttons share a narrow row, the lesser labels are left for screen readers alone. */
 @media (width < 28rem) or ((height < 32rem) and (orientation: landscape)) {
-  .crowded button { min-width: 2.75rem; }
+  .crowded button:has(span) { min-width: 2.75rem; }
   .crowded span { position: absolute; width: 1px; overflow: hidden; clip-path: inset(50%); }
 }

@@ -5,7 +5,7 @@ import ./draft { Draft }
 import ./game { Remark }
 import ./history { Winding }
 import ./travel
-import ./tray { ShellTray }
+import ./tray { DishTray, ShellTray }
 import ./words
 import ./workshop
 
@@ -60,11 +60,22 @@ pub view Dock() {
 pub view Bench(draft: Draft) {
   <footer>
     <p role="status">{workshop.refused?.reason() else words.next_task(draft, workshop.held)}</p>
-    <ShellTray/>
+    if draft.recording() is some(recording) {
+      <DishTray shells={recording.beach.shells}/>
+    } else {
+      <ShellTray/>
+    }
     <div class="buttons crowded">
       <Wind draft={draft} winding={:undo} label="Undo"><Icon name={icons.undo_2}/></Wind>
       <Wind draft={draft} winding={:redo} label="Redo"><Icon name={icons.redo_2}/></Wind>
       <Wind draft={draft} winding={:restart} label="Restart"><Icon name={icons.rotate_ccw}/></Wind>
+      if draft.is_recording {
+        <button on.click={workshop.lay_out()}><Icon name={icons.arrow_left}/>"Lay out"</button>
+      } else {
+        <button class="primary" on.click={workshop.record()}>
+          "Record"<Icon name={icons.arrow_right}/>
+        </button>
+      }
     </div>
   </footer>
 }

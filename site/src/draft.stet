@@ -93,6 +93,10 @@ pub fn Draft.make(edit self, move: Move) {
   if edit @recordings is some(history) { history.push(recording) }
 }
 
+pub fn Draft.can_step(self, to: Spot) -> Bool {
+  @recording()?.beach.can_step(to) else @layouts.now().labyrinth.can_step(to)
+}
+
 pub fn Draft.step(edit self, to: Spot) {
   if @is_recording { @make(:step(to)) } else { @change(:step(to)) }
 }

@@ -3,7 +3,7 @@ import icons { Icon }
 import ./beach { Beach }
 import ./words
 
-pub view TideGauge(beach: Beach, is_wave_due: Bool) {
+pub view TideGauge(beach: Beach, is_wave_due: Bool, is_recording: Bool) {
   <div class="gauge">
     <div class="marks" aria-hidden="true">
       for step in 1..=beach.tide.steps() {
@@ -14,7 +14,7 @@ pub view TideGauge(beach: Beach, is_wave_due: Bool) {
       }
     </div>
     <p aria-live="polite">
-      if is_wave_due { "Here comes the wave…" } else { "{words.tide_report(beach)}" }
+      if is_wave_due { "Here comes the wave…" } else { "{words.tide_report(beach, is_recording)}" }
     </p>
   </div>
 }

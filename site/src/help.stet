@@ -2,8 +2,8 @@
 import icons { Icon }
 import widgets/shortcuts
 import ./keys
-import ./paint/pieces { color_of, outline_of }
 import ./sheet { Sheet }
+import ./tray { DishSign }
 
 pub view Help(on.close) {
   <Sheet title="How to play" on.close={on.close()}>
@@ -26,11 +26,11 @@ pub view Help(on.close) {
         </p>
       </li>
       <li>
-        <DishSign corner={1.8}/>
+        <DishSign kind={:scallop} shape={:bowl}/>
         <p><strong>"A round bowl "</strong>"catches its own shell as that goes by."</p>
       </li>
       <li>
-        <DishSign corner={0.3}/>
+        <DishSign kind={:scallop} shape={:saucer}/>
         <p>
           <strong>"A square saucer "</strong>
           "needs its shell to stop exactly there. Once it's in either dish, a shell stays."
@@ -39,11 +39,4 @@ pub view Help(on.close) {
     </ul>
     <shortcuts.Sheet commands={keys.commands}/>
   </Sheet>
-}
-
-view DishSign(corner: F64) {
-  <svg viewBox="-2 -2 4 4" aria-hidden="true" fill="none" stroke={color_of(:scallop)}>
-    <rect x="-1.8" y="-1.8" width="3.6" height="3.6" rx={corner} stroke-width="0.4"/>
-    <path d={outline_of(:scallop)} stroke-width="0.18"/>
-  </svg>
 }

@@ -25,13 +25,14 @@ const for_a_held_shell: List<Command<Deed>> = [
   Command { id: :let_go, label: "Leave the shell as it was", keys: "escape" },
 ]
 
-pub live commands = for_walking + if workshop.held is not none {
-  for_a_held_shell
-} else if workshop.is_open {
-  []
-} else {
-  for_playing
-}
+pub live commands = for_walking
+  + if workshop.held is not none {
+    for_a_held_shell
+  } else if workshop.is_open {
+    []
+  } else {
+    for_playing
+  }
 
 // These are for hands that are used to other keys.
 const synonyms: List<Command<Deed>> = [

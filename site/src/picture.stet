@@ -13,7 +13,12 @@ import ./paint/scene { paint_scene }
 import ./workshop
 
 live guides = if film.is_settled and (film.tide is none or film.beach.outcome() == :playing) {
-  some(Guides { aim: board.aim, hinted: game.hinted, held: workshop.held, has_forecast: film.tide is not none })
+  some(Guides {
+    aim: board.aim,
+    hinted: game.hinted,
+    held: workshop.held,
+    has_forecast: film.tide is not none,
+  })
 } else {
   none
 }

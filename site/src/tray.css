@@ -18,3 +18,8 @@ button {
 button:hover { border-color: var(--ink); }
 button[aria-pressed="true"] { border-color: #b87800; background: #ffe3a1; box-shadow: 0 0 0 2px #f0a818; }
 button > :global(svg) { flex: none; width: 1.45rem; height: 1.45rem; }
+.spent { opacity: 0.5; }
+
+/* Four shells have eight buttons between them. */
+.tray:has(> :nth-child(7)) { gap: 2px; }
+.tray:has(> :nth-child(7)) button { font-size: min(0.72rem, 3vw); }

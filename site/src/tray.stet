@@ -1,7 +1,7 @@
-// The buttons that put a draft's shells on the sand.
+// The buttons that put a draft's shells on the sand, and its dishes under them.
 import icons { Icon }
 import ./paint/pieces { color_of, outline_of }
-import ./shells { Kind }
+import ./shells { Kind, Shape, Shell }
 import ./workshop
 
 pub view ShellTray() {
@@ -16,6 +16,31 @@ pub view ShellTray() {
     }
     <button on.click={workshop.take_off()}><Icon name={icons.x}/>"Take off"</button>
   </div>
+}
+
+pub view DishTray(shells: [Shell]) {
+  <div class="tray" role="group" aria-label="Dishes">
+    for shell in shells {
+      for shape in Shape.all {
+        <button
+          class.spent={shell.dish is not none}
+          aria-label="Set the {shell.kind.name}'s {shape.name}"
+          on.click={workshop.set_dish(shell.kind, shape)}
+        >
+          <DishSign kind={shell.kind} shape={shape}/>{shape.name}
+        </button>
+      }
+    }
+  </div>
+}
+
+pub view DishSign(kind: Kind, shape: Shape) {
+  corner = if shape == :bowl { 1.8 } else { 0.3 }
+
+  <svg viewBox="-2 -2 4 4" aria-hidden="true" fill="none" stroke={color_of(kind)}>
+    <rect x="-1.8" y="-1.8" width="3.6" height="3.6" rx={corner} stroke-width="0.4"/>
+    <path d={outline_of(kind)} stroke-width="0.18"/>
+  </svg>
 }
 
 table label_of(kind: Kind) -> Str {

@@ -3,6 +3,7 @@ import ./beach { Beach }
 import ./draft { Draft }
 import ./grid { Spot, column_of, row_of }
 import ./layout { Piece }
+import ./recording { Recording }
 import ./shells { Shell }
 
 pub fn description(beach: Beach) -> Text {
@@ -18,11 +19,13 @@ fn whereabouts(shell: Shell) -> Text {
 
 fn position(spot: Spot) -> Text { "column {column_of(spot) + 1}, row {row_of(spot) + 1}" }
 
-pub fn tide_report(beach: Beach) -> Text {
+pub fn tide_report(beach: Beach, is_recording: Bool) -> Text {
+  if is_recording and beach.outcome() != :playing { return "Recorded {beach.steps} steps" }
   if beach.outcome() == :won { return "Solved in {beach.steps.with_noun("step", "steps")}" }
   if beach.outcome() == :flooded { return "The tide is in" }
   wave = if beach.steps_left() <= beach.tide.stride { "Last wave" } else { "Wave" }
-  "{wave} in {beach.steps_to_wave().with_noun("step", "steps")} · carries {beach.tide.reach} spots"
+  reach = beach.tide.reach.with_noun("spot", "spots")
+  "{wave} in {beach.steps_to_wave().with_noun("step", "steps")} · carries {reach}"
 }
 
 pub fn strays(beach: Beach) -> Text {
@@ -37,5 +40,26 @@ pub fn next_task(draft: Draft, held: Piece?) -> Text {
     return "Tap a spot for the {piece.kind.name}, or use the arrow keys and Enter. It's over {position(piece.spot)}."
   }
 
+  if draft.recording() is some(recording) { return task_in(recording) }
+  if draft.recordings is some(kept) and kept.versions.size > 1 {
+    return "Record goes back to your recording. Any change here clears it."
+  }
+
   "Walk to rake the sand, pick a shell below to place it, and set the waves. Then Record."
+}
+
+fn task_in(recording: Recording) -> Text {
+  if recording.is_complete() {
+    return "Every shell has a dish. Name your beach, and finish."
+  }
+
+  if not recording.can_set_dishes() {
+    return "Walk until a wave comes. Then you can set a dish where it leaves a shell."
+  }
+
+  if recording.beach.steps_left() == 0 {
+    "That was the last wave. Set a dish under each shell that has none, or Undo."
+  } else {
+    "Set a bowl or a saucer under a shell now, or walk on to the next wave."
+  }
 }

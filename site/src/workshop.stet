@@ -9,7 +9,7 @@ import ./layout { Layout, Piece, Plan }
 import ./locker
 import ./places { Place }
 import ./refusal { Refusal, obstacle_at }
-import ./shells { Kind }
+import ./shells { Kind, Shape }
 import ./travel
 
 const draft_key = "sand-labyrinth.draft"
@@ -81,7 +81,22 @@ pub fn change(made: Change) {
 
 pub fn wind(winding: Winding) { work(it => it.wind(winding)) }
 
-pub fn can_step(to: Spot) -> Bool { @held is none and film.beach.labyrinth.can_step(to) }
+pub fn record() {
+  work(it => it.record())
+  if @refused is none { film.cut() }
+}
+
+pub fn lay_out() {
+  work(it => it.lay_out())
+  film.cut()
+}
+
+pub fn set_dish(kind: Kind, shape: Shape) {
+  film.stop_rewinding()
+  work(it => it.make(:dish(kind, shape)))
+}
+
+pub fn can_step(to: Spot) -> Bool { @held is none and @draft?.can_step(to) == true }
 
 pub fn step(to: Spot) {
   if to == film.beach.labyrinth.raker { return }

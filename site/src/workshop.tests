@@ -2,11 +2,11 @@ import test_tabs { BrowserTab, css, wait }
 import ./beach { Beach, Tide }
 import ./looking { colors_at, expect_picture, pinned_spots }
 import ./paint/plane { Point }
-import ./shells { Shell }
+import ./shells { Dish, Shell }
 import ./sketches { at, sketch }
 import ./playing {
   choose, click_spot, description, gauge, has_raker_at, open_beach, play, point_at_spot, status,
-  title,
+  settle, tally, title,
 }
 
 with test_tabs
@@ -171,4 +171,90 @@ test "with two tabs, the later change to the draft is kept, and neither moves by
   expect has_raker_at(first, 5, 2)
   first.reload()
   expect has_raker_at(first, 4, 4)
+}
+
+// Leaves beach 9's draft in Record, with the mussel in its bowl after three steps.
+pub fn record_half(tab: BrowserTab) {
+  press_button(tab, "Record")
+  play(tab, "up left left")
+  press_button(tab, "Set the mussel's bowl")
+}
+
+test "a dish needs a wave to have just come, and can't go where its shell started" {
+  tab = make_from("1")
+  press_button(tab, "Record")
+  play(tab, "right up")
+  press_button(tab, "Set the scallop's bowl")
+  expect status(tab) == "A dish can be set only just after a wave. Walk on to the next one."
+  play(tab, "right")
+  expect status(tab) == "Set a bowl or a saucer under a shell now, or walk on to the next wave."
+  press_button(tab, "Set the scallop's bowl")
+  expect description(tab) == "The raker is at column 3, row 2. The scallop is in its bowl."
+  expect gauge(tab) == "Recorded 3 steps"
+  press_button(tab, "Undo")
+  expect description(tab) == "The raker is at column 3, row 2. The scallop is at column 3, row 2."
+  play(tab, "right down left")
+  expect description(tab).ends_with("The scallop is at column 3, row 3.")
+  press_button(tab, "Set the scallop's saucer")
+  expect status(tab) == "The scallop is where it started, so its dish can't go there."
+  expect tally(tab) == "0 beaches solved, 0 pearls."
+}
+
+test "a recording survives a reload, leaving and Lay out, until something there changes" {
+  set_time_limit(120s)
+  tab = open_beach("/?beach=9")
+  play(tab, "left")
+  choose(tab, "Make a beach")
+  expect has_raker_at(tab, 5, 3)
+  record_half(tab)
+  stood = description(tab)
+  expect has_raker_at(tab, 3, 2) and stood.ends_with("The mussel is in its bowl.")
+  tab.reload()
+  expect description(tab) == stood and title(tab) == "Record a walk"
+  expect tab.attribute(css("#board"), "aria-busy") != "true"
+  choose(tab, "9. Cup and Saucer")
+  expect has_raker_at(tab, 4, 3) and title(tab) == "9. Cup and Saucer"
+  choose(tab, "Go on making")
+  press_button(tab, "Lay out")
+  expect status(tab) == "Record goes back to your recording. Any change here clears it."
+  press_button(tab, "Record")
+  expect description(tab) == stood
+  press_button(tab, "Lay out")
+  tab.type("Carrying", "3 spots")
+  press_button(tab, "Record")
+  expect description(tab) == "The raker is at column 5, row 3. {ninth_shells}"
+  expect gauge(tab) == "Wave in 3 steps · carries 3 spots" and tab.is_disabled("Redo")
+}
+
+test "Record shows the forecast and the dishes, and the sea draws back from its last wave" {
+  set_time_limit(120s)
+  tab = make_from("9")
+  press_button(tab, "Record")
+  labyrinth = sketch([">>v<#", "^v<^<", "^>vv@", "^#>>^"])
+  settle(tab)
+  expect pinned_spots(tab, labyrinth, :scallop) == [at(4, 3)]
+  play(tab, "up left left")
+  press_button(tab, "Set the mussel's bowl")
+  settle(tab)
+  scallop = Shell { kind: :scallop, spot: at(4, 3) }
+  mussel = Shell { kind: :mussel, spot: at(3, 1), dish: Dish { spot: at(3, 1) } }
+  raked = sketch([">>v<#", "^v@<<", "^>vv^", "^#>>^"])
+  expect_picture(tab, Beach(raked, [scallop, mussel], Tide { stride: 3, waves: 4, reach: 4 }))
+  play(tab, "up down up down up down up down up")
+  expect status(tab).starts_with("That was the last wave.") and gauge(tab) == "Recorded 12 steps"
+  expect colors_at(tab, 5, [Point(1.0, 2.0)])[0].a == 0
+}
+
+test "a move can be made while the picture is still rewinding, in either stage" {
+  tab = make_from("9")
+  play(tab, "left down left")
+  for key in ["r", "up", "z"] { tab.press(key) }
+  record_half(tab)
+  play(tab, "z up left left")
+  for key in ["z", "z", "z"] { tab.press(key) }
+  tab.click("Set the mussel's saucer")
+  tab.click("Lay out")
+  settle(tab)
+  press_button(tab, "Record")
+  expect has_raker_at(tab, 3, 2) and description(tab).ends_with("The mussel is in its saucer.")
 }

@@ -114,6 +114,11 @@ pub fn Turn.sea_edge(self, low_water: F64) -> F64 {
 }
 
 fn waterline(beach: Beach, low_water: F64) -> F64 {
-  if beach.outcome() == :flooded { return F64(beach.labyrinth.ground.rows) - 0.1 }
+  // A maker still has dishes to set after the last wave, so the sea draws back for them.
+  is_being_made = beach.shells.any(shell => shell.dish is none)
+  if beach.outcome() == :flooded and not is_being_made {
+    return F64(beach.labyrinth.ground.rows) - 0.1
+  }
+
   mix(low_water, -0.05, F64(beach.waves_so_far()) / F64(beach.tide.waves))
 }
