@@ -41,6 +41,9 @@ canvas { position: absolute; inset: 0; z-index: -1; width: 100%; height: 100%; }
 
 #sea hgroup h2 { margin: 0; font: 600 1.7rem/1.25 var(--font-heading); color: white; }
 
+/* A name is shown as it was typed, and may have no space to break at. */
+.made #sea hgroup h2 { max-height: 5lh; overflow: hidden; overflow-wrap: anywhere; white-space: pre-wrap; }
+
 .stage { position: relative; container-type: size; margin: 2.6rem 0.5rem 0; }
 
 #board {
@@ -74,6 +77,10 @@ dialog { width: min(42rem, 100vw - 1.5rem); max-width: none; background: var(--p
   #sea hgroup h2 { font-size: 1.15rem; }
   #sea .gauge { grid-area: 2 / 1 / 3 / 3; }
   .stage { margin: 1.5rem 0.25rem 0; }
+
+  /* These have another row of buttons, and perhaps a long name, to make room for. */
+  main:where(.making, .made) { grid-template-rows: auto minmax(11rem, 1fr) auto; }
+  .made #sea hgroup h2 { font-size: 1rem; }
 }
 
 /* A phone that's on its side has no height to spare, so the words go beside the labyrinth. */
@@ -82,6 +89,7 @@ dialog { width: min(42rem, 100vw - 1.5rem); max-width: none; background: var(--p
   #sea { grid-column: 1 / 3; grid-template-columns: 1fr auto auto; padding: 0.3rem 1rem 2rem; }
   #sea h1 { display: none; }
   #sea hgroup h2 { font-size: 1.1rem; }
+  .made #sea hgroup h2 { font-size: 0.85rem; line-height: 1.1; }
   #sea .gauge { grid-area: auto; }
   .stage { margin: 0.9rem 0.25rem 0.25rem; }
   main > footer { align-self: center; margin-right: 0.75rem; border-radius: var(--radius); background: #faedcd; }

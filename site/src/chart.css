@@ -18,6 +18,9 @@ button {
 button:hover { border-color: var(--ink); }
 button[aria-current="true"] { border-color: var(--sea); background: #d5f0ec; }
 
+/* A name is shown as it was typed, and may have no space to break at. */
+.own span[dir] { overflow: hidden; overflow-wrap: anywhere; white-space: pre-wrap; }
+
 .prize { display: grid; flex: none; place-items: center; width: 1.2rem; height: 1.2rem; color: var(--sea); }
 
 .pearl {

@@ -30,6 +30,11 @@ pub view Chart(on.close) {
     <OpenCoast on.choose={choose(value)}/>
     <h3>"Your Own Beaches"</h3>
     <Making on.close={on.close()}/>
+    <div class="coves open own">
+      for i, place in travel.own_beaches key i {
+        <Stop place={place} label={place.title()} on.choose={choose(value)}/>
+      }
+    </div>
   </Sheet>
 }
 
@@ -85,7 +90,7 @@ view Making(on.close) {
 
 view Stop(place: Place, label: Str, on.choose: Place) {
   <button aria-current={place == game.place and not workshop.is_open} on.click={on.choose(place)}>
-    <span>{label}</span>
+    <span dir="auto">{label}</span>
     match travel.collection.prize_at(place) {
       some(:pearl) => <span class="prize pearl" role="img" aria-label="pearl"></span>
       some(:tick) => <span class="prize" role="img" aria-label="solved">

@@ -5,7 +5,7 @@ import ./draft { Draft }
 import ./game { Remark }
 import ./history { Winding }
 import ./travel
-import ./tray { DishTray, ShellTray }
+import ./tray { DishTray, NameTray, ShellTray }
 import ./words
 import ./workshop
 
@@ -60,10 +60,10 @@ pub view Dock() {
 pub view Bench(draft: Draft) {
   <footer>
     <p role="status">{workshop.refused?.reason() else words.next_task(draft, workshop.held)}</p>
-    if draft.recording() is some(recording) {
-      <DishTray shells={recording.beach.shells}/>
-    } else {
-      <ShellTray/>
+    match draft.recording() {
+      some(recording) if recording.is_complete() => <NameTray name={draft.name}/>
+      some(recording) => <DishTray shells={recording.beach.shells}/>
+      none => <ShellTray/>
     }
     <div class="buttons crowded">
       <Wind draft={draft} winding={:undo} label="Undo"><Icon name={icons.undo_2}/></Wind>

@@ -13,3 +13,8 @@ p { display: flex; justify-content: center; width: 18rem; margin: 0; font-size: 
 
 .wave { display: grid; place-items: center; width: 1.6rem; height: 1.6rem; border-radius: 50%; background: white; color: var(--sea); }
 .wave:last-child { background: #ffc857; color: var(--ink); }
+
+/* Six waves have to fit the same width. */
+.dense { gap: 0.15rem; height: 1.6rem; }
+.dense .step { width: 0.55rem; }
+.dense .wave { width: 1.4rem; height: 1.4rem; }

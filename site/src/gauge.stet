@@ -5,7 +5,7 @@ import ./words
 
 pub view TideGauge(beach: Beach, is_wave_due: Bool, is_recording: Bool) {
   <div class="gauge">
-    <div class="marks" aria-hidden="true">
+    <div class="marks" class.dense={beach.tide.waves > 5} aria-hidden="true">
       for step in 1..=beach.tide.steps() {
         <span class="step" class.spent={step <= beach.steps}></span>
         if step % beach.tide.stride == 0 {

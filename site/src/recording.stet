@@ -9,6 +9,8 @@ import ./parcel { Parcel }
 import ./refusal { Refusal, obstacle_at }
 import ./shells { Kind, Shape, Shell }
 
+pub const default_name = "A homemade beach"
+
 pub type Move = step(Spot) | dish(Kind, Shape)
 pub Move is Json
 
@@ -62,7 +64,7 @@ fn Recording.after_dish(self, kind: Kind, shape: Shape) -> Beach {
 // `typed` is the name as it was typed.
 pub fn Recording.finish(self, typed: Str) -> Homemade {
   if not @is_complete() { fail Refusal.lacks_dishes }
-  name = if is_blank(typed) { "A homemade beach" } else { typed }
+  name = if is_blank(typed) { default_name } else { typed }
   if length_of(name) > longest_name { fail Refusal.long_name(length_of(name)) }
 
   shells = List.filled_by(@beach.shells.size, i => Shell {

@@ -5,10 +5,15 @@ import storage
 import time
 import ./coast { coves }
 import ./collection { Collection, Prize }
+import ./gallery { Gallery }
 import ./places { Breadth, Place }
 
 live saved = storage.slot("sand-labyrinth.collection", Collection {})
 pub live collection = @saved.value
+
+// Finishing a beach works even if this can't be saved.
+live saved_gallery = storage.slot("sand-labyrinth.gallery", Gallery {}, shows_notice: false)
+pub live own_beaches = @saved_gallery.value.places()
 
 pub live linked_place = Place.from_code(router.query("beach") else "")
 pub live is_link_mistyped = router.query("beach") is not none and @linked_place is none
@@ -36,3 +41,10 @@ pub fn go_to_draft(place: Place) { router.push("?beach={place.code()}&making") }
 pub fn go_on_from(place: Place) { go_to(place.next(new_seed())) }
 
 pub fn award(place: Place, prize: Prize) { @saved.change(it => it.award(place.code(), prize)) }
+
+// The beach takes its draft's place, which Back could no longer return to.
+pub fn open_finished(place: Place) {
+  code = place.code()
+  @saved_gallery.change(it => it.add(code))
+  stay_at(place)
+}

@@ -1,6 +1,8 @@
-// The buttons that put a draft's shells on the sand, and its dishes under them.
+// The row of controls that puts a draft's shells on the sand, then sets its dishes, and then names
+// it.
 import icons { Icon }
 import ./paint/pieces { color_of, outline_of }
+import ./recording { default_name }
 import ./shells { Kind, Shape, Shell }
 import ./workshop
 
@@ -32,6 +34,20 @@ pub view DishTray(shells: [Shell]) {
       }
     }
   </div>
+}
+
+pub view NameTray(name: Str) {
+  <form class="tray" on.submit={workshop.finish()}>
+    <input
+      aria-label="Name"
+      placeholder={default_name}
+      dir="auto"
+      autocomplete="off"
+      value={name}
+      on.input={workshop.rename(value)}
+    />
+    <button class="primary">"Finish"</button>
+  </form>
 }
 
 pub view DishSign(kind: Kind, shape: Shape) {

@@ -96,6 +96,20 @@ pub fn set_dish(kind: Kind, shape: Shape) {
   work(it => it.make(:dish(kind, shape)))
 }
 
+pub fn rename(name: Str) { work(it => it.name = name) }
+
+pub fn finish() {
+  finished = @draft else return
+  beach = finished.finish() catch refusal {
+    @refused = refusal
+    return
+  }
+
+  // Another tab may have saved a draft since, which is still to be finished.
+  if saved_draft().map(Diary.of) == Diary.of(finished) { _ = locker.set(draft_key, none) }
+  travel.open_finished(:made(beach))
+}
+
 pub fn can_step(to: Spot) -> Bool { @held is none and @draft?.can_step(to) == true }
 
 pub fn step(to: Spot) {

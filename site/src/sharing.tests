@@ -1,0 +1,207 @@
+import test_tabs { BrowserTab, css, open_blank_tab, wait }
+import ./beach { Beach, Tide }
+import ./homemade { code_of, rhys_name, rhys_parcel, walk_from }
+import ./looking { expect_picture }
+import ./parcel { Parcel }
+import ./places { Place }
+import ./playing {
+  choose, description, gauge, has_raker_at, open_beach, play, status, tally, title,
+}
+import ./shells { Dish, Shell }
+import ./sketches { at, sketch }
+import ./workshop { make_from, offers, press_button, record_half }
+
+with test_tabs
+
+fn record_rhys(tab: BrowserTab) {
+  record_half(tab)
+  play(tab, "up left left")
+  press_button(tab, "Set the scallop's saucer")
+}
+
+fn finish(tab: BrowserTab, name: Str) {
+  tab.type("Name", name)
+  press_button(tab, "Finish")
+}
+
+fn listed(tab: BrowserTab, selector: Str = "") -> List<Text> {
+  press_button(tab, "Beaches")
+  names = tab.texts(css(".own button{selector}"))
+  press_button(tab, "Close")
+  names
+}
+
+test "a beach is made, named and sent to a friend, who wins its pearl" {
+  set_time_limit(120s)
+  tab = make_from("9")
+  record_rhys(tab)
+  play(tab, "down")
+  expect status(tab) == "Every shell has a dish, so the walk is over. Finish, or Undo."
+  for key in ["s", "z", "r", "left"] { tab.press_in("Name", key) }
+  tab.type("Name", rhys_name)
+  tab.reload()
+  expect has_raker_at(tab, 1, 1) and tab.value("Name") == rhys_name
+  tab.press_in("Name", "enter")
+  expect tab.address() == "/?beach={code_of(rhys_parcel())}" and title(tab) == rhys_name
+  expect not offers(tab, "Go on making") and tally(tab) == "0 beaches solved, 0 pearls."
+
+  friend = open_blank_tab(browser: "friend")
+  friend.set_frame_rate(1)
+  friend.resize(900, 640)
+  friend.visit(tab.address())
+  wait(2s)
+  shells = [
+    Shell { kind: :scallop, spot: at(1, 2), dish: Dish { spot: at(2, 1), shape: :saucer } },
+    Shell { kind: :mussel, spot: at(3, 3), dish: Dish { spot: at(3, 1) } },
+  ]
+
+  labyrinth = sketch([">>v<#", "^v<^<", "^>vv@", "^#>>^"])
+  expect_picture(friend, Beach(labyrinth, shells, Tide { stride: 3, waves: 2, reach: 4 }))
+  expect title(friend) == rhys_name and friend.count(css(".wave")) == 2
+  play(friend, "up left left down right down")
+  expect gauge(friend) == "Solved in 6 steps" and tally(friend) == "1 beach solved, 1 pearl."
+  friend.click("Beaches")
+  expect friend.count(css("dialog .prize")) == 0 and friend.count(css(".own button")) == 0
+  press_button(friend, "Close")
+  friend.click("Next beach")
+  expect title(friend) == "A medium wild beach"
+}
+
+test "a draft is laid out afresh, recorded to its last wave, and finished with no name" {
+  set_time_limit(120s)
+  tab = make_from("1")
+  play(tab, "right right")
+  press_button(tab, "Record")
+  expect status(tab) == "The scallop is under the raker. Move one of them first."
+  play(tab, "up up")
+  expect description(tab) == "The raker is at column 3, row 1. The scallop is at column 3, row 3."
+  press_button(tab, "Snail")
+  play(tab, "down down enter")
+  expect status(tab) == "The scallop is there already. Pick a spot with no shell."
+  play(tab, "up up left left enter")
+  tab.type("A wave every", "5 steps")
+  tab.type("Carrying", "6 spots")
+  press_button(tab, "Record")
+  play(tab, "right down down left left")
+  expect description(tab)
+    .ends_with("The scallop is at column 2, row 3. The snail is at column 2, row 3.")
+  press_button(tab, "Set the scallop's bowl")
+  press_button(tab, "Set the snail's bowl")
+  expect status(tab) == "The snail is on the scallop's dish, and two dishes can't share a spot."
+  play(tab, "left up up right right right")
+  expect status(tab).starts_with("That was the last wave, so there are no more steps.")
+  expect not tab.is_visible("Finish")
+  press_button(tab, "Set the snail's saucer")
+  press_button(tab, "Finish")
+  expect title(tab) == "A homemade beach" and tab.count(css(".wave")) == 2
+  expect description(tab)
+    == "The raker is at column 3, row 1. "
+      + "The scallop is at column 3, row 3, and its bowl at column 2, row 3. "
+      + "The snail is at column 1, row 1, and its saucer at column 3, row 1."
+  made = Place.from_code(tab.address().replace("/?beach=", "")) else panic("it names no beach")
+  expect made.puzzle().start.labyrinth.outlets[at(2, 2)] == at(2, 1)
+}
+
+test "a bowl that catches its shell early brings the last wave forward, and a saucer doesn't" {
+  set_time_limit(120s)
+  shape = each("bowl", "saucer")
+  tab = make_from("1")
+  press_button(tab, "Record")
+  play(tab, "right up right up left down")
+  expect description(tab).ends_with("The scallop is at column 2, row 2.")
+  press_button(tab, "Set the scallop's {shape}")
+  finish(tab, "a".repeat(31))
+  expect status(tab) == "A name can have up to 30 characters, and that one has 31."
+  finish(tab, " ")
+  if shape == "bowl" {
+    expect gauge(tab) == "Last wave in 3 steps · carries 4 spots"
+    play(tab, "right up right")
+    expect gauge(tab) == "Solved in 3 steps"
+  } else {
+    expect tab.count(css(".wave")) == 2
+    play(tab, "right up right")
+    expect description(tab).contains("The scallop is at column 3, row 2,")
+  }
+}
+
+// homemade.tests tries every cut.
+test "an address that's cut short, loops or isn't solved by its walk opens another beach" {
+  set_time_limit(120s)
+  code = code_of(rhys_parcel())
+  var looped = rhys_parcel()
+  looped.plan.outlets[at(0, 2)] = at(0, 3)
+  astray = Parcel { ..rhys_parcel(), walk: walk_from(at(4, 2), "left down left up up right") }
+  tab = open_beach("/?beach={code}")
+  for bad in [
+    code[..code.size - 1],
+    code[..code.size - 4],
+    "made-",
+    code_of(looped),
+    code_of(astray),
+  ] {
+    tab.visit("/?beach={bad}")
+    expect title(tab) == "1. First Footprints"
+    expect status(tab) == "That address names no beach, so here's another."
+  }
+}
+
+test "a made beach has hints, a saved walk and a prize, and is listed once among the last 12" {
+  set_time_limit(120s)
+  tab = make_from("9")
+  record_rhys(tab)
+  complete = tab.stored(:local, "sand-labyrinth.draft")
+  finish(tab, rhys_name)
+  address = tab.address()
+  play(tab, "left down h")
+  expect status(tab).starts_with("Back 1 step,") and has_raker_at(tab, 4, 3)
+  tab.reload()
+  expect has_raker_at(tab, 4, 3)
+  play(tab, "z up left left up left left")
+  expect status(tab) == "Every shell is home!"
+  expect listed(tab, ":has([aria-label=solved])") == [rhys_name]
+
+  // The same draft is put back each time, since making it again would be slow.
+  names = List.filled_by(12, n => "Beach {n}")
+  for name in [Text(rhys_name)] + names {
+    tab.store(:local, "sand-labyrinth.draft", complete)
+    tab.visit("/?beach=9&making")
+    tab.type("Name", name)
+    tab.click("Finish")
+    if name == rhys_name { expect listed(tab) == [rhys_name] }
+  }
+
+  expect listed(tab) == names.reversed()
+  choose(tab, "Beach 0")
+  expect title(tab) == "Beach 0"
+  tab.visit(address)
+  expect title(tab) == rhys_name and tally(tab) == "1 beach solved, 0 pearls."
+}
+
+test "where the browser can't save, a beach can still be made and opened" {
+  tab = open_beach("/?beach=9")
+  tab.set_storage_full(true)
+  choose(tab, "Make a beach")
+  wait(600ms)
+  record_rhys(tab)
+  finish(tab, rhys_name)
+  expect tab.address() == "/?beach={code_of(rhys_parcel())}" and title(tab) == rhys_name
+  expect listed(tab) == [rhys_name] and not offers(tab, "Go on making")
+}
+
+test "finishing in one tab spares the draft that another has started since, and its list" {
+  set_time_limit(120s)
+  first = make_from("9")
+  record_rhys(first)
+  second = open_beach("/?beach=1")
+  choose(second, "Make a beach")
+  press_button(second, "Start another")
+  press_button(first, "Finish")
+  second.reload()
+  press_button(second, "Record")
+  play(second, "right up right")
+  press_button(second, "Set the scallop's bowl")
+  finish(second, "Second")
+  expect listed(first) == ["Second", "A homemade beach"]
+  first.back()
+  expect title(first) == "9. Cup and Saucer"
+}
