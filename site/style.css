@@ -42,7 +42,7 @@ canvas { position: absolute; inset: 0; z-index: -1; width: 100%; height: 100%; }
 #sea hgroup h2 { margin: 0; font: 600 1.7rem/1.25 var(--font-heading); color: white; }
 
 /* A name is shown as it was typed, and may have no space to break at. */
-.made #sea hgroup h2 { max-height: 5lh; overflow: hidden; overflow-wrap: anywhere; white-space: pre-wrap; }
+.made #sea hgroup h2 { max-height: 8lh; overflow: clip; overflow-clip-margin: 0.3em; overflow-wrap: anywhere; white-space: pre-wrap; }
 
 .stage { position: relative; container-type: size; margin: 2.6rem 0.5rem 0; }
 
@@ -60,6 +60,9 @@ canvas { position: absolute; inset: 0; z-index: -1; width: 100%; height: 100%; }
 }
 
 #board.aiming { cursor: pointer; }
+
+/* A toast floats on the sea, where it covers neither the labyrinth nor the buttons below it. */
+.toasts { --toasts-inset: 4.5rem 1rem auto auto; }
 
 dialog { width: min(42rem, 100vw - 1.5rem); max-width: none; background: var(--paper); color: var(--ink); }
 .leaf { display: grid; gap: 0.5rem; }
@@ -79,7 +82,7 @@ dialog { width: min(42rem, 100vw - 1.5rem); max-width: none; background: var(--p
   .stage { margin: 1.5rem 0.25rem 0; }
 
   /* These have another row of buttons, and perhaps a long name, to make room for. */
-  main:where(.making, .made) { grid-template-rows: auto minmax(11rem, 1fr) auto; }
+  main:where(.making, .made) { grid-template-rows: auto minmax(9rem, 1fr) auto; }
   .made #sea hgroup h2 { font-size: 1rem; }
 }
 

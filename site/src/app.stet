@@ -1,4 +1,5 @@
 import site
+import widgets/toasts { ToastList }
 import widgets/tooltips { Tooltips }
 import ./board { Board }
 import ./dock { Bench, Dock }
@@ -45,6 +46,7 @@ view Page() {
     <Board/>
     if workshop.draft is some(draft) { <Bench draft={draft}/> } else { <Dock/> }
     <Questions/>
+    <ToastList/>
     <Tooltips/>
   </main>
 }

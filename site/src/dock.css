@@ -8,7 +8,7 @@ strong { font: 700 1.45rem/1.1 var(--font-heading); color: #0a5470; }
 button { min-height: 2.75rem; padding-inline: 1rem; border-radius: 2rem; font-size: 0.95rem; touch-action: manipulation; }
 
 /* Hint gives way to Next beach, which mustn't push the others aside. */
-button:last-child { min-width: 8.4rem; }
+.lead { min-width: 8.4rem; }
 
 button:not(.primary) { border: 1px solid #d3b47f; background: var(--paper); color: var(--ink); }
 button:not(.primary, :disabled):hover { border-color: var(--ink); }

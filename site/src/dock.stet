@@ -1,5 +1,7 @@
 // The words and buttons below the labyrinth.
+import browser
 import icons { Icon }
+import widgets/toasts
 import ./coast { coves }
 import ./draft { Draft }
 import ./game { Remark }
@@ -19,6 +21,19 @@ fn wording(remark: Remark) -> Text {
 }
 
 live message = game.remark.map(wording) else game.place.advice()
+
+action copy_link() {
+  skip if running
+
+  if await Clipboard.write(window.location.href) {
+    toasts.show("Link copied.", kind: :success)
+  } else {
+    toasts.show(
+      "This browser wouldn't copy the link. Copy the page's address instead.",
+      kind: :error,
+    )
+  }
+}
 
 pub view Dock() {
   <footer>
@@ -44,13 +59,16 @@ pub view Dock() {
         <Icon name={icons.rotate_ccw}/>"Restart"
       </button>
       if game.outcome == :won {
-        <button class="primary" autofocus on.click={travel.go_on_from(game.place)}>
+        <button class="lead primary" autofocus on.click={travel.go_on_from(game.place)}>
           "Next beach"<Icon name={icons.arrow_right}/>
         </button>
       } else {
-        <button on.click={game.show_hint()}>
+        <button class="lead" on.click={game.show_hint()}>
           <Icon name={icons.lightbulb}/>"Hint"
         </button>
+      }
+      if game.place is :made(_) {
+        <button on.click={copy_link()}><Icon name={icons.link}/>"Copy link"</button>
       }
     </div>
   </footer>
@@ -70,9 +88,11 @@ pub view Bench(draft: Draft) {
       <Wind draft={draft} winding={:redo} label="Redo"><Icon name={icons.redo_2}/></Wind>
       <Wind draft={draft} winding={:restart} label="Restart"><Icon name={icons.rotate_ccw}/></Wind>
       if draft.is_recording {
-        <button on.click={workshop.lay_out()}><Icon name={icons.arrow_left}/>"Lay out"</button>
+        <button class="lead" on.click={workshop.lay_out()}>
+          <Icon name={icons.arrow_left}/>"Lay out"
+        </button>
       } else {
-        <button class="primary" on.click={workshop.record()}>
+        <button class="lead primary" on.click={workshop.record()}>
           "Record"<Icon name={icons.arrow_right}/>
         </button>
       }

@@ -205,3 +205,53 @@ test "finishing in one tab spares the draft that another has started since, and 
   first.back()
   expect title(first) == "9. Cup and Saucer"
 }
+
+// test/sharing.py has a browser that won't copy.
+test "Copy link says that it worked, and leaves a hint showing" {
+  tab = open_beach("/?beach=9")
+  expect not tab.is_visible("Copy link")
+  tab.visit("/?beach={code_of(rhys_parcel())}")
+  play(tab, "h")
+  press_button(tab, "Copy link")
+  expect tab.is_visible("Link copied.") and status(tab).starts_with("There's a way home from here.")
+  link = tab.copied() else panic("nothing was copied")
+  expect link.starts_with("http") and link.ends_with(tab.address())
+}
+
+fn expect_fit(tab: BrowserTab, height: Int) {
+  expect not tab.overflows_horizontally(css("html, #sea, .marks, footer, .tray"))
+  expect tab.bounding_boxes(css("footer button")).all(box => box.y + box.height <= F64(height))
+  expect not tab.bounding_box(css("hgroup h2")).overlaps(tab.bounding_box(css(".gauge")))
+}
+
+test "the largest draft, the longest tide and the widest name fit a phone, either way up" {
+  set_time_limit(120s)
+  (width, height) = each((320, 568), (568, 320), (360, 700))
+  tab = make_from("18")
+  tab.resize(width, height)
+  tab.type("A wave every", "2 steps")
+  tab.type("Carrying", "1 spot")
+  board = tab.bounding_box(css("#board"))
+  for label in ["Take off", "Mussel", "Mussel"] {
+    tab.click(label)
+    expect tab.bounding_box(css("#board")) == board
+  }
+
+  expect_fit(tab, height)
+  press_button(tab, "Record")
+  expect gauge(tab) == "Wave in 2 steps · carries 1 spot"
+  recording_board = tab.bounding_box(css("#board"))
+  for _ in 0..6 {
+    for key in ["right", "left"] { tab.press(key) }
+  }
+
+  play(tab, "right")
+  for kind in ["scallop", "mussel", "snail", "auger"] {
+    expect_fit(tab, height)
+    tab.click("Set the {kind}'s saucer")
+    expect tab.bounding_box(css("#board")) == recording_board
+  }
+
+  tab.visit("/?beach={code_of(Parcel { ..rhys_parcel(), name: "W".repeat(30) })}")
+  expect_fit(tab, height)
+}

@@ -26,4 +26,4 @@ button > :global(svg) { flex: none; width: 1.45rem; height: 1.45rem; }
 
 form.tray { align-items: center; gap: 0.5rem; max-width: 27rem; }
 input { flex: 1; min-width: 0; height: 2.75rem; font-size: 1rem; }
-form > button { height: 2.75rem; padding-inline: 1.25rem; border-radius: 2rem; font-size: 0.95rem; }
+form > button { align-self: center; height: 2.75rem; padding-inline: 1.25rem; border-radius: 2rem; font-size: 0.95rem; }
