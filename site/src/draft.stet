@@ -66,6 +66,8 @@ pub fn Draft.beach_before(self, turn: Int) -> Beach {
 
 // One that changes nothing leaves nothing to undo, and keeps the recording.
 pub fn Draft.change(edit self, change: Change) {
+  claim if @layouts.now().plan() == (old @layouts).now().plan() { identical(self, old self) }
+
   var layout = copy @layouts.now()
   match change {
     :step(to) => layout.step(to)

@@ -32,6 +32,18 @@ pub fn History.can_wind(self, winding: Winding) -> Bool {
 }
 
 pub fn History.wind(edit self, winding: Winding) {
+  claim identical(@versions, old @versions)
+  claim @at == match winding {
+    :undo => (old @restarted_from) else max(old @at - 1, 0)
+    :redo => min(old @at + 1, @versions.size - 1)
+    :restart => 0
+  }
+
+  // Undo takes back a Restart, even after a second one.
+  claim if winding == :restart {
+    @restarted_from == if old @at > 0 { some(old @at) } else { old @restarted_from }
+  }
+
   if not @can_wind(winding) { return }
   stood = @at
   @at = match winding {

@@ -1,7 +1,7 @@
 // A beach that a player made. Whoever wrote its address, it has to pass the same checks.
 import unicode
 import ./beach { Beach, Few, Tide }
-import ./layout { Layout, most_steps }
+import ./layout { Layout, Plan, most_steps }
 import ./parcel { Parcel }
 import ./puzzle { Puzzle }
 import ./shells { Shell }
@@ -9,13 +9,38 @@ import ./shells { Shell }
 pub const longest_name = 30
 
 pub type Homemade { pub readonly parcel: Parcel }
-  claim unpack(@parcel) is not none
+  claim unpack(@parcel) is not none and @parcel.fits()
+  claim not is_blank(@parcel.name) and length_of(@parcel.name) <= 30
 
 pub fn Homemade.of(parcel: Parcel) -> Homemade? {
   if unpack(parcel) is none { none } else { Homemade { parcel } }
 }
 
-pub fn Homemade.puzzle(self) -> Puzzle { unpack(@parcel) else panic("it has been unpacked before") }
+pub fn Homemade.puzzle(self) -> Puzzle {
+  spec start = result.start
+
+  // It's just what the parcel holds.
+  claim Plan.of(start) == @parcel.plan and result.walk == @parcel.walk
+  claim every i, shell in start.shells { shell.dish == @parcel.dishes[i] }
+
+  // It's within every limit, and its last wave is the one with which its walk wins.
+  claim start.labyrinth.ground.columns <= 7 and start.labyrinth.ground.rows <= 6
+  claim 2 <= start.tide.stride <= 5 and 1 <= start.tide.reach <= 6
+  claim result.walk.size == start.tide.steps() <= 12
+
+  // It holds nothing that making refuses.
+  claim every i, shell in start.shells {
+    shell.spot != start.labyrinth.raker
+      and not shell.is_home()
+      and every other in start.shells[..i] {
+        other.kind != shell.kind
+          and other.spot != shell.spot
+          and other.dish?.spot != shell.dish?.spot
+      }
+  }
+
+  unpack(@parcel) else panic("it has been unpacked before")
+}
 
 // A letter with its accents counts as one character, and so does an emoji.
 pub fn length_of(name: Str) -> Int { unicode.grapheme_count(name) }

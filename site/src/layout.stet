@@ -56,6 +56,7 @@ pub type Layout {
   claim @labyrinth.ground.columns <= 7 and @labyrinth.ground.rows <= 6
   claim every piece in @pieces { @labyrinth.ground.is_sand(piece.spot) }
   // There's at most one shell of a kind, and at most one on a spot.
+  claim @pieces.size <= 4
   claim every later in 0..@pieces.size {
     every earlier in 0..later {
       @pieces[earlier].kind != @pieces[later].kind and @pieces[earlier].spot != @pieces[later].spot
@@ -67,6 +68,7 @@ pub fn Layout.of(plan: Plan) -> Layout? {
   claim if result is some(layout) { layout.plan() == plan }
 
   if plan.columns > most_columns or plan.rows > most_rows { return none }
+  if plan.pieces.size > Kind.all.size { return none }
   labyrinth = try Labyrinth.of(plan.ground(), plan.raker, plan.outlets)
   for i, piece in plan.pieces {
     if not labyrinth.ground.is_sand(piece.spot) { return none }

@@ -87,4 +87,28 @@ pub fn Place.from_code(code: Str) -> Place? {
 }
 
 // So a link opens the beach that it was made on, and no two beaches share a prize.
-pub proof fn a_code_leads_back(place: Place) { claim Place.from_code(place.code()) == place }
+pub proof fn a_code_leads_back(place: Place) {
+  claim Place.from_code(place.code()) == place
+
+  if place is :made(beach) { a_made_code_leads_back(beach) }
+}
+
+proof fn a_made_code_leads_back(beach: Homemade) {
+  claim Place.from_code(Place.made(beach).code()) == Place.made(beach)
+
+  parcel.a_code_reads_back(beach.parcel)
+  prove Place.made(beach).code().cut('-') == ("made", some(beach.parcel.code()))
+  prove Homemade.of(beach.parcel) == beach
+}
+
+// Besides what its name needs, a made beach's code has at most 100 characters.
+pub proof fn a_code_is_short(beach: Homemade) {
+  claim Place.made(beach).code().size <= 100 + beach.parcel.name.size * 4 / 3
+}
+
+pub proof fn a_cut_code_names_no_beach(beach: Homemade, cut: Str) {
+  require Place.made(beach).code().starts_with(cut) and cut != Place.made(beach).code()
+  claim Place.from_code(cut) is none
+
+  if cut.strip_prefix("made-") is some(rest) { parcel.a_cut_code_holds_nothing(beach.parcel, rest) }
+}

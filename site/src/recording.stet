@@ -7,7 +7,7 @@ import ./homemade { Homemade, is_blank, length_of, longest_name }
 import ./layout { Layout, Plan }
 import ./parcel { Parcel }
 import ./refusal { Refusal, obstacle_at }
-import ./shells { Kind, Shape, Shell }
+import ./shells { Dish, Kind, Shape, Shell }
 
 pub const default_name = "A homemade beach"
 
@@ -20,8 +20,23 @@ pub type Recording {
   pub readonly moves: List<Move>,
   pub readonly beach: Beach,
 }
+  claim @layout.flaw() is none
+  claim @beach.labyrinth.ground == @layout.labyrinth.ground and @beach.tide == @layout.beach().tide
+  claim @beach.shells.size == @layout.pieces.size
+  claim every i, shell in @beach.shells { shell.kind == @layout.pieces[i].kind }
+  // A shell that has a dish is in it. That's never where it started, nor on another dish.
+  claim every i, shell in @beach.shells {
+    if shell.dish is not none { shell.is_home() and shell.spot != @layout.pieces[i].spot }
+  }
+  claim every i, shell in @beach.shells {
+    every j, other in @beach.shells {
+      i == j or shell.dish is none or shell.dish?.spot != other.dish?.spot
+    }
+  }
 
 pub fn Recording.new(layout: Layout) -> Recording {
+  claim fails == (layout.flaw() is not none)
+
   if layout.flaw() is some(flaw) { fail flaw }
   Recording { layout, moves: [], beach: layout.beach() }
 }
@@ -34,6 +49,32 @@ pub fn Recording.can_set_dishes(self) -> Bool {
 }
 
 pub fn Recording.make(edit self, move: Move) {
+  spec before = old @beach
+  claim identical(@layout, old @layout)
+  claim if fails { identical(self, old self) } else { @moves == old @moves + [move] }
+
+  // A step is just what it would be in a game.
+  claim if move is :step(to) {
+    succeeds == before.can_step(to) and if succeeds { before.after(to) == @beach }
+  }
+
+  claim every i, shell in before.shells {
+    if move is :dish(kind, shape) and kind == shell.kind {
+      succeeds
+          == (before.steps > 0
+            and before.steps % @layout.stride == 0
+            and shell.dish is none
+            and shell.spot != @layout.pieces[i].spot
+            and every other in before.shells { other.dish?.spot != shell.spot })
+        and if succeeds {
+          @beach.shells == before.shells.with_item_at(i, Shell {
+            ..shell,
+            dish: Dish { spot: shell.spot, shape },
+          })
+        }
+    }
+  }
+
   @beach = match move {
     :step(to) => @after_step(to)
     :dish(kind, shape) => @after_dish(kind, shape)
@@ -63,6 +104,22 @@ fn Recording.after_dish(self, kind: Kind, shape: Shape) -> Beach {
 
 // `typed` is the name as it was typed.
 pub fn Recording.finish(self, typed: Str) -> Homemade {
+  claim succeeds == (@is_complete() and (is_blank(typed) or length_of(typed) <= 30))
+
+  // The beach is the one that was laid out, with the dishes that were set.
+  claim if succeeds {
+    result.parcel.name == if is_blank(typed) { "A homemade beach" } else { typed }
+      and Plan.of(result.puzzle().start) == @layout.plan()
+      and result.puzzle().walk.is_prefix_of(@walk())
+      and every i, shell in result.puzzle().start.shells { shell.dish == @beach.shells[i].dish }
+  }
+
+  claim if succeeds {
+    every spot: Spot {
+      result.puzzle().start.labyrinth.ground.is_sand(spot) == @layout.labyrinth.ground.is_sand(spot)
+    }
+  }
+
   if not @is_complete() { fail Refusal.lacks_dishes }
   name = if is_blank(typed) { default_name } else { typed }
   if length_of(name) > longest_name { fail Refusal.long_name(length_of(name)) }
@@ -73,10 +130,14 @@ pub fn Recording.finish(self, typed: Str) -> Homemade {
   })
 
   start = Beach(@layout.labyrinth, shells, @beach.tide)
-  steps = @moves.filter_map(move => if move is :step(to) { some(to) } else { none })
-  dishes = shells.filter_map(shell => shell.dish)
-  parcel = Parcel { name, plan: Plan.of(start), dishes, walk: steps[..steps_allowed(start, steps)] }
+  walk = @walk()
+  dishes = @beach.shells.map(shell => shell.dish else panic("it's complete"))
+  parcel = Parcel { name, plan: @layout.plan(), dishes, walk: walk[..steps_allowed(start, walk)] }
   Homemade.of(parcel) else panic("a recording always makes a beach")
+}
+
+fn Recording.walk(self) -> List<Spot> {
+  @moves.filter_map(move => if move is :step(to) { some(to) } else { none })
 }
 
 // A dish may catch its shell sooner than in the recording, and then the game ends early.
