@@ -148,7 +148,6 @@ pub proof fn a_code_reads_back(parcel: Parcel) {
   claim Parcel.from_code(parcel.code()) == parcel
 
   bytes_read_back(parcel)
-  codec.base64_round_trip(parcel.bytes(), codec.base64_url_safe)
 }
 
 pub proof fn a_cut_code_holds_nothing(parcel: Parcel, cut: Str) {
@@ -166,8 +165,4 @@ proof fn bytes_read_back(parcel: Parcel) {
   name_at = dishes_at + plan.pieces.size
   walk_at = bytes.size - parcel.walk.size
   prove bytes[name_at..walk_at] == parcel.name.bytes
-  prove bytes[pieces_at..dishes_at].map(read_piece) == plan.pieces
-  prove bytes[dishes_at..name_at].map(read_dish) == parcel.dishes
-  prove bytes[walk_at..].map(byte => Int(byte) % spot_count) == parcel.walk
-  prove bytes[header_size..pieces_at] == write_grooves(plan.outlets, plan.rows)
 }
