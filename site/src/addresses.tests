@@ -60,6 +60,17 @@ test beach_at {
   "large-72057594037927936" => "v<#>>>v v<<<#^v @>>^>^v ^^<#^<v #>^<<<<, 3/4/4, b1 bowl b2, e5 saucer a4, d1 bowl b5, b3 saucer b4"
 }
 
+// These are too long for the rows above.
+test "made beaches open as they were made" {
+  rhys = "made-79-BQQUAwQCBiI0AAATQUAAEjMAABAiEAARW0oLUmh5cydzINGA0LDQutGD0YjQutC4IDxiPiYMCwoCAQA"
+  expect place_at(rhys).title() == "Rhys's ракушки <b>&"
+  expect beach_at(rhys) == ">>v<# ^v<^< ^>vv@ ^#>>^, 3/2/4, b3 saucer c2, d4 bowl d2"
+  slow = "made-74-BwYTBAIEDCM0NEAzM0MQIyBCEBMhQRAyIhFAIUFEQBFggepTaVEcU2xvdxIREhoSEwsKAgMEDA"
+  expect beach_at(slow)
+    == ">vv<v<< vvvv<v^ >v>@<>^ ^v>^<^^ v>>>^^< >^<^<<<, 4/3/2, "
+      + "b3 saucer d3, a5 saucer b6, b1 saucer b3, c6 bowl e4"
+}
+
 test "no two days in over a year share a beach" {
   first = Date { year: 2027, month: 1, day: 1 }
   days = first.through(Date { year: 2028, month: 1, day: 31 })

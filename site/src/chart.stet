@@ -60,7 +60,7 @@ view Making(on.close) {
     if workshop.has_draft() {
       is_sure = await dialog.confirm(
         "Start another beach?",
-        detail: "The one that you're making will be lost.",
+        detail: "It will start from “{game.place.title()}”, and the one that you're making will be lost.",
         accept: "Start another",
         decline: "Keep it",
         is_destructive: true,

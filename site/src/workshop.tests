@@ -258,3 +258,10 @@ test "a move can be made while the picture is still rewinding, in either stage" 
   press_button(tab, "Record")
   expect has_raker_at(tab, 3, 2) and description(tab).ends_with("The mussel is in its saucer.")
 }
+
+test "random use never breaks a draft, in either stage" {
+  set_time_limit(120s)
+  tab = make_from("9")
+  if each(false, true) { record_half(tab) }
+  tab.run_random_steps(40)
+}
