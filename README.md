@@ -42,7 +42,7 @@ The [spec](SPEC.md) leaves these open, and this is what the game does.
   test/hint.py has the address, and times it.
 - A hint costs the pearl until the beach starts afresh, or its walk is dropped. Restart doesn't clear
   it, and nor does leaving an unfinished walk.
-- There's no Redo button, but Undo takes back a Restart. That lasts until a step, a Redo or a hint is
+- A game has no Redo button, but Undo takes back a Restart. That lasts until a step, a Redo or a hint is
   taken, or the beach is left or reloaded. A refused step or a second Restart doesn't end it.
 - An address whose `beach` names none, even an empty one, opens the same beach as an address without
   it: the first unsolved one, or else today's. The page says so until the player acts, even if that
@@ -65,14 +65,20 @@ Its size and rocks stay fixed. Making awards no prize, and changes no beach's sa
 3. **Finish.** Once every shell has a dish, steps are refused, and the beach can be named. Its last
    wave is the first at which the recorded walk, played on it, has every shell home.
 
+- To place a shell, pick it below the labyrinth and tap a spot, or use the arrow keys and Enter.
+  Delete takes it off, and Escape leaves it as it was. Lay out shows no forecast.
 - Undo, Redo and Restart act on the stage's steps and other changes alike. There's no Hint.
+- A draft is shown at the current beach's address, with `&making` added. A browser that has no draft
+  opens that beach. It's also where another draft would start from.
 - Going back to Lay out keeps the recording until something there changes, even by Undo. Taking that
   change back doesn't bring the recording back.
 - A name has up to 30 characters as a reader counts them, so a letter with its accents is one, and
   so is an emoji. A longer one is refused, not cut. A blank one becomes "A homemade beach".
 - The address holds the name, the beach and the walk as far as the last wave. It names no beach if
   it's cut short, exceeds 7 columns or 6 rows, or breaks a rule above.
-- A made beach plays like a wild one, and Next beach leads to a medium wild one.
+- So the same beach under another name, or from another walk, has another address and its own prize.
+- A made beach plays like a wild one, and Next beach leads to a medium wild one. Anyone who opens it
+  has Copy link.
 
 ## What's saved
 
@@ -90,8 +96,10 @@ Prizes, walks, one draft, the list of made beaches and the sound setting are sav
 - Restoring a walk awards no prize. A Redo that wins does, like any winning step.
 - Where the browser can't save, the game still plays, and walks last until the page is reloaded.
   So does the draft, and a beach can still be finished and shared.
-- The draft survives reloading and leaving, all but Lay out's Undo history. Beaches asks before
-  another replaces it. A damaged draft is dropped whole.
+- The draft survives reloading and leaving, though Undo then takes Lay out's earlier changes as one.
+  Beaches asks before another replaces it. A damaged draft is dropped whole.
+- With two tabs, the later change to the draft is kept whole. Finishing in one spares a different
+  draft that the other has saved since.
 - Beaches lists the 12 that were last finished in this browser, newest first, each address once.
 
 ## The rules that it keeps
@@ -118,8 +126,16 @@ return, and about the game's values. None says what the page passes to them, or 
 | The search for a hint ends. The step that a hint names is allowed, and begins a walk that wins from where the hint goes back to. | hints.stet |
 | A hint takes back a step only if no walk at all wins from there. | hints.stet, solver.stet, pruning.stet |
 | Awarding a prize never lowers that beach's, and changes no other beach's. | collection.stet |
-| The code in a beach's address leads back to the same number, day, or size and seed. So no two of those share a prize. | places.stet |
+| The code in a beach's address leads back to the same number, day, size and seed, or made beach with its name and walk. So no two of those share a prize. | places.stet, parcel.stet |
 | Next beach skips no named beach, and the first unsolved one is found if there is one. | places.stet, collection.stet |
+| A beach counts as the last unsolved one just when it's the only named beach with no prize. | collection.stet |
+| Whoever wrote its address, a made beach keeps the rules of grooves, and its walk wins at its last wave. It's within the limits on size, waves, steps and name. No shell starts under the raker, on another or in its dish, and no two dishes share a spot. | homemade.stet, puzzle.stet |
+| A made beach's code has only letters, digits, `-` and `_`: at most 100, and 4 more for each 3 bytes of its name. Cut short anywhere, it names no beach. | parcel.stet, places.stet |
+| In Lay out, a step is allowed just when it's onto neighboring sand, and moves no shell. A shell can be put just where there's sand and no other shell. The size and rocks never change. | layout.stet, draft.stet |
+| A recording can start just when there's a shell and none is under the raker. Its steps are a game's, for as many whole waves as fit in 12. A dish can be set just when "Making a beach" says. | layout.stet, recording.stet |
+| A draft's recording is always of its present layout, and a change that changes nothing keeps it. | draft.stet |
+| A finished beach has the layout's sand, grooves, raker, shells and wave settings, the dishes that were set, the name, and the recorded walk or a first part of it. | recording.stet |
+| Finishing puts a beach first in the list, once, and keeps the 11 newest others in order. | gallery.stet |
 
 These are **checked at run time**.
 
@@ -127,6 +143,8 @@ These are **checked at run time**.
   sets the dishes where the waves left the shells. The rule is then checked on every call: the walk
   is replayed, and the beach is thrown away unless it wins. It's proved that no `Puzzle` gets past
   that check.
+- **A recording with all its dishes makes a beach.** Finishing puts it through the same checks as a
+  stranger's address, and would panic if it failed them.
 - The maker's stroll keeps to neighboring sand, and the page takes no hint once the game is won.
 
 These are **only tested**.
@@ -135,14 +153,19 @@ These are **only tested**.
 - A separate model of the rules, in book.tests, agrees that the recorded walk wins on every named
   beach, and on the daily and wild ones tried. On the named ones, it also agrees with the game after
   each step of random walks.
+- The same model agrees with random recordings, with the beaches that their addresses open, and on
+  which wave is their last. A draft can start from every named beach, and from the wild ones tried.
 - An address goes on opening the same beach. addresses.tests records all 18 named beaches, 6 daily
-  ones and 8 wild ones. No two of 396 days in a row share a beach, and every bit of a seed counts.
+  ones, 8 wild ones and 2 made ones. No two of 396 days in a row share a beach, and every bit of a
+  seed counts.
 - No named beach can be won with a wave to spare. About 1 in 1,000 large wild ones can, since the
   maker's search for a shortcut is limited.
 - The page: keys, mouse and touch, its words and figures, which prize it awards and when, addresses,
   Next beach, fitting a phone, and keeping the labyrinth still during a walk.
 - Saving: when a walk is written and read, damaged text, two tabs, full storage, and that restoring
   awards no prize. test/walks.py tries Back to a frozen page, and a browser that refuses storage.
+- Making on the page: its controls and words, Undo, Redo and Restart, saving and restoring the draft,
+  and that it touches no prize or walk. test/sharing.py tries a browser that won't save or copy.
 - The picture. Tests read pixels back for the grooves and their arrows, the rocks, the raker, shells,
   dishes and their shapes, each kind of shell's dots and pin, the hint, the tide and a crowded saucer.
   test/canvas.py checks that it comes back after a canvas is wiped or the screen changes.
@@ -154,11 +177,15 @@ Nothing checks how the sounds sound.
 
 ## The code
 
-The files above, with puzzle, coast and timeline, have no vars or views. game.stet and travel.stet
-hold the state, logbook.stet saves the walks, paint/ draws the canvases, and app.stet puts the views
-together. A beach is a recipe and a seed, so a change to the maker's random choices changes every
-beach, including those in shared links and saved walks. addresses.tests fails if that happens.
+The files above, with coast, timeline, history, diary and refusal, have no vars or views. game.stet,
+workshop.stet and travel.stet hold the state of the game, the draft and the address. film.stet says
+which moment of the game or draft is on show, logbook.stet saves the walks, paint/ draws the
+canvases, and app.stet puts the views together.
 
-The page uses Stet's look, icons, dialog, shortcuts and tooltips. It leaves two parts that might
-have fit. extra/undo hides its earlier versions, which the rewinding picture and the hints have to
-read. Toasts would cover the beach and fade, and a hint has to stay until the next step.
+A beach that no player made is a recipe and a seed, so a change to maker.stet's random choices changes
+every one, including those in shared links and saved walks. A change to parcel.stet's format breaks
+the links to made ones. addresses.tests fails if either happens.
+
+The page uses Stet's look, icons, dialog, shortcuts and tooltips, and a toast for Copy link. It leaves
+extra/undo, which hides its earlier versions. The rewinding picture, the hints and the saved draft
+have to read those. Hints and refusals aren't toasts, since they have to stay until the next move.
