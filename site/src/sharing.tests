@@ -255,3 +255,35 @@ test "the largest draft, the longest tide and the widest name fit a phone, eithe
   tab.visit("/?beach={code_of(Parcel { ..rhys_parcel(), name: "W".repeat(30) })}")
   expect_fit(tab, height)
 }
+
+fn tab_to(tab: BrowserTab, label: Str) {
+  for _ in 0..40 {
+    if tab.is_focused(label) { return }
+    tab.press("tab")
+  }
+
+  panic("Tab never reaches {label}")
+}
+
+test "a beach can be made and its link copied with the keys alone" {
+  set_time_limit(120s)
+  tab = open_beach("/?beach=1")
+  for (label, keys) in [
+    ("Beaches", "enter"),
+    ("Make a beach", "enter"),
+    ("Scallop", "enter right enter"),
+    ("Record", "enter right up right"),
+    ("Set the scallop's bowl", "enter"),
+  ] {
+    tab_to(tab, label)
+    play(tab, keys)
+  }
+
+  tab.press("tab")
+  expect tab.is_focused("Name")
+  play(tab, "enter")
+  tab_to(tab, "Copy link")
+  play(tab, "enter")
+  expect title(tab) == "A homemade beach" and tab.is_visible("Link copied.")
+  expect description(tab).contains("The scallop is at column 4, row 3,")
+}

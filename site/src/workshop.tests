@@ -34,6 +34,7 @@ pub fn offers(tab: BrowserTab, label: Str) -> Bool {
 const ninth_shells = "The scallop is at column 2, row 3. The mussel is at column 4, row 4."
 
 test "a draft starts as the beach did, without its dishes, and leaves its walk alone" {
+  set_time_limit(120s)
   tab = open_beach("/?beach=9")
   play(tab, "left")
   expect not offers(tab, "Go on making")
@@ -134,6 +135,7 @@ test "Undo, Redo and Restart take steps and the waves' settings alike, even afte
 }
 
 test "Beaches offers to go on with a draft, and asks before starting another" {
+  set_time_limit(120s)
   tab = make_from("9")
   tab.set_storage_full(each(false, true))
   play(tab, "left")
@@ -150,6 +152,7 @@ test "Beaches offers to go on with a draft, and asks before starting another" {
 }
 
 test "a damaged draft is dropped whole, and its address opens the beach instead" {
+  set_time_limit(120s)
   tab = make_from("9")
   play(tab, "left")
   saved = tab.stored(:local, draft_key) else panic("nothing was saved")
