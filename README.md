@@ -16,6 +16,13 @@ pearl.
 
 It's written in Stet, whose pages are experimental. It has been tried only in Chromium.
 
+## A question for the owner
+
+**What should a new rock do to the grooves that drained through its spot?** The ticket for rocks
+doesn't say, and the spec has every groove drain to the raker. So they're turned to go round it. Where
+no grooves could keep that rule, the change is refused, though the ticket would allow it: a rock that
+cuts sand off from the raker, or lifting one that has no sand beside it.
+
 ## Playing
 
 Tap a ringed spot, drag the raker, or use the arrow keys or WASD. Z undoes, Y redoes, R restarts
@@ -54,11 +61,12 @@ The [spec](SPEC.md) leaves these open, and this is what the game does.
 ## Making a beach
 
 Beaches has "Make a beach", which starts a draft from the current beach's start, without its dishes.
-Its size and rocks stay fixed. Making awards no prize, and changes no beach's saved walk.
+Its size stays fixed. Making awards no prize, and changes no beach's saved walk.
 
 1. **Lay out.** The raker walks with no waves and no limit, and where it stands is the start. Each
-   kind of shell can be put on any sand that has no other, or taken off. A wave comes every 2 to 5
-   steps, and carries 1 to 6 spots. Record needs a shell, and none under the raker.
+   kind of shell can be put on any sand that has no other, or taken off. Rocks can be put down
+   and lifted, here alone. A wave comes every 2 to 5 steps, and carries 1 to 6 spots. Record needs a
+   shell, and none under the raker.
 2. **Record.** The raker walks for as many whole waves as fit in 12 steps. Just after a wave, a bowl
    or a saucer can be set under a shell that has none, but not on another dish, nor where that
    shell started.
@@ -67,6 +75,17 @@ Its size and rocks stay fixed. Making awards no prize, and changes no beach's sa
 
 - To place a shell, pick it below the labyrinth and tap a spot, or use the arrow keys and Enter.
   Delete takes it off, and Escape leaves it as it was. Lay out shows no forecast.
+- Rock is picked in the same way, and starts over the raker. Choosing sand puts a rock there, and
+  choosing a rock lifts it, as Take off and Delete do. Either is one change, and moves no shell and
+  not the raker. After a refusal, the rock stays picked.
+- A rock can't go on a shell or the raker, nor where it would cut any sand off from the raker. So a
+  corner is filled from the inside out. There's no limit on their number.
+- A new rock changes only grooves that drained through its spot. Of the spots that no longer drain,
+  the one that was fewest grooves from the rock, and is beside sand that does, turns its groove there.
+  That repeats until all the sand drains. A tie goes to the higher spot, then the one further left,
+  and a groove tries up, right, down and left in turn.
+- A lifted rock leaves a groove to its first neighbor that's sand, in that same order, and changes no
+  other. So only Undo turns grooves back. A rock with no sand beside it can't be lifted until it has.
 - Undo, Redo and Restart act on the stage's steps and other changes alike. There's no Hint.
 - A draft is shown at the current beach's address, with `&making` added. A browser that has no draft
   opens that beach. It's also where another draft would start from.
