@@ -53,7 +53,7 @@ pub fn direction_between(from: Spot, to: Spot) -> Direction {
   Direction.all.first_where(it => neighbor(from, it) == to) else panic("they aren't neighbors")
 }
 
-// The part of a beach that never changes.
+// The part of a beach that no step or wave changes.
 pub data Ground { columns: Extent, rows: Extent, rocks: List<Spot> = [] }
 
 pub fn Ground.is_sand(self, spot: Spot) -> Bool {
@@ -61,6 +61,10 @@ pub fn Ground.is_sand(self, spot: Spot) -> Bool {
     == (spot % side < @columns and spot < @rows * side and every rock in @rocks { rock != spot })
 
   column_of(spot) < @columns and row_of(spot) < @rows and not @rocks.has(spot)
+}
+
+pub fn Ground.is_rock(self, spot: Spot) -> Bool {
+  column_of(spot) < @columns and row_of(spot) < @rows and @rocks.has(spot)
 }
 
 pub fn Ground.sand(self) -> List<Spot> {
@@ -74,6 +78,7 @@ pub fn Ground.sand(self) -> List<Spot> {
   spots
 }
 
+// They're in the order up, right, down, left.
 pub fn Ground.sand_around(self, spot: Spot) -> List<Spot> {
   claim every other in 0..spot_count {
     result.has(other) == (@is_sand(other) and distance(spot, other) == 1)

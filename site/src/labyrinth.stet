@@ -1,4 +1,4 @@
-// The grooves in the sand, and how a step reshapes them.
+// The grooves in the sand, and how a step or a maker's rock reshapes them.
 import ./grid { Ground, Spot, distance, spot_count }
 
 // For each spot, the spot that its groove leads to. So no spot can have two grooves out.
@@ -7,6 +7,10 @@ pub type Outlets = List<Spot?> where it.size == spot_count
 // Each spot has a height, though only in proofs. That's why there's no loop: nothing can run
 // downhill and come back to where it began.
 spec data Slope { heights: List<Int> }
+
+spec fn Slope.above(self, spot: Spot, next: Spot) -> Slope {
+  Slope { heights: @heights.with_item_at(spot, @heights[next] + 1) }
+}
 
 pub type Labyrinth {
   pub readonly ground: Ground,
@@ -75,6 +79,60 @@ pub fn Labyrinth.step(edit self, to: Spot) {
   @outlets[@raker] = to
   @outlets[to] = none
   @raker = to
+}
+
+// The grooves that drained through the rock's spot are turned to go round it. It's none if the rock
+// would cut some sand off from the raker.
+pub fn Labyrinth.with_rock(self, rock: Spot) -> Labyrinth? {
+  require @ground.is_sand(rock) and rock != @raker
+
+  ground = Ground { ..@ground, rocks: @ground.rocks + [rock] }
+  var outlets = @outlets, slope = @slope
+  outlets[rock] = none
+
+  // The spots that don't drain yet, with those that were nearest to the rock first.
+  var stranded = ground.sand().filter(spot => @stream(spot).has(rock))
+  stranded.sort_by(spot => @stream(spot).size)
+  while not stranded.is_empty() {
+    (spot, next) = try @way_out(ground, stranded)
+    outlets[spot] = next
+    slope = proof_only(slope.above(spot, next))
+    stranded.retain(other => other != spot)
+  }
+
+  Labyrinth { ground, raker: @raker, outlets, slope }
+}
+
+// A groove from a stranded spot to sand that drains. One that's there already is best.
+fn Labyrinth.way_out(self, ground: Ground, stranded: [Spot]) -> (Spot, Spot)? {
+  for spot in stranded {
+    if @outlets[spot] is some(next) and ground.is_sand(next) and not stranded.has(next) {
+      return (spot, next)
+    }
+  }
+
+  for spot in stranded {
+    for next in ground.sand_around(spot) {
+      if not stranded.has(next) { return (spot, next) }
+    }
+  }
+
+  none
+}
+
+// The rock's spot gets a groove to the first sand beside it. It's none if there isn't any.
+pub fn Labyrinth.without_rock(self, rock: Spot) -> Labyrinth? {
+  require @ground.is_rock(rock)
+
+  next = try @ground.sand_around(rock).first()
+  var outlets = @outlets
+  outlets[rock] = next
+  Labyrinth {
+    ground: Ground { ..@ground, rocks: @ground.rocks.filter(other => other != rock) },
+    raker: @raker,
+    outlets,
+    slope: proof_only(@slope.above(rock, next)),
+  }
 }
 
 // The spots that water passes on its way from `source` to the raker, including both.

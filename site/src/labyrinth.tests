@@ -1,5 +1,5 @@
 import ./grid { Direction, neighbor }
-import ./sketches { at, sketch, try_sketch }
+import ./sketches { at, rows_of, sketch, try_sketch }
 
 test "a step cuts one groove and smooths another" {
   var labyrinth = sketch(["@v", "^<"])
@@ -35,4 +35,38 @@ test "after any walk, every stream ends at the raker" (walk: List<Direction>) {
   }
 
   for spot in labyrinth.ground.sand() { expect labyrinth.stream(spot).last() == labyrinth.raker }
+}
+
+// The rows are parted by spaces.
+fn rocked(rows: Str, column: Int, row: Int) -> Text {
+  (before, spot) = (sketch(rows.words().list()), at(column, row))
+  after = if before.ground.is_sand(spot) {
+    before.with_rock(spot)
+  } else {
+    before.without_rock(spot)
+  }
+
+  rows_of(after else return "refused").join(" ")
+}
+
+test "a rock takes its spot's groove, and turns those that drained through it" {
+  expect rocked("@<< ^<<", 2, 0) == "@<# ^<<"
+  expect rocked("@<< ^<<", 1, 0) == "@#v ^<<"
+  expect rocked("@<<< ^>^^ ^<<<", 1, 0) == "@#v< ^>v^ ^<<<"  // Only the two nearest have to turn.
+  expect rocked("@<< ^#^ ^<^", 1, 0) == "@#v ^#v ^<<"        // The stream runs backward.
+  expect rocked("@v< ^<< ^^<", 1, 1) == "@<< ^#^ ^<<"        // Three streams met here.
+}
+
+test "a rock can't cut sand off, though it can leave the raker no sand but their own" {
+  expect rocked("@<<", 1, 0) == "refused"
+  expect rocked("@<# ^^< #^^", 1, 1) == "refused"  // The corners touch, but no groove is diagonal.
+  expect rocked("@<", 1, 0) == "@#"
+}
+
+test "a lifted rock's groove tries up, right, down and left, and needs sand" {
+  expect rocked("@<< ^#^ ^<<", 1, 1) == "@<< ^^^ ^<<"
+  expect rocked("@#v ^#v ^<<", 1, 1) == "@#v ^>v ^<<"
+  expect rocked("@## ^## ^<<", 1, 1) == "@## ^v# ^<<"
+  expect rocked("@## ^## ^##", 1, 1) == "@## ^<# ^##"
+  expect rocked("@## ^## ^##", 2, 1) == "refused"
 }
