@@ -39,6 +39,46 @@ pub fn Book.step(edit self, to: Spot) -> Bool {
   true
 }
 
+// A maker chooses this spot, which is on the beach, for the rock. Returns false if that's refused.
+pub fn Book.choose_for_rock(edit self, spot: Spot) -> Bool {
+  if spot == @raker or @shells.any(shell => shell.spot == spot) { return false }
+  if @grooves[spot] is none {
+    @grooves[spot] = @sand_beside(spot).first() else return false
+    return true
+  }
+
+  var after = copy self
+  after.grooves[spot] = none
+  loop {
+    var dry = List<Spot>()
+    for other in 0..64 {
+      if after.grooves[other] is not none and not after.drains(other) { dry.push(other) }
+    }
+
+    if dry.is_empty() { break }
+    turned = dry.filter(it => after.sand_beside(it).any(next => after.drains(next)))
+      .min_by(it => (@flow_from(it).find(spot) else panic("it didn't drain that way"), it))
+      else return false
+    after.grooves[turned] = after.sand_beside(turned).first_where(next => after.drains(next))
+  }
+
+  @grooves = after.grooves
+  true
+}
+
+fn Book.sand_beside(self, spot: Spot) -> List<Spot> {
+  [spot - 8, spot + 1, spot + 8, spot - 1]
+    .filter_map(it => Spot.of(it))
+    .filter(it => it % 8 == spot % 8 or it / 8 == spot / 8)
+    .filter(it => it == @raker or @grooves[it] is not none)
+}
+
+fn Book.flow_from(self, spot: Spot) -> List<Spot> {
+  if @grooves[spot] is some(next) { [spot] + @flow_from(next) } else { [spot] }
+}
+
+fn Book.drains(self, spot: Spot) -> Bool { @flow_from(spot).last() == @raker }
+
 pub fn wins_by_the_book(beach: Beach, walk: [Spot]) -> Bool {
   var book = Book.of(beach)
   for to in walk {

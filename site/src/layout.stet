@@ -1,4 +1,4 @@
-// The start of a beach that a player is making: its grooves, its shells and its waves.
+// The start of a beach that a player is making: its grooves, rocks, shells and waves.
 import json { Json }
 import ./beach { Beach, Few, Tide }
 import ./grid { Extent, Ground, Spot }
@@ -135,6 +135,18 @@ pub fn Layout.take_off(edit self, kind: Kind) {
 
   if @spot_of(kind) is none { fail Refusal.not_laid(kind) }
   @pieces.retain(other => other.kind != kind)
+}
+
+pub fn Layout.put_rock(edit self, spot: Spot) {
+  if not @labyrinth.ground.is_sand(spot) { fail obstacle_at(@labyrinth.ground, spot) }
+  if @pieces.first_where(it => it.spot == spot) is some(piece) { fail Refusal.on_shell(piece.kind) }
+  if spot == @labyrinth.raker { fail Refusal.on_raker }
+  @labyrinth = @labyrinth.with_rock(spot) else fail Refusal.cuts_off
+}
+
+pub fn Layout.lift_rock(edit self, spot: Spot) {
+  if not @labyrinth.ground.is_rock(spot) { fail Refusal.no_rock }
+  @labyrinth = @labyrinth.without_rock(spot) else fail Refusal.walled_in
 }
 
 pub fn Layout.set_waves(edit self, stride: Stride, reach: Reach) {

@@ -1,3 +1,5 @@
+import random
+import ./book { Book }
 import ./places { Breadth, CoveIndex, Place }
 import ./sketches { at, rows_of }
 
@@ -47,6 +49,72 @@ test "a shell goes on any sand that has no other, and can be taken off" {
   expect layout.flaw() is none
   for kind in Kind.all { layout.take_off(kind) }
   expect layout.flaw() == Refusal.no_shells
+}
+
+test "a rock is refused on a shell, the raker or a rock, or where it would cut sand off" {
+  var layout = layout_at(:cove(8))
+  expect layout.put_rock(at(3, 3)) fails :on_shell(:mussel)
+  expect layout.put_rock(at(4, 2)) fails :on_raker
+  expect layout.put_rock(at(4, 0)) fails :rock
+  expect layout.put_rock(at(5, 0)) fails :edge
+  expect layout.put_rock(at(0, 2)) fails :cuts_off
+  expect layout.lift_rock(each(at(0, 0), at(4, 2), at(5, 0))) fails :no_rock
+  layout.put_rock(at(0, 3))
+  layout.put_rock(at(0, 2))
+  expect layout.lift_rock(at(0, 3)) fails :walled_in
+  expect rows_of(layout.labyrinth) == [">>v<#", "^v<^<", "#>vv@", "##>>^"]
+}
+
+test "every spot but the raker's can be a rock, and then sand again" {
+  var layout = layout_at(:cove(17))
+  for kind in Kind.all { layout.take_off(kind) }
+  for _ in 0..42 {
+    for spot in layout.labyrinth.ground.sand() {
+      _ = layout.put_rock(spot) catch _ {}
+    }
+  }
+
+  expect layout.labyrinth.ground.sand() == [layout.labyrinth.raker]
+  expect Layout.of(layout.plan()) is not none
+  for _ in 0..42 {
+    for spot in copy layout.labyrinth.ground.rocks {
+      _ = layout.lift_rock(spot) catch _ {}
+    }
+  }
+
+  expect layout.labyrinth.ground.sand().size == 42 and Layout.of(layout.plan()) is not none
+}
+
+// Puts a rock on the spot, or lifts the one that's there. Returns false if that's refused.
+pub fn choose_for_rock(edit layout: Layout, spot: Spot) -> Bool {
+  {
+    if layout.labyrinth.ground.is_sand(spot) {
+      layout.put_rock(spot)
+    } else {
+      layout.lift_rock(spot)
+    }
+  } catch _ {
+    return false
+  }
+
+  true
+}
+
+test "rocks come and go as the book says, among steps" (index: CoveIndex, seed: Int) {
+  var rng = random.new(seed), layout = layout_at(:cove(index))
+  var book = Book.of(layout.beach())
+  (columns, rows) = (layout.labyrinth.ground.columns, layout.labyrinth.ground.rows)
+  for _ in 0..60 {
+    spot = at(rng.below(columns), rng.below(rows))
+    if layout.labyrinth.can_step(spot) and rng.chance(0.5) {
+      layout.step(spot)
+      book = Book.of(layout.beach())
+    }
+
+    expect choose_for_rock(edit layout, spot) == book.choose_for_rock(spot)
+    expect Book.of(layout.beach()) == book
+    expect layout.labyrinth.ground.rocks.sorted() == layout.plan().ground().rocks
+  }
 }
 
 fn steps_to_record(stride: Stride) -> Int {

@@ -8,6 +8,10 @@ pub type Refusal =
   | too_far
   | on_shell(Kind)
   | not_laid(Kind)
+  | on_raker
+  | cuts_off
+  | walled_in
+  | no_rock
   | nothing_held
   | no_shells
   | under_raker(Kind)
@@ -32,6 +36,10 @@ pub fn Refusal.reason(self) -> Text {
     :too_far => "Take one step at a time: up, down, left or right."
     :on_shell(kind) => "The {kind.name} is there already. Pick a spot with no shell."
     :not_laid(kind) => "The {kind.name} isn't on the beach."
+    :on_raker => "The raker is standing there. Pick another spot for the rock."
+    :cuts_off => "A rock there would cut some sand off from the raker, and all sand has to drain."
+    :walled_in => "That rock has no sand beside it to drain to. Lift one that's next to it first."
+    :no_rock => "There's no rock there to lift."
     :nothing_held => "First pick the shell to take off."
     :no_shells => "There's no shell to record. Put one on the sand first."
     :under_raker(kind) => "The {kind.name} is under the raker. Move one of them first."
