@@ -1,6 +1,6 @@
 import ./book { Book }
 import ./draft { Change, half_made }
-import ./grid { Direction, neighbor }
+import ./grid { Direction, Spot, neighbor }
 import ./history { Winding }
 import ./layout { layout_at }
 import ./places { CoveIndex }
@@ -10,6 +10,7 @@ import ./sketches { at }
 type Deed =
   | walk(List<Direction>)
   | change(Change)
+  | rocks(List<Spot>)
   | dishes(Shape)
   | wind(Winding)
   | record
@@ -23,6 +24,10 @@ fn act(edit draft: Draft, deed: Deed) {
       }
     }
     :change(change) => draft.change(change)
+    :rocks(spots) => for spot in spots {
+      is_sand = draft.beach().labyrinth.ground.is_sand(spot)
+      _ = draft.change(if is_sand { :put_rock(spot) } else { :lift_rock(spot) }) catch _ {}
+    }
     :dishes(shape) => for kind in Kind.all {
       _ = draft.make(:dish(kind, shape)) catch _ {}
     }
@@ -51,6 +56,14 @@ test "any draft comes back as it stood" (index: CoveIndex, deeds: List<Deed>, na
   }
 }
 
+test "a saved layout may have other rocks than its origin, but not another size" {
+  var diary = Diary.of(Draft(layout_at(:cove(0))))
+  for row in 0..3 { diary.layout.outlets[at(3, row)] = none }
+  expect diary.resume()?.beach().labyrinth.ground.rocks == [at(3, 0), at(3, 1), at(3, 2)]
+  if each(false, true) { diary.layout.columns = 3 } else { diary.layout.rows = 4 }
+  expect Layout.of(diary.layout) is not none and diary.resume() is none
+}
+
 test "a draft that breaks a rule anywhere is dropped whole" {
   var diary = Diary { ..Diary.of(half_made()), made: 1, is_recording: each(false, true) }
   expect diary.resume() is not none
@@ -60,7 +73,7 @@ test "a draft that breaks a rule anywhere is dropped whole" {
     2 => diary.moves.swap(2, 3)
     3 => diary.moves.push(:step(at(0, 0)))
     4 => diary.layout.outlets[at(0, 2)] = at(0, 3)
-    5 => diary.layout.outlets[at(0, 3)] = none
+    5 => diary.layout.outlets[at(0, 2)] = none  // A groove runs into this rock.
     6 => diary.layout.pieces[0].spot = at(4, 2)
     7 => diary.layout.reach = 7
     8 => diary.origin.pieces[0].kind = :mussel

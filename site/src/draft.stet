@@ -8,7 +8,13 @@ import ./recording { Move, Recording }
 import ./refusal { Refusal }
 import ./shells { Kind }
 
-pub type Change = step(Spot) | put(Kind, Spot) | take_off(Kind) | waves(Stride, Reach)
+pub type Change =
+  | step(Spot)
+  | put(Kind, Spot)
+  | take_off(Kind)
+  | put_rock(Spot)
+  | lift_rock(Spot)
+  | waves(Stride, Reach)
 
 pub type Draft {
   pub readonly layouts: History<Layout>,
@@ -18,10 +24,8 @@ pub type Draft {
   pub name: Text = "",
 }
   claim if @is_recording { @recordings is not none }
-  // The size and the rocks stay fixed.
-  claim every layout in @layouts.versions {
-    layout.labyrinth.ground == @layouts.versions[0].labyrinth.ground
-  }
+  // The size stays fixed.
+  claim every layout in @layouts.versions { layout.size() == @layouts.versions[0].size() }
   // No recording outlives the layout that it was made on.
   claim if @recordings is some(history) {
     every recording in history.versions { recording.layout.plan() == @layouts.now().plan() }
@@ -31,7 +35,7 @@ pub fn Draft.new(layout: Layout) -> Draft { Draft { layouts: History(layout) } }
 
 // To Undo, all that led from one layout to the other is a single change.
 pub fn Draft.resume(origin: Layout, layout: Layout) -> Draft? {
-  if origin.labyrinth.ground != layout.labyrinth.ground { return none }
+  if origin.size() != layout.size() { return none }
   var layouts = History(origin)
   if layout.plan() != origin.plan() { layouts.push(layout) }
   Draft { layouts }
@@ -58,10 +62,12 @@ pub fn Draft.beach_after(self, turn: Int) -> Beach {
   @layouts.versions[turn].beach()
 }
 
-// A shell that's put down or taken off doesn't drift there, so its turn begins with that done.
+// A shell or a rock that's put down or taken off doesn't drift there, so its turn begins with that
+// done.
 pub fn Draft.beach_before(self, turn: Int) -> Beach {
   (before, after) = (@beach_after(max(turn - 1, 0)), @beach_after(turn))
-  if @is_recording or before.shells == after.shells { before } else { after }
+  is_placing = before.shells != after.shells or before.labyrinth.ground != after.labyrinth.ground
+  if is_placing and not @is_recording { after } else { before }
 }
 
 // One that changes nothing leaves nothing to undo, and keeps the recording.
@@ -73,6 +79,8 @@ pub fn Draft.change(edit self, change: Change) {
     :step(to) => layout.step(to)
     :put(kind, spot) => layout.put(kind, spot)
     :take_off(kind) => layout.take_off(kind)
+    :put_rock(spot) => layout.put_rock(spot)
+    :lift_rock(spot) => layout.lift_rock(spot)
     :waves(stride, reach) => layout.set_waves(stride, reach)
   }
 

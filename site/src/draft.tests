@@ -1,6 +1,6 @@
 import ./homemade { walk_from }
 import ./layout { layout_at }
-import ./sketches { at }
+import ./sketches { at, rows_of }
 
 pub fn walk_on(edit draft: Draft, directions: Str) {
   for to in walk_from(draft.beach().labyrinth.raker, directions) { draft.step(to) }
@@ -71,6 +71,34 @@ test "Lay out keeps the recording until something there changes" {
   draft.wind(:undo)
   draft.record()
   expect progress(draft) == (0, 0) and draft.beach().labyrinth.raker == at(4, 2)
+}
+
+test "a rock is one change, which Undo takes back with the grooves that it turned" {
+  var draft = Draft(layout_at(:cove(8)))
+  start = draft.layouts.now().plan()
+  draft.change(:put_rock(at(2, 2)))
+  rocked: List<Text> = [">>v<#", "^v>v<", "^<#v@", "^#>>^"]
+  expect rows_of(draft.beach().labyrinth) == rocked
+  draft.change(:lift_rock(at(4, 0)))
+  draft.wind(:undo)
+  expect rows_of(draft.beach().labyrinth) == rocked
+  draft.wind(each(Winding.undo, Winding.restart))
+  expect draft.layouts.now().plan() == start
+  draft.wind(:redo)
+  expect rows_of(draft.beach().labyrinth) == rocked
+}
+
+test "a rock clears the kept recording, unless it's refused" {
+  var draft = half_made()
+  draft.lay_out()
+  expect draft.change(:put_rock(at(0, 2))) fails :cuts_off
+  expect draft.change(:lift_rock(at(0, 2))) fails :no_rock
+  draft.record()
+  expect progress(draft) == (3, 1)
+  draft.lay_out()
+  draft.change(each(Change.put_rock(at(0, 3)), Change.lift_rock(at(4, 0))))
+  draft.record()
+  expect progress(draft) == (0, 0) and not draft.can_wind(:redo)
 }
 
 test "a draft that can't be recorded stays in Lay out" {

@@ -93,6 +93,8 @@ pub fn Layout.beach(self) -> Beach {
 
 pub fn Layout.plan(self) -> Plan { Plan.of(@beach()) }
 
+pub fn Layout.size(self) -> (Extent, Extent) { (@labyrinth.ground.columns, @labyrinth.ground.rows) }
+
 pub fn Layout.spot_of(self, kind: Kind) -> Spot? {
   @pieces.first_where(piece => piece.kind == kind)?.spot
 }
