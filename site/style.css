@@ -55,7 +55,7 @@ canvas { position: absolute; inset: 0; z-index: -1; width: 100%; height: 100%; }
   height: calc(var(--spot) * var(--rows));
   touch-action: none;
   user-select: none;
-  /* It has the focus while a shell is held, which a ring on the sand shows. */
+  /* It has the focus while a shell or a rock is held, which a ring on the sand shows. */
   outline: none;
 }
 

@@ -56,8 +56,9 @@ pub fn Book.choose_for_rock(edit self, spot: Spot) -> Bool {
     }
 
     if dry.is_empty() { break }
-    turned = dry.filter(it => after.sand_beside(it).any(next => after.drains(next)))
-      .min_by(it => (@flow_from(it).find(spot) else panic("it didn't drain that way"), it))
+    turned = dry
+        .filter(it => after.sand_beside(it).any(next => after.drains(next)))
+        .min_by(it => (@flow_from(it).find(spot) else panic("it didn't drain that way"), it))
       else return false
     after.grooves[turned] = after.sand_beside(turned).first_where(next => after.drains(next))
   }

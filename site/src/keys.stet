@@ -25,14 +25,16 @@ const for_a_held_shell: List<Command<Deed>> = [
   Command { id: :let_go, label: "Leave the shell as it was", keys: "escape" },
 ]
 
-pub live commands = for_walking
-  + if workshop.held is not none {
-    for_a_held_shell
-  } else if workshop.is_open {
-    []
-  } else {
-    for_playing
-  }
+const for_a_held_rock: List<Command<Deed>> = [
+  Command { id: :take_off, label: "Lift the rock on this spot", keys: "delete" },
+  Command { id: :let_go, label: "Leave the rocks as they were", keys: "escape" },
+]
+
+pub live commands = for_walking + match workshop.held?.thing {
+  some(:shell(_)) => for_a_held_shell
+  some(:rock) => for_a_held_rock
+  none => if workshop.is_open { [] } else { for_playing }
+}
 
 // These are for hands that are used to other keys.
 const synonyms: List<Command<Deed>> = [

@@ -86,8 +86,8 @@ pub fn Labyrinth.step(edit self, to: Spot) {
 pub fn Labyrinth.with_rock(self, rock: Spot) -> Labyrinth? {
   require @ground.is_sand(rock) and rock != @raker
 
-  ground = Ground { ..@ground, rocks: @ground.rocks + [rock] }
-  var outlets = @outlets, slope = @slope
+  ground = Ground { ..@ground, rocks: copy @ground.rocks + [rock] }
+  var outlets = copy @outlets, slope = @slope
   outlets[rock] = none
 
   // The spots that don't drain yet, with those that were nearest to the rock first.
@@ -125,7 +125,7 @@ pub fn Labyrinth.without_rock(self, rock: Spot) -> Labyrinth? {
   require @ground.is_rock(rock)
 
   next = try @ground.sand_around(rock).first()
-  var outlets = @outlets
+  var outlets = copy @outlets
   outlets[rock] = next
   Labyrinth {
     ground: Ground { ..@ground, rocks: @ground.rocks.filter(other => other != rock) },

@@ -1,7 +1,7 @@
 // Helpers that read the canvas back. Positions are in spots, so (0.5, 0.5) is the middle of the
 // first spot.
 import test_tabs { BrowserTab, TestColor, css, open_blank_tab, wait }
-import ./grid { Spot }
+import ./grid { Ground, Spot }
 import ./labyrinth { Labyrinth }
 import ./beach { Beach }
 import ./shells { Kind }
@@ -56,7 +56,9 @@ pub fn expect_picture(tab: BrowserTab, beach: Beach) {
   expect colors_at(tab, columns, [center(beach.labyrinth.raker) - Point(0.0, 0.4)]) == [straw]
 
   stone = TestColor { r: 143, g: 139, b: 134, a: 255 }
-  expect colors_at(tab, columns, beach.labyrinth.ground.rocks.map(center)).all(it => it == stone)
+  spots = Ground { ..beach.labyrinth.ground, rocks: [] }.sand()
+  expect colors_at(tab, columns, spots.map(center)).map(color => color == stone)
+    == spots.map(spot => beach.labyrinth.ground.rocks.has(spot))
 
   // A shell moves aside if it shares its spot.
   asides = [Point(0.25, 0.22), Point(-0.25, 0.22), Point(0.32, -0.14), Point(-0.32, -0.14)]

@@ -40,7 +40,7 @@ pub fn Refusal.reason(self) -> Text {
     :cuts_off => "A rock there would cut some sand off from the raker, and all sand has to drain."
     :walled_in => "That rock has no sand beside it to drain to. Lift one that's next to it first."
     :no_rock => "There's no rock there to lift."
-    :nothing_held => "First pick the shell to take off."
+    :nothing_held => "First pick the shell to take off. To lift a rock, pick Rock."
     :no_shells => "There's no shell to record. Put one on the sand first."
     :under_raker(kind) => "The {kind.name} is under the raker. Move one of them first."
     :out_of_steps => "That was the last wave, so there are no more steps. Set the dishes, or Undo."

@@ -1,23 +1,35 @@
-// The row of controls that puts a draft's shells on the sand, then sets its dishes, and then names
-// it.
+// The row of controls that puts a draft's shells and rocks on the sand, then sets its dishes, and
+// then names it.
 import icons { Icon }
-import ./paint/pieces { color_of, outline_of }
+import ./layout { Thing }
+import ./paint/pieces { color_of, outline_of, rock_outline, rock_top }
 import ./recording { default_name }
 import ./shells { Kind, Shape, Shell }
 import ./workshop
 
 pub view ShellTray() {
-  <div class="tray" role="group" aria-label="Shells">
+  <div class="tray" role="group" aria-label="Shells and rocks">
     for kind in Kind.all {
-      <button aria-pressed={workshop.held?.kind == kind} on.click={workshop.pick(kind)}>
-        <svg viewBox="-1.2 -1.2 2.4 2.4" aria-hidden="true">
-          <path d={outline_of(kind)} fill={color_of(kind)}/>
-        </svg>
-        {label_of(kind)}
-      </button>
+      <Pick thing={:shell(kind)}/>
     }
+    <Pick thing={:rock}/>
     <button on.click={workshop.take_off()}><Icon name={icons.x}/>"Take off"</button>
   </div>
+}
+
+view Pick(thing: Thing) {
+  <button aria-pressed={workshop.held?.thing == thing} on.click={workshop.pick(thing)}>
+    <svg viewBox="-1.2 -1.2 2.4 2.4" aria-hidden="true">
+      match thing {
+        :shell(kind) => <path d={outline_of(kind)} fill={color_of(kind)}/>
+        :rock => {
+          <path d={rock_outline} fill="#6f6c6b"/>
+          <path d={rock_top} fill="#8f8b86"/>
+        }
+      }
+    </svg>
+    {label_of(thing)}
+  </button>
 }
 
 pub view DishTray(shells: [Shell]) {
@@ -59,9 +71,10 @@ pub view DishSign(kind: Kind, shape: Shape) {
   </svg>
 }
 
-table label_of(kind: Kind) -> Str {
-  :scallop => "Scallop"
-  :mussel  => "Mussel"
-  :snail   => "Snail"
-  :auger   => "Auger"
+table label_of(thing: Thing) -> Str {
+  :shell(:scallop) => "Scallop"
+  :shell(:mussel)  => "Mussel"
+  :shell(:snail)   => "Snail"
+  :shell(:auger)   => "Auger"
+  :rock            => "Rock"
 }

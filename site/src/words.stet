@@ -2,7 +2,7 @@
 import ./beach { Beach }
 import ./draft { Draft }
 import ./grid { Spot, column_of, row_of }
-import ./layout { Piece }
+import ./layout { Held }
 import ./recording { Recording }
 import ./shells { Shell }
 
@@ -35,9 +35,14 @@ pub fn strays(beach: Beach) -> Text {
   "The {names.join(", ")} and {last} missed their dishes."
 }
 
-pub fn next_task(draft: Draft, held: Piece?) -> Text {
-  if held is some(piece) {
-    return "Tap a spot for the {piece.kind.name}, or use the arrow keys and Enter. It's over {position(piece.spot)}."
+pub fn next_task(draft: Draft, held: Held?) -> Text {
+  if held is some(Held { thing, spot }) {
+    task = match thing {
+      :shell(kind) => "Tap a spot for the {kind.name}"
+      :rock => "Tap sand for the rock, or a rock to lift it"
+    }
+
+    return "{task}, or use the arrow keys and Enter. It's over {position(spot)}."
   }
 
   if draft.recording() is some(recording) { return task_in(recording) }
@@ -45,7 +50,7 @@ pub fn next_task(draft: Draft, held: Piece?) -> Text {
     return "Record goes back to your recording. Any change here clears it."
   }
 
-  "Walk to rake the sand, pick a shell below to place it, and set the waves. Then Record."
+  "Walk to rake the sand, pick a shell or a rock below to place it, and set the waves. Then Record."
 }
 
 fn task_in(recording: Recording) -> Text {

@@ -5,7 +5,7 @@ import ./draft { Change, Draft }
 import ./film
 import ./grid { Direction, Spot, neighbor }
 import ./history { Winding }
-import ./layout { Layout, Piece, Plan }
+import ./layout { Held, Layout, Plan, Thing }
 import ./locker
 import ./places { Place }
 import ./refusal { Refusal, obstacle_at }
@@ -20,8 +20,7 @@ pub live is_open = @draft is not none
 // Why the last thing that the maker tried wasn't allowed.
 pub var refused: Refusal? = none
 
-// The shell that's been picked, and the spot that it's held over.
-pub var held: Piece? = none
+pub var held: Held? = none
 
 fn linked_draft() -> Draft? {
   if travel.is_making { saved_draft() } else { none }
@@ -118,7 +117,7 @@ pub fn step(to: Spot) {
   work(it => it.step(to))
 }
 
-// This moves the shell that's held, if there is one, and otherwise the raker.
+// This moves the shell or rock that's held, if there is one, and otherwise the raker.
 pub fn step_toward(direction: Direction) {
   labyrinth = film.beach.labyrinth
   to = neighbor(@held?.spot else labyrinth.raker, direction) else {
@@ -129,35 +128,44 @@ pub fn step_toward(direction: Direction) {
   if @held is none { step(to) } else { hold_over(to) }
 }
 
-// Picking the shell that's held lets it go. The board takes the focus, so that Enter can put it
-// down.
-pub fn pick(kind: Kind) {
-  if @held?.kind == kind { return let_go() }
+// Picking what's held lets it go. The board takes the focus, so that Enter can put it down.
+pub fn pick(thing: Thing) {
+  if @held?.thing == thing { return let_go() }
   layout = @draft?.layouts.now() else return
-  @held = Piece { kind, spot: layout.spot_of(kind) else layout.labyrinth.raker }
+  laid_at = if thing is :shell(kind) { layout.spot_of(kind) } else { none }
+  @held = Held { thing, spot: laid_at else layout.labyrinth.raker }
   @refused = none
   Window.focus("board")
 }
 
 pub fn hold_over(spot: Spot) {
-  piece = @held else return
-  if spot == piece.spot { return }
+  Held { thing, spot: from } = @held else return
+  if spot == from { return }
   if obstacle_at(film.beach.labyrinth.ground, spot) == :edge {
     @refused = :edge
     return
   }
 
-  @held = Piece { ..piece, spot }
+  @held = Held { thing, spot }
   @refused = none
   Window.focus("board")
 }
 
 pub fn put_down() {
-  if @held is some(piece) { change(:put(piece.kind, piece.spot)) }
+  Held { thing, spot } = @held else return
+  change(match thing {
+    :shell(kind) => :put(kind, spot)
+    :rock if film.beach.labyrinth.ground.is_rock(spot) => :lift_rock(spot)
+    :rock => :put_rock(spot)
+  })
 }
 
 pub fn take_off() {
-  if @held is some(piece) { change(:take_off(piece.kind)) } else { @refused = :nothing_held }
+  match @held {
+    some(Held { thing: :shell(kind), .. }) => change(:take_off(kind))
+    some(Held { thing: :rock, spot }) => change(:lift_rock(spot))
+    none => @refused = :nothing_held
+  }
 }
 
 pub fn let_go() {

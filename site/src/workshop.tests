@@ -78,7 +78,7 @@ test "a shell is put, moved and taken off by the mouse or a finger" {
   }
 
   press_button(tab, "Take off")
-  expect status(tab) == "First pick the shell to take off."
+  expect status(tab) == "First pick the shell to take off. To lift a rock, pick Rock."
   for label in ["Auger", "Take off"] { press_button(tab, label) }
   expect status(tab) == "The auger isn't on the beach."
   for label in ["Mussel", "Take off"] { press_button(tab, label) }
@@ -89,7 +89,7 @@ test "a shell is put, moved and taken off by the mouse or a finger" {
   expect description(tab) == "The raker is at column 5, row 3. {ninth_shells}"
 }
 
-fn tap_spot(tab: BrowserTab, column: Int, row: Int) {
+pub fn tap_spot(tab: BrowserTab, column: Int, row: Int) {
   scale = tab.bounding_box(css("#board")).width / 5.0
   tab.finger_down(css("#board"), (F64(column) + 0.5) * scale, (F64(row) + 0.5) * scale)
   tab.finger_up()

@@ -2,10 +2,10 @@
 import browser
 import ../grid { Spot }
 import ../labyrinth { Labyrinth }
-import ../layout { Piece }
+import ../layout { Held }
 import ../shells { Kind }
 import ./grooves { meander }
-import ./pieces { color_of, outline_of, paint_shell }
+import ./pieces { color_of, outline_of, paint_rock, paint_shell }
 import ./plane { Point, center }
 import ./strokes { Pen, chevron, disc, fill_shape, line, placed, stroke, stroke_shape }
 
@@ -13,8 +13,8 @@ import ./strokes { Pen, chevron, disc, fill_shape, line, placed, stroke, stroke_
 const lanes = [0.028, -0.028, 0.084, -0.084]
 const corners = [Point(0.3, 0.3), Point(-0.3, 0.3), Point(0.33, -0.3), Point(-0.33, -0.3)]
 
-// `aim` is the step that the pointer is resting on, and `held` is a shell that a maker is placing.
-pub data Guides { aim: Spot?, hinted: Spot?, held: Piece?, has_forecast: Bool }
+// `aim` is the step that the pointer is resting on, and `held` is what a maker is placing.
+pub data Guides { aim: Spot?, hinted: Spot?, held: Held?, has_forecast: Bool }
 
 pub fn paint_choices(pen: Pen, labyrinth: Labyrinth, guides: Guides) {
   if guides.held is not none { return }
@@ -35,10 +35,14 @@ fn paint_gold_ring(pen: Pen, spot: Spot) {
   stroke(pen, 0.07, "#f0a818")
 }
 
-// The shell hangs on the ring's rim, clear of whatever is on the spot.
-pub fn paint_held(pen: Pen, held: Piece) {
+// The shell or rock hangs on the ring's rim, clear of whatever is on the spot.
+pub fn paint_held(pen: Pen, held: Held) {
   paint_gold_ring(pen, held.spot)
-  paint_shell(pen, held.kind, center(held.spot) + Point(0.3, -0.3), 0.19, 0.3)
+  rim = center(held.spot) + Point(0.3, -0.3)
+  match held.thing {
+    :shell(kind) => paint_shell(pen, kind, rim, 0.19, 0.3)
+    :rock => placed(pen, rim, 0.5, 0.0, () => paint_rock(pen, Point {}, 0.0))
+  }
 }
 
 // Sketches the groove that a step would cut, and crosses out the one that it would smooth.

@@ -79,14 +79,16 @@ fn tile(pen: Pen, half: F64, color: Str) {
   fill(pen, color)
 }
 
+pub const rock_outline: Literal = "M-.9 .3 L-.7 -.45 L-.1 -.82 L.6 -.6 L.92 .1 L.6 .7 L-.4 .75Z"
+pub const rock_top: Literal = "M-.92 .28 L-.72 -.47 L-.1 -.85 L.6 -.62 L.55 .1 L-.25 .5Z"
+
 // `variety` is any number, and keeps the rocks from looking alike.
 pub fn paint_rock(pen: Pen, at: Point, variety: F64) {
   oval(pen, at + Point(0.05, 0.14), 0.41, 0.27, shadow)
   placed(pen, at, 0.39 + 0.03 * variety.cos(), 0.35 * (variety * 2.3).sin(), () => {
-    body = "M-.9 .3 L-.7 -.45 L-.1 -.82 L.6 -.6 L.92 .1 L.6 .7 L-.4 .75Z"
-    stroke_shape(pen, body, 0.16, "#6f6c6b")
-    fill_shape(pen, body, "#6f6c6b")
-    fill_shape(pen, "M-.92 .28 L-.72 -.47 L-.1 -.85 L.6 -.62 L.55 .1 L-.25 .5Z", "#8f8b86")
+    stroke_shape(pen, rock_outline, 0.16, "#6f6c6b")
+    fill_shape(pen, rock_outline, "#6f6c6b")
+    fill_shape(pen, rock_top, "#8f8b86")
     fill_shape(pen, "M-.68 -.44 L-.1 -.8 L.5 -.6 L.2 -.15 L-.45 -.02Z", "#aeaaa1")
     stroke_shape(pen, "M-.72 .55 Q-.4 .8 .05 .76", 0.2, "#6f8a52")
     disc(pen, Point(0.45, 0.38), 0.07, "#ddd8ca")
