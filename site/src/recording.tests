@@ -3,7 +3,7 @@ import ./beach { Tide }
 import ./book { Book, is_solved_by_the_book }
 import ./grid { Direction, neighbor }
 import ./homemade { code_of, rhys_name, rhys_parcel, walk_from }
-import ./layout { layout_at }
+import ./layout { choose_for_rock, layout_at }
 import ./places { Place }
 import ./shells { Dish }
 import ./sketches { at, rows_of }
@@ -57,6 +57,11 @@ test "a name is kept as it was typed, unless it's blank or too long" {
 
 fn random_layout(edit rng: random.Rng) -> Layout {
   var layout = layout_at(:cove(rng.below(18)))
+  (columns, rows) = layout.size()
+  for _ in 0..rng.below(8) {
+    _ = choose_for_rock(edit layout, at(rng.below(columns), rng.below(rows)))
+  }
+
   ground = copy layout.labyrinth.ground
   for _ in 0..rng.below(20) {
     layout.step(rng.sample(ground.sand_around(layout.labyrinth.raker), 1)[0])
@@ -120,6 +125,7 @@ test "any recording goes as the book says, and its address opens just what was m
   puzzle = (Place.from_code(code) else panic("it names no beach")).puzzle()
   expect Book.of(puzzle.start) == start and puzzle.walk == walk[..replay.steps]
   expect rows_of(puzzle.start.labyrinth) == rows_of(layout.labyrinth)
+  expect puzzle.start.labyrinth.ground.rocks == layout.labyrinth.ground.rocks.sorted()
   expect is_solved_by_the_book(puzzle)
   expect code.size <= 100
     and code.bytes.all(it => it is 'a'..='z' | 'A'..='Z' | '0'..='9' | '-' | '_')

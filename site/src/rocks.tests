@@ -1,10 +1,10 @@
 // Putting down and lifting rocks on the page. Spots count from 0 in calls, and from 1 in the page's
 // words.
-import test_tabs { BrowserTab, css }
+import test_tabs { BrowserTab, open_blank_tab }
 import ./beach { Beach, Tide }
 import ./looking { colors_at, expect_picture }
 import ./paint/plane { Point }
-import ./playing { choose, click_spot, description, has_raker_at, play, settle, status }
+import ./playing { choose, click_spot, description, gauge, has_raker_at, play, settle, status }
 import ./sketches { sketch }
 import ./workshop { make_from, press_button, tap_spot }
 
@@ -153,4 +153,48 @@ test "the rocks survive a reload, and Restart brings back those that the draft s
   press_button(tab, "Record")
   play(tab, "up left left")
   expect description(tab).ends_with("The snail is at column 3, row 2.")
+}
+
+// Finishes the draft, and opens its address in another browser.
+fn sent_from(tab: BrowserTab) -> BrowserTab {
+  press_button(tab, "Finish")
+  friend = open_blank_tab(browser: "friend")
+  friend.set_frame_rate(1)
+  friend.resize(900, 640)
+  friend.visit(tab.address())
+  friend
+}
+
+test "a beach whose last column is all rock keeps its size for a friend" {
+  set_time_limit(120s)
+  tab = make_from("1")
+  for way in ["right right right", "right right right up", "right right right up up"] {
+    press_button(tab, "Rock")
+    play(tab, "{way} enter")
+  }
+
+  press_button(tab, "Record")
+  play(tab, "right up right")
+  press_button(tab, "Set the scallop's bowl")
+  friend = sent_from(tab)
+  expect_sand(friend, "v<<# v^v# @^<#")
+  play(friend, "right up right")
+  expect gauge(friend) == "Solved in 3 steps"
+}
+
+test "a friend gets just the rocks that the maker left, and walks where one was lifted" {
+  set_time_limit(120s)
+  tab = make_from("9")
+  for (column, row) in [(1, 3), (3, 2)] { use_at(tab, "Rock", column, row) }
+  press_button(tab, "Record")
+  play(tab, "down left left")
+  press_button(tab, "Set the mussel's saucer")
+  play(tab, "left up up")
+  press_button(tab, "Set the scallop's bowl")
+  friend = sent_from(tab)
+  expect_sand(friend, ">>v<# ^v<^< ^>v#@ ^^>>^")
+  expect description(friend).contains("its bowl at column 2, row 2.")
+  expect description(friend).ends_with("its saucer at column 3, row 4.")
+  play(friend, "down left left left up up")
+  expect gauge(friend) == "Solved in 6 steps"
 }

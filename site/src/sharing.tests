@@ -232,7 +232,7 @@ test "the largest draft, the longest tide and the widest name fit a phone, eithe
   tab.type("A wave every", "2 steps")
   tab.type("Carrying", "1 spot")
   board = tab.bounding_box(css("#board"))
-  for label in ["Take off", "Mussel", "Mussel"] {
+  for label in ["Take off", "Mussel", "Mussel", "Rock", "Take off", "Rock"] {
     tab.click(label)
     expect tab.bounding_box(css("#board")) == board
   }
