@@ -5,7 +5,7 @@ import ./history { Winding }
 import ./layout { layout_at }
 import ./places { CoveIndex }
 import ./shells { Kind, Shape }
-import ./sketches { at }
+import ./sketches { at, rows_of }
 
 type Deed =
   | walk(List<Direction>)
@@ -54,6 +54,31 @@ test "any draft comes back as it stood" (index: CoveIndex, deeds: List<Deed>, na
     back.wind(:restart)
     expect back.layouts.now().plan() == layout_at(:cove(index)).plan()
   }
+}
+
+const saved_before_rocks = """
+  \{"origin":\{"columns":5, "rows":4, "raker":20, "outlets":[1, 2, 10, 2, null, null, null, null, 0,
+  17, 9, 3, 11, null, null, null, 8, 18, 26, 27, null, null, null, null, 16, null, 27, 28, 20,
+  null, null, null, null, null, null, null, null, null, null, null, null, null, null, null, null,
+  null, null, null, null, null, null, null, null, null, null, null, null, null, null, null, null,
+  null, null, null], "pieces":[\{"kind":"scallop", "spot":17}, \{"kind":"mussel", "spot":27}],
+  "stride":3, "reach":4}, "layout":\{"columns":5, "rows":4, "raker":20, "outlets":[1, 2, 10, 2,
+  null, null, null, null, 0, 17, 9, 3, 11, null, null, null, 8, 18, 26, 27, null, null, null,
+  null, 16, null, 27, 28, 20, null, null, null, null, null, null, null, null, null, null, null,
+  null, null, null, null, null, null, null, null, null, null, null, null, null, null, null, null,
+  null, null, null, null, null, null, null, null], "pieces":[\{"kind":"scallop", "spot":17},
+  \{"kind":"mussel", "spot":27}, \{"kind":"snail", "spot":24}], "stride":3, "reach":4},
+  "moves":[\{"step":12}], "made":1, "is_recording":true, "name":""}
+  """
+
+test "a draft that was saved before rocks could change opens as it did" {
+  var draft = json.decode<Diary>(saved_before_rocks).resume() else panic("it's dropped")
+  expect draft.is_recording and draft.beach().steps == 1
+  expect rows_of(draft.beach().labyrinth) == [">>v<#", "^v<^@", "^>vv^", "^#>>^"]
+  expect draft.beach().shells.map(it => it.spot) == [at(1, 2), at(3, 3), at(0, 3)]
+  draft.lay_out()
+  draft.wind(:undo)
+  expect draft.layouts.now().plan() == layout_at(:cove(8)).plan()
 }
 
 test "a saved layout may have other rocks than its origin, but not another size" {
