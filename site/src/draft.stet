@@ -35,6 +35,11 @@ pub fn Draft.new(layout: Layout) -> Draft { Draft { layouts: History(layout) } }
 
 // To Undo, all that led from one layout to the other is a single change.
 pub fn Draft.resume(origin: Layout, layout: Layout) -> Draft? {
+  claim (result is not none) == (origin.size() == layout.size())
+  claim if result is some(draft) {
+    draft.layouts.now().plan() == layout.plan() and identical(draft.layouts.versions[0], origin)
+  }
+
   if origin.size() != layout.size() { return none }
   var layouts = History(origin)
   if layout.plan() != origin.plan() { layouts.push(layout) }
@@ -73,6 +78,14 @@ pub fn Draft.beach_before(self, turn: Int) -> Beach {
 // One that changes nothing leaves nothing to undo, and keeps the recording.
 pub fn Draft.change(edit self, change: Change) {
   claim if @layouts.now().plan() == (old @layouts).now().plan() { identical(self, old self) }
+
+  // The rocks change only when the maker puts one down or lifts one, and that clears the recording.
+  spec before = (old @layouts).now()
+  claim if succeeds and change is :put_rock(spot) | :lift_rock(spot) {
+    @layouts.now().differs_only_at(before, spot) and @recordings is none
+  } else {
+    @layouts.now().labyrinth.ground == before.labyrinth.ground
+  }
 
   var layout = copy @layouts.now()
   match change {
@@ -121,6 +134,20 @@ pub fn Draft.wind(edit self, winding: Winding) {
   before = @layouts.now().plan()
   @layouts.wind(winding)
   if @layouts.now().plan() != before { @recordings = none }
+}
+
+pub proof fn undo_takes_back_a_rock(start: Draft, change: Change) {
+  require change is :put_rock(_) | :lift_rock(_)
+  claim if changed_and_undone(start, change) is some(undone) {
+    identical(undone.layouts.now(), start.layouts.now())
+  }
+}
+
+spec fn changed_and_undone(start: Draft, change: Change) -> Draft? {
+  var draft = start
+  draft.change(change) catch _ { return none }
+  draft.wind(:undo)
+  draft
 }
 
 pub fn Draft.finish(self) -> Homemade {

@@ -64,7 +64,16 @@ pub fn Ground.is_sand(self, spot: Spot) -> Bool {
 }
 
 pub fn Ground.is_rock(self, spot: Spot) -> Bool {
+  claim result == (spot % side < @columns and spot < @rows * side and not @is_sand(spot))
+
   column_of(spot) < @columns and row_of(spot) < @rows and @rocks.has(spot)
+}
+
+// Whether it's the same as `before`, except that this spot has turned from sand to rock, or back.
+pub spec fn Ground.differs_only_at(self, before: Ground, changed: Spot) -> Bool {
+  @columns == before.columns and @rows == before.rows and every spot in 0..spot_count {
+    (@is_sand(spot) != before.is_sand(spot)) == (spot == changed)
+  }
 }
 
 pub fn Ground.sand(self) -> List<Spot> {
@@ -78,11 +87,21 @@ pub fn Ground.sand(self) -> List<Spot> {
   spots
 }
 
+pub spec fn Ground.first_sand_beside(self, spot: Spot) -> Spot? {
+  if neighbor(spot, :up) is some(above) and @is_sand(above) { return above }
+  if neighbor(spot, :right) is some(right) and @is_sand(right) { return right }
+  if neighbor(spot, :down) is some(below) and @is_sand(below) { return below }
+  if neighbor(spot, :left) is some(left) and @is_sand(left) { return left }
+  none
+}
+
 // They're in the order up, right, down, left.
 pub fn Ground.sand_around(self, spot: Spot) -> List<Spot> {
   claim every other in 0..spot_count {
     result.has(other) == (@is_sand(other) and distance(spot, other) == 1)
   }
+
+  claim result.first() == @first_sand_beside(spot)
 
   Direction.all.filter_map(direction => neighbor(spot, direction)).filter(other => @is_sand(other))
 }

@@ -85,6 +85,17 @@ pub fn Labyrinth.step(edit self, to: Spot) {
 // would cut some sand off from the raker.
 pub fn Labyrinth.with_rock(self, rock: Spot) -> Labyrinth? {
   require @ground.is_sand(rock) and rock != @raker
+  claim terminates
+  claim (result is not none) == @has_room_for(rock)
+  claim if result is some(after) {
+    after.raker == @raker and after.ground.differs_only_at(@ground, rock)
+  }
+
+  claim if result is some(after) {
+    every spot in 0..spot_count {
+      @drains_through(spot, rock) or after.outlets[spot] == @outlets[spot]
+    }
+  }
 
   ground = Ground { ..@ground, rocks: copy @ground.rocks + [rock] }
   var outlets = copy @outlets, slope = @slope
@@ -93,18 +104,78 @@ pub fn Labyrinth.with_rock(self, rock: Spot) -> Labyrinth? {
   // The spots that don't drain yet, with those that were nearest to the rock first.
   var stranded = ground.sand().filter(spot => @stream(spot).has(rock))
   stranded.sort_by(spot => @stream(spot).size)
+  prove every spot in 0..spot_count {
+    stranded.has(spot) == (ground.is_sand(spot) and @drains_through(spot, rock))
+  }
+
+  prove every spot in 0..spot_count {
+    if @outlets[spot] is some(next) and @drains_through(next, rock) { @drains_through(spot, rock) }
+  }
+
   while not stranded.is_empty() {
-    (spot, next) = try @way_out(ground, stranded)
+    decreases stranded.size
+    invariant slope.heights.size == spot_count
+    invariant every spot in 0..spot_count { slope.heights[@raker] <= slope.heights[spot] }
+    invariant every spot in stranded {
+      ground.is_sand(spot) and spot != @raker and @drains_through(spot, rock)
+    }
+
+    invariant every spot in 0..spot_count {
+      (outlets[spot] is not none) == (ground.is_sand(spot) and spot != @raker)
+    }
+
+    invariant every spot in 0..spot_count {
+      @drains_through(spot, rock) or outlets[spot] == @outlets[spot]
+    }
+
+    // The sand that isn't stranded keeps a labyrinth's rules by itself.
+    invariant every spot in 0..spot_count {
+      if outlets[spot] is some(next) and not stranded.has(spot) {
+        ground.is_sand(next)
+          and not stranded.has(next)
+          and distance(spot, next) == 1
+          and slope.heights[next] < slope.heights[spot]
+      }
+    }
+
+    (spot, next) = @way_out(ground, stranded) else {
+      prove every other: Labyrinth {
+        not (other.raker == @raker and other.ground.differs_only_at(@ground, rock))
+      } by {
+        an_island_never_drains(other, stranded, stranded[0])
+      }
+
+      return none
+    }
+
     outlets[spot] = next
     slope = proof_only(slope.above(spot, next))
     stranded.retain(other => other != spot)
   }
 
-  Labyrinth { ground, raker: @raker, outlets, slope }
+  after = Labyrinth { ground, raker: @raker, outlets, slope }
+  proof shows_room(self, rock, after)
+  after
+}
+
+// Whether any grooves at all could keep the rules, with a rock on this spot too.
+pub spec fn Labyrinth.has_room_for(self, rock: Spot) -> Bool {
+  any other: Labyrinth {
+    other.raker == @raker and other.ground.differs_only_at(@ground, rock)
+  }
 }
 
 // A groove from a stranded spot to sand that drains. One that's there already is best.
 fn Labyrinth.way_out(self, ground: Ground, stranded: [Spot]) -> (Spot, Spot)? {
+  claim if result is some((spot, next)) {
+    stranded.has(spot)
+      and ground.is_sand(next)
+      and not stranded.has(next)
+      and distance(spot, next) == 1
+  } else {
+    is_island(ground, stranded)
+  }
+
   for spot in stranded {
     if @outlets[spot] is some(next) and ground.is_sand(next) and not stranded.has(next) {
       return (spot, next)
@@ -123,6 +194,12 @@ fn Labyrinth.way_out(self, ground: Ground, stranded: [Spot]) -> (Spot, Spot)? {
 // The rock's spot gets a groove to the first sand beside it. It's none if there isn't any.
 pub fn Labyrinth.without_rock(self, rock: Spot) -> Labyrinth? {
   require @ground.is_rock(rock)
+  claim (result is none) == (@ground.first_sand_beside(rock) is none)
+  claim if result is some(after) {
+    after.raker == @raker
+      and after.ground.differs_only_at(@ground, rock)
+      and after.outlets == @outlets.with_item_at(rock, @ground.first_sand_beside(rock))
+  }
 
   next = try @ground.sand_around(rock).first()
   var outlets = copy @outlets
@@ -140,11 +217,16 @@ pub fn Labyrinth.stream(self, source: Spot) -> List<Spot> {
   claim result.first() == source
   claim every i in 1..result.size { @outlets[result[i - 1]] == result[i] }
   claim if @ground.is_sand(source) { result.last() == @raker }
+  claim every other in 0..spot_count { result.has(other) == @drains_through(source, other) }
   claim terminates
 
   var spots: List<Spot> = [source], spot = source
   while @outlets[spot] is some(next) {
     invariant spots.last() == spot
+    invariant every other in 0..spot_count {
+      @drains_through(source, other) == (spots.has(other) or @drains_through(spot, other))
+    }
+
     decreases @height(spot) - @height(@raker)
 
     spots.push(next)
@@ -152,6 +234,12 @@ pub fn Labyrinth.stream(self, source: Spot) -> List<Spot> {
   }
 
   spots
+}
+
+pub spec fn Labyrinth.drains_through(self, spot: Spot, other: Spot) -> Bool {
+  decreases @height(spot) - @height(@raker)
+
+  spot == other or (@outlets[spot] is some(next) and @drains_through(next, other))
 }
 
 spec fn Labyrinth.height(self, spot: Spot) -> Int { @slope.heights[spot] }
@@ -189,4 +277,29 @@ pub proof fn all_sand_drains_to_the_raker(labyrinth: Labyrinth, spot: Spot, groo
   if grooves > 0 and labyrinth.outlets[spot] is some(next) {
     all_sand_drains_to_the_raker(labyrinth, next, grooves - 1)
   }
+}
+
+// No other sand is beside these spots.
+spec fn is_island(ground: Ground, spots: [Spot]) -> Bool {
+  every spot in spots {
+    every next in 0..spot_count {
+      if ground.is_sand(next) and distance(spot, next) == 1 { spots.has(next) }
+    }
+  }
+}
+
+proof fn an_island_never_drains(labyrinth: Labyrinth, island: [Spot], spot: Spot) {
+  decreases labyrinth.height(spot) - labyrinth.height(labyrinth.raker)
+  claim if is_island(labyrinth.ground, island)
+      and island.has(spot)
+      and labyrinth.ground.is_sand(spot) {
+    island.has(labyrinth.raker)
+  }
+
+  if labyrinth.outlets[spot] is some(next) { an_island_never_drains(labyrinth, island, next) }
+}
+
+proof fn shows_room(before: Labyrinth, rock: Spot, after: Labyrinth) {
+  require after.raker == before.raker and after.ground.differs_only_at(before.ground, rock)
+  claim before.has_room_for(rock)
 }

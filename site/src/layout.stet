@@ -144,6 +144,14 @@ pub fn Layout.take_off(edit self, kind: Kind) {
 }
 
 pub fn Layout.put_rock(edit self, spot: Spot) {
+  spec before = old @labyrinth
+  claim succeeds
+    == (before.ground.is_sand(spot)
+      and spot != before.raker
+      and before.has_room_for(spot)
+      and every piece in @pieces { piece.spot != spot })
+  claim if fails { identical(self, old self) } else { @differs_only_at(old self, spot) }
+
   if not @labyrinth.ground.is_sand(spot) { fail obstacle_at(@labyrinth.ground, spot) }
   if @pieces.first_where(it => it.spot == spot) is some(piece) { fail Refusal.on_shell(piece.kind) }
   if spot == @labyrinth.raker { fail Refusal.on_raker }
@@ -151,8 +159,24 @@ pub fn Layout.put_rock(edit self, spot: Spot) {
 }
 
 pub fn Layout.lift_rock(edit self, spot: Spot) {
+  spec before = old @labyrinth
+  spec groove = before.ground.first_sand_beside(spot)
+  claim succeeds == (before.ground.is_rock(spot) and groove is not none)
+  claim if fails { identical(self, old self) } else { @differs_only_at(old self, spot) }
+  claim if succeeds {
+    @labyrinth.outlets == before.outlets.with_item_at(spot, groove)
+  }
+
   if not @labyrinth.ground.is_rock(spot) { fail Refusal.no_rock }
   @labyrinth = @labyrinth.without_rock(spot) else fail Refusal.walled_in
+}
+
+// A rock has come or gone on this spot. Nothing else has changed, except for grooves.
+pub spec fn Layout.differs_only_at(self, before: Layout, spot: Spot) -> Bool {
+  @labyrinth.ground.differs_only_at(before.labyrinth.ground, spot)
+    and @labyrinth.raker == before.labyrinth.raker
+    and @pieces == before.pieces
+    and (@stride, @reach) == (before.stride, before.reach)
 }
 
 pub fn Layout.set_waves(edit self, stride: Stride, reach: Reach) {
