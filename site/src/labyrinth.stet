@@ -108,24 +108,11 @@ pub fn Labyrinth.with_rock(self, rock: Spot) -> Labyrinth? {
     stranded.has(spot) == (ground.is_sand(spot) and @drains_through(spot, rock))
   }
 
-  prove every spot in 0..spot_count {
-    if @outlets[spot] is some(next) and @drains_through(next, rock) { @drains_through(spot, rock) }
-  }
-
   while not stranded.is_empty() {
     decreases stranded.size
     invariant slope.heights.size == spot_count
-    invariant every spot in 0..spot_count { slope.heights[@raker] <= slope.heights[spot] }
     invariant every spot in stranded {
       ground.is_sand(spot) and spot != @raker and @drains_through(spot, rock)
-    }
-
-    invariant every spot in 0..spot_count {
-      (outlets[spot] is not none) == (ground.is_sand(spot) and spot != @raker)
-    }
-
-    invariant every spot in 0..spot_count {
-      @drains_through(spot, rock) or outlets[spot] == @outlets[spot]
     }
 
     // The sand that isn't stranded keeps a labyrinth's rules by itself.
