@@ -43,10 +43,10 @@ The [spec](SPEC.md) leaves these open, and this is what the game does.
 - A drag steps once it's a little way into the next spot, so a shaky hand takes no extra steps.
 - A hint takes back as few steps as leave a way home. Its search has no limit, and the page waits
   for it. That's a few milliseconds on most beaches, and tenths of a second on the rare worst.
-  On a made beach, **the longest wait found is about 2.5 seconds**, in Chromium on a Linux server, so
-  a phone may take several times that. A search for slow beaches found it, on 7 by 6 spots with no
-  rock, which takes a handwritten address. test/hint.py has that, and times it. The worst found that
-  can be made on the page took 1.5 seconds.
+  On a made beach, **the longest wait found is about 3.5 seconds**, in Chromium on a Linux server, so
+  a phone may take several times that. A search for slow beaches found it, on 7 by 6 spots with four
+  rocks, and a longer search might find worse. That beach can be made on the page, by changing beach
+  18's rocks. test/hint.py has it, and times it.
 - A hint costs the pearl until the beach starts afresh, or its walk is dropped. Restart doesn't clear
   it, and nor does leaving an unfinished walk.
 - A game has no Redo button, but Undo takes back a Restart. That lasts until a step, a Redo or a hint is

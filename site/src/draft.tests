@@ -1,5 +1,7 @@
 import ./homemade { walk_from }
 import ./layout { layout_at }
+import ./labyrinth { Labyrinth }
+import ./places { Place }
 import ./sketches { at, rows_of }
 
 pub fn walk_on(edit draft: Draft, directions: Str) {
@@ -106,4 +108,44 @@ test "a draft that can't be recorded stays in Lay out" {
   walk_on(edit draft, "right right")
   expect draft.record() fails :under_raker(:scallop)
   expect not draft.is_recording
+}
+
+// Walks up each of the goal's grooves that leads to the raker, and back down, which cuts it.
+fn rake_like(edit draft: Draft, goal: Labyrinth) {
+  home = draft.beach().labyrinth.raker
+  for spot in goal.ground.sand().filter(spot => goal.outlets[spot] == home) {
+    draft.step(spot)
+    rake_like(edit draft, goal)
+    draft.step(home)
+  }
+}
+
+test "the beaches whose hints test/hint.py times can be made from beach 18" {
+  code = each(
+    "made-74-BwYTBAIEDCM0NEAzM0MQIyBCEBMhQRAyIhFAIUFEQBFggepTaVEcU2xvdxIREhoSEwsKAgMEDA",
+    "made-74-BwYjBAQEDAMAMDAyIiIwIhEUMBFEQjAxEERAISIiEBFQmchMFl5lU2xvdyIhGRobHB0eJh4dJQ",
+  )
+  puzzle = (Place.from_code(code) else panic("it names no beach")).puzzle()
+  Beach { labyrinth: goal, shells, tide, .. } = puzzle.start
+  var draft = Draft(layout_at(:cove(17)))
+  draft.name = "Slow"
+  for kind in Kind.all { draft.change(:take_off(kind)) }
+  for rock in draft.beach().labyrinth.ground.rocks { draft.change(:lift_rock(rock)) }
+  for to in goal.stream(draft.beach().labyrinth.raker)[1..] { draft.step(to) }
+  for rock in goal.ground.rocks { draft.change(:put_rock(rock)) }
+  rake_like(edit draft, goal)
+  for shell in shells { draft.change(:put(shell.kind, shell.spot)) }
+  draft.change(:waves(tide.stride, tide.reach))
+  draft.record()
+  for to in puzzle.walk {
+    draft.step(to)
+    if draft.beach().steps % tide.stride != 0 { continue }
+    for i, shell in draft.beach().shells {
+      if shells[i].dish is some(dish) and dish.spot == shell.spot and not shell.is_home() {
+        draft.make(:dish(shell.kind, dish.shape))
+      }
+    }
+  }
+
+  expect Place.made(draft.finish()).code() == code
 }
