@@ -85,7 +85,7 @@ Its size stays fixed. Making awards no prize, and changes no beach's saved walk.
   That repeats until all the sand drains. A tie goes to the higher spot, then the one further left,
   and a groove tries up, right, down and left in turn.
 - A lifted rock leaves a groove to its first neighbor that's sand, in that same order, and changes no
-  other. So only Undo turns grooves back. A rock with no sand beside it can't be lifted until it has.
+  other. So only Undo turns grooves back. A rock with no sand beside it can't be lifted until it has some.
 - Undo, Redo and Restart act on the stage's steps and other changes alike. There's no Hint.
 - A draft is shown at the current beach's address, with `&making` added. A browser that has no draft
   opens that beach. It's also where another draft would start from.
@@ -150,10 +150,13 @@ return, and about the game's values. None says what the page passes to them, or 
 | A beach counts as the last unsolved one just when it's the only named beach with no prize. | collection.stet |
 | Whoever wrote its address, a made beach keeps the rules of grooves, and its walk wins at its last wave. It's within the limits on size, waves, steps and name. No shell starts under the raker, on another or in its dish, and no two dishes share a spot. | homemade.stet, puzzle.stet |
 | A made beach's code has only letters, digits, `-` and `_`: at most 100, and 4 more for each 3 bytes of its name. Cut short anywhere, it names no beach. | parcel.stet, places.stet |
-| In Lay out, a step is allowed just when it's onto neighboring sand, and moves no shell. A shell can be put just where there's sand and no other shell. The size and rocks never change. | layout.stet, draft.stet |
+| In Lay out, a step is allowed just when it's onto neighboring sand, and moves no shell. A shell can be put just where there's sand and no other shell. The size never changes, and no step, shell or wave setting changes the rocks. | layout.stet, draft.stet |
+| A rock can be put just on sand that has no shell or raker, and where some grooves could still drain all the other sand. It changes only grooves that drained through its spot. Which way they turn is only tested. | layout.stet, labyrinth.stet |
+| A rock can be lifted just when there's sand beside it. Its spot's groove leads to the first sand in the order up, right, down, left, and no other groove changes. | layout.stet, labyrinth.stet |
+| Putting or lifting a rock changes no other rock, moves no shell and not the raker, and clears the recording. Undo straight afterward brings back exactly the layout from before. A refusal changes nothing. | layout.stet, draft.stet |
 | A recording can start just when there's a shell and none is under the raker. Its steps are a game's, for as many whole waves as fit in 12. A dish can be set just when "Making a beach" says. | layout.stet, recording.stet |
 | A draft's recording is always of its present layout, and a change that changes nothing keeps it. | draft.stet |
-| A finished beach has the layout's sand, grooves, raker, shells and wave settings, the dishes that were set, the name, and the recorded walk or a first part of it. | recording.stet |
+| A finished beach has the layout's size, sand, rocks, grooves, raker, shells and wave settings, the dishes that were set, the name, and the recorded walk or a first part of it. | recording.stet |
 | Finishing puts a beach first in the list, once, and keeps the 11 newest others in order. | gallery.stet |
 
 These are **checked at run time**.
@@ -173,7 +176,8 @@ These are **only tested**.
   beach, and on the daily and wild ones tried. On the named ones, it also agrees with the game after
   each step of random walks.
 - The same model agrees with random recordings, with the beaches that their addresses open, and on
-  which wave is their last. A draft can start from every named beach, and from the wild ones tried.
+  which wave is their last. It agrees with random changes of rocks too, and on every groove that they
+  turn. A draft can start from every named beach, and from the wild ones tried.
 - An address goes on opening the same beach. addresses.tests records all 18 named beaches, 6 daily
   ones, 8 wild ones and 2 made ones. No two of 396 days in a row share a beach, and every bit of a
   seed counts.
@@ -184,7 +188,8 @@ These are **only tested**.
 - Saving: when a walk is written and read, damaged text, two tabs, full storage, and that restoring
   awards no prize. test/walks.py tries Back to a frozen page, and a browser that refuses storage.
 - Making on the page: its controls and words, Undo, Redo and Restart, saving and restoring the draft,
-  and that it touches no prize or walk. test/sharing.py tries a browser that won't save or copy.
+  and that it touches no prize or walk. diary.tests has a draft that was saved before rocks could
+  change. test/sharing.py tries a browser that won't save or copy.
 - The picture. Tests read pixels back for the grooves and their arrows, the rocks, the raker, shells,
   dishes and their shapes, each kind of shell's dots and pin, the hint, the tide and a crowded saucer.
   test/canvas.py checks that it comes back after a canvas is wiped or the screen changes.
