@@ -151,6 +151,9 @@ pub fn Layout.put_rock(edit self, spot: Spot) {
       and before.has_room_for(spot)
       and every piece in @pieces { piece.spot != spot })
   claim if fails { identical(self, old self) } else { @differs_only_at(old self, spot) }
+  claim every other: Spot {
+    before.drains_through(other, spot) or @labyrinth.outlets[other] == before.outlets[other]
+  }
 
   if not @labyrinth.ground.is_sand(spot) { fail obstacle_at(@labyrinth.ground, spot) }
   if @pieces.first_where(it => it.spot == spot) is some(piece) { fail Refusal.on_shell(piece.kind) }

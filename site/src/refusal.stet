@@ -38,7 +38,8 @@ pub fn Refusal.reason(self) -> Text {
     :not_laid(kind) => "The {kind.name} isn't on the beach."
     :on_raker => "The raker is standing there. Pick another spot for the rock."
     :cuts_off => "A rock there would cut some sand off from the raker, and all sand has to drain."
-    :walled_in => "That rock has no sand beside it to drain to. Start with one that's beside the sand."
+    :walled_in =>
+      "That rock has no sand beside it to drain to. Start with one that's beside the sand."
     :no_rock => "There's no rock there to lift."
     :nothing_held => "First pick the shell to take off. To lift a rock, pick Rock."
     :no_shells => "There's no shell to record. Put one on the sand first."
