@@ -123,39 +123,52 @@ Prizes, walks, one draft, the list of made beaches and the sound setting are sav
 
 ## The rules that it keeps
 
-These are **proved**, in the files named, which are in site/src. The proofs are about calls that
-return, and about the game's values. None says what the page passes to them, or what it draws.
+The rules in these three tables are **proved**, in the files named, which are in site/src. The proofs
+cover the code that decides each rule, whenever it gives an answer. They don't cover the page: what a
+key or a tap does, what's drawn, or what's written to the browser and read back.
 
-| Rule | File |
+| Playing | File |
 |-|-|
 | Every spot but the raker's has exactly one groove out, to a spot beside it. The grooves never loop, and they all drain to the raker. | labyrinth.stet |
-| A step cuts a groove from the old spot, smooths the one that left the new spot, and changes no other. | labyrinth.stet |
+| A step cuts a groove from the old spot, smooths the one that left the new spot, and changes no other. | labyrinth.stet, beach.stet |
 | A step is allowed just when it's onto neighboring sand and the game isn't over. | beach.stet, grid.stet |
 | Shells and dishes are always on sand. No step changes the rocks, the beach's size or the tide's timetable. | beach.stet, maker.stet |
 | Shells move only when a wave is due, and only along the grooves that are there when it arrives. | beach.stet, shells.stet |
 | A wave carries a shell its full reach, unless it's home or meets the raker or its bowl. A shell that's home stays there. | shells.stet, beach.stet |
 | A walk counts as winning just when each step is allowed and it ends with every shell in its dish. | beach.stet |
-| The forecast is each shell's route for a wave now, or after the step that's aimed at. If that step brings the wave, every shell lands as forecast. | forecast.stet |
-| Each position that undo or redo can reach is the start, or follows from the one before by an allowed step. So they never gain a step on the tide. | attempt.stet |
-| Undo after a Restart, or after two, brings the walk back exactly as it stood. A step or a hint ends that chance, and a refused step doesn't. | attempt.stet, hints.stet |
-| A hint marks the walk, and no step, Restart, or move back or forth clears the mark. | hints.stet, attempt.stet |
-| A restored walk has the saved steps, undone steps and hint mark. Each of its positions is exactly what those steps make of the beach's start. | walk.stet |
-| A saved walk that can be read is dropped just when a step isn't allowed, its count of steps is out of range, or it stands won. | walk.stet |
-| Making room keeps the walk that changed, and the 29 other unnamed ones that are last in the saved order. It drops no named beach's. Keeping that order is only tested. | recent.stet |
-| The search for a hint ends. The step that a hint names is allowed, and begins a walk that wins from where the hint goes back to. | hints.stet |
+| The forecast says where a wave would take each shell now, or after the step that the mouse rests on. If that step brings the wave, every shell lands as forecast. | forecast.stet |
+| Undo and Redo reach only positions that allowed steps lead to from the start. So they never gain a step on the tide. | attempt.stet |
+| In a game, Undo after a Restart, or after two, brings the walk back exactly as it stood. A step or a hint ends that chance, and a refused step doesn't. | attempt.stet, hints.stet |
+| The game remembers that a hint was taken, and no step or Restart makes it forget. That Undo and Redo don't is only tested. | hints.stet, attempt.stet |
+| The search for a hint ends. A hint may take steps back, and the step that it then names begins a winning walk. | hints.stet |
 | A hint takes back a step only if no walk at all wins from there. | hints.stet, solver.stet, pruning.stet |
+
+| Saved walks, prizes and addresses | File |
+|-|-|
+| A restored walk has the saved steps and undone steps, and remembers any hint. Each of its positions is exactly what those steps make of the beach's start. | walk.stet |
+| A saved walk that can be read is dropped just when a step isn't allowed, its place in the walk is before the start or past the end, or it was left won. | walk.stet |
+| No named beach's walk is dropped to make room. Of the others, the one that just changed is kept, with the 29 that are listed as newest. Keeping that list in order is only tested. | recent.stet |
 | Awarding a prize never lowers that beach's, and changes no other beach's. | collection.stet |
-| The code in a beach's address leads back to the same number, day, size and seed, or made beach with its name and walk. So no two of those share a prize. | places.stet, parcel.stet |
+| A beach's address leads back to the same named beach, day, wild size and seed, or made beach with its name and walk. So no two of those share a prize. | places.stet, parcel.stet |
 | Next beach skips no named beach, and the first unsolved one is found if there is one. | places.stet, collection.stet |
 | A beach counts as the last unsolved one just when it's the only named beach with no prize. | collection.stet |
-| Whoever wrote its address, a made beach keeps the rules of grooves, and its walk wins at its last wave. It's within the limits on size, waves, steps and name. No shell starts under the raker, on another or in its dish, and no two dishes share a spot. | homemade.stet, puzzle.stet |
-| A made beach's code has only letters, digits, `-` and `_`: at most 100, and 4 more for each 3 bytes of its name. Cut short anywhere, it names no beach. | parcel.stet, places.stet |
-| In Lay out, a step is allowed just when it's onto neighboring sand, and moves no shell. A shell can be put just where there's sand and no other shell. The size never changes, and no step, shell or wave setting changes the rocks. | layout.stet, draft.stet |
+| Whoever wrote its address, a made beach keeps the rules of grooves, and its walk wins at its last wave. It's within the limits on size, waves, steps and name, though counting a name's characters is only tested. No shell starts under the raker, on another or in its dish, and no two dishes share a spot. | homemade.stet, puzzle.stet |
+| The `beach` in a made beach's address has only letters, digits, `-` and `_`: at most 100, and 4 more for each 3 bytes of its name. Cut short anywhere, it names no beach. | parcel.stet, places.stet |
+
+For making, the proofs say when each change is allowed, and what it does. It's only tested that the
+draft passes on each change just as the maker asked for it, and adds no refusal of its own.
+
+| Making a beach | File |
+|-|-|
+| In Lay out, a step is allowed just when it's onto neighboring sand, and moves no shell. That it rakes just as in a game is only tested. | layout.stet |
+| A shell can be put just where there's sand and no other shell. | layout.stet |
+| A draft's size never changes, and no step, shell or wave setting changes its rocks. | draft.stet |
 | A rock can be put just on sand that has no shell or raker, and where some grooves could still drain all the other sand. It changes only grooves that drained through its spot. Which way they turn is only tested. | layout.stet, labyrinth.stet |
 | A rock can be lifted just when there's sand beside it. Its spot's groove leads to the first sand in the order up, right, down, left, and no other groove changes. | layout.stet, labyrinth.stet |
 | Putting or lifting a rock changes no other rock, moves no shell and not the raker, and clears the recording. Undo straight afterward brings back exactly the layout from before. A refusal changes nothing. | layout.stet, draft.stet |
-| A recording can start just when there's a shell and none is under the raker. Its steps are a game's, for as many whole waves as fit in 12. A dish can be set just when "Making a beach" says. | layout.stet, recording.stet |
-| A draft's recording is always of its present layout, and a change that changes nothing keeps it. | draft.stet |
+| A recording can start just when there's a shell and none is under the raker. Its steps follow a game's rules, for as many whole waves as fit in 12 steps. | layout.stet, recording.stet |
+| A dish can be set just when the latest step brought a wave, its shell has no dish and isn't where it started, and no other dish is there. | recording.stet |
+| A recording is never kept once its layout has changed, and an edit that leaves the layout the same keeps it. That it starts with the grooves, raker and shells as they were laid out is only tested. | draft.stet |
 | A finished beach has the layout's size, sand, rocks, grooves, raker, shells and wave settings, the dishes that were set, the name, and the recorded walk or a first part of it. | recording.stet |
 | Finishing puts a beach first in the list, once, and keeps the 11 newest others in order. | gallery.stet |
 
