@@ -16,13 +16,6 @@ pearl.
 
 It's written in Stet, whose pages are experimental. It has been tried only in Chromium.
 
-## A question for the owner
-
-**What should a new rock do to the grooves that drained through its spot?** The ticket for rocks
-doesn't say, and the spec has every groove drain to the raker. So they're turned to go round it. Where
-no grooves could keep that rule, the change is refused, though the ticket would allow it: a rock that
-cuts sand off from the raker, or lifting one that has no sand beside it.
-
 ## Playing
 
 Tap a ringed spot, drag the raker, or use the arrow keys or WASD. Z undoes, Y redoes, R restarts
