@@ -1,10 +1,14 @@
 // One draft in two tabs.
-import test_tabs { BrowserTab }
+import json
+import test_tabs { BrowserTab, css, wait }
+import ./diary { Diary }
+import ./draft { half_made, walk_on }
 import ./playing { choose, click_spot, description, has_raker_at, open_beach, play, status, title }
 import ./workshop { make_from, press_button }
 
 with test_tabs
 
+const draft_key = "sand-labyrinth.draft"
 const changed_elsewhere = "This draft was changed in another tab."
 
 test "an old tab shows the newer draft in place of its move, and can then go on with it" {
@@ -31,4 +35,84 @@ test "an old tab shows the newer draft in place of its move, and can then go on 
   play(second, "up")
   first.reload()
   expect has_raker_at(first, 3, 1)
+}
+
+type Stage = laying_out | recording | naming
+
+// Something that a maker can do to the page.
+type Move = keys(Text) | click(Text) | fill(label: Text, text: Text)
+
+fn saved_at(stage: Stage, steps: Str) -> Text {
+  var draft = half_made()
+  walk_on(edit draft, steps)
+  draft.make(:dish(:scallop, :saucer))
+  if stage == :recording { draft.wind(:undo) }
+  if stage == :laying_out {
+    draft.lay_out()
+    walk_on(edit draft, steps)
+  }
+
+  json.encode(Diary.of(draft))
+}
+
+// The buttons are read from the page, so one that's added later is tried too.
+fn moves_on(tab: BrowserTab) -> List<Move> {
+  var moves = ["up", "right", "z", "y", "r"].map(key => Move.keys(key))
+  for row in [".tray", ".buttons"] {
+    for place in 1..=tab.count(css("{row} > *")) {
+      button = css("{row} > button:nth-child({place}):enabled")
+      if tab.count(button) == 1 and tab.name_of(button) != "Finish" { moves.push(:click(button)) }
+    }
+  }
+
+  for (label, text) in [("A wave every", "5 steps"), ("Carrying", "1 spot"), ("Name", "x")] {
+    if tab.is_visible(label) { moves.push(:fill(label, text)) }
+  }
+
+  moves
+}
+
+// What's picked by a click is then put down, a spot further up.
+fn make(tab: BrowserTab, move: Move) {
+  match move {
+    :keys(keys) => play(tab, keys)
+    :click(target) => tab.click(target)
+    :fill(label, text) => tab.type(label, text)
+  }
+
+  if tab.count(css(".tray [aria-pressed=true]")) > 0 { play(tab, "up enter") }
+}
+
+fn open_saved(tab: BrowserTab, saved: Str) {
+  tab.store(:local, draft_key, saved)
+  tab.visit("/?beach=9&making")
+  wait(600ms)
+}
+
+// All that shows, with the page's words apart.
+fn seen_in(tab: BrowserTab) -> (Text, Text) { (status(tab), tab.screen().replace(status(tab), "")) }
+
+test "a move that a tab would save, and no other, brings an old tab up to date and saves nothing" {
+  set_time_limit(120s)
+  stage = each(Stage.all)
+  own = saved_at(stage, "left up right")
+
+  // It's in the same stage, so that a field has to give up what was just put in it.
+  newer = saved_at(stage, "down left up")
+  tab = open_beach("/?beach=9")
+  open_saved(tab, newer)
+  (_, reloaded) = seen_in(tab)
+  open_saved(tab, own)
+  for move in moves_on(tab) {
+    open_saved(tab, own)
+    make(tab, move)
+    is_saved = tab.stored(:local, draft_key) != own
+    expected = if is_saved { (Text(changed_elsewhere), reloaded) } else { seen_in(tab) }
+
+    open_saved(tab, own)
+    tab.store(:local, draft_key, newer)
+    make(tab, move)
+    expect tab.stored(:local, draft_key) == newer
+    expect seen_in(tab) == expected
+  }
 }
