@@ -110,8 +110,11 @@ Prizes, walks, one draft, the list of made beaches and the sound setting are sav
   So does the draft, and a beach can still be finished and shared.
 - The draft survives reloading and leaving, though Undo then takes Lay out's earlier changes as one.
   Beaches asks before another replaces it. A damaged draft is dropped whole.
-- With two tabs, the later change to the draft is kept whole. Finishing in one spares a different
-  draft that the other has saved since.
+- A tab goes on showing its draft after another tab has changed or replaced it. Go on making, or any
+  move that would be saved, then shows the newer draft instead, and says "This draft was changed in
+  another tab." That ends a drag. A tab that has left the draft comes back to the newest, with no remark.
+- Finishing in one tab spares a different draft that another has saved since. A tab whose draft was
+  finished elsewhere may go on with it.
 - Beaches lists the 12 that were last finished in this browser, newest first, each address once.
 
 ## The rules that it keeps

@@ -37,7 +37,7 @@ pub fn ignore_pointer() { @hovered = none }
 
 // When the sand shifts, the spot under a resting mouse isn't known until that next moves.
 task forget_pointer {
-  restart on game.place, film.tide is none, workshop.is_open
+  restart on film.arrivals
 
   loop {
     ignore_pointer()
@@ -67,6 +67,13 @@ pub view Board() {
   live ground = film.beach.labyrinth.ground
 
   var leader: Leader? = none
+
+  // A drag doesn't go on in a draft that has just come from another tab.
+  task end_drag {
+    restart on film.arrivals
+
+    @leader = none
+  }
 
   fn spot_under(event: PointerEvent, from: Spot? = none) -> Spot? {
     if not (0.0 <= event.x < event.width and 0.0 <= event.y < event.height) { return none }

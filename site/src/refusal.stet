@@ -23,6 +23,7 @@ pub type Refusal =
   | at_start(Kind)
   | lacks_dishes
   | long_name(length: Int)
+  | changed_elsewhere
 
 // Why the raker can't step to this spot, or why a shell can't lie there.
 pub fn obstacle_at(ground: Ground, spot: Spot) -> Refusal {
@@ -53,5 +54,6 @@ pub fn Refusal.reason(self) -> Text {
     :at_start(kind) => "The {kind.name} is where it started, so its dish can't go there."
     :lacks_dishes => "Every shell needs a dish first."
     :long_name(length) => "A name can have up to 30 characters, and that one has {length}."
+    :changed_elsewhere => "This draft was changed in another tab."
   }
 }

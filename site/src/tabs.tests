@@ -2,8 +2,11 @@
 import json
 import test_tabs { BrowserTab, css, wait }
 import ./diary { Diary }
-import ./draft { half_made, walk_on }
-import ./playing { choose, click_spot, description, has_raker_at, open_beach, play, status, title }
+import ./draft { Draft, half_made, walk_on }
+import ./layout { layout_at }
+import ./playing {
+  choose, click_spot, description, has_raker_at, open_beach, play, point_at_spot, status, title,
+}
 import ./workshop { make_from, press_button }
 
 with test_tabs
@@ -35,6 +38,35 @@ test "an old tab shows the newer draft in place of its move, and can then go on 
   play(second, "up")
   first.reload()
   expect has_raker_at(first, 3, 1)
+}
+
+test "a draft that was finished elsewhere goes on, until another replaces it" {
+  set_time_limit(120s)
+  tab = make_from("9")
+  tab.store(:local, draft_key, none)
+  choose(tab, "Go on making")
+  play(tab, "left")
+  expect has_raker_at(tab, 4, 3) and status(tab).starts_with("Walk to rake the sand")
+  tab.reload()
+  expect has_raker_at(tab, 4, 3)
+
+  // Beach 1 is smaller, and the picture is still rewinding.
+  tab.press("z")
+  tab.store(:local, draft_key, json.encode(Diary.of(Draft(layout_at(:cove(0))))))
+  play(tab, "y")
+  expect has_raker_at(tab, 1, 3) and status(tab) == changed_elsewhere
+}
+
+test "a drag in an old tab takes no step in the newer draft" {
+  set_time_limit(120s)
+  tab = make_from("9")
+  newer = json.encode(Diary.of(half_made()))
+  tab.store(:local, draft_key, newer)
+  point_at_spot(tab, 4, 2)
+  tab.pointer_down()
+  for column in [3, 2] { point_at_spot(tab, column, 2) }
+  tab.pointer_up()
+  expect status(tab) == changed_elsewhere and tab.stored(:local, draft_key) == newer
 }
 
 type Stage = laying_out | recording | naming

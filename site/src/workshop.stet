@@ -55,11 +55,20 @@ pub fn begin(place: Place) {
 }
 
 pub fn go_on(place: Place) {
-  if not @is_open { travel.go_to_draft(place) }
+  if @is_open { _ = catch_up() } else { travel.go_to_draft(place) }
 }
 
-// Every change goes through here. One that changes nothing saves nothing, or it would replace
-// another tab's later one.
+// If another tab has changed or replaced this one's draft, this shows that and returns true. A draft
+// that was finished there leaves nothing saved, so this tab may go on with it.
+fn catch_up() -> Bool {
+  saved = saved_draft() else return false
+  if @draft.map(Diary.of) == Diary.of(saved) { return false }
+  show(saved)
+  @refused = :changed_elsewhere
+  true
+}
+
+// Every change goes through here, so none is saved over a draft that this tab hasn't shown.
 fn work(change: fn(edit Draft) fails Refusal) {
   var changed = copy (@draft else return)
   before = Diary.of(changed)
@@ -68,7 +77,11 @@ fn work(change: fn(edit Draft) fails Refusal) {
     return
   }
 
-  if Diary.of(changed) != before { save(changed) }
+  if Diary.of(changed) != before {
+    if catch_up() { return }
+    save(changed)
+  }
+
   @draft = changed
   let_go()
 }

@@ -164,16 +164,18 @@ test "a damaged draft is dropped whole, and its address opens the beach instead"
   }
 }
 
-test "with two tabs, the later change to the draft is kept, and neither moves by itself" {
+test "with two tabs, each change to the draft is kept, and neither moves by itself" {
   first = make_from("9")
   second = open_beach(first.address())
   play(first, "up")
   expect has_raker_at(second, 5, 3)
+  play(second, "left")
+  expect has_raker_at(second, 5, 2)
   play(second, "left down")
   play(first, "up y")
   expect has_raker_at(first, 5, 2)
   first.reload()
-  expect has_raker_at(first, 4, 4)
+  expect has_raker_at(first, 4, 3)
 }
 
 // Leaves beach 9's draft in Record, with the mussel in its bowl after three steps.
