@@ -6,7 +6,7 @@ import ./looking { colors_at, expect_picture }
 import ./paint/plane { Point }
 import ./playing { choose, click_spot, description, gauge, has_raker_at, play, settle, status }
 import ./sketches { sketch }
-import ./workshop { make_from, press_button, tap_spot }
+import ./workshop { make_from, press_button, tap_spot, use_at }
 
 with test_tabs
 
@@ -20,11 +20,6 @@ fn expect_sand(tab: BrowserTab, rows: Str) {
     waves: 4,
     reach: 4,
   }))
-}
-
-fn use_at(tab: BrowserTab, label: Str, column: Int, row: Int) {
-  press_button(tab, label)
-  click_spot(tab, column, row)
 }
 
 fn is_picked(tab: BrowserTab, label: Str) -> Bool { tab.attribute(label, "aria-pressed") == "true" }

@@ -5,9 +5,9 @@ import ./diary { Diary }
 import ./draft { Draft, half_made, walk_on }
 import ./layout { layout_at }
 import ./playing {
-  choose, click_spot, description, has_raker_at, open_beach, play, point_at_spot, status, title,
+  choose, description, has_raker_at, open_beach, play, point_at_spot, status, title,
 }
-import ./workshop { make_from, press_button }
+import ./workshop { make_from, press_button, use_at }
 
 with test_tabs
 
@@ -18,11 +18,8 @@ test "an old tab shows the newer draft in place of its move, and can then go on 
   set_time_limit(120s)
   first = make_from("9")
   second = open_beach(first.address())
-  for (label, row) in [("Rock", 3), ("Snail", 0)] {
-    press_button(first, label)
-    click_spot(first, 0, row)
-  }
-
+  use_at(first, "Rock", 0, 3)
+  use_at(first, "Snail", 0, 0)
   press_button(first, "Record")
   play(first, "up left left")
   match each(0..3) {

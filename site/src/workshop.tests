@@ -24,6 +24,11 @@ pub fn make_from(code: Str) -> BrowserTab {
   tab
 }
 
+pub fn use_at(tab: BrowserTab, label: Str, column: Int, row: Int) {
+  press_button(tab, label)
+  click_spot(tab, column, row)
+}
+
 pub fn offers(tab: BrowserTab, label: Str) -> Bool {
   press_button(tab, "Beaches")
   is_offered = tab.is_visible(label)
