@@ -15,6 +15,11 @@ type Deed =
   | wind(Winding)
   | record
   | lay_out
+  | reload
+
+fn reloaded(draft: Draft) -> Draft {
+  json.decode<Diary>(json.encode(Diary.of(draft))).resume() else panic("it's dropped")
+}
 
 fn act(edit draft: Draft, deed: Deed) {
   match deed {
@@ -34,6 +39,7 @@ fn act(edit draft: Draft, deed: Deed) {
     :wind(winding) => draft.wind(winding)
     :record => draft.record()
     :lay_out => draft.lay_out()
+    :reload => draft = reloaded(draft)
   }
 }
 
@@ -46,13 +52,40 @@ test "any draft comes back as it stood" (index: CoveIndex, deeds: List<Deed>, na
   draft.name = name
   for deed in deeds {
     _ = act(edit draft, deed) catch _ {}
-    var back = json.decode<Diary>(json.encode(Diary.of(draft))).resume() else panic("it's dropped")
+    var back = reloaded(draft)
     expect Book.of(back.beach()) == Book.of(draft.beach())
     expect recorded_beaches(back) == recorded_beaches(draft)
     expect back.is_recording == draft.is_recording and back.name == name
+
+    // A tab tells by this that the saved draft is still its own.
+    expect Diary.of(back) == Diary.of(draft)
     back.lay_out()
     back.wind(:restart)
     expect back.layouts.now().plan() == layout_at(:cove(index)).plan()
+  }
+}
+
+// The layout on show, and then each one that Redo goes through.
+fn redone(take draft: Draft) -> List<Plan> {
+  draft.lay_out()
+  var plans: List<Plan> = [draft.layouts.now().plan()]
+  while draft.can_wind(:redo) {
+    draft.wind(:redo)
+    plans.push(draft.layouts.now().plan())
+  }
+
+  plans
+}
+
+test "after a reload, Redo ends at the same layout as before, and passes no new one" (
+  index: CoveIndex,
+  deeds: List<Deed>,
+) {
+  var draft = Draft(layout_at(:cove(index)))
+  for deed in deeds {
+    _ = act(edit draft, deed) catch _ {}
+    (before, after) = (redone(draft), redone(reloaded(draft)))
+    expect after.last() == before.last() and after.all(plan => before.has(plan))
   }
 }
 
