@@ -108,8 +108,9 @@ Prizes, walks, one draft, the list of made beaches and the sound setting are sav
 - Restoring a walk awards no prize. A Redo that wins does, like any winning step.
 - Where the browser can't save, the game still plays, and walks last until the page is reloaded.
   So does the draft, and a beach can still be finished and shared.
-- The draft survives reloading and leaving, though Undo then takes Lay out's earlier changes as one.
-  Beaches asks before another replaces it. A damaged draft is dropped whole.
+- The draft survives reloading and leaving. In Lay out, Undo then takes the earlier changes as one,
+  and Redo the undone ones, so it still reaches the furthest layout. A new change ends Redo.
+- Beaches asks before another draft replaces this one. A damaged draft is dropped whole.
 - A tab goes on showing its draft after another tab has changed or replaced it. Go on making, or any
   move that would be saved, then shows the newer draft instead, and says "This draft was changed in
   another tab." That ends a drag. A tab that has left the draft comes back to the newest, with no remark.

@@ -5,10 +5,12 @@ import ./draft { Draft }
 import ./layout { Layout, Plan }
 import ./recording { Move }
 
-// `origin` is where Restart leads in Lay out. The moves beyond the first `made` have been undone.
+// In Lay out, Restart leads to `origin`, and Redo leads through `undone`. The moves beyond the
+// first `made` have been undone.
 pub data Diary {
   origin: Plan,
   layout: Plan,
+  undone: List<Plan> = [],
   moves: List<Move>,
   made: Int,
   is_recording: Bool,
@@ -18,9 +20,12 @@ pub data Diary {
 pub Diary is Json { is_saved = true }
 
 pub fn Diary.of(draft: Draft) -> Diary {
+  layouts = draft.layouts.versions
+  (layout, furthest) = (draft.layouts.now().plan(), layouts[layouts.size - 1].plan())
   Diary {
-    origin: draft.layouts.versions[0].plan(),
-    layout: draft.layouts.now().plan(),
+    origin: layouts[0].plan(),
+    layout,
+    undone: if furthest == layout { [] } else { [furthest] },
     moves: draft.recordings?.versions.last()?.moves else [],
     made: draft.recordings?.at else 0,
     is_recording: draft.is_recording,
@@ -31,7 +36,8 @@ pub fn Diary.of(draft: Draft) -> Diary {
 // It's none if anything breaks a rule, even a move that was undone.
 pub fn Diary.resume(self) -> Draft? {
   if not (0 <= @made <= @moves.size) { return none }
-  var draft = try Draft.resume(try Layout.of(@origin), try Layout.of(@layout))
+  var draft =
+    try Draft.resume(try Layout.of(@origin), try Layout.of(@layout), try layouts_of(@undone))
   draft.name = @name
   if not @is_recording and @moves.is_empty() { return draft }
   {
@@ -44,4 +50,9 @@ pub fn Diary.resume(self) -> Draft? {
   for _ in @made..@moves.size { draft.wind(:undo) }
   if not @is_recording { draft.lay_out() }
   draft
+}
+
+fn layouts_of(plans: [Plan]) -> List<Layout>? {
+  layouts = plans.filter_map(Layout.of)
+  if layouts.size == plans.size { layouts } else { none }
 }

@@ -125,7 +125,7 @@ test "a saved layout may have other rocks than its origin, but not another size"
 test "a draft that breaks a rule anywhere is dropped whole" {
   var diary = Diary { ..Diary.of(half_made()), made: 1, is_recording: each(false, true) }
   expect diary.resume() is not none
-  match each(0..10) {
+  match each(0..12) {
     0 => diary.made = 5
     1 => diary.made = -1
     2 => diary.moves.swap(2, 3)
@@ -135,6 +135,8 @@ test "a draft that breaks a rule anywhere is dropped whole" {
     6 => diary.layout.pieces[0].spot = at(4, 2)
     7 => diary.layout.reach = 7
     8 => diary.origin.pieces[0].kind = :mussel
+    9 => diary.undone = [Plan { ..diary.layout, reach: 7 }]
+    10 => diary.undone = [layout_at(:cove(0)).plan()]
     else => diary.origin = layout_at(:cove(0)).plan()
   }
 

@@ -34,15 +34,17 @@ pub type Draft {
 pub fn Draft.new(layout: Layout) -> Draft { Draft { layouts: History(layout) } }
 
 // To Undo, all that led from one layout to the other is a single change.
-pub fn Draft.resume(origin: Layout, layout: Layout) -> Draft? {
-  claim (result is not none) == (origin.size() == layout.size())
+pub fn Draft.resume(origin: Layout, layout: Layout, undone: [Layout]) -> Draft? {
+  claim (result is not none)
+    == (origin.size() == layout.size() and every other in undone { other.size() == layout.size() })
   claim if result is some(draft) {
     draft.layouts.now().plan() == layout.plan() and identical(draft.layouts.versions[0], origin)
   }
 
-  if origin.size() != layout.size() { return none }
+  if origin.size() != layout.size() or undone.any(it => it.size() != layout.size()) { return none }
   var layouts = History(origin)
   if layout.plan() != origin.plan() { layouts.push(layout) }
+  layouts.add_undone(undone)
   Draft { layouts }
 }
 

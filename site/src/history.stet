@@ -23,6 +23,9 @@ pub fn History.push(edit self, take version: T) {
   @restarted_from = none
 }
 
+// Redo goes on to these, after any that it had.
+pub fn History.add_undone(edit self, take undone: List<T>) { @versions.append(undone) }
+
 pub fn History.can_wind(self, winding: Winding) -> Bool {
   match winding {
     :undo => @at > 0 or @restarted_from is not none
