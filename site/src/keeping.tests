@@ -3,7 +3,7 @@ import test_tabs { BrowserTab }
 import ./looking { colors_at }
 import ./paint/plane { Point }
 import ./playing { choose, description, has_raker_at, play, settle }
-import ./workshop { make_from, use_at }
+import ./workshop { make_from, press_button, record_half, use_at }
 
 with test_tabs
 
@@ -62,4 +62,62 @@ test "Redo outlasts a reload, until a new change" {
   play(tab, "z left")
   tab.reload()
   expect laid_out(tab) == (true, false) and has_raker_at(tab, 4, 3) and tab.is_disabled("Redo")
+}
+
+test "Record goes back to the recording whenever its layout is back" {
+  set_time_limit(120s)
+  tab = make_from("9")
+  use_at(tab, "Rock", 0, 3)
+  record_half(tab)
+  for detour in 0..3 {
+    press_button(tab, "Lay out")
+    match detour {
+      0 => play(tab, "r z")
+      1 => {
+        play(tab, "r")
+        tab.reload()
+        play(tab, "y")
+      }
+      else => for reach in ["3 spots", "4 spots"] { tab.type("Carrying", reach) }
+    }
+
+    press_button(tab, "Record")
+    expect has_raker_at(tab, 3, 2) and description(tab).ends_with("The mussel is in its bowl.")
+  }
+}
+
+// Goes back to Lay out, presses the keys there, and returns to Record.
+fn record_after(tab: BrowserTab, keys: Str) {
+  press_button(tab, "Lay out")
+  play(tab, keys)
+  press_button(tab, "Record")
+}
+
+fn has_no_steps(tab: BrowserTab) -> Bool { tab.is_disabled("Undo") and tab.is_disabled("Redo") }
+
+test "on another layout Record has no steps, and only a step there replaces the recording" {
+  set_time_limit(120s)
+  tab = make_from("9")
+  press_button(tab, "Record")
+  play(tab, "up left left")
+  record_after(tab, "left")
+  expect has_no_steps(tab) and has_raker_at(tab, 4, 3)
+  record_after(tab, "z")
+  expect has_raker_at(tab, 3, 2)
+  record_after(tab, "y")
+  play(tab, "up")
+  expect has_raker_at(tab, 4, 2)
+  record_after(tab, "z")
+  expect has_no_steps(tab) and has_raker_at(tab, 5, 3)
+}
+
+test "after a stray step and a reload, Undo still leads back to the recording" {
+  set_time_limit(120s)
+  tab = with_rock_and_snail()
+  record_half(tab)
+  record_after(tab, "left up")
+  tab.reload()
+  expect has_no_steps(tab)
+  record_after(tab, "z")
+  expect has_raker_at(tab, 3, 2) and description(tab).contains("The mussel is in its bowl.")
 }
