@@ -1,5 +1,5 @@
 import ./book { Book }
-import ./draft { Change, half_made }
+import ./draft { Change, half_made, walk_on }
 import ./grid { Direction, Spot, neighbor }
 import ./history { Winding }
 import ./layout { layout_at }
@@ -86,6 +86,65 @@ test "after a reload, Redo ends at the same layout as before, and passes no new 
     _ = act(edit draft, deed) catch _ {}
     (before, after) = (redone(draft), redone(reloaded(draft)))
     expect after.last() == before.last() and after.all(plan => before.has(plan))
+  }
+}
+
+// What Record shows on the layout as it is now, and then what Redo makes of that.
+fn in_record(take draft: Draft) -> List<Book> {
+  draft.record() catch _ { return [] }
+  var books: List<Book> = [Book.of(draft.beach())]
+  while draft.can_wind(:redo) {
+    draft.wind(:redo)
+    books.push(Book.of(draft.beach()))
+  }
+
+  books
+}
+
+fn can_wind_to(take draft: Draft, plan: Plan) -> Bool {
+  draft.lay_out()
+  draft.wind(:restart)
+  redone(draft).has(plan)
+}
+
+// There are few of these, so that the same layout often comes round again.
+type Slip = step(Direction) | carry(Bool) | dish | wind(Winding) | other_stage | reload
+
+fn Slip.deed(self, draft: Draft) -> Deed {
+  match self {
+    :step(direction) => :walk([direction])
+    :carry(is_far) => :change(:waves(3, if is_far { 4 } else { 3 }))
+    :dish => :dishes(:saucer)
+    :wind(winding) => :wind(winding)
+    :other_stage => if draft.is_recording { :lay_out } else { :record }
+    :reload => :reload
+  }
+}
+
+test "Record shows the latest recording on its own layout, and no steps on any other" (
+  slips: List<Slip>,
+) {
+  var draft = Draft(layout_at(:cove(8)))
+  draft.change(:put_rock(at(0, 3)))
+  draft.record()
+  walk_on(edit draft, "up left left")
+  var made_on = draft.layouts.now().plan(), latest = in_record(draft)
+  draft.lay_out()
+  for slip in slips {
+    (was_in_reach, steps) = (can_wind_to(draft, made_on), draft.beach().steps)
+    _ = act(edit draft, slip.deed(draft)) catch _ {}
+    layout = draft.layouts.now()
+    is_new_step = slip is :step(_) and draft.beach().steps > steps
+    is_revised = slip is :dish | :wind(_) and draft.is_recording and layout.plan() == made_on
+    if is_new_step or is_revised { (made_on, latest) = (layout.plan(), in_record(draft)) }
+    if layout.plan() == made_on {
+      expect in_record(draft) == latest
+    } else if layout.flaw() is none {
+      expect in_record(draft) == [Book.of(layout.beach())]
+    }
+
+    // Only a new change can put the recording's layout beyond Undo and Redo.
+    if slip is not :step(_) | :carry(_) { expect can_wind_to(draft, made_on) == was_in_reach }
   }
 }
 
