@@ -82,8 +82,9 @@ Its size stays fixed. Making awards no prize, and changes no beach's saved walk.
 - Undo, Redo and Restart act on the stage's steps and other changes alike. There's no Hint.
 - A draft is shown at the current beach's address, with `&making` added. A browser that has no draft
   opens that beach. It's also where another draft would start from.
-- Going back to Lay out keeps the recording until something there changes, even by Undo. Taking that
-  change back doesn't bring the recording back.
+- A draft keeps its latest recording. Whenever the layout is exactly the one that it was made on, wave
+  settings included, Record goes back to it, with its dishes and undone steps. On any other layout,
+  Record starts with no steps, and only a step taken there replaces it. Lay out says which applies.
 - A name has up to 30 characters as a reader counts them, so a letter with its accents is one, and
   so is an emoji. A longer one is refused, not cut. A blank one becomes "A homemade beach".
 - The address holds the name, the beach and the walk as far as the last wave. It names no beach if
@@ -109,8 +110,9 @@ Prizes, walks, one draft, the list of made beaches and the sound setting are sav
 - Where the browser can't save, the game still plays, and walks last until the page is reloaded.
   So does the draft, and a beach can still be finished and shared.
 - The draft survives reloading and leaving. In Lay out, Undo then takes the earlier changes as one,
-  and Redo the undone ones, so it still reaches the furthest layout. A new change ends Redo.
-- Beaches asks before another draft replaces this one. A damaged draft is dropped whole.
+  and Redo the undone ones, so it still reaches the furthest layout. Each also stops at the recording's
+  layout, if that's on its way. A new change ends Redo.
+- Beaches asks before starting another draft. A damaged draft is dropped whole.
 - A tab goes on showing its draft after another tab has changed or replaced it. Go on making, or any
   move that would be saved, then shows the newer draft instead, and says "This draft was changed in
   another tab." That ends a drag. A tab that has left the draft comes back to the newest, with no remark.
@@ -162,10 +164,11 @@ draft passes on each change just as the maker asked for it, and adds no refusal 
 | A draft's size never changes, and no step, shell or wave setting changes its rocks. | draft.stet |
 | A rock can be put just on sand that has no shell or raker, and where some grooves could still drain all the other sand. It changes only grooves that drained through its spot. Which way they turn is only tested. | layout.stet, labyrinth.stet |
 | A rock can be lifted just when there's sand beside it. Its spot's groove leads to the first sand in the order up, right, down, left, and no other groove changes. | layout.stet, labyrinth.stet |
-| Putting or lifting a rock changes no other rock, moves no shell and not the raker, and clears the recording. Undo straight afterward brings back exactly the layout from before. A refusal changes nothing. | layout.stet, draft.stet |
+| Putting or lifting a rock changes no other rock, moves no shell and not the raker, and keeps the recording. Undo straight afterward brings back exactly the layout from before. A refusal changes nothing. | layout.stet, draft.stet |
 | A recording can start just when there's a shell and none is under the raker. Its steps follow a game's rules, for as many whole waves as fit in 12 steps. | layout.stet, recording.stet |
 | A dish can be set just when the latest step brought a wave, its shell has no dish and isn't where it started, and no other dish is there. | recording.stet |
-| A recording is never kept once its layout has changed, and an edit that leaves the layout the same keeps it. That it starts with the grooves, raker and shells as they were laid out is only tested. | draft.stet |
+| No change of layout or of stage drops the kept recording. Undo, Redo and Restart drop no layout, and no recorded move. On another layout, only an allowed step replaces the recording. | draft.stet |
+| A recording is only ever shown or finished on the very layout that it was made on. Record shows the kept one there, and one with no moves anywhere else. That it starts with the grooves, raker and shells as they were laid out is only tested. | draft.stet |
 | A finished beach has the layout's size, sand, rocks, grooves, raker, shells and wave settings, the dishes that were set, the name, and the recorded walk or a first part of it. | recording.stet |
 | Finishing puts a beach first in the list, once, and keeps the 11 newest others in order. | gallery.stet |
 

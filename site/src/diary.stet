@@ -2,17 +2,26 @@
 // made again.
 import json { Json }
 import ./draft { Draft }
+import ./history { History }
 import ./layout { Layout, Plan }
-import ./recording { Move }
+import ./recording { Move, Recording }
 
-// In Lay out, Restart leads to `origin`, and Redo leads through `undone`. The moves beyond the
-// first `made` have been undone.
+// A recording, and the layout that it was made on. The moves beyond the first `made` have been
+// undone.
+pub data Take { layout: Plan, moves: List<Move>, made: Int }
+pub Take is Json
+
+// Lay out's changes lead from `origin` through `earlier` to `layout`, and on through `undone`.
+// `moves` and `made` are a recording on `layout`. One that was made on any other is `set_aside`,
+// where no earlier version of the page can mistake it for this one's.
 pub data Diary {
   origin: Plan,
+  earlier: List<Plan> = [],
   layout: Plan,
   undone: List<Plan> = [],
   moves: List<Move>,
   made: Int,
+  set_aside: Take? = none,
   is_recording: Bool,
   name: Text,
 }
@@ -20,26 +29,59 @@ pub data Diary {
 pub Diary is Json { is_saved = true }
 
 pub fn Diary.of(draft: Draft) -> Diary {
-  layouts = draft.layouts.versions
-  (layout, furthest) = (draft.layouts.now().plan(), layouts[layouts.size - 1].plan())
+  (layouts, at) = (draft.layouts.versions[..], draft.layouts.at)
+  (layout, furthest) = (layouts[at].plan(), layouts[layouts.size - 1].plan())
+  here = draft.recordings_here().map(Take.of)
+  set_aside = if here is none { draft.recordings.map(Take.of) } else { none }
+  var undone = stop_among(layouts[at..], set_aside)
+  if furthest != (undone.last() else layout) { undone.push(furthest) }
   Diary {
     origin: layouts[0].plan(),
+    earlier: stop_among(layouts[..at + 1], set_aside),
     layout,
-    undone: if furthest == layout { [] } else { [furthest] },
-    moves: draft.recordings?.versions.last()?.moves else [],
-    made: draft.recordings?.at else 0,
+    undone,
+    moves: here?.moves else [],
+    made: here?.made else 0,
+    set_aside,
     is_recording: draft.is_recording,
     name: draft.name,
   }
 }
 
+// The changes from the first of these layouts to the last are saved as one, unless the recording's
+// layout lies between. Undo and Redo have to stop there, or nothing would lead back to it.
+fn stop_among(layouts: [Layout], set_aside: Take?) -> List<Plan> {
+  plan = set_aside?.layout else return []
+  if layouts.find_where(it => it.plan() == plan) is some(1..) { [plan] } else { [] }
+}
+
 // It's none if anything breaks a rule, even a move that was undone.
 pub fn Diary.resume(self) -> Draft? {
-  if not (0 <= @made <= @moves.size) { return none }
-  var draft =
-    try Draft.resume(try Layout.of(@origin), try Layout.of(@layout), try layouts_of(@undone))
+  if @set_aside is not none and not (@moves.is_empty() and @made == 0) { return none }
+  recorded = try (@set_aside else Take { layout: @layout, moves: @moves, made: @made }).replay()
+  var done: List<Plan> = [@origin] + @earlier
+  if done.last() != @layout { done.push(@layout) }
+  var layouts = List<Layout>()
+  for plan in done + @undone { layouts.push(try Layout.of(plan)) }
+  var draft = try Draft.resume(layouts, done.size - 1, recorded)
   draft.name = @name
-  if not @is_recording and @moves.is_empty() { return draft }
+  if @is_recording {
+    draft.record() catch _ { return none }
+  }
+
+  draft
+}
+
+fn Take.of(history: History<Recording>) -> Take {
+  furthest = history.versions[history.versions.size - 1]
+  Take { layout: furthest.layout.plan(), moves: furthest.moves, made: history.at }
+}
+
+// A draft that has just this recording.
+fn Take.replay(self) -> Draft? {
+  if not (0 <= @made <= @moves.size) { return none }
+  var draft = Draft(try Layout.of(@layout))
+  if @moves.is_empty() { return draft }
   {
     draft.record()
     for move in @moves { draft.make(move) }
@@ -48,11 +90,5 @@ pub fn Diary.resume(self) -> Draft? {
   }
 
   for _ in @made..@moves.size { draft.wind(:undo) }
-  if not @is_recording { draft.lay_out() }
   draft
-}
-
-fn layouts_of(plans: [Plan]) -> List<Layout>? {
-  layouts = plans.filter_map(Layout.of)
-  if layouts.size == plans.size { layouts } else { none }
 }

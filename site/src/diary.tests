@@ -184,7 +184,7 @@ test "a saved layout may have other rocks than its origin, but not another size"
 test "a draft that breaks a rule anywhere is dropped whole" {
   var diary = Diary { ..Diary.of(half_made()), made: 1, is_recording: each(false, true) }
   expect diary.resume() is not none
-  match each(0..12) {
+  match each(0..14) {
     0 => diary.made = 5
     1 => diary.made = -1
     2 => diary.moves.swap(2, 3)
@@ -196,7 +196,25 @@ test "a draft that breaks a rule anywhere is dropped whole" {
     8 => diary.origin.pieces[0].kind = :mussel
     9 => diary.undone = [Plan { ..diary.layout, reach: 7 }]
     10 => diary.undone = [layout_at(:cove(0)).plan()]
+    11 => diary.earlier = [Plan { ..diary.layout, reach: 7 }]
+    12 => diary.set_aside = Take { layout: diary.origin, moves: [], made: 0 }
     else => diary.origin = layout_at(:cove(0)).plan()
+  }
+
+  expect diary.resume() is none
+}
+
+test "so is one whose recording for another layout breaks a rule" {
+  var draft = half_made()
+  draft.change(:waves(2, 2))
+  var diary = Diary.of(draft)
+  expect diary.moves.is_empty() and diary.resume() is not none
+  edit aside = diary.set_aside else panic("it wasn't saved")
+  match each(0..4) {
+    0 => aside.made = 5
+    1 => aside.moves.swap(2, 3)
+    2 => aside.layout.reach = 7
+    else => aside = Take { layout: layout_at(:cove(0)).plan(), moves: [:step(at(1, 2))], made: 1 }
   }
 
   expect diary.resume() is none

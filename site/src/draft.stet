@@ -3,7 +3,7 @@ import ./beach { Beach }
 import ./grid { Spot }
 import ./history { History, Winding }
 import ./homemade { Homemade }
-import ./layout { Layout, Reach, Stride }
+import ./layout { Layout, Plan, Reach, Stride }
 import ./recording { Move, Recording }
 import ./refusal { Refusal }
 import ./shells { Kind }
@@ -18,39 +18,59 @@ pub type Change =
 
 pub type Draft {
   pub readonly layouts: History<Layout>,
-  // These are kept on going back to Lay out, until something there changes.
+  // The latest recording that has a step. It's kept whatever becomes of the layout.
   pub readonly recordings: History<Recording>? = none,
   pub readonly is_recording: Bool = false,
   pub name: Text = "",
 }
-  claim if @is_recording { @recordings is not none }
+  claim if @is_recording { @layouts.now().flaw() is none }
   // The size stays fixed.
   claim every layout in @layouts.versions { layout.size() == @layouts.versions[0].size() }
-  // No recording outlives the layout that it was made on.
+  // All of a recording is made on one layout.
   claim if @recordings is some(history) {
-    every recording in history.versions { recording.layout.plan() == @layouts.now().plan() }
+    every recording in history.versions { recording.layout.plan() == history.now().layout.plan() }
   }
 
 pub fn Draft.new(layout: Layout) -> Draft { Draft { layouts: History(layout) } }
 
-// To Undo, all that led from one layout to the other is a single change.
-pub fn Draft.resume(origin: Layout, layout: Layout, undone: [Layout]) -> Draft? {
-  claim (result is not none)
-    == (origin.size() == layout.size() and every other in undone { other.size() == layout.size() })
+// It's in Lay out, with one change between each layout and the next, and has `recorded`'s recording.
+pub fn Draft.resume(layouts: [Layout], at: Int, recorded: Draft) -> Draft? {
+  proved require 0 <= at < layouts.size
+  spec size = recorded.layouts.now().size()
+  claim (result is not none) == every layout in layouts { layout.size() == size }
   claim if result is some(draft) {
-    draft.layouts.now().plan() == layout.plan() and identical(draft.layouts.versions[0], origin)
+    identical(draft.layouts.versions[..], layouts)
+      and draft.layouts.at == at
+      and identical(draft.recordings, recorded.recordings)
   }
 
-  if origin.size() != layout.size() or undone.any(it => it.size() != layout.size()) { return none }
-  var layouts = History(origin)
-  if layout.plan() != origin.plan() { layouts.push(layout) }
-  layouts.add_undone(undone)
-  Draft { layouts }
+  if layouts.any(it => it.size() != recorded.layouts.now().size()) { return none }
+  Draft { layouts: History.of(layouts, at), recordings: recorded.recordings }
 }
 
-// It's none in Lay out.
-pub fn Draft.recording(self) -> read Recording? {
-  if @is_recording and @recordings is some(history) { history.now() } else { none }
+// The kept recording, if it was made on the layout as it is now.
+pub fn Draft.recordings_here(self) -> read History<Recording>? {
+  history = try @recordings
+  if history.now().layout.plan() == @layouts.now().plan() { history } else { none }
+}
+
+// What Record shows. It's none in Lay out.
+pub fn Draft.recording(self) -> Recording? {
+  claim (result is not none) == @is_recording
+
+  // A recording is only ever shown on the very layout that it was made on.
+  claim if result is some(shown) { shown.layout.plan() == @layouts.now().plan() }
+  claim if result is some(shown) {
+    if @recordings is some(kept) and kept.now().layout.plan() == @layouts.now().plan() {
+      identical(shown, kept.now())
+    } else {
+      shown.moves.is_empty()
+    }
+  }
+
+  if not @is_recording { return none }
+  if @recordings_here() is some(history) { return history.now() }
+  Recording(@layouts.now()) catch _ { panic("Record takes no layout that has a flaw") }
 }
 
 pub fn Draft.beach(self) -> Beach { @recording()?.beach else @layouts.now().beach() }
@@ -61,8 +81,8 @@ pub fn Draft.turns(self) -> Int { @recording()?.beach.steps else @layouts.at }
 // The turn may be one that was undone.
 pub fn Draft.beach_after(self, turn: Int) -> Beach {
   if turn == @turns() { return @beach() }
-  if @is_recording and @recordings is some(history) {
-    return history.versions.last_where(it => it.beach.steps == turn)?.beach
+  if @is_recording {
+    return @recordings_here()?.versions.last_where(it => it.beach.steps == turn)?.beach
       else panic("no such step")
   }
 
@@ -77,14 +97,15 @@ pub fn Draft.beach_before(self, turn: Int) -> Beach {
   if is_placing and not @is_recording { after } else { before }
 }
 
-// One that changes nothing leaves nothing to undo, and keeps the recording.
+// One that changes nothing leaves nothing to undo.
 pub fn Draft.change(edit self, change: Change) {
   claim if @layouts.now().plan() == (old @layouts).now().plan() { identical(self, old self) }
+  claim identical(@recordings, old @recordings)
 
-  // The rocks change only when the maker puts one down or lifts one, and that clears the recording.
+  // The rocks change only when the maker puts one down or lifts one.
   spec before = (old @layouts).now()
   claim if succeeds and change is :put_rock(spot) | :lift_rock(spot) {
-    @layouts.now().differs_only_at(before, spot) and @recordings is none
+    @layouts.now().differs_only_at(before, spot)
   } else {
     @layouts.now().labyrinth.ground == before.labyrinth.ground
   }
@@ -101,21 +122,33 @@ pub fn Draft.change(edit self, change: Change) {
 
   if layout.plan() == @layouts.now().plan() { return }
   @layouts.push(layout)
-  @recordings = none
   @is_recording = false
 }
 
 pub fn Draft.record(edit self) {
-  if @recordings is none { @recordings = History(Recording(@layouts.now())) }
+  claim identical(self, Draft { ..old self, is_recording: @is_recording })
+
+  if @layouts.now().flaw() is some(flaw) { fail flaw }
   @is_recording = true
 }
 
-pub fn Draft.lay_out(edit self) { @is_recording = false }
+pub fn Draft.lay_out(edit self) {
+  claim identical(self, Draft { ..old self, is_recording: false })
+
+  @is_recording = false
+}
 
 pub fn Draft.make(edit self, move: Move) {
-  var recording = copy (@recording() else fail Refusal.no_wave)
-  recording.make(move)
-  if edit @recordings is some(history) { history.push(recording) }
+  claim if fails { identical(self, old self) } else { identical(@layouts, old @layouts) }
+
+  // Only a step replaces a recording that was made on another layout.
+  claim if succeeds and (old self).recordings_here() is none { move is :step(_) }
+
+  before = @recording() else fail Refusal.no_wave
+  var after = copy before
+  after.make(move)
+  if @recordings_here() is none { @recordings = History(before) }
+  if edit @recordings is some(history) { history.push(after) }
 }
 
 pub fn Draft.can_step(self, to: Spot) -> Bool {
@@ -127,15 +160,17 @@ pub fn Draft.step(edit self, to: Spot) {
 }
 
 pub fn Draft.can_wind(self, winding: Winding) -> Bool {
-  if @is_recording and @recordings is some(history) { return history.can_wind(winding) }
-  @layouts.can_wind(winding)
+  if not @is_recording { return @layouts.can_wind(winding) }
+  @recordings_here()?.can_wind(winding) == true
 }
 
 pub fn Draft.wind(edit self, winding: Winding) {
-  if @is_recording and edit @recordings is some(history) { return history.wind(winding) }
-  before = @layouts.now().plan()
-  @layouts.wind(winding)
-  if @layouts.now().plan() != before { @recordings = none }
+  // No Undo, Redo or Restart drops a layout, or any move of the recording.
+  claim identical(@layouts.versions, (old @layouts).versions)
+  claim identical(@recordings?.versions, (old @recordings)?.versions)
+
+  if not @is_recording { return @layouts.wind(winding) }
+  if @can_wind(winding) and edit @recordings is some(history) { history.wind(winding) }
 }
 
 pub proof fn undo_takes_back_a_rock(start: Draft, change: Change) {
@@ -153,5 +188,7 @@ spec fn changed_and_undone(start: Draft, change: Change) -> Draft? {
 }
 
 pub fn Draft.finish(self) -> Homemade {
+  claim if succeeds { Plan.of(result.puzzle().start) == @layouts.now().plan() }
+
   (@recording() else fail Refusal.lacks_dishes).finish(@name)
 }

@@ -53,7 +53,7 @@ test "a new move drops what was undone, and a refused one doesn't" {
   expect not draft.can_wind(:redo) and progress(draft) == (4, 0)
 }
 
-test "Lay out keeps the recording until something there changes" {
+test "Lay out keeps the recording until a step is recorded on another layout" {
   var draft = half_made()
   draft.lay_out()
   expect progress(draft) == (0, 0) and not draft.can_wind(:undo)
@@ -90,7 +90,7 @@ test "a rock is one change, which Undo takes back with the grooves that it turne
   expect rows_of(draft.beach().labyrinth) == rocked
 }
 
-test "a rock clears the kept recording, unless it's refused" {
+test "a rock sets the recording aside until it's undone, unless it's refused" {
   var draft = half_made()
   draft.lay_out()
   expect draft.change(:put_rock(at(0, 2))) fails :cuts_off
@@ -101,6 +101,15 @@ test "a rock clears the kept recording, unless it's refused" {
   draft.change(each(Change.put_rock(at(0, 3)), Change.lift_rock(at(4, 0))))
   draft.record()
   expect progress(draft) == (0, 0) and not draft.can_wind(:redo)
+
+  // None of these is a step, or touches the recording that's set aside.
+  draft.wind(each(Winding.all))
+  expect draft.make(:dish(:scallop, :bowl)) fails :no_wave
+  expect draft.step(at(0, 0)) fails :too_far
+  draft.lay_out()
+  draft.wind(:undo)
+  draft.record()
+  expect progress(draft) == (3, 1)
 }
 
 test "a draft that can't be recorded stays in Lay out" {

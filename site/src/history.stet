@@ -14,6 +14,12 @@ pub type Winding = undo | redo | restart
 
 pub fn History.new<T>(take first: T) -> History<T> { History { versions: [first], at: 0 } }
 
+pub fn History.of<T>(take versions: List<T>, at: Int) -> History<T> {
+  proved require 0 <= at < versions.size
+
+  History { versions, at }
+}
+
 pub fn History.now(self) -> read T { @versions[@at] }
 
 pub fn History.push(edit self, take version: T) {
@@ -22,9 +28,6 @@ pub fn History.push(edit self, take version: T) {
   @at += 1
   @restarted_from = none
 }
-
-// Redo goes on to these, after any that it had.
-pub fn History.add_undone(edit self, take undone: List<T>) { @versions.append(undone) }
 
 pub fn History.can_wind(self, winding: Winding) -> Bool {
   match winding {

@@ -85,7 +85,7 @@ test "Take off and Delete lift the rock that the picked one is over, or say that
   expect not is_picked(tab, "Rock")
 }
 
-test "a refused rock stays picked and keeps the recording, and one that's put down clears it" {
+test "a refused rock stays picked and keeps the recording, and one that's put down sets it aside" {
   set_time_limit(120s)
   tab = make_from("9")
   use_at(tab, "Snail", 0, 3)

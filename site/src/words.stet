@@ -46,8 +46,12 @@ pub fn next_task(draft: Draft, held: Held?) -> Text {
   }
 
   if draft.recording() is some(recording) { return task_in(recording) }
-  if draft.recordings is some(kept) and kept.versions.size > 1 {
-    return "Record goes back to your recording. Any change here clears it."
+  if draft.recordings_here() is not none {
+    return "Record goes back to your recording. Only a step recorded on another layout replaces it."
+  }
+
+  if draft.recordings is not none {
+    return "Your recording is kept for the layout that it was made on. Recording a step here replaces it."
   }
 
   "Walk to rake the sand, pick a shell or a rock below to place it, and set the waves. Then Record."

@@ -58,8 +58,8 @@ pub fn go_on(place: Place) {
   if @is_open { _ = catch_up() } else { travel.go_to_draft(place) }
 }
 
-// If another tab has changed or replaced this one's draft, this shows that and returns true. A draft
-// that was finished there leaves nothing saved, so this tab may go on with it.
+// If another tab has changed or replaced this one's draft, this shows that and returns true. A
+// draft that was finished there leaves nothing saved, so this tab may go on with it.
 fn catch_up() -> Bool {
   saved = saved_draft() else return false
   if @draft.map(Diary.of) == Diary.of(saved) { return false }

@@ -210,7 +210,7 @@ test "a dish needs a wave to have just come, and can't go where its shell starte
   expect tally(tab) == "0 beaches solved, 0 pearls."
 }
 
-test "a recording survives a reload, leaving and Lay out, until something there changes" {
+test "a recording survives a reload, leaving and Lay out, but isn't shown on another layout" {
   set_time_limit(120s)
   tab = open_beach("/?beach=9")
   play(tab, "left")
@@ -226,11 +226,14 @@ test "a recording survives a reload, leaving and Lay out, until something there 
   expect has_raker_at(tab, 4, 3) and title(tab) == "9. Cup and Saucer"
   choose(tab, "Go on making")
   press_button(tab, "Lay out")
-  expect status(tab) == "Record goes back to your recording. Any change here clears it."
+  expect status(tab)
+    == "Record goes back to your recording. Only a step recorded on another layout replaces it."
   press_button(tab, "Record")
   expect description(tab) == stood
   press_button(tab, "Lay out")
   tab.type("Carrying", "3 spots")
+  expect status(tab)
+    == "Your recording is kept for the layout that it was made on. Recording a step here replaces it."
   press_button(tab, "Record")
   expect description(tab) == "The raker is at column 5, row 3. {ninth_shells}"
   expect gauge(tab) == "Wave in 3 steps · carries 3 spots" and tab.is_disabled("Redo")
