@@ -11,6 +11,9 @@ import tempfile
 import threading
 import time
 
+# Without this first script, each press waits for a frame to be painted.
+NO_FRAMES = "window.requestAnimationFrame = () => 0"
+
 
 class QuietHandler(http.server.SimpleHTTPRequestHandler):
     def log_message(self, *_):

@@ -1,11 +1,8 @@
 #!/usr/bin/env -S python3 -B
 """Plays on other keyboard layouts. A page test can't tell a key's place from what it types."""
-from chromium import open_beach
+from chromium import NO_FRAMES, open_beach
 
 CTRL, SHIFT = 2, 8
-
-# Each of some 2,500 presses would wait for a frame to be painted.
-NO_FRAMES = "window.requestAnimationFrame = () => 0"
 
 # What each layout types at these places. Q and X have no command on a US keyboard.
 PLACES = "WASDZYRHQX"

@@ -171,6 +171,15 @@ test "a hint is gone after a step, an undo, a restart or a change of beach" {
   expect status(tab).starts_with("A wave carries a shell")
 }
 
+test "a second hint still says how many steps the first took back" {
+  tab = open_beach("/?beach=9")
+  play(tab, "up left h h")
+  expect status(tab) == "Back 2 steps, where there's a sure way home. Now step left."
+  expect has_raker_at(tab, 5, 3)
+  play(tab, "left h")
+  expect status(tab) == "There's a way home from here. Step down."
+}
+
 test "asking for a hint after a win doesn't cost the pearl" {
   tab = open_beach("/")
   play(tab, "right up right h")
