@@ -1,3 +1,4 @@
+import random
 import test_tabs { css, wait }
 import ./playing {
   click_spot, description, gauge, has_raker_at, open_beach, play, point_at_spot, settle, status,
@@ -178,6 +179,24 @@ test "a second hint still says how many steps the first took back" {
   expect has_raker_at(tab, 5, 3)
   play(tab, "left h")
   expect status(tab) == "There's a way home from here. Step down."
+}
+
+test "wherever a hint is taken, asking again in any way changes nothing" {
+  set_time_limit(120s)
+  var rng = random.new(each(0..3))
+  tab = open_beach("/?beach=9")
+  for _ in 0..5 {
+    // Some of these spoil the walk, so that the hint takes steps back.
+    keys = List.filled_by(5, _ => ["up", "down", "left", "right", "z"][rng.below(5)])
+    play(tab, "r {keys.join(" ")} h")
+    hinted = (tab.screen(), tab.stored(:local, "sand-labyrinth.walk/9"))
+    expect status(tab).contains("way home")
+    for _ in 0..3 {
+      if rng.chance(0.5) { tab.press("h") } else { tab.click("Hint") }
+      settle(tab)
+      expect (tab.screen(), tab.stored(:local, "sand-labyrinth.walk/9")) == hinted
+    }
+  }
 }
 
 test "asking for a hint after a win doesn't cost the pearl" {
