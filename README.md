@@ -40,6 +40,7 @@ The [spec](SPEC.md) leaves these open, and this is what the game does.
   a phone may take several times that. A search for slow beaches found it, on 7 by 6 spots with four
   rocks, and a longer search might find worse. That beach can be made on the page, by changing beach
   18's rocks. test/hint.py has it, and times it.
+- While a hint is showing, asking again changes nothing, its words included, and adds no wait.
 - A hint costs the pearl until the beach starts afresh, or its walk is dropped. Restart doesn't clear
   it, and nor does leaving an unfinished walk.
 - A game has no Redo button, but Undo takes back a Restart. That lasts until a step, a Redo or a hint is

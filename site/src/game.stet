@@ -96,8 +96,9 @@ pub fn undo() { play(it => it.undo()) }
 pub fn redo() { play(it => it.redo()) }
 pub fn restart() { play(it => it.restart()) }
 
+// Any move ends a hint, so one that's showing still stands, and needs no second search.
 pub fn show_hint() {
-  if @beach.outcome() == :won { return }
+  if @beach.outcome() == :won or @remark is some(:hint(_, _)) { return }
   steps = @attempt.steps
   direction = play(take_hint)
   @remark = :hint(direction, steps - @attempt.steps)
