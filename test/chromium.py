@@ -14,6 +14,13 @@ import time
 # Without this first script, each press waits for a frame to be painted.
 NO_FRAMES = "window.requestAnimationFrame = () => 0"
 
+# Each key's number, and what it types.
+NAMED_KEYS = {
+    "Tab": (9, ""), "Enter": (13, "\r"), "Escape": (27, ""), "Space": (32, " "),
+    "PageUp": (33, ""), "PageDown": (34, ""), "End": (35, ""), "Home": (36, ""), "Delete": (46, ""),
+    "ArrowLeft": (37, ""), "ArrowUp": (38, ""), "ArrowRight": (39, ""), "ArrowDown": (40, ""),
+}
+
 
 class QuietHandler(http.server.SimpleHTTPRequestHandler):
     def log_message(self, *_):
@@ -90,6 +97,21 @@ class Tab:
         key = {"key": typed, "code": f"Key{place}", "modifiers": modifiers}
         for kind in ("keyDown", "keyUp"):
             self.call("Input.dispatchKeyEvent", type=kind, **key)
+
+    def press_named(self, names, modifiers=0):
+        """Presses keys so that the browser's own controls act on them too."""
+        for name in names.split():
+            code, text = NAMED_KEYS.get(name) or (ord(name.upper()), name)
+            key = {"key": " " if name == "Space" else name, "modifiers": modifiers}
+            key["windowsVirtualKeyCode"] = code
+            self.call("Input.dispatchKeyEvent", type="keyDown", text=text, **key)
+            self.call("Input.dispatchKeyEvent", type="keyUp", **key)
+
+    def click(self, label):
+        button = f"""[...document.querySelectorAll('button')]
+          .find(it => (it.ariaLabel ?? it.textContent) == {json.dumps(label)})"""
+        assert self.becomes_true(f"{button} != null"), f"there's no {label} button"
+        self.run(f"{button}.click()")
 
     def has_raker_at(self, column, row):
         words = f"The raker is at column {column}, row {row}."

@@ -15,27 +15,20 @@ document.execCommand = () => false;
 NAME = "שָׁ" * 29 + "👩‍👩‍👧"
 
 
-def click(tab, label):
-    button = f"""[...document.querySelectorAll('button')]
-      .find(it => (it.ariaLabel ?? it.textContent) == {json.dumps(label)})"""
-    assert tab.becomes_true(f"{button} != null"), f"there's no {label} button"
-    tab.run(f"{button}.click()")
-
-
 def says(tab, words):
     return tab.becomes_true(f"document.body.innerText.includes({json.dumps(words)})")
 
 
 with open_beach("1", REFUSE_ALL) as tab:
     for label in ["Beaches", "Make a beach", "Record"]:
-        click(tab, label)
+        tab.click(label)
     tab.press("dwd")
-    click(tab, "Set the scallop's bowl")
+    tab.click("Set the scallop's bowl")
     assert says(tab, "Name your beach")
     tab.run("document.querySelector('input').focus()")
     tab.call("Input.insertText", text=NAME)
-    click(tab, "Finish")
-    click(tab, "Copy link")
+    tab.click("Finish")
+    tab.click("Copy link")
     assert says(tab, "This browser wouldn't copy the link.")
     assert not tab.run("document.body.innerText.includes('Link copied')")
 
