@@ -80,6 +80,8 @@ Its size stays fixed. Making awards no prize, and changes no beach's saved walk.
   and a groove tries up, right, down and left in turn.
 - A lifted rock leaves a groove to its first neighbor that's sand, in that same order, and changes no
   other. So only Undo turns grooves back. A rock with no sand beside it can't be lifted until it has some.
+- After a click or a tap on either wave list, or on its label, the keys act on the beach whenever the
+  list is closed. A list that's reached by Tab keeps them.
 - Undo, Redo and Restart act on the stage's steps and other changes alike. There's no Hint.
 - A draft is shown at the current beach's address, with `&making` added. A browser that has no draft
   opens that beach. It's also where another draft would start from.

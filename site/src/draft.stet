@@ -33,7 +33,8 @@ pub type Draft {
 
 pub fn Draft.new(layout: Layout) -> Draft { Draft { layouts: History(layout) } }
 
-// It's in Lay out, with one change between each layout and the next, and has `recorded`'s recording.
+// It's in Lay out, with one change between each layout and the next, and has `recorded`'s
+// recording.
 pub fn Draft.resume(layouts: [Layout], at: Int, recorded: Draft) -> Draft? {
   proved require 0 <= at < layouts.size
   spec size = recorded.layouts.now().size()

@@ -139,6 +139,17 @@ test "Undo, Redo and Restart take steps and the waves' settings alike, even afte
   expect waves(tab) == "3/4" and has_raker_at(tab, 5, 3)
 }
 
+// test/lists.py tries the other ways to open and close a list.
+test "the keys walk again after a wave is chosen with the mouse" {
+  tab = make_from("9")
+  tab.click("A wave every")
+  tab.type("A wave every", "4 steps")
+  play(tab, "left a")
+  expect waves(tab) == "4/4" and has_raker_at(tab, 3, 3)
+  play(tab, "z z z")
+  expect waves(tab) == "3/4" and has_raker_at(tab, 5, 3)
+}
+
 test "Beaches offers to go on with a draft, and asks before starting another" {
   set_time_limit(120s)
   tab = make_from("9")
