@@ -118,7 +118,8 @@ Prizes, walks, one draft, the list of made beaches and the sound setting are sav
 - Beaches asks before starting another draft. A damaged draft is dropped whole.
 - A tab goes on showing its draft after another tab has changed or replaced it. Go on making, or any
   move that would be saved, then shows the newer draft instead, and says "This draft was changed in
-  another tab." That ends a drag. A tab that has left the draft comes back to the newest, with no remark.
+  another tab." That ends a drag. A tab that had left the draft comes back to the newest, and says
+  nothing of it.
 - Finishing in one tab spares a different draft that another has saved since. A tab whose draft was
   finished elsewhere may go on with it.
 - Beaches lists the 12 that were last finished in this browser, newest first, each address once.
@@ -170,7 +171,7 @@ draft passes on each change just as the maker asked for it, and adds no refusal 
 | Putting or lifting a rock changes no other rock, moves no shell and not the raker, and keeps the recording. Undo straight afterward brings back exactly the layout from before. A refusal changes nothing. | layout.stet, draft.stet |
 | A recording can start just when there's a shell and none is under the raker. Its steps follow a game's rules, for as many whole waves as fit in 12 steps. | layout.stet, recording.stet |
 | A dish can be set just when the latest step brought a wave, its shell has no dish and isn't where it started, and no other dish is there. | recording.stet |
-| No change of layout or of stage drops the kept recording. Undo, Redo and Restart drop no layout, and no recorded move. On another layout, only an allowed step replaces the recording. | draft.stet |
+| No change of layout or of stage drops the kept recording. Undo, Redo and Restart drop no layout, and no recorded move. On another layout, nothing but a step replaces the recording. That a reload keeps them is only tested. | draft.stet |
 | A recording is only ever shown or finished on the very layout that it was made on. Record shows the kept one there, and one with no moves anywhere else. That it starts with the grooves, raker and shells as they were laid out is only tested. | draft.stet |
 | A finished beach has the layout's size, sand, rocks, grooves, raker, shells and wave settings, the dishes that were set, the name, and the recorded walk or a first part of it. | recording.stet |
 | Finishing puts a beach first in the list, once, and keeps the 11 newest others in order. | gallery.stet |
@@ -206,6 +207,10 @@ These are **only tested**.
 - Making on the page: its controls and words, Undo, Redo and Restart, saving and restoring the draft,
   and that it touches no prize or walk. diary.tests has a draft that was saved before rocks could
   change. test/sharing.py tries a browser that won't save or copy.
+- That a maker's work isn't lost. diary.tests follows Redo and the recording through random slips and
+  reloads, and tabs.tests tries each stage's moves in a tab that has fallen behind.
+- The keys after a wave list has been opened and closed, which test/lists.py tries by mouse and touch.
+- Asking for a hint again changes nothing. test/hint.py checks that it adds no wait.
 - The picture. Tests read pixels back for the grooves and their arrows, the rocks, the raker, shells,
   dishes and their shapes, each kind of shell's dots and pin, the hint, the tide and a crowded saucer.
   test/canvas.py checks that it comes back after a canvas is wiped or the screen changes.
