@@ -124,6 +124,16 @@ Prizes, walks, one draft, the list of made beaches and the sound setting are sav
   finished elsewhere may go on with it.
 - Beaches lists the 12 that were last finished in this browser, newest first, each address once.
 
+## Known limits
+
+- With the browser's font at 20 pixels or more, beach 18 is wider than a 360-pixel phone.
+- A double click with a rock or shell picked can also step the raker.
+- A picked rock follows the mouse to Take off, which can then lift another rock, or none.
+- A draft that can't be saved doesn't say so.
+- Backspace doesn't take a shell off.
+- Two tabs that save in the same instant can lose a prize or a move.
+- The board's description for screen readers lists no rocks.
+
 ## The rules that it keeps
 
 The rules in these three tables are **proved**, in the files named, which are in site/src. The proofs
