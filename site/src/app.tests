@@ -181,6 +181,16 @@ test "a second hint still says how many steps the first took back" {
   expect status(tab) == "There's a way home from here. Step down."
 }
 
+test "a refused step ends a hint, and Redo still has the steps that the hint took back" {
+  tab = open_beach("/?beach=9")
+  play(tab, "up left h right")
+  expect status(tab) == "That's the edge of the labyrinth."
+  play(tab, "h")
+  expect status(tab) == "There's a way home from here. Step left."
+  play(tab, "y")
+  expect has_raker_at(tab, 5, 2)
+}
+
 test "wherever a hint is taken, asking again in any way changes nothing" {
   set_time_limit(120s)
   var rng = random.new(each(0..3))

@@ -2,7 +2,7 @@
 import test_tabs { BrowserTab }
 import ./looking { colors_at }
 import ./paint/plane { Point }
-import ./playing { choose, description, has_raker_at, play, settle }
+import ./playing { choose, description, has_raker_at, open_beach, play, settle, status }
 import ./workshop { make_from, press_button, record_half, use_at }
 
 with test_tabs
@@ -120,4 +120,100 @@ test "after a stray step and a reload, Undo still leads back to the recording" {
   expect has_no_steps(tab)
   record_after(tab, "z")
   expect has_raker_at(tab, 3, 2) and description(tab).contains("The mussel is in its bowl.")
+}
+
+// The page wrote this, without the spaces. Browsers have such text, so don't bring it up to date.
+const saved_with_recording_aside = """
+  \{"origin":\{"columns":5, "rows":4, "raker":20, "outlets":[1, 2, 10, 2, null, null, null, null,
+  0, 17, 9, 3, 11, null, null, null, 8, 18, 26, 27, null, null, null, null, 16, null, 27, 28, 20,
+  null, null, null, null, null, null, null, null, null, null, null, null, null, null, null, null,
+  null, null, null, null, null, null, null, null, null, null, null, null, null, null, null, null,
+  null, null, null], "pieces":[\{"kind":"scallop", "spot":17}, \{"kind":"mussel", "spot":27}],
+  "stride":3, "reach":4}, "earlier":[], "layout":\{"columns":5, "rows":4, "raker":20,
+  "outlets":[1, 2, 10, 2, null, null, null, null, 0, 17, 9, 3, 11, null, null, null, 8, 18, 26,
+  27, null, null, null, null, 16, null, 27, 28, 20, null, null, null, null, null, null, null,
+  null, null, null, null, null, null, null, null, null, null, null, null, null, null, null, null,
+  null, null, null, null, null, null, null, null, null, null, null, null],
+  "pieces":[\{"kind":"scallop", "spot":17}, \{"kind":"mussel", "spot":27}], "stride":3,
+  "reach":4}, "undone":[\{"columns":5, "rows":4, "raker":20, "outlets":[1, 2, 10, 2, null, null,
+  null, null, 0, 17, 9, 3, 11, null, null, null, 8, 18, 26, 27, null, null, null, null, null,
+  null, 27, 28, 20, null, null, null, null, null, null, null, null, null, null, null, null, null,
+  null, null, null, null, null, null, null, null, null, null, null, null, null, null, null, null,
+  null, null, null, null, null, null], "pieces":[\{"kind":"scallop", "spot":17},
+  \{"kind":"mussel", "spot":27}], "stride":3, "reach":4}, \{"columns":5, "rows":4, "raker":11,
+  "outlets":[1, 2, 10, 2, null, null, null, null, 0, 17, 9, null, 11, null, null, null, 8, 18, 26,
+  11, 19, null, null, null, null, null, 27, 28, 20, null, null, null, null, null, null, null,
+  null, null, null, null, null, null, null, null, null, null, null, null, null, null, null, null,
+  null, null, null, null, null, null, null, null, null, null, null, null],
+  "pieces":[\{"kind":"scallop", "spot":17}, \{"kind":"mussel", "spot":27}], "stride":3,
+  "reach":4}], "moves":[], "made":0, "set_aside":\{"layout":\{"columns":5, "rows":4, "raker":20,
+  "outlets":[1, 2, 10, 2, null, null, null, null, 0, 17, 9, 3, 11, null, null, null, 8, 18, 26,
+  27, null, null, null, null, null, null, 27, 28, 20, null, null, null, null, null, null, null,
+  null, null, null, null, null, null, null, null, null, null, null, null, null, null, null, null,
+  null, null, null, null, null, null, null, null, null, null, null, null],
+  "pieces":[\{"kind":"scallop", "spot":17}, \{"kind":"mussel", "spot":27}], "stride":3,
+  "reach":4}, "moves":[\{"step":12}, \{"step":11}, \{"step":10}, \{"dish":["mussel", "bowl"]}],
+  "made":3}, "is_recording":false, "name":""}
+  """
+
+test "a draft whose recording is set aside is saved in just the form that browsers have" {
+  set_time_limit(120s)
+  tab = make_from("9")
+  use_at(tab, "Rock", 0, 3)
+  record_half(tab)
+  play(tab, "z")
+  press_button(tab, "Lay out")
+  play(tab, "left up r")
+  expect tab.stored(:local, "sand-labyrinth.draft")
+    == saved_with_recording_aside.replace("\n", "").replace(" ", "")
+}
+
+test "a saved draft opens with its undone layouts, its recording and that one's undone dish" {
+  set_time_limit(120s)
+  tab = open_beach("/?beach=9")
+  tab.store(:local, "sand-labyrinth.draft", saved_with_recording_aside)
+  tab.visit("/?beach=9&making")
+  expect has_raker_at(tab, 5, 3) and laid_out(tab) == (false, false) and tab.is_disabled("Undo")
+  play(tab, "y")
+  expect has_raker_at(tab, 5, 3) and laid_out(tab) == (true, false)
+  play(tab, "y")
+  expect has_raker_at(tab, 4, 2) and tab.is_disabled("Redo")
+  play(tab, "z")
+  press_button(tab, "Record")
+  expect has_raker_at(tab, 3, 2) and description(tab).ends_with("The mussel is at column 4, row 2.")
+  play(tab, "y")
+  expect description(tab).ends_with("The mussel is in its bowl.")
+}
+
+test "shells that are taken off and put back in another order lead back to the recording" {
+  set_time_limit(120s)
+  tab = make_from("9")
+  press_button(tab, "Record")
+  play(tab, "up left left")
+  for label in ["Lay out", "Scallop", "Take off", "Mussel", "Take off", "Record"] {
+    press_button(tab, label)
+  }
+
+  expect status(tab) == "There's no shell to record. Put one on the sand first."
+  use_at(tab, "Mussel", 3, 3)
+  use_at(tab, "Scallop", 1, 2)
+  expect status(tab)
+    == "Record goes back to your recording. Only a step recorded on another layout replaces it."
+  press_button(tab, "Record")
+  expect has_raker_at(tab, 3, 2)
+}
+
+test "in Record, Undo takes back two Restarts, and after a reload Redo takes each step again" {
+  set_time_limit(120s)
+  tab = make_from("9")
+  press_button(tab, "Record")
+  play(tab, "up left left r r z")
+  expect has_raker_at(tab, 3, 2)
+  play(tab, "r")
+  tab.reload()
+  expect has_raker_at(tab, 5, 3) and tab.is_disabled("Undo")
+  play(tab, "y")
+  expect has_raker_at(tab, 5, 2)
+  play(tab, "y y")
+  expect has_raker_at(tab, 3, 2) and tab.is_disabled("Redo")
 }

@@ -177,6 +177,24 @@ test "a made beach has hints, a saved walk and a prize, and is listed once among
   expect title(tab) == rhys_name and tally(tab) == "1 beach solved, 0 pearls."
 }
 
+test "a draft from a made beach has no Copy link, and made the same way it's the same beach" {
+  set_time_limit(120s)
+  address = "/?beach=made-54-BAMQAwQBAzREAAAxMQAAAUEAABIKQSBob21lbWFkZSBiZWFjaBEJCg"
+  tab = open_beach("/?beach=1")
+  for _ in 0..2 {
+    choose(tab, "Make a beach")
+    wait(600ms)
+    expect title(tab) == "Lay out a beach" and not tab.is_visible("Copy link")
+    press_button(tab, "Record")
+    play(tab, "right up right")
+    press_button(tab, "Set the scallop's bowl")
+    press_button(tab, "Finish")
+    expect tab.address() == address and tab.is_visible("Copy link")
+  }
+
+  expect listed(tab) == ["A homemade beach"]
+}
+
 test "where the browser can't save, a beach can still be made and opened" {
   tab = open_beach("/?beach=9")
   tab.set_storage_full(true)

@@ -145,3 +145,13 @@ test "a move that a tab would save, and no other, brings an old tab up to date a
     expect seen_in(tab) == expected
   }
 }
+
+test "a tab that had left the draft comes back to the newest, and says nothing of it" {
+  set_time_limit(120s)
+  first = make_from("9")
+  choose(first, "1. First Footprints")
+  play(open_beach("/?beach=9&making"), "left")
+  choose(first, "Go on making")
+  expect has_raker_at(first, 4, 3) and first.address() == "/?beach=1&making"
+  expect status(first).starts_with("Walk to rake the sand")
+}
