@@ -52,10 +52,10 @@ pub view Dock() {
       }
     </p>
     <div class="buttons">
-      <button disabled={not game.attempt.can_undo()} on.click={game.undo()}>
+      <button disabled={not game.attempt.history.can_wind(:undo)} on.click={game.wind(:undo)}>
         <Icon name={icons.undo_2}/>"Undo"
       </button>
-      <button disabled={game.beach.steps == 0} on.click={game.restart()}>
+      <button disabled={not game.attempt.history.can_wind(:restart)} on.click={game.wind(:restart)}>
         <Icon name={icons.rotate_ccw}/>"Restart"
       </button>
       if game.outcome == :won {

@@ -4,7 +4,7 @@ import ./timeline { chase, frame_at, time_after }
 import ./workshop
 
 pub live beach = workshop.draft?.beach() else game.beach
-pub live turns = workshop.draft?.turns() else game.attempt.steps
+pub live turns = workshop.draft?.turns() else game.attempt.steps()
 pub live tide = if workshop.draft?.is_recording == false { none } else { some(@beach.tide) }
 
 // This changes whenever a walk or a draft is put in place, as against played.
@@ -20,8 +20,8 @@ pub live is_wave_due =
 
 // The beach at each end of the turn that's being shown.
 live turn = @frame.turn
-pub live before = workshop.draft?.beach_before(@turn) else game.attempt.beaches[max(@turn - 1, 0)]
-pub live after = workshop.draft?.beach_after(@turn) else game.attempt.beaches[@turn]
+pub live before = workshop.draft?.beach_before(@turn) else game.attempt.beaches()[max(@turn - 1, 0)]
+pub live after = workshop.draft?.beach_after(@turn) else game.attempt.beaches()[@turn]
 
 pub fn prefers_stillness() -> Bool { Window.matches_media("(prefers-reduced-motion: reduce)") }
 

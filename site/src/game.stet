@@ -6,6 +6,7 @@ import ./beach { Outcome }
 import ./attempt { Attempt }
 import ./grid { Direction, Spot, neighbor }
 import ./hints { take_hint }
+import ./history { Winding }
 import ./logbook
 import ./walk { Walk }
 import ./workshop
@@ -92,16 +93,14 @@ pub fn step(to: Spot) {
   if not play(it => it.step(to)) { @remark = :refused(obstacle_at(@beach.labyrinth.ground, to)) }
 }
 
-pub fn undo() { play(it => it.undo()) }
-pub fn redo() { play(it => it.redo()) }
-pub fn restart() { play(it => it.restart()) }
+pub fn wind(winding: Winding) { play(it => it.wind(winding)) }
 
 // Any move ends a hint, so one that's showing still stands, and needs no second search.
 pub fn show_hint() {
   if @beach.outcome() == :won or @remark is some(:hint(_, _)) { return }
-  steps = @attempt.steps
+  steps = @attempt.steps()
   direction = play(take_hint)
-  @remark = :hint(direction, steps - @attempt.steps)
+  @remark = :hint(direction, steps - @attempt.steps())
 }
 
 pub live hinted = if @remark is some(:hint(direction, _)) {

@@ -15,7 +15,7 @@ test "after any blunders, hints lead home and never go back twice" (
   attempt.wind_to(hint_for(attempt).steps)
   while attempt.beach().outcome() != :won {
     hint = hint_for(attempt)
-    expect hint.steps == attempt.steps
+    expect hint.steps == attempt.steps()
     expect attempt.step(hint.walk[0])
   }
 }
@@ -25,7 +25,7 @@ fn expect_steps_kept(attempt: Attempt) {
   beach = attempt.beach()
   if solver.solve(beach, 1_000_000) == :hopeless { return }
   hint = hint_for(attempt)
-  expect hint.steps == attempt.steps and wins_by_the_book(beach, hint.walk)
+  expect hint.steps == attempt.steps() and wins_by_the_book(beach, hint.walk)
   for to in beach.labyrinth.ground.sand_around(beach.labyrinth.raker) {
     var longer = copy attempt
     if longer.step(to) { expect_steps_kept(longer) }
@@ -60,14 +60,14 @@ test "on a large beach, a hint keeps the player's own start and takes back just 
 
   var attempt = Attempt(Place.wild(:large, seed).puzzle())
   walk_on(edit attempt, start)
-  kept = attempt.steps
+  kept = attempt.steps()
   expect not attempt.beach().is_won_by(attempt.puzzle.walk[kept..])
   expect hint_for(attempt).steps == kept
   walk_on(edit attempt, way_home)
   expect attempt.beach().outcome() == :won
   attempt.wind_to(kept)
   walk_on(edit attempt, blunder)
-  expect solver.solve(attempt.beaches[kept + 1], 1_000_000) == :hopeless
+  expect solver.solve(attempt.beaches()[kept + 1], 1_000_000) == :hopeless
   expect hint_for(attempt).steps == kept
 }
 

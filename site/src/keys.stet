@@ -4,18 +4,19 @@ import widgets/shortcuts { Command }
 import ./board
 import ./game
 import ./grid { Direction }
+import ./history { Winding }
 import ./workshop
 
-pub type Deed = walk(Direction) | undo | redo | restart | hint | take_off | let_go
+pub type Deed = walk(Direction) | wind(Winding) | hint | take_off | let_go
 
 const for_walking: List<Command<Deed>> = [
   Command { id: :walk(:up), label: "Step up", keys: "up" },
   Command { id: :walk(:down), label: "Step down", keys: "down" },
   Command { id: :walk(:left), label: "Step left", keys: "left" },
   Command { id: :walk(:right), label: "Step right", keys: "right" },
-  Command { id: :undo, label: "Undo", keys: "z" },
-  Command { id: :redo, label: "Redo", keys: "y" },
-  Command { id: :restart, label: "Restart", keys: "r" },
+  Command { id: :wind(:undo), label: "Undo", keys: "z" },
+  Command { id: :wind(:redo), label: "Redo", keys: "y" },
+  Command { id: :wind(:restart), label: "Restart", keys: "r" },
 ]
 
 const for_playing: List<Command<Deed>> = [Command { id: :hint, label: "Hint", keys: "h" }]
@@ -42,8 +43,8 @@ const synonyms: List<Command<Deed>> = [
   Command { id: :walk(:down), label: "Step down", keys: "s" },
   Command { id: :walk(:left), label: "Step left", keys: "a" },
   Command { id: :walk(:right), label: "Step right", keys: "d" },
-  Command { id: :undo, label: "Undo", keys: "mod+z" },
-  Command { id: :redo, label: "Redo", keys: "mod+shift+z" },
+  Command { id: :wind(:undo), label: "Undo", keys: "mod+z" },
+  Command { id: :wind(:redo), label: "Redo", keys: "mod+shift+z" },
 ]
 
 var listener = shortcuts.Listener()
@@ -68,9 +69,7 @@ pub fn press(event: KeyEvent) {
     :walk(direction) if workshop.is_open => workshop.step_toward(direction)
     :walk(direction) => game.step_toward(direction)
     :hint => game.show_hint()
-    :undo => if workshop.is_open { workshop.wind(:undo) } else { game.undo() }
-    :redo => if workshop.is_open { workshop.wind(:redo) } else { game.redo() }
-    :restart => if workshop.is_open { workshop.wind(:restart) } else { game.restart() }
+    :wind(winding) => if workshop.is_open { workshop.wind(winding) } else { game.wind(winding) }
     :take_off => workshop.take_off()
     :let_go => workshop.let_go()
   }

@@ -11,12 +11,12 @@ pub data Walk { spots: List<Spot>, steps: Int, is_hinted: Bool }
 pub Walk is Json { is_saved = true }
 
 pub fn Walk.of(attempt: Attempt) -> Walk {
-  claim result.steps == attempt.steps and result.is_hinted == attempt.is_hinted
-  claim result.spots.size == attempt.beaches.size - 1
-  claim every n, spot in result.spots { spot == attempt.beaches[n + 1].labyrinth.raker }
+  claim result.steps == attempt.steps() and result.is_hinted == attempt.is_hinted
+  claim result.spots.size == attempt.beaches().size - 1
+  claim every n, spot in result.spots { spot == attempt.beaches()[n + 1].labyrinth.raker }
 
-  spots = attempt.beaches[1..].map(beach => beach.labyrinth.raker)
-  Walk { spots, steps: attempt.steps, is_hinted: attempt.is_hinted }
+  spots = attempt.beaches()[1..].map(beach => beach.labyrinth.raker)
+  Walk { spots, steps: attempt.steps(), is_hinted: attempt.is_hinted }
 }
 
 // It's none if the walk breaks a rule, even in a step that was undone, or if it stands won.
@@ -27,7 +27,7 @@ pub fn Walk.resume(self, puzzle: Puzzle) -> Attempt? {
 
   // No shell, groove or tide is anywhere but where these steps put it, even after Undo or Redo.
   claim if result is some(attempt) {
-    every n in 0..=@spots.size { puzzle.start.after_all(@spots[..n]) == attempt.beaches[n] }
+    every n in 0..=@spots.size { puzzle.start.after_all(@spots[..n]) == attempt.beaches()[n] }
   }
 
   // A fair walk is never dropped.
@@ -39,13 +39,13 @@ pub fn Walk.resume(self, puzzle: Puzzle) -> Attempt? {
 
   // There's no prize to award, and no Restart to take back.
   claim if result is some(attempt) {
-    attempt.beach().outcome() != :won and attempt.restarted_from is none
+    attempt.beach().outcome() != :won and attempt.history.restarted_from is none
   }
 
   var attempt = Attempt(puzzle)
   for taken, spot in @spots {
-    invariant attempt.steps == taken and attempt.beaches.size == taken + 1
-    invariant every n in 0..=taken { puzzle.start.after_all(@spots[..n]) == attempt.beaches[n] }
+    invariant attempt.steps() == taken and attempt.beaches().size == taken + 1
+    invariant every n in 0..=taken { puzzle.start.after_all(@spots[..n]) == attempt.beaches()[n] }
 
     proof one_step_more(puzzle.start, @spots, taken)
 

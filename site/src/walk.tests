@@ -1,10 +1,11 @@
 import ./book { Book }
 import ./grid { Direction, neighbor }
 import ./hints { take_hint }
+import ./history { Winding }
 import ./places { CoveIndex, Place }
 import ./sketches { at }
 
-type Move = step(Direction) | undo | redo | restart | follow_hint
+type Move = step(Direction) | wind(Winding) | follow_hint
 
 test "any play comes back as it stood, unless it's won" (seed: u8, moves: List<Move>) {
   puzzle = Place.wild(:small, seed).puzzle()
@@ -12,9 +13,7 @@ test "any play comes back as it stood, unless it's won" (seed: u8, moves: List<M
   for move in moves {
     match move {
       :step(direction) => step_toward(edit attempt, direction)
-      :undo => attempt.undo()
-      :redo => attempt.redo()
-      :restart => attempt.restart()
+      :wind(winding) => attempt.wind(winding)
       :follow_hint => if attempt.beach().outcome() != :won {
         direction = take_hint(edit attempt)
         step_toward(edit attempt, direction)
@@ -25,8 +24,9 @@ test "any play comes back as it stood, unless it's won" (seed: u8, moves: List<M
     resumed = json.decode<Walk>(json.encode(Walk.of(attempt))).resume(puzzle)
     expect (resumed is none) == Book.of(attempt.beach()).is_won()
     back = resumed else continue
-    expect back.beaches.map(Book.of) == attempt.beaches.map(Book.of) and back.steps == attempt.steps
-    expect back.is_hinted == is_hinted and back.can_undo() == (attempt.steps > 0)
+    expect back.beaches().map(Book.of) == attempt.beaches().map(Book.of)
+      and back.steps() == attempt.steps()
+    expect back.is_hinted == is_hinted and back.history.can_wind(:undo) == (attempt.steps() > 0)
   }
 }
 

@@ -22,7 +22,7 @@ test "a shell lies within a dish just when it's home, and none lies on another" 
     expect attempt.step(rng.choice(around) else panic("the raker is walled in"))
     shells = attempt.beach().shells
     tide = attempt.beach().tide
-    drawn = last_turn(attempt, frame_at(time_after(attempt.steps, tide), tide)).drifters()
+    drawn = last_turn(attempt, frame_at(time_after(attempt.steps(), tide), tide)).drifters()
     for i, shell in drawn {
       is_in_a_dish =
         shells.any(other => other.dish is some(dish) and gap(shell.at, center(dish.spot)) < 0.4)
@@ -35,5 +35,5 @@ test "a shell lies within a dish just when it's home, and none lies on another" 
 fn gap(a: Point, b: Point) -> F64 { (a.x - b.x).hypot(a.y - b.y) }
 
 fn last_turn(attempt: Attempt, frame: Frame) -> Turn {
-  Turn.of(attempt.beaches[attempt.steps - 1], attempt.beach(), frame)
+  Turn.of(attempt.beaches()[attempt.steps() - 1], attempt.beach(), frame)
 }
