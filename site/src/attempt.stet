@@ -33,6 +33,11 @@ pub fn Attempt.steps(self) -> Int { @history.at }
 // The beach after each number of steps, from none to the furthest that Redo reaches.
 pub fn Attempt.beaches(self) -> [Beach] { @history.versions }
 
+// The beach before this step and after it. Both are the start, for step 0.
+pub fn Attempt.ends_of(self, step: Int) -> (Beach, Beach) {
+  (@beaches()[max(step - 1, 0)], @beaches()[step])
+}
+
 // Returns false if the step isn't allowed.
 pub fn Attempt.step(edit self, to: Spot) -> Bool {
   spec before = old self

@@ -1,6 +1,6 @@
 // The box that the labyrinth is painted in. It takes the pointer, and speaks for the picture.
+import ./current
 import ./film
-import ./game
 import ./grid { Spot, column_of, row_of, spot_at }
 import ./words
 import ./workshop
@@ -22,15 +22,7 @@ var hovered: Spot? = none
 var press_in_dialog: Press? = none
 
 // The step that a click would take.
-pub live aim = if @hovered is some(spot) and can_step(spot) { some(spot) } else { none }
-
-fn can_step(to: Spot) -> Bool {
-  if workshop.is_open { workshop.can_step(to) } else { game.beach.can_step(to) }
-}
-
-fn step(to: Spot) {
-  if workshop.is_open { workshop.step(to) } else { game.step(to) }
-}
+pub live aim = if @hovered is some(spot) and current.can_step(spot) { some(spot) } else { none }
 
 // A mouse that's been left on the board mustn't bend the forecast for someone who's using the keys.
 pub fn ignore_pointer() { @hovered = none }
@@ -64,7 +56,7 @@ fn line_at(position: F64, from: Int?) -> Int? {
 }
 
 pub view Board() {
-  live ground = film.beach.labyrinth.ground
+  live ground = current.beach.labyrinth.ground
 
   var leader: Leader? = none
 
@@ -90,8 +82,8 @@ pub view Board() {
       return workshop.put_down()
     }
 
-    step(spot)
-    if spot == film.beach.labyrinth.raker { @leader = Leader { id: event.id, spot } }
+    current.carry_out(:step(spot))
+    if spot == current.beach.labyrinth.raker { @leader = Leader { id: event.id, spot } }
   }
 
   fn move(event: PointerEvent) {
@@ -100,7 +92,7 @@ pub view Board() {
     Leader { id, spot: from } = @leader else return
     if event.id != id { return }
     spot = spot_under(event, from: from) else return
-    if spot != from and can_step(spot) { step(spot) }
+    if spot != from and current.can_step(spot) { current.carry_out(:step(spot)) }
     @leader = Leader { id, spot }
   }
 
@@ -112,12 +104,12 @@ pub view Board() {
     <div
       id="board"
       role="img"
-      aria-label={words.description(film.beach)}
+      aria-label={words.description(current.beach)}
       aria-busy={not film.is_settled}
       class.aiming={@aim is not none or workshop.held is not none}
       style.--columns={@ground.columns}
       style.--rows={@ground.rows}
-      tabindex={if workshop.is_open { some(-1) } else { none }}
+      tabindex={if current.stage == :playing { none } else { some(-1) }}
       on.keydown.enter={workshop.put_down()}
       on.keydown.space.prevent={workshop.put_down()}
       on.pointerdown={press(event)}

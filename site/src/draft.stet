@@ -7,6 +7,7 @@ import ./layout { Layout, Plan, Reach, Stride }
 import ./recording { Move, Recording }
 import ./refusal { Refusal }
 import ./shells { Kind }
+import ./stage { Stage }
 
 pub type Change =
   | step(Spot)
@@ -74,13 +75,17 @@ pub fn Draft.recording(self) -> Recording? {
   Recording(@layouts.now()) catch _ { panic("Record takes no layout that has a flaw") }
 }
 
+pub fn Draft.stage(self) -> Stage {
+  if @is_recording { :recording } else { :laying_out }
+}
+
 pub fn Draft.beach(self) -> Beach { @recording()?.beach else @layouts.now().beach() }
 
 // The picture takes a turn for each step in Record, and for each change in Lay out.
 pub fn Draft.turns(self) -> Int { @recording()?.beach.steps else @layouts.at }
 
 // The turn may be one that was undone.
-pub fn Draft.beach_after(self, turn: Int) -> Beach {
+fn Draft.beach_after(self, turn: Int) -> Beach {
   if turn == @turns() { return @beach() }
   if @is_recording {
     return @recordings_here()?.versions.last_where(it => it.beach.steps == turn)?.beach
@@ -90,12 +95,12 @@ pub fn Draft.beach_after(self, turn: Int) -> Beach {
   @layouts.versions[turn].beach()
 }
 
-// A shell or a rock that's put down or taken off doesn't drift there, so its turn begins with that
-// done.
-pub fn Draft.beach_before(self, turn: Int) -> Beach {
+// The beach before a turn and after it. A shell or a rock that's put down or taken off doesn't
+// drift there, so its turn begins with that done.
+pub fn Draft.ends_of(self, turn: Int) -> (Beach, Beach) {
   (before, after) = (@beach_after(max(turn - 1, 0)), @beach_after(turn))
   is_placing = before.shells != after.shells or before.labyrinth.ground != after.labyrinth.ground
-  if is_placing and not @is_recording { after } else { before }
+  if is_placing and not @is_recording { (after, after) } else { (before, after) }
 }
 
 // One that changes nothing leaves nothing to undo.
@@ -150,10 +155,6 @@ pub fn Draft.make(edit self, move: Move) {
   after.make(move)
   if @recordings_here() is none { @recordings = History(before) }
   if edit @recordings is some(history) { history.push(after) }
-}
-
-pub fn Draft.can_step(self, to: Spot) -> Bool {
-  @recording()?.beach.can_step(to) else @layouts.now().labyrinth.can_step(to)
 }
 
 pub fn Draft.step(edit self, to: Spot) {

@@ -1,27 +1,25 @@
 // What the picture is showing, as it catches up with the moves in the game or in the draft.
-import ./game
+import ./current
 import ./timeline { chase, frame_at, time_after }
-import ./workshop
 
-pub live beach = workshop.draft?.beach() else game.beach
-pub live turns = workshop.draft?.turns() else game.attempt.steps()
-pub live tide = if workshop.draft?.is_recording == false { none } else { some(@beach.tide) }
+live tide = if current.stage.has_tide() { some(current.beach.tide) } else { none }
 
 // This changes whenever a walk or a draft is put in place, as against played.
 pub var arrivals = 0
 
-live end_time = time_after(@turns, @tide)
+live end_time = time_after(current.turns, @tide)
 var playhead = @end_time
 pub live frame = frame_at(@playhead, @tide)
 pub live is_settled = @playhead == @end_time
 
 pub live is_wave_due =
-  @tide is some(coming) and @turns % coming.stride == 0 and @playhead < @end_time
+  @tide is some(coming) and current.turns % coming.stride == 0 and @playhead < @end_time
 
 // The beach at each end of the turn that's being shown.
 live turn = @frame.turn
-pub live before = workshop.draft?.beach_before(@turn) else game.attempt.beaches()[max(@turn - 1, 0)]
-pub live after = workshop.draft?.beach_after(@turn) else game.attempt.beaches()[@turn]
+live ends = current.ends_of(@turn)
+pub live before = @ends.0
+pub live after = @ends.1
 
 pub fn prefers_stillness() -> Bool { Window.matches_media("(prefers-reduced-motion: reduce)") }
 
@@ -32,7 +30,7 @@ task catch_up {
   loop {
     now = await Window.next_frame()
     elapsed = (now - last_frame).round().to_int_clamped(1, 1000)
-    chased = chase(@playhead, @turns, @tide, u16(elapsed))
+    chased = chase(@playhead, current.turns, @tide, u16(elapsed))
     @playhead = if prefers_stillness() { @end_time } else { chased }
     last_frame = now
   }

@@ -2,12 +2,8 @@
 import unicode
 import widgets/shortcuts { Command }
 import ./board
-import ./game
-import ./grid { Direction }
-import ./history { Winding }
+import ./current { Deed }
 import ./workshop
-
-pub type Deed = walk(Direction) | wind(Winding) | hint | take_off | let_go
 
 const for_walking: List<Command<Deed>> = [
   Command { id: :walk(:up), label: "Step up", keys: "up" },
@@ -34,7 +30,7 @@ const for_a_held_rock: List<Command<Deed>> = [
 pub live commands = for_walking + match workshop.held?.thing {
   some(:shell(_)) => for_a_held_shell
   some(:rock) => for_a_held_rock
-  none => if workshop.is_open { [] } else { for_playing }
+  none => if current.stage == :playing { for_playing } else { [] }
 }
 
 // These are for hands that are used to other keys.
@@ -65,12 +61,5 @@ fn in_latin(event: KeyEvent) -> KeyEvent {
 pub fn press(event: KeyEvent) {
   deed = @listener.press(in_latin(event), @commands + synonyms) else return
   board.ignore_pointer()
-  match deed {
-    :walk(direction) if workshop.is_open => workshop.step_toward(direction)
-    :walk(direction) => game.step_toward(direction)
-    :hint => game.show_hint()
-    :wind(winding) => if workshop.is_open { workshop.wind(winding) } else { game.wind(winding) }
-    :take_off => workshop.take_off()
-    :let_go => workshop.let_go()
-  }
+  current.carry_out(deed)
 }

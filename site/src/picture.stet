@@ -2,6 +2,7 @@
 import browser
 import ./paint/motion { Turn }
 import ./board
+import ./current
 import ./paint/guides { Guides }
 import ./film
 import ./game
@@ -12,12 +13,14 @@ import ./paint/sand { paint_sand }
 import ./paint/scene { paint_scene }
 import ./workshop
 
-live guides = if film.is_settled and (film.tide is none or film.beach.outcome() == :playing) {
+live is_walk_over = current.stage.has_tide() and current.beach.outcome() != :playing
+
+live guides = if film.is_settled and not @is_walk_over {
   some(Guides {
     aim: board.aim,
     hinted: game.hinted,
     held: workshop.held,
-    has_forecast: film.tide is not none,
+    has_forecast: current.stage.has_tide(),
   })
 } else {
   none
@@ -41,7 +44,7 @@ fn animate(canvas: HTMLCanvasElement) {
   loop {
     now = await Window.next_frame()
     viewport = measure(canvas) else continue
-    turn = Turn.of(film.before, film.after, film.frame)
+    turn = Turn.of(current.stage, film.before, film.after, film.frame)
     grooves = turn.grooves()
     if @last_viewport != viewport {
       repaint(document.element("canvas#sand"), viewport, pen => {
@@ -64,7 +67,7 @@ fn measure(canvas: HTMLCanvasElement) -> Viewport? {
   whole = canvas.get_bounding_client_rect()
   box = document.element("div#board").get_bounding_client_rect()
   sea = document.element("header#sea").get_bounding_client_rect()
-  scale = box.width / F64(film.beach.labyrinth.ground.columns)
+  scale = box.width / F64(current.beach.labyrinth.ground.columns)
   if scale < 1.0 { return none }
   Viewport {
     left: (whole.left - box.left) / scale,

@@ -1,6 +1,7 @@
 // Listens to the game, and plays a sound for each step, wave and homecoming.
 import browser
 import storage
+import ./current
 import ./film
 import ./synth
 
@@ -51,9 +52,9 @@ task footsteps {
   restart on film.arrivals
 
   loop {
-    steps = film.turns
-    await until film.turns != steps
-    if film.turns < steps { continue }
+    steps = current.turns
+    await until current.turns != steps
+    if current.turns < steps { continue }
     play(synth.scrape)
     if film.is_wave_due { play(synth.surf) }
   }
@@ -65,7 +66,7 @@ task homecomings {
   loop {
     count = @shells_home
     await until @shells_home != count
-    notes = if @shells_home == film.beach.shells.size { 5 } else { @shells_home }
+    notes = if @shells_home == current.beach.shells.size { 5 } else { @shells_home }
     if @shells_home > count { play(audio => synth.chime(audio, notes)) }
   }
 }

@@ -2,6 +2,7 @@
 import json
 import ./diary { Diary }
 import ./draft { Change, Draft }
+import ./current
 import ./film
 import ./grid { Direction, Spot, neighbor }
 import ./history { Winding }
@@ -122,17 +123,15 @@ pub fn finish() {
   travel.open_finished(:made(beach))
 }
 
-pub fn can_step(to: Spot) -> Bool { @held is none and @draft?.can_step(to) == true }
-
 pub fn step(to: Spot) {
-  if to == film.beach.labyrinth.raker { return }
+  if to == current.beach.labyrinth.raker { return }
   film.stop_rewinding()
   work(it => it.step(to))
 }
 
 // This moves the shell or rock that's held, if there is one, and otherwise the raker.
 pub fn step_toward(direction: Direction) {
-  labyrinth = film.beach.labyrinth
+  labyrinth = current.beach.labyrinth
   to = neighbor(@held?.spot else labyrinth.raker, direction) else {
     @refused = :edge
     return
@@ -154,7 +153,7 @@ pub fn pick(thing: Thing) {
 pub fn hold_over(spot: Spot) {
   Held { thing, spot: from } = @held else return
   if spot == from { return }
-  if obstacle_at(film.beach.labyrinth.ground, spot) == :edge {
+  if obstacle_at(current.beach.labyrinth.ground, spot) == :edge {
     @refused = :edge
     return
   }
@@ -168,7 +167,7 @@ pub fn put_down() {
   Held { thing, spot } = @held else return
   change(match thing {
     :shell(kind) => :put(kind, spot)
-    :rock if film.beach.labyrinth.ground.is_rock(spot) => :lift_rock(spot)
+    :rock if current.beach.labyrinth.ground.is_rock(spot) => :lift_rock(spot)
     :rock => :put_rock(spot)
   })
 }

@@ -3,6 +3,7 @@ import math { pi, tau }
 import ../beach { Beach }
 import ../grid { Spot, column_of }
 import ../shells { Kind, Shell }
+import ../stage { Stage }
 import ../timeline { Frame }
 import ./grooves { Groove, grooves_between, meander }
 import ./plane { Point, center, ease, mix }
@@ -15,15 +16,15 @@ const corners = [Point(0.25, 0.22), Point(-0.25, 0.22), Point(0.32, -0.14), Poin
 // a saucer from a bowl. The sides are staggered, in case the next spot has a dish too.
 const outskirts = [Point(0.43, -0.08), Point(0.0, 0.45), Point(-0.43, 0.08)]
 
-pub data Turn { before: read Beach, after: read Beach, walked: F64, washed: F64 }
+pub data Turn { stage: Stage, before: read Beach, after: read Beach, walked: F64, washed: F64 }
 
 pub data Drifter { kind: Kind, at: Point, size: F64, angle: F64, is_home: Bool }
 
 // How a shell lies on its spot.
 data Berth { offset: Point = Point {}, size: F64 }
 
-pub fn Turn.of(before: Beach, after: Beach, frame: Frame) -> Turn {
-  Turn { before, after, walked: ease(frame.walked), washed: frame.washed }
+pub fn Turn.of(stage: Stage, before: Beach, after: Beach, frame: Frame) -> Turn {
+  Turn { stage, before, after, walked: ease(frame.walked), washed: frame.washed }
 }
 
 pub fn Turn.grooves(self) -> List<Groove> {
@@ -109,14 +110,13 @@ fn Berth.toward(self, other: Berth, share: F64) -> Berth {
 // A wave runs over the whole labyrinth, and then draws back, though never as far as it was.
 pub fn Turn.sea_edge(self, low_water: F64) -> F64 {
   farthest = F64(@after.labyrinth.ground.rows) + 0.2
-  surge = mix(waterline(@before, low_water), farthest, ease(@washed, end: 0.38))
-  mix(surge, waterline(@after, low_water), ease(@washed, start: 0.5))
+  surge = mix(@waterline(@before, low_water), farthest, ease(@washed, end: 0.38))
+  mix(surge, @waterline(@after, low_water), ease(@washed, start: 0.5))
 }
 
-fn waterline(beach: Beach, low_water: F64) -> F64 {
-  // A maker still has dishes to set after the last wave, so the sea draws back for them.
-  is_being_made = beach.shells.any(shell => shell.dish is none)
-  if beach.outcome() == :flooded and not is_being_made {
+fn Turn.waterline(self, beach: Beach, low_water: F64) -> F64 {
+  // In Record there are still dishes to set after the last wave, so only a game's sea stays in.
+  if @stage == :playing and beach.outcome() == :flooded {
     return F64(beach.labyrinth.ground.rows) - 0.1
   }
 

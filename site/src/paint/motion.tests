@@ -35,5 +35,5 @@ test "a shell lies within a dish just when it's home, and none lies on another" 
 fn gap(a: Point, b: Point) -> F64 { (a.x - b.x).hypot(a.y - b.y) }
 
 fn last_turn(attempt: Attempt, frame: Frame) -> Turn {
-  Turn.of(attempt.beaches()[attempt.steps() - 1], attempt.beach(), frame)
+  Turn.of(:playing, attempt.beaches()[attempt.steps() - 1], attempt.beach(), frame)
 }
