@@ -145,7 +145,7 @@ key or a tap does, what's drawn, or what's written to the browser and read back.
 | Every spot but the raker's has exactly one groove out, to a spot beside it. The grooves never loop, and they all drain to the raker. | labyrinth.stet |
 | A step cuts a groove from the old spot, smooths the one that left the new spot, and changes no other. | labyrinth.stet, beach.stet |
 | A step is allowed just when it's onto neighboring sand and the game isn't over. | beach.stet, grid.stet |
-| Shells and dishes are always on sand. No step changes the rocks, the beach's size or the tide's timetable. | beach.stet, maker.stet |
+| Shells and dishes are always on sand. No step changes the rocks, the beach's size or the tide's timetable. | beach.stet, generator.stet |
 | Shells move only when a wave is due, and only along the grooves that are there when it arrives. | beach.stet, shells.stet |
 | A wave carries a shell its full reach, unless it's home or meets the raker or its bowl. A shell that's home stays there. | shells.stet, beach.stet |
 | A walk counts as winning just when each step is allowed and it ends with every shell in its dish. | beach.stet |
@@ -188,17 +188,17 @@ draft passes on each change just as the maker asked for it, and adds no refusal 
 
 These are **checked at run time**.
 
-- **Every beach is solved by its recorded walk.** The maker strolls through a random labyrinth, and
+- **Every beach is solved by its recorded walk.** The generator strolls through a random labyrinth, and
   sets the dishes where the waves left the shells. The rule is then checked on every call: the walk
   is replayed, and the beach is thrown away unless it wins. It's proved that no `Puzzle` gets past
   that check.
 - **A recording with all its dishes makes a beach.** Finishing puts it through the same checks as a
   stranger's address, and would panic if it failed them.
-- The maker's stroll keeps to neighboring sand, and the page takes no hint once the game is won.
+- The generator's stroll keeps to neighboring sand, and the page takes no hint once the game is won.
 
 These are **only tested**.
 
-- The maker finds a beach for each seed and day tried. It would panic after 5,000 failed attempts.
+- The generator finds a beach for each seed and day tried. It would panic after 5,000 failed tries.
 - A separate model of the rules, in book.tests, agrees that the recorded walk wins on every named
   beach, and on the daily and wild ones tried. On the named ones, it also agrees with the game after
   each step of random walks.
@@ -209,15 +209,15 @@ These are **only tested**.
   ones, 8 wild ones and 2 made ones. No two of 396 days in a row share a beach, and every bit of a
   seed counts.
 - No named beach can be won with a wave to spare. About 1 in 1,000 large wild ones can, since the
-  maker's search for a shortcut is limited.
+  generator's search for a shortcut is limited.
 - The page: keys, mouse and touch, its words and figures, which prize it awards and when, addresses,
   Next beach, fitting a phone, and keeping the labyrinth still during a walk.
 - Saving: when a walk is written and read, damaged text, two tabs, full storage, and that restoring
   awards no prize. test/walks.py tries Back to a frozen page, and a browser that refuses storage.
 - Making on the page: its controls and words, Undo, Redo and Restart, saving and restoring the draft,
-  and that it touches no prize or walk. diary.tests has a draft that was saved before rocks could
+  and that it touches no prize or walk. saved_draft.tests has a draft that was saved before rocks could
   change. test/sharing.py tries a browser that won't save or copy.
-- That a maker's work isn't lost. diary.tests follows Redo and the recording through random slips and
+- That a maker's work isn't lost. saved_draft.tests follows Redo and the recording through random slips and
   reloads, and tabs.tests tries each stage's moves in a tab that has fallen behind.
 - The keys after a wave list has been opened and closed, which test/lists.py tries by mouse and touch.
 - Asking for a hint again changes nothing. test/hint.py checks that it adds no wait.
@@ -232,12 +232,12 @@ Nothing checks how the sounds sound.
 
 ## The code
 
-The files above, with coast, timeline, history, diary and refusal, have no vars or views. game.stet,
+The files above, with coast, timeline, history, saved_draft and refusal, have no vars or views. game.stet,
 workshop.stet and travel.stet hold the state of the game, the draft and the address. film.stet says
-which moment of the game or draft is on show, logbook.stet saves the walks, paint/ draws the
+which moment of the game or draft is on show, walk_store.stet saves the walks, paint/ draws the
 canvases, and app.stet puts the views together.
 
-A beach that no player made is a recipe and a seed, so a change to maker.stet's random choices changes
+A beach that no player made is a recipe and a seed, so a change to generator.stet's random choices changes
 every one, including those in shared links and saved walks. A change to parcel.stet's format breaks
 the links to made ones. addresses.tests fails if either happens.
 

@@ -1,8 +1,8 @@
 // The named beaches, in the order that they teach the game. Each seed was picked by counting the
 // walks that win, so that a beach is unlikely to be solved by accident.
 import ./beach { Few, Tide }
+import ./generator { Recipe }
 import ./grid { Extent }
-import ./maker { Recipe }
 import ./shells { Shape }
 
 pub data Cove { name: Text, advice: Text, recipe: Recipe, seed: Int }

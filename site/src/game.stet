@@ -1,24 +1,24 @@
 // The beach that's being played, and what the player can do to it.
-import ./travel
+import ./attempt { Attempt }
+import ./beach { Outcome }
 import ./collection { Prize }
 import ./film
-import ./beach { Outcome }
-import ./attempt { Attempt }
 import ./grid { Direction, Spot, neighbor }
 import ./hints { take_hint }
 import ./history { Winding }
-import ./logbook
-import ./walk { Walk }
-import ./workshop
 import ./places { Place }
 import ./refusal { Refusal, obstacle_at }
+import ./travel
+import ./walk { Walk }
+import ./walk_store
+import ./workshop
 
 // The page's answer to the last thing that the player did: why a step or a link was refused, or a
 // hint.
 pub type Remark = refused(Refusal) | no_such_beach | hint(direction: Direction, undone: Int)
 
 pub var place = travel.starting_place()
-pub var attempt = logbook.resume(@place)
+pub var attempt = walk_store.resume(@place)
 pub var remark = if travel.is_link_mistyped { some(Remark.no_such_beach) } else { none }
 pub live prize_on_offer = if @attempt.is_hinted { Prize.tick } else { Prize.pearl }
 pub live beach = @attempt.beach()
@@ -56,7 +56,7 @@ pub fn choose(chosen: Place) {
 
 fn arrive(destination: Place) {
   @place = destination
-  @attempt = logbook.resume(@place)
+  @attempt = walk_store.resume(@place)
   @remark = none
   workshop.follow_address()
   film.cut()
@@ -70,7 +70,7 @@ fn play<R: Owned>(move: fn(edit Attempt) -> R) -> R {
   answer = move(edit @attempt)
   @remark = none
   if Walk.of(@attempt) != before {
-    logbook.save(@place, @attempt)
+    walk_store.save(@place, @attempt)
     @is_final_win = @beach.outcome() == :won and travel.collection.lacks_only(@place)
     if @beach.outcome() == :won { travel.award(@place, @prize_on_offer) }
   }

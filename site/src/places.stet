@@ -2,8 +2,8 @@
 import time { Date }
 import ./beach { Tide }
 import ./coast { coves, recipe }
+import ./generator { Recipe, generate }
 import ./homemade { Homemade }
-import ./maker { Recipe, make }
 import ./parcel { Parcel }
 import ./puzzle { Puzzle }
 
@@ -28,9 +28,9 @@ fn wild_recipe(breadth: Breadth) -> Recipe {
 
 pub fn Place.puzzle(self) -> Puzzle {
   match self {
-    :cove(index) => make(coves[index].recipe, coves[index].seed)
-    :daily(day) => make(wild_recipe(:medium), day.year * 10_000 + day.month * 100 + day.day)
-    :wild(breadth, seed) => make(wild_recipe(breadth), seed)
+    :cove(index) => generate(coves[index].recipe, coves[index].seed)
+    :daily(day) => generate(wild_recipe(:medium), day.year * 10_000 + day.month * 100 + day.day)
+    :wild(breadth, seed) => generate(wild_recipe(breadth), seed)
     :made(beach) => beach.puzzle()
   }
 }

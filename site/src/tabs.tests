@@ -1,12 +1,12 @@
 // One draft in two tabs.
 import json
 import test_tabs { BrowserTab, css, wait }
-import ./diary { Diary }
 import ./draft { Draft, half_made, walk_on }
 import ./layout { layout_at }
 import ./playing {
   choose, description, has_raker_at, open_beach, play, point_at_spot, status, title,
 }
+import ./saved_draft { SavedDraft }
 import ./workshop { make_from, press_button, use_at }
 
 with test_tabs
@@ -49,7 +49,7 @@ test "a draft that was finished elsewhere goes on, until another replaces it" {
 
   // Beach 1 is smaller, and the picture is still rewinding.
   tab.press("z")
-  tab.store(:local, draft_key, json.encode(Diary.of(Draft(layout_at(:cove(0))))))
+  tab.store(:local, draft_key, json.encode(SavedDraft.of(Draft(layout_at(:cove(0))))))
   play(tab, "y")
   expect has_raker_at(tab, 1, 3) and status(tab) == changed_elsewhere
 }
@@ -57,7 +57,7 @@ test "a draft that was finished elsewhere goes on, until another replaces it" {
 test "a drag in an old tab takes no step in the newer draft" {
   set_time_limit(120s)
   tab = make_from("9")
-  newer = json.encode(Diary.of(half_made()))
+  newer = json.encode(SavedDraft.of(half_made()))
   tab.store(:local, draft_key, newer)
   point_at_spot(tab, 4, 2)
   tab.pointer_down()
@@ -81,7 +81,7 @@ fn saved_at(stage: Stage, steps: Str) -> Text {
     walk_on(edit draft, steps)
   }
 
-  json.encode(Diary.of(draft))
+  json.encode(SavedDraft.of(draft))
 }
 
 // The buttons are read from the page, so one that's added later is tried too.

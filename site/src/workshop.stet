@@ -1,16 +1,16 @@
 // The draft that's on show in place of the game, and what its maker can do to it.
 import json
-import ./diary { Diary }
-import ./draft { Change, Draft }
 import ./current
+import ./draft { Change, Draft }
 import ./film
 import ./grid { Direction, Spot, neighbor }
 import ./history { Winding }
 import ./layout { Held, Layout, Plan, Thing }
-import ./locker
 import ./places { Place }
 import ./refusal { Refusal, obstacle_at }
+import ./saved_draft { SavedDraft }
 import ./shells { Kind, Shape }
+import ./text_store
 import ./travel
 
 const draft_key = "sand-labyrinth.draft"
@@ -28,13 +28,15 @@ fn linked_draft() -> Draft? {
 }
 
 fn saved_draft() -> Draft? {
-  text = try locker.get(draft_key)
-  found = json.try_decode<Diary>(text)?.resume()
+  text = try text_store.get(draft_key)
+  found = json.try_decode<SavedDraft>(text)?.resume()
   if found is none { _ = Storage.set(:local, draft_key, none) }
   found
 }
 
-fn save(changed: Draft) { _ = locker.set(draft_key, json.encode(Diary.of(changed))) }
+fn save(changed: Draft) {
+  _ = text_store.set(draft_key, json.encode(SavedDraft.of(changed)))
+}
 
 pub fn has_draft() -> Bool { @is_open or saved_draft() is not none }
 
@@ -63,7 +65,7 @@ pub fn go_on(place: Place) {
 // draft that was finished there leaves nothing saved, so this tab may go on with it.
 fn catch_up() -> Bool {
   saved = saved_draft() else return false
-  if @draft.map(Diary.of) == Diary.of(saved) { return false }
+  if @draft.map(SavedDraft.of) == SavedDraft.of(saved) { return false }
   show(saved)
   @refused = :changed_elsewhere
   true
@@ -72,13 +74,13 @@ fn catch_up() -> Bool {
 // Every change goes through here, so none is saved over a draft that this tab hasn't shown.
 fn work(change: fn(edit Draft) fails Refusal) {
   var changed = copy (@draft else return)
-  before = Diary.of(changed)
+  before = SavedDraft.of(changed)
   change(edit changed) catch refusal {
     @refused = refusal
     return
   }
 
-  if Diary.of(changed) != before {
+  if SavedDraft.of(changed) != before {
     if catch_up() { return }
     save(changed)
   }
@@ -119,7 +121,10 @@ pub fn finish() {
   }
 
   // Another tab may have saved a draft since, which is still to be finished.
-  if saved_draft().map(Diary.of) == Diary.of(finished) { _ = locker.set(draft_key, none) }
+  if saved_draft().map(SavedDraft.of) == SavedDraft.of(finished) {
+    _ = text_store.set(draft_key, none)
+  }
+
   travel.open_finished(:made(beach))
 }
 

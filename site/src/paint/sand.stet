@@ -1,10 +1,10 @@
-// The backdrop, which is painted only when the layout changes.
+// The backdrop, which is painted only when the board moves or changes its size.
 import browser
 import math { tau }
 import random { Rng }
 import ../grid { Ground }
-import ./strokes { Pen, line, oval, placed, shadow, stroke_shape }
 import ./plane { Point, Viewport, polar }
+import ./strokes { Pen, line, oval, placed, shadow, stroke_shape }
 
 pub fn paint_sand(pen: Pen, viewport: Viewport, ground: Ground) {
   var rng = random.new(ground.columns * 10 + ground.rows)

@@ -8,34 +8,34 @@ import ./recording { Move, Recording }
 
 // A recording, and the layout that it was made on. The moves beyond the first `made` have been
 // undone.
-pub data Take { layout: Plan, moves: List<Move>, made: Int }
-pub Take is Json
+pub data SavedRecording { layout: Plan, moves: List<Move>, made: Int }
+pub SavedRecording is Json
 
 // Lay out's changes lead from `origin` through `earlier` to `layout`, and on through `undone`.
 // `moves` and `made` are a recording on `layout`. One that was made on any other is `set_aside`,
 // where no earlier version of the page can mistake it for this one's.
-pub data Diary {
+pub data SavedDraft {
   origin: Plan,
   earlier: List<Plan> = [],
   layout: Plan,
   undone: List<Plan> = [],
   moves: List<Move>,
   made: Int,
-  set_aside: Take? = none,
+  set_aside: SavedRecording? = none,
   is_recording: Bool,
   name: Text,
 }
 
-pub Diary is Json { is_saved = true }
+pub SavedDraft is Json { is_saved = true }
 
-pub fn Diary.of(draft: Draft) -> Diary {
+pub fn SavedDraft.of(draft: Draft) -> SavedDraft {
   (layouts, at) = (draft.layouts.versions[..], draft.layouts.at)
   (layout, furthest) = (layouts[at].plan(), layouts[layouts.size - 1].plan())
-  here = draft.recordings_here().map(Take.of)
-  set_aside = if here is none { draft.recordings.map(Take.of) } else { none }
+  here = draft.recordings_here().map(SavedRecording.of)
+  set_aside = if here is none { draft.recordings.map(SavedRecording.of) } else { none }
   var undone = stop_among(layouts[at..], set_aside)
   if furthest != (undone.last() else layout) { undone.push(furthest) }
-  Diary {
+  SavedDraft {
     origin: layouts[0].plan(),
     earlier: stop_among(layouts[..at + 1], set_aside),
     layout,
@@ -50,15 +50,16 @@ pub fn Diary.of(draft: Draft) -> Diary {
 
 // The changes from the first of these layouts to the last are saved as one, unless the recording's
 // layout lies between. Undo and Redo have to stop there, or nothing would lead back to it.
-fn stop_among(layouts: [Layout], set_aside: Take?) -> List<Plan> {
+fn stop_among(layouts: [Layout], set_aside: SavedRecording?) -> List<Plan> {
   plan = set_aside?.layout else return []
   if layouts.find_where(it => it.plan() == plan) is some(1..) { [plan] } else { [] }
 }
 
 // It's none if anything breaks a rule, even a move that was undone.
-pub fn Diary.resume(self) -> Draft? {
+pub fn SavedDraft.resume(self) -> Draft? {
   if @set_aside is not none and not (@moves.is_empty() and @made == 0) { return none }
-  recorded = try (@set_aside else Take { layout: @layout, moves: @moves, made: @made }).replay()
+  recorded =
+    try (@set_aside else SavedRecording { layout: @layout, moves: @moves, made: @made }).replay()
   var done: List<Plan> = [@origin] + @earlier
   if done.last() != @layout { done.push(@layout) }
   var layouts = List<Layout>()
@@ -72,13 +73,13 @@ pub fn Diary.resume(self) -> Draft? {
   draft
 }
 
-fn Take.of(history: History<Recording>) -> Take {
+fn SavedRecording.of(history: History<Recording>) -> SavedRecording {
   furthest = history.versions[history.versions.size - 1]
-  Take { layout: furthest.layout.plan(), moves: furthest.moves, made: history.at }
+  SavedRecording { layout: furthest.layout.plan(), moves: furthest.moves, made: history.at }
 }
 
 // A draft that has just this recording.
-fn Take.replay(self) -> Draft? {
+fn SavedRecording.replay(self) -> Draft? {
   if not (0 <= @made <= @moves.size) { return none }
   var draft = Draft(try Layout.of(@layout))
   if @moves.is_empty() { return draft }

@@ -9,11 +9,11 @@ const recipe = Recipe {
 }
 
 test "a beach is solved by the walk that it was made from" (seed: Int) {
-  expect is_solved_by_the_book(make(recipe, seed))
+  expect is_solved_by_the_book(generate(recipe, seed))
 }
 
 test "a beach follows its recipe, and nothing starts on top of anything else" (seed: Int) {
-  start = make(recipe, seed).start
+  start = generate(recipe, seed).start
   expect start.labyrinth.ground.sand().size == 17 and start.tide == recipe.tide
   expect start.shells.map(shell => dish_of(shell).shape) == recipe.dishes
   var spots: List<Spot> = [start.labyrinth.raker]
@@ -22,12 +22,12 @@ test "a beach follows its recipe, and nothing starts on top of anything else" (s
 }
 
 test "the seed decides the beach" {
-  expect make(recipe, 1).walk == make(recipe, 1).walk
-  expect make(recipe, 1).walk != make(recipe, 2).walk
+  expect generate(recipe, 1).walk == generate(recipe, 1).walk
+  expect generate(recipe, 1).walk != generate(recipe, 2).walk
 }
 
 test "no shell starts upstream of its dish, where it would need no help" (seed: Int) {
-  start = make(recipe, seed).start
+  start = generate(recipe, seed).start
   for shell in start.shells {
     expect not start.labyrinth.stream(shell.spot).has(dish_of(shell).spot)
   }

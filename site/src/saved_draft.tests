@@ -18,7 +18,7 @@ type Deed =
   | reload
 
 fn reloaded(draft: Draft) -> Draft {
-  json.decode<Diary>(json.encode(Diary.of(draft))).resume() else panic("it's dropped")
+  json.decode<SavedDraft>(json.encode(SavedDraft.of(draft))).resume() else panic("it's dropped")
 }
 
 fn act(edit draft: Draft, deed: Deed) {
@@ -58,7 +58,7 @@ test "any draft comes back as it stood" (index: CoveIndex, deeds: List<Deed>, na
     expect back.is_recording == draft.is_recording and back.name == name
 
     // A tab tells by this that the saved draft is still its own.
-    expect Diary.of(back) == Diary.of(draft)
+    expect SavedDraft.of(back) == SavedDraft.of(draft)
     back.lay_out()
     back.wind(:restart)
     expect back.layouts.now().plan() == layout_at(:cove(index)).plan()
@@ -164,7 +164,7 @@ const saved_before_rocks = """
   """
 
 test "a draft that was saved before rocks could change opens as it did" {
-  var draft = json.decode<Diary>(saved_before_rocks).resume() else panic("it's dropped")
+  var draft = json.decode<SavedDraft>(saved_before_rocks).resume() else panic("it's dropped")
   expect draft.is_recording and draft.beach().steps == 1
   expect rows_of(draft.beach().labyrinth) == [">>v<#", "^v<^@", "^>vv^", "^#>>^"]
   expect draft.beach().shells.map(it => it.spot) == [at(1, 2), at(3, 3), at(0, 3)]
@@ -174,48 +174,52 @@ test "a draft that was saved before rocks could change opens as it did" {
 }
 
 test "a saved layout may have other rocks than its origin, but not another size" {
-  var diary = Diary.of(Draft(layout_at(:cove(0))))
-  for row in 0..3 { diary.layout.outlets[at(3, row)] = none }
-  expect diary.resume()?.beach().labyrinth.ground.rocks == [at(3, 0), at(3, 1), at(3, 2)]
-  if each(false, true) { diary.layout.columns = 3 } else { diary.layout.rows = 4 }
-  expect Layout.of(diary.layout) is not none and diary.resume() is none
+  var saved = SavedDraft.of(Draft(layout_at(:cove(0))))
+  for row in 0..3 { saved.layout.outlets[at(3, row)] = none }
+  expect saved.resume()?.beach().labyrinth.ground.rocks == [at(3, 0), at(3, 1), at(3, 2)]
+  if each(false, true) { saved.layout.columns = 3 } else { saved.layout.rows = 4 }
+  expect Layout.of(saved.layout) is not none and saved.resume() is none
 }
 
 test "a draft that breaks a rule anywhere is dropped whole" {
-  var diary = Diary { ..Diary.of(half_made()), made: 1, is_recording: each(false, true) }
-  expect diary.resume() is not none
+  var saved = SavedDraft { ..SavedDraft.of(half_made()), made: 1, is_recording: each(false, true) }
+  expect saved.resume() is not none
   match each(0..14) {
-    0 => diary.made = 5
-    1 => diary.made = -1
-    2 => diary.moves.swap(2, 3)
-    3 => diary.moves.push(:step(at(0, 0)))
-    4 => diary.layout.outlets[at(0, 2)] = at(0, 3)
-    5 => diary.layout.outlets[at(0, 2)] = none  // A groove runs into this rock.
-    6 => diary.layout.pieces[0].spot = at(4, 2)
-    7 => diary.layout.reach = 7
-    8 => diary.origin.pieces[0].kind = :mussel
-    9 => diary.undone = [Plan { ..diary.layout, reach: 7 }]
-    10 => diary.undone = [layout_at(:cove(0)).plan()]
-    11 => diary.earlier = [Plan { ..diary.layout, reach: 7 }]
-    12 => diary.set_aside = Take { layout: diary.origin, moves: [], made: 0 }
-    else => diary.origin = layout_at(:cove(0)).plan()
+    0 => saved.made = 5
+    1 => saved.made = -1
+    2 => saved.moves.swap(2, 3)
+    3 => saved.moves.push(:step(at(0, 0)))
+    4 => saved.layout.outlets[at(0, 2)] = at(0, 3)
+    5 => saved.layout.outlets[at(0, 2)] = none  // A groove runs into this rock.
+    6 => saved.layout.pieces[0].spot = at(4, 2)
+    7 => saved.layout.reach = 7
+    8 => saved.origin.pieces[0].kind = :mussel
+    9 => saved.undone = [Plan { ..saved.layout, reach: 7 }]
+    10 => saved.undone = [layout_at(:cove(0)).plan()]
+    11 => saved.earlier = [Plan { ..saved.layout, reach: 7 }]
+    12 => saved.set_aside = SavedRecording { layout: saved.origin, moves: [], made: 0 }
+    else => saved.origin = layout_at(:cove(0)).plan()
   }
 
-  expect diary.resume() is none
+  expect saved.resume() is none
 }
 
 test "so is one whose recording for another layout breaks a rule" {
   var draft = half_made()
   draft.change(:waves(2, 2))
-  var diary = Diary.of(draft)
-  expect diary.moves.is_empty() and diary.resume() is not none
-  edit aside = diary.set_aside else panic("it wasn't saved")
+  var saved = SavedDraft.of(draft)
+  expect saved.moves.is_empty() and saved.resume() is not none
+  edit aside = saved.set_aside else panic("it wasn't saved")
   match each(0..4) {
     0 => aside.made = 5
     1 => aside.moves.swap(2, 3)
     2 => aside.layout.reach = 7
-    else => aside = Take { layout: layout_at(:cove(0)).plan(), moves: [:step(at(1, 2))], made: 1 }
+    else => aside = SavedRecording {
+      layout: layout_at(:cove(0)).plan(),
+      moves: [:step(at(1, 2))],
+      made: 1,
+    }
   }
 
-  expect diary.resume() is none
+  expect saved.resume() is none
 }

@@ -1,5 +1,5 @@
-// Makes a beach from a walk. It records a stroll through a random labyrinth, sees where the waves
-// leave the shells, and sets the dishes there.
+// Generates the named, daily and wild beaches. It records a stroll through a random labyrinth, sees
+// where the waves leave the shells, and sets the dishes there.
 import random { Rng }
 import ./beach { Beach, Few, Tide }
 import ./grid { Extent, Ground, Spot, spot_count }
@@ -8,7 +8,7 @@ import ./puzzle { Puzzle }
 import ./shells { Dish, Kind, Shape, Shell }
 import ./solver
 
-const most_attempts = 5000
+const most_tries = 5000
 const shortcut_effort = 4000
 
 // There's one shell for each of `dishes`.
@@ -22,10 +22,10 @@ spec fn are_on_sand(trips: [Journey], ground: Ground) -> Bool {
 }
 
 // The same recipe and seed always give the same puzzle.
-pub fn make(recipe: Recipe, seed: Int) -> Puzzle {
+pub fn generate(recipe: Recipe, seed: Int) -> Puzzle {
   var rng = random.new(seed)
-  for _ in 0..most_attempts {
-    if attempt(recipe, edit rng) is some(puzzle) and not has_shortcut(puzzle.start) {
+  for _ in 0..most_tries {
+    if try_recipe(recipe, edit rng) is some(puzzle) and not has_shortcut(puzzle.start) {
       return puzzle
     }
   }
@@ -33,13 +33,13 @@ pub fn make(recipe: Recipe, seed: Int) -> Puzzle {
   panic("this recipe makes no beach")
 }
 
-fn attempt(recipe: Recipe, edit rng: Rng) -> Puzzle? {
+fn try_recipe(recipe: Recipe, edit rng: Rng) -> Puzzle? {
   bare = Ground { columns: recipe.columns, rows: recipe.rows }
   labyrinth = try carve(Ground { ..bare, rocks: rng.sample(bare.sand(), recipe.rocks) }, edit rng)
   walk = stroll(labyrinth, recipe.tide.steps(), edit rng)
   var options = journeys(labyrinth, walk, recipe.tide)
   rng.shuffle(edit options)
-  shells = try lay_out(options, recipe.dishes, labyrinth.raker)
+  shells = try place_shells(options, recipe.dishes, labyrinth.raker)
 
   // A bowl may catch its shell before the wave that it was set for, so this can still be refused.
   Puzzle.of(Beach(labyrinth, shells, recipe.tide), walk)
@@ -99,7 +99,7 @@ fn journeys(start: Labyrinth, walk: [Spot], tide: Tide) -> List<Journey> {
 }
 
 // Takes the first journeys that give the raker, each shell and each dish a spot to itself.
-fn lay_out(options: [Journey], dishes: [Shape], raker: Spot) -> List<Shell>? {
+fn place_shells(options: [Journey], dishes: [Shape], raker: Spot) -> List<Shell>? {
   claim if result is some(laid) {
     every shell in laid {
       shell.dish is some(dish) and options.has(Journey { from: shell.spot, to: dish.spot })

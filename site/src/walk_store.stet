@@ -2,9 +2,9 @@
 // save nor damage to another walk can touch it. They aren't slots, which would follow other tabs.
 import json
 import ./attempt { Attempt }
-import ./locker
 import ./places { Place }
 import ./recent { shelve }
+import ./text_store
 import ./walk { Walk }
 
 const prefix = "sand-labyrinth.walk/"
@@ -13,7 +13,7 @@ const order_key = "sand-labyrinth.recent"
 // The beach's walk where it stood, or else a fresh start.
 pub fn resume(place: Place) -> Attempt {
   puzzle = place.puzzle()
-  text = locker.get(prefix + place.code()) else return Attempt(puzzle)
+  text = text_store.get(prefix + place.code()) else return Attempt(puzzle)
   if json.try_decode<Walk>(text) is some(saved) and saved.resume(puzzle) is some(attempt) {
     return attempt
   }
@@ -26,7 +26,7 @@ pub fn resume(place: Place) -> Attempt {
 pub fn save(place: Place, attempt: Attempt) {
   code = place.code()
   text = if attempt.beach().outcome() == :won { none } else { some(json.encode(Walk.of(attempt))) }
-  if locker.set(prefix + code, text) and text is not none { make_room(code) }
+  if text_store.set(prefix + code, text) and text is not none { make_room(code) }
 }
 
 fn make_room(changed: Text) {
