@@ -78,7 +78,7 @@ pub view Dock() {
 pub view Bench(draft: Draft) {
   <footer>
     <p role="status">{workshop.refused?.reason() else words.next_task(draft, workshop.held)}</p>
-    match draft.recording() {
+    match draft.shown_recording() {
       some(recording) if recording.is_complete() => <NameTray name={draft.name}/>
       some(recording) => <DishTray shells={recording.beach.shells}/>
       none => <ShellTray/>

@@ -3,6 +3,7 @@ import ./beach { Beach }
 import ./grid { Spot }
 import ./history { History, Winding }
 import ./homemade { Homemade }
+import ./kept_recording { KeptRecording }
 import ./layout { Layout, Plan, Reach, Stride }
 import ./recording { Move, Recording }
 import ./refusal { Refusal }
@@ -19,59 +20,56 @@ pub type Change =
 
 pub type Draft {
   pub readonly layouts: History<Layout>,
-  // The latest recording that has a step. It's kept whatever becomes of the layout.
-  pub readonly recordings: History<Recording>? = none,
+  // The latest recording that has a step. It's kept whatever becomes of the layout, and is "set
+  // aside" while that isn't the one that it was made on.
+  pub readonly kept: KeptRecording? = none,
   pub readonly is_recording: Bool = false,
   pub name: Text = "",
 }
   claim if @is_recording { @layouts.now().flaw() is none }
   // The size stays fixed.
   claim every layout in @layouts.versions { layout.size() == @layouts.versions[0].size() }
-  // All of a recording is made on one layout.
-  claim if @recordings is some(history) {
-    every recording in history.versions { recording.layout.plan() == history.now().layout.plan() }
-  }
 
 pub fn Draft.new(layout: Layout) -> Draft { Draft { layouts: History(layout) } }
 
-// It's in Lay out, with one change between each layout and the next, and has `recorded`'s
-// recording.
-pub fn Draft.resume(layouts: [Layout], at: Int, recorded: Draft) -> Draft? {
-  proved require 0 <= at < layouts.size
-  spec size = recorded.layouts.now().size()
-  claim (result is not none) == every layout in layouts { layout.size() == size }
+// It's in Lay out, or none if its parts aren't all of one size.
+pub fn Draft.resume(layouts: History<Layout>, kept: KeptRecording?) -> Draft? {
+  spec first = layouts.versions[0].size()
+  claim (result is not none)
+    == ((kept is none or kept?.layout().size() == first)
+      and every layout in layouts.versions { layout.size() == first })
   claim if result is some(draft) {
-    identical(draft.layouts.versions[..], layouts)
-      and draft.layouts.at == at
-      and identical(draft.recordings, recorded.recordings)
+    identical(draft.layouts, layouts) and identical(draft.kept, kept)
   }
 
-  if layouts.any(it => it.size() != recorded.layouts.now().size()) { return none }
-  Draft { layouts: History.of(layouts, at), recordings: recorded.recordings }
+  size = layouts.now().size()
+  if kept is some(recorded) and recorded.layout().size() != size { return none }
+  if layouts.versions.any(it => it.size() != size) { return none }
+  Draft { layouts, kept }
 }
 
-// The kept recording, if it was made on the layout as it is now.
-pub fn Draft.recordings_here(self) -> read History<Recording>? {
-  history = try @recordings
-  if history.now().layout.plan() == @layouts.now().plan() { history } else { none }
+// The kept recording, unless it's set aside.
+pub fn Draft.kept_here(self) -> read KeptRecording? {
+  kept = try @kept
+  if kept.layout().plan() == @layouts.now().plan() { kept } else { none }
 }
 
-// What Record shows. It's none in Lay out.
-pub fn Draft.recording(self) -> Recording? {
+// What Record shows: the kept recording, or else one with no moves. It's none in Lay out.
+pub fn Draft.shown_recording(self) -> Recording? {
   claim (result is not none) == @is_recording
 
   // A recording is only ever shown on the very layout that it was made on.
   claim if result is some(shown) { shown.layout.plan() == @layouts.now().plan() }
   claim if result is some(shown) {
-    if @recordings is some(kept) and kept.now().layout.plan() == @layouts.now().plan() {
-      identical(shown, kept.now())
+    if @kept is some(kept) and kept.history.now().layout.plan() == @layouts.now().plan() {
+      identical(shown, kept.history.now())
     } else {
       shown.moves.is_empty()
     }
   }
 
   if not @is_recording { return none }
-  if @recordings_here() is some(history) { return history.now() }
+  if @kept_here() is some(kept) { return kept.history.now() }
   Recording(@layouts.now()) catch _ { panic("Record takes no layout that has a flaw") }
 }
 
@@ -79,16 +77,16 @@ pub fn Draft.stage(self) -> Stage {
   if @is_recording { :recording } else { :laying_out }
 }
 
-pub fn Draft.beach(self) -> Beach { @recording()?.beach else @layouts.now().beach() }
+pub fn Draft.beach(self) -> Beach { @shown_recording()?.beach else @layouts.now().beach() }
 
 // The picture takes a turn for each step in Record, and for each change in Lay out.
-pub fn Draft.turns(self) -> Int { @recording()?.beach.steps else @layouts.at }
+pub fn Draft.turns(self) -> Int { @shown_recording()?.beach.steps else @layouts.at }
 
 // The turn may be one that was undone.
 fn Draft.beach_after(self, turn: Int) -> Beach {
   if turn == @turns() { return @beach() }
   if @is_recording {
-    return @recordings_here()?.versions.last_where(it => it.beach.steps == turn)?.beach
+    return @kept_here()?.history.versions.last_where(it => it.beach.steps == turn)?.beach
       else panic("no such step")
   }
 
@@ -106,7 +104,7 @@ pub fn Draft.ends_of(self, turn: Int) -> (Beach, Beach) {
 // One that changes nothing leaves nothing to undo.
 pub fn Draft.change(edit self, change: Change) {
   claim if @layouts.now().plan() == (old @layouts).now().plan() { identical(self, old self) }
-  claim identical(@recordings, old @recordings)
+  claim identical(@kept, old @kept)
 
   // The rocks change only when the maker puts one down or lifts one.
   spec before = (old @layouts).now()
@@ -148,13 +146,11 @@ pub fn Draft.make(edit self, move: Move) {
   claim if fails { identical(self, old self) } else { identical(@layouts, old @layouts) }
 
   // Only a step replaces a recording that was made on another layout.
-  claim if succeeds and (old self).recordings_here() is none { move is :step(_) }
+  claim if succeeds and (old self).kept_here() is none { move is :step(_) }
 
-  before = @recording() else fail Refusal.no_wave
-  var after = copy before
-  after.make(move)
-  if @recordings_here() is none { @recordings = History(before) }
-  if edit @recordings is some(history) { history.push(after) }
+  if not @is_recording { fail Refusal.no_wave }
+  if @kept_here() is not none and edit @kept is some(kept) { return kept.make(move) }
+  @kept = KeptRecording(@layouts.now(), move)
 }
 
 pub fn Draft.step(edit self, to: Spot) {
@@ -163,16 +159,16 @@ pub fn Draft.step(edit self, to: Spot) {
 
 pub fn Draft.can_wind(self, winding: Winding) -> Bool {
   if not @is_recording { return @layouts.can_wind(winding) }
-  @recordings_here()?.can_wind(winding) == true
+  @kept_here()?.history.can_wind(winding) == true
 }
 
 pub fn Draft.wind(edit self, winding: Winding) {
   // No Undo, Redo or Restart drops a layout, or any move of the recording.
   claim identical(@layouts.versions, (old @layouts).versions)
-  claim identical(@recordings?.versions, (old @recordings)?.versions)
+  claim identical(@kept?.history.versions, (old @kept)?.history.versions)
 
   if not @is_recording { return @layouts.wind(winding) }
-  if @can_wind(winding) and edit @recordings is some(history) { history.wind(winding) }
+  if @can_wind(winding) and edit @kept is some(kept) { kept.wind(winding) }
 }
 
 pub proof fn undo_takes_back_a_rock(start: Draft, change: Change) {
@@ -192,5 +188,5 @@ spec fn changed_and_undone(start: Draft, change: Change) -> Draft? {
 pub fn Draft.finish(self) -> Homemade {
   claim if succeeds { Plan.of(result.puzzle().start) == @layouts.now().plan() }
 
-  (@recording() else fail Refusal.lacks_dishes).finish(@name)
+  (@shown_recording() else fail Refusal.lacks_dishes).finish(@name)
 }

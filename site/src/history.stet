@@ -23,6 +23,9 @@ pub fn History.of<T>(take versions: List<T>, at: Int) -> History<T> {
 
 pub fn History.now(self) -> read T { @versions[@at] }
 
+// Where Redo ends.
+pub fn History.furthest(self) -> read T { @versions[@versions.size - 1] }
+
 pub fn History.push(edit self, take version: T) {
   claim every n in 0..=old @at { identical(@versions[n], (old @versions)[n]) }
 

@@ -44,7 +44,7 @@ fn act(edit draft: Draft, deed: Deed) {
 }
 
 fn recorded_beaches(draft: Draft) -> List<Book> {
-  (draft.recordings else return []).versions[1..].map(it => Book.of(it.beach))
+  (draft.kept else return []).history.versions[1..].map(it => Book.of(it.beach))
 }
 
 test "any draft comes back as it stood" (index: CoveIndex, deeds: List<Deed>, name: Text) {
@@ -222,4 +222,17 @@ test "so is one whose recording for another layout breaks a rule" {
   }
 
   expect saved.resume() is none
+}
+
+test "a set-aside recording that has no moves counts as none, unless it's damaged" {
+  saved = SavedDraft.of(Draft(layout_at(:cove(8))))
+  blank = SavedRecording { layout: Plan { ..saved.layout, reach: 2 }, moves: [], made: 0 }
+  expect SavedDraft { ..saved, set_aside: blank }.resume().map(SavedDraft.of) == saved
+  for damaged in [
+    SavedRecording { ..blank, made: 1 },
+    SavedRecording { ..blank, layout: Plan { ..saved.layout, reach: 7 } },
+    SavedRecording { ..blank, layout: layout_at(:cove(0)).plan() },
+  ] {
+    expect SavedDraft { ..saved, set_aside: damaged }.resume() is none
+  }
 }

@@ -45,12 +45,12 @@ pub fn next_task(draft: Draft, held: Held?) -> Text {
     return "{task}, or use the arrow keys and Enter. It's over {position(spot)}."
   }
 
-  if draft.recording() is some(recording) { return task_in(recording) }
-  if draft.recordings_here() is not none {
+  if draft.shown_recording() is some(recording) { return task_in(recording) }
+  if draft.kept_here() is not none {
     return "Record goes back to your recording. Only a step recorded on another layout replaces it."
   }
 
-  if draft.recordings is not none {
+  if draft.kept is not none {
     return "Your recording is kept for the layout that it was made on. Recording a step here replaces it."
   }
 
