@@ -1,19 +1,15 @@
 // The draft that's on show in place of the game, and what its maker can do to it.
-import json
 import ./current
 import ./draft { Change, Draft }
+import ./draft_store
 import ./film
 import ./grid { Direction, Spot, neighbor }
 import ./history { Winding }
 import ./layout { Held, Layout, Plan, Thing }
 import ./places { Place }
 import ./refusal { Refusal, obstacle_at }
-import ./saved_draft { SavedDraft }
 import ./shells { Kind, Shape }
-import ./text_store
 import ./travel
-
-const draft_key = "sand-labyrinth.draft"
 
 pub var draft = linked_draft()
 pub live is_open = @draft is not none
@@ -24,21 +20,10 @@ pub var refused: Refusal? = none
 pub var held: Held? = none
 
 fn linked_draft() -> Draft? {
-  if travel.is_making { saved_draft() } else { none }
+  if travel.is_making { draft_store.load() } else { none }
 }
 
-fn saved_draft() -> Draft? {
-  text = try text_store.get(draft_key)
-  found = json.try_decode<SavedDraft>(text)?.resume()
-  if found is none { _ = Storage.set(:local, draft_key, none) }
-  found
-}
-
-fn save(changed: Draft) {
-  _ = text_store.set(draft_key, json.encode(SavedDraft.of(changed)))
-}
-
-pub fn has_draft() -> Bool { @is_open or saved_draft() is not none }
+pub fn has_draft() -> Bool { @is_open or draft_store.load() is not none }
 
 // Shows the saved draft if the address asks for it, and otherwise makes way for the game.
 pub fn follow_address() { show(linked_draft()) }
@@ -53,7 +38,7 @@ fn show(shown: Draft?) {
 // Replaces any other draft with one that starts as this beach does.
 pub fn begin(place: Place) {
   fresh = Draft(Layout.of(Plan.of(place.puzzle().start)) else panic("no beach is out of bounds"))
-  save(fresh)
+  draft_store.save(fresh)
   if @is_open { show(fresh) } else { travel.go_to_draft(place) }
 }
 
@@ -61,28 +46,27 @@ pub fn go_on(place: Place) {
   if @is_open { _ = catch_up() } else { travel.go_to_draft(place) }
 }
 
-// If another tab has changed or replaced this one's draft, this shows that and returns true. A
-// draft that was finished there leaves nothing saved, so this tab may go on with it.
+// If another tab has changed or replaced this one's draft, this shows that and returns true.
 fn catch_up() -> Bool {
-  saved = saved_draft() else return false
-  if @draft.map(SavedDraft.of) == SavedDraft.of(saved) { return false }
-  show(saved)
+  shown = @draft else return false
+  newer = draft_store.newer_than(shown) else return false
+  show(newer)
   @refused = :changed_elsewhere
   true
 }
 
 // Every change goes through here, so none is saved over a draft that this tab hasn't shown.
 fn work(change: fn(edit Draft) fails Refusal) {
-  var changed = copy (@draft else return)
-  before = SavedDraft.of(changed)
+  before = @draft else return
+  var changed = copy before
   change(edit changed) catch refusal {
     @refused = refusal
     return
   }
 
-  if SavedDraft.of(changed) != before {
+  if not draft_store.are_saved_alike(changed, before) {
     if catch_up() { return }
-    save(changed)
+    draft_store.save(changed)
   }
 
   @draft = changed
@@ -120,11 +104,7 @@ pub fn finish() {
     return
   }
 
-  // Another tab may have saved a draft since, which is still to be finished.
-  if saved_draft().map(SavedDraft.of) == SavedDraft.of(finished) {
-    _ = text_store.set(draft_key, none)
-  }
-
+  draft_store.forget(finished)
   travel.open_finished(:made(beach))
 }
 

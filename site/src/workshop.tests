@@ -11,6 +11,8 @@ import ./playing {
 
 with test_tabs
 
+const draft_key = "sand-labyrinth.draft"
+
 // Stet ignores a press that comes straight after one on another control in the same place.
 pub fn press_button(tab: BrowserTab, label: Str) {
   tab.click(label)
