@@ -2,8 +2,8 @@
 import ./current
 import ./film
 import ./grid { Spot, column_of, row_of, spot_at }
+import ./hand
 import ./words
-import ./workshop
 
 // The halves of a double click or tap are at most this far apart.
 const double_press_ms = 500.0
@@ -77,9 +77,9 @@ pub view Board() {
   fn press(event: PointerEvent) {
     if event.button != 0 or is_meant_for_dialog(event) { return }
     spot = spot_under(event) else return
-    if workshop.held is not none {
-      workshop.hold_over(spot)
-      return workshop.put_down()
+    if hand.held is not none {
+      hand.move_to(spot)
+      return hand.put_down()
     }
 
     current.carry_out(:step(spot))
@@ -88,7 +88,7 @@ pub view Board() {
 
   fn move(event: PointerEvent) {
     @hovered = if event.touch { none } else { spot_under(event) }
-    if @hovered is some(over) { workshop.hold_over(over) }
+    if @hovered is some(over) { hand.move_to(over) }
     Leader { id, spot: from } = @leader else return
     if event.id != id { return }
     spot = spot_under(event, from: from) else return
@@ -106,12 +106,12 @@ pub view Board() {
       role="img"
       aria-label={words.description(current.beach)}
       aria-busy={not film.is_settled}
-      class.aiming={@aim is not none or workshop.held is not none}
+      class.aiming={@aim is not none or hand.held is not none}
       style.--columns={@ground.columns}
       style.--rows={@ground.rows}
       tabindex={if current.stage == :playing { none } else { some(-1) }}
-      on.keydown.enter={workshop.put_down()}
-      on.keydown.space.prevent={workshop.put_down()}
+      on.keydown.enter={hand.put_down()}
+      on.keydown.space.prevent={hand.put_down()}
       on.pointerdown={press(event)}
       on.pointermove={move(event)}
       on.pointerleave={@hovered = none}

@@ -3,6 +3,7 @@
 import ./beach { Beach }
 import ./game
 import ./grid { Direction, Spot }
+import ./hand
 import ./history { Winding }
 import ./stage { Stage }
 import ./workshop
@@ -29,7 +30,7 @@ pub fn ends_of(turn: Int) -> (Beach, Beach) {
 }
 
 pub fn can_step(to: Spot) -> Bool {
-  if workshop.held is not none { return false }
+  if hand.held is not none { return false }
   if @stage.has_tide() { @beach.can_step(to) } else { @beach.labyrinth.can_step(to) }
 }
 
@@ -50,10 +51,11 @@ fn in_game(deed: Deed) {
 fn in_draft(deed: Deed) {
   match deed {
     :step(to) => workshop.step(to)
+    :walk(direction) if hand.held is not none => hand.move_toward(direction)
     :walk(direction) => workshop.step_toward(direction)
     :wind(winding) => workshop.wind(winding)
     :hint => {}
-    :take_off => workshop.take_off()
-    :let_go => workshop.let_go()
+    :take_off => hand.take_off()
+    :let_go => hand.let_go()
   }
 }

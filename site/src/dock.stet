@@ -5,6 +5,7 @@ import widgets/toasts
 import ./coast { coves }
 import ./draft { Draft }
 import ./game { Remark }
+import ./hand
 import ./history { Winding }
 import ./travel
 import ./tray { DishTray, NameTray, ShellTray }
@@ -77,7 +78,7 @@ pub view Dock() {
 // This takes the dock's place while a beach is being made.
 pub view Bench(draft: Draft) {
   <footer>
-    <p role="status">{workshop.refused?.reason() else words.next_task(draft, workshop.held)}</p>
+    <p role="status">{workshop.refused?.reason() else words.next_task(draft, hand.held)}</p>
     match draft.shown_recording() {
       some(recording) if recording.is_complete() => <NameTray name={draft.name}/>
       some(recording) => <DishTray shells={recording.beach.shells}/>

@@ -3,7 +3,7 @@ import unicode
 import widgets/shortcuts { Command }
 import ./board
 import ./current { Deed }
-import ./workshop
+import ./hand
 
 const for_walking: List<Command<Deed>> = [
   Command { id: :walk(:up), label: "Step up", keys: "up" },
@@ -27,7 +27,7 @@ const for_a_held_rock: List<Command<Deed>> = [
   Command { id: :let_go, label: "Leave the rocks as they were", keys: "escape" },
 ]
 
-pub live commands = for_walking + match workshop.held?.thing {
+pub live commands = for_walking + match hand.held?.thing {
   some(:shell(_)) => for_a_held_shell
   some(:rock) => for_a_held_rock
   none => if current.stage == :playing { for_playing } else { [] }

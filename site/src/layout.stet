@@ -15,10 +15,6 @@ pub type Reach = Int where 1 <= it <= 6
 
 pub data Piece { kind: Kind, spot: Spot }
 
-// What a maker has picked to put on the sand, and the spot that it's held over.
-pub type Thing = shell(Kind) | rock
-pub data Held { thing: Thing, spot: Spot }
-
 // A layout as it's saved or sent, which nothing vouches for. Every spot but the raker's that has no
 // groove is a rock.
 pub data Plan {

@@ -1,17 +1,17 @@
 // The canvases that fill the page. CSS lays out an empty board, and the labyrinth is painted there.
 import browser
-import ./paint/motion { Turn }
 import ./board
 import ./current
-import ./paint/guides { Guides }
 import ./film
 import ./game
-import ./paint/strokes { repaint }
+import ./hand
 import ./paint/grooves { Groove, paint_grooves }
+import ./paint/guides { Guides }
+import ./paint/motion { Turn }
 import ./paint/plane { Viewport }
 import ./paint/sand { paint_sand }
 import ./paint/scene { paint_scene }
-import ./workshop
+import ./paint/strokes { repaint }
 
 live is_walk_over = current.stage.has_tide() and current.beach.outcome() != :playing
 
@@ -19,7 +19,7 @@ live guides = if film.is_settled and not @is_walk_over {
   some(Guides {
     aim: board.aim,
     hinted: game.hinted,
-    held: workshop.held,
+    held: hand.held,
     has_forecast: current.stage.has_tide(),
   })
 } else {

@@ -1,5 +1,6 @@
 // Sets a draft's waves. It stands where the tide gauge does.
 import browser
+import ./hand
 import ./keys
 import ./layout { Layout, Reach, Stride }
 import ./workshop
@@ -34,7 +35,7 @@ pub view Swell(layout: Layout) {
     give_focus_back()
     event.stop_propagation()
     if list_keys.has(event.key) and not event.alt { event.prevent_default() }
-    if event.key is "Enter" | " " { return workshop.put_down() }
+    if event.key is "Enter" | " " { return hand.put_down() }
     keys.press(KeyEvent { ..event, in_text_field: false })
   }
 

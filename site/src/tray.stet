@@ -1,7 +1,8 @@
 // The row of controls that puts a draft's shells and rocks on the sand, then sets its dishes, and
 // then names it.
 import icons { Icon }
-import ./layout { Thing }
+import ./hand
+import ./held { Thing }
 import ./paint/pieces { color_of, outline_of, rock_outline, rock_top }
 import ./recording { default_name }
 import ./shells { Kind, Shape, Shell }
@@ -13,12 +14,12 @@ pub view ShellTray() {
       <Pick thing={:shell(kind)}/>
     }
     <Pick thing={:rock}/>
-    <button on.click={workshop.take_off()}><Icon name={icons.x}/>"Take off"</button>
+    <button on.click={hand.take_off()}><Icon name={icons.x}/>"Take off"</button>
   </div>
 }
 
 view Pick(thing: Thing) {
-  <button aria-pressed={workshop.held?.thing == thing} on.click={workshop.pick(thing)}>
+  <button aria-pressed={hand.held?.thing == thing} on.click={hand.pick(thing)}>
     <svg viewBox="-1.2 -1.2 2.4 2.4" aria-hidden="true">
       match thing {
         :shell(kind) => <path d={outline_of(kind)} fill={color_of(kind)}/>

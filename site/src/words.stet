@@ -2,7 +2,7 @@
 import ./beach { Beach }
 import ./draft { Draft }
 import ./grid { Spot, column_of, row_of }
-import ./layout { Held }
+import ./held { Held }
 import ./recording { Recording }
 import ./shells { Shell }
 

@@ -4,10 +4,11 @@ import ./draft { Change, Draft }
 import ./draft_store
 import ./film
 import ./grid { Direction, Spot, neighbor }
+import ./hand
 import ./history { Winding }
-import ./layout { Held, Layout, Plan, Thing }
+import ./layout { Layout, Plan }
 import ./places { Place }
-import ./refusal { Refusal, obstacle_at }
+import ./refusal { Refusal }
 import ./shells { Kind, Shape }
 import ./travel
 
@@ -17,7 +18,8 @@ pub live is_open = @draft is not none
 // Why the last thing that the maker tried wasn't allowed.
 pub var refused: Refusal? = none
 
-pub var held: Held? = none
+pub fn refuse(refusal: Refusal) { @refused = refusal }
+pub fn forget_refusal() { @refused = none }
 
 fn linked_draft() -> Draft? {
   if travel.is_making { draft_store.load() } else { none }
@@ -30,8 +32,7 @@ pub fn follow_address() { show(linked_draft()) }
 
 fn show(shown: Draft?) {
   @draft = shown
-  @refused = none
-  @held = none
+  hand.let_go()
   film.cut()
 }
 
@@ -51,7 +52,7 @@ fn catch_up() -> Bool {
   shown = @draft else return false
   newer = draft_store.newer_than(shown) else return false
   show(newer)
-  @refused = :changed_elsewhere
+  refuse(:changed_elsewhere)
   true
 }
 
@@ -59,18 +60,14 @@ fn catch_up() -> Bool {
 fn work(change: fn(edit Draft) fails Refusal) {
   before = @draft else return
   var changed = copy before
-  change(edit changed) catch refusal {
-    @refused = refusal
-    return
-  }
-
+  change(edit changed) catch refusal { return refuse(refusal) }
   if not draft_store.are_saved_alike(changed, before) {
     if catch_up() { return }
     draft_store.save(changed)
   }
 
   @draft = changed
-  let_go()
+  hand.let_go()
 }
 
 pub fn change(made: Change) {
@@ -99,11 +96,7 @@ pub fn rename(name: Str) { work(it => it.name = name) }
 
 pub fn finish() {
   finished = @draft else return
-  beach = finished.finish() catch refusal {
-    @refused = refusal
-    return
-  }
-
+  beach = finished.finish() catch refusal { return refuse(refusal) }
   draft_store.forget(finished)
   travel.open_finished(:made(beach))
 }
@@ -114,58 +107,7 @@ pub fn step(to: Spot) {
   work(it => it.step(to))
 }
 
-// This moves the shell or rock that's held, if there is one, and otherwise the raker.
 pub fn step_toward(direction: Direction) {
-  labyrinth = current.beach.labyrinth
-  to = neighbor(@held?.spot else labyrinth.raker, direction) else {
-    @refused = :edge
-    return
-  }
-
-  if @held is none { step(to) } else { hold_over(to) }
-}
-
-// Picking what's held lets it go. The board takes the focus, so that Enter can put it down.
-pub fn pick(thing: Thing) {
-  if @held?.thing == thing { return let_go() }
-  layout = @draft?.layouts.now() else return
-  laid_at = if thing is :shell(kind) { layout.spot_of(kind) } else { none }
-  @held = Held { thing, spot: laid_at else layout.labyrinth.raker }
-  @refused = none
-  Window.focus("board")
-}
-
-pub fn hold_over(spot: Spot) {
-  Held { thing, spot: from } = @held else return
-  if spot == from { return }
-  if obstacle_at(current.beach.labyrinth.ground, spot) == :edge {
-    @refused = :edge
-    return
-  }
-
-  @held = Held { thing, spot }
-  @refused = none
-  Window.focus("board")
-}
-
-pub fn put_down() {
-  Held { thing, spot } = @held else return
-  change(match thing {
-    :shell(kind) => :put(kind, spot)
-    :rock if current.beach.labyrinth.ground.is_rock(spot) => :lift_rock(spot)
-    :rock => :put_rock(spot)
-  })
-}
-
-pub fn take_off() {
-  match @held {
-    some(Held { thing: :shell(kind), .. }) => change(:take_off(kind))
-    some(Held { thing: :rock, spot }) => change(:lift_rock(spot))
-    none => @refused = :nothing_held
-  }
-}
-
-pub fn let_go() {
-  @held = none
-  @refused = none
+  to = neighbor(current.beach.labyrinth.raker, direction) else return refuse(:edge)
+  step(to)
 }

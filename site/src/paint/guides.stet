@@ -1,8 +1,8 @@
 // Marks that help the player to plan: where they can step, and what the wave would then do.
 import browser
 import ../grid { Spot }
+import ../held { Held }
 import ../labyrinth { Labyrinth }
-import ../layout { Held }
 import ../shells { Kind }
 import ./grooves { meander }
 import ./pieces { color_of, outline_of, paint_rock, paint_shell }
