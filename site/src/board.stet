@@ -100,6 +100,12 @@ pub view Board() {
     if @leader?.id == event.id { @leader = none }
   }
 
+  fn press_key(event: KeyEvent) {
+    if event.shift { return }
+    if event.key == " " { event.prevent_default() }  // It would scroll the page.
+    hand.put_down_by_key(event)
+  }
+
   <div class="stage">
     <div
       id="board"
@@ -110,8 +116,7 @@ pub view Board() {
       style.--columns={@ground.columns}
       style.--rows={@ground.rows}
       tabindex={if current.stage == :playing { none } else { some(-1) }}
-      on.keydown.enter={hand.put_down()}
-      on.keydown.space.prevent={hand.put_down()}
+      on.keydown={press_key(event)}
       on.pointerdown={press(event)}
       on.pointermove={move(event)}
       on.pointerleave={@hovered = none}

@@ -14,7 +14,9 @@ pub fn load() -> Draft? {
   found
 }
 
-pub fn save(draft: Draft) { _ = text_store.set(draft_key, json.encode(SavedDraft.of(draft))) }
+pub fn save(draft: Draft) {
+  _ = text_store.set(draft_key, json.encode(SavedDraft.of(draft)))
+}
 
 pub fn are_saved_alike(a: Draft, b: Draft) -> Bool { SavedDraft.of(a) == SavedDraft.of(b) }
 

@@ -44,6 +44,11 @@ pub fn put_down() {
   })
 }
 
+// These aren't among the commands in keys.stet, since they also press a button that has the focus.
+pub fn put_down_by_key(event: KeyEvent) {
+  if event.key is "Enter" | " " { put_down() }
+}
+
 pub fn take_off() {
   match @held {
     some(Held { thing: :shell(kind), .. }) => workshop.change(:take_off(kind))
