@@ -3,9 +3,9 @@
 import test_tabs
 import time { Date }
 import ./grid { Spot, column_of, row_of }
+import ./helpers/playing { description, open_beach }
+import ./helpers/sketches { rows_of }
 import ./places { Place }
-import ./playing { description, open_beach }
-import ./sketches { rows_of }
 import ./words
 
 fn place_at(code: Str) -> Place { Place.from_code(code) else panic("no beach is at {code}") }

@@ -1,6 +1,6 @@
 import random
 import test_tabs { css, wait }
-import ./playing {
+import ./helpers/playing {
   click_spot, description, gauge, has_raker_at, open_beach, play, point_at_spot, settle, status,
   title, winning_keys,
 }

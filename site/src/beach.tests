@@ -1,9 +1,9 @@
 import random
 import ./book { Book }
 import ./coast { coves }
+import ./helpers/sketches { at, sketch }
 import ./places { Place }
 import ./shells { Dish, Shape }
-import ./sketches { at, sketch }
 
 // One stream runs along the top row and back along the bottom one. A scallop is at its head.
 fn hairpin(dish: Spot, shape: Shape, tide: Tide) -> Beach {

@@ -1,8 +1,8 @@
 import random
 import test_tabs { BrowserTab, css, wait }
+import ./helpers/playing { description, gauge, open_beach, point_at_spot, settle, status, title }
 import ./paint/plane { Point, center }
 import ./places { Place }
-import ./playing { description, gauge, open_beach, point_at_spot, settle, status, title }
 import ./words
 
 with test_tabs

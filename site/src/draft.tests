@@ -1,21 +1,8 @@
-import ./homemade { walk_from }
-import ./layout { layout_at }
+import ./helpers/samples { half_made, layout_at }
+import ./helpers/sketches { at, rows_of }
+import ./helpers/walking { walk_on }
 import ./labyrinth { Labyrinth }
 import ./places { Place }
-import ./sketches { at, rows_of }
-
-pub fn walk_on(edit draft: Draft, directions: Str) {
-  for to in walk_from(draft.beach().labyrinth.raker, directions) { draft.step(to) }
-}
-
-// Beach 9 in Record, with three steps taken and the mussel in its bowl.
-pub fn half_made() -> Draft {
-  var draft = Draft(layout_at(:cove(8)))
-  draft.record()
-  walk_on(edit draft, "up left left")
-  draft.make(:dish(:mussel, :bowl))
-  draft
-}
 
 fn progress(draft: Draft) -> (Int, Int) {
   (draft.beach().steps, draft.beach().shells.count(shell => shell.is_home()))

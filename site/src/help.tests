@@ -1,6 +1,5 @@
 import test_tabs { BrowserTab, css }
-import ./playing { choose, open_beach }
-import ./workshop { press_button }
+import ./helpers/playing { choose, open_beach, press_button }
 
 with test_tabs
 

@@ -1,6 +1,7 @@
 import ./book { wins_by_the_book }
 import ./coast { coves }
 import ./grid { Direction, neighbor }
+import ./helpers/walking { walk_on }
 import ./places { Place }
 
 test "after any blunders, hints lead home and never go back twice" (
@@ -34,14 +35,6 @@ fn expect_steps_kept(attempt: Attempt) {
 
 test "on a named beach, a hint takes back no step while the game can still be won" {
   expect_steps_kept(Attempt(Place.cove(each(0..coves.size)).puzzle()))
-}
-
-fn walk_on(edit attempt: Attempt, directions: Str) {
-  for name in directions.words() {
-    direction = Direction.from_name(name) else panic("not a direction")
-    to = neighbor(attempt.beach().labyrinth.raker, direction) else panic("off the grid")
-    expect attempt.step(to)
-  }
 }
 
 // These leave the recorded walk, and the search looks at 2,370 to 5,979 positions to get home.

@@ -1,33 +1,12 @@
 import ./book { is_solved_by_the_book }
-import ./grid { Direction, Spot, neighbor }
+import ./grid { Spot }
+import ./helpers/samples { code_of, rhys_name, rhys_parcel }
+import ./helpers/sketches { at, rows_of, sketch }
+import ./helpers/walking { walk_from }
 import ./layout { Piece, Plan }
 import ./places { Place }
 import ./shells { Dish }
-import ./sketches { at, rows_of, sketch }
 
-pub const rhys_name = "Rhys's ракушки <b>&"
-
-pub fn walk_from(start: Spot, directions: Str) -> List<Spot> {
-  var spots: List<Spot> = [start]
-  for name in directions.words() {
-    direction = Direction.from_name(name) else panic("not a direction")
-    spots.push(neighbor(spots[spots.size - 1], direction) else panic("off the grid"))
-  }
-
-  spots[1..]
-}
-
-// Beach 9, which is drawn in playing.tests, with two other dishes.
-pub fn rhys_parcel() -> Parcel {
-  Parcel {
-    name: rhys_name,
-    plan: Plan.of(Place.cove(8).puzzle().start),
-    dishes: [Dish { spot: at(2, 1), shape: :saucer }, Dish { spot: at(3, 1), shape: :bowl }],
-    walk: walk_from(at(4, 2), "up left left up left left"),
-  }
-}
-
-pub fn code_of(parcel: Parcel) -> Text { "made-{parcel.code()}" }
 fn opens(parcel: Parcel) -> Bool { Place.from_code(code_of(parcel)) is not none }
 
 test "an address opens the beach that it holds" {

@@ -1,9 +1,11 @@
 // No Undo, Restart or reload loses a maker's layout or recording.
 import test_tabs { BrowserTab }
-import ./looking { colors_at }
+import ./helpers/looking { colors_at }
+import ./helpers/making { draft_key, make_from, record_half, use_at }
+import ./helpers/playing {
+  choose, description, has_raker_at, open_beach, play, press_button, settle, status,
+}
 import ./paint/plane { Point }
-import ./playing { choose, description, has_raker_at, open_beach, play, settle, status }
-import ./workshop { make_from, press_button, record_half, use_at }
 
 with test_tabs
 
@@ -164,14 +166,14 @@ test "a draft whose recording is set aside is saved in just the form that browse
   play(tab, "z")
   press_button(tab, "Lay out")
   play(tab, "left up r")
-  expect tab.stored(:local, "sand-labyrinth.draft")
+  expect tab.stored(:local, draft_key)
     == saved_with_recording_aside.replace("\n", "").replace(" ", "")
 }
 
 test "a saved draft opens with its undone layouts, its recording and that one's undone dish" {
   set_time_limit(120s)
   tab = open_beach("/?beach=9")
-  tab.store(:local, "sand-labyrinth.draft", saved_with_recording_aside)
+  tab.store(:local, draft_key, saved_with_recording_aside)
   tab.visit("/?beach=9&making")
   expect has_raker_at(tab, 5, 3) and laid_out(tab) == (false, false) and tab.is_disabled("Undo")
   play(tab, "y")

@@ -1,5 +1,5 @@
 import ./grid { Direction, neighbor }
-import ./sketches { at, rows_of, sketch, try_sketch }
+import ./helpers/sketches { at, rows_of, sketch, try_sketch }
 
 test "a step cuts one groove and smooths another" {
   var labyrinth = sketch(["@v", "^<"])

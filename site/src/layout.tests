@@ -1,11 +1,8 @@
 import random
 import ./book { Book }
+import ./helpers/samples { choose_for_rock, layout_at }
+import ./helpers/sketches { at, rows_of }
 import ./places { Breadth, CoveIndex, Place }
-import ./sketches { at, rows_of }
-
-pub fn layout_at(place: Place) -> Layout {
-  Layout.of(Plan.of(place.puzzle().start)) else panic("no draft can start here")
-}
 
 fn expect_same_start(place: Place) {
   (start, layout) = (place.puzzle().start, layout_at(place))
@@ -83,21 +80,6 @@ test "every spot but the raker's can be a rock, and then sand again" {
   }
 
   expect layout.labyrinth.ground.sand().size == 42 and Layout.of(layout.plan()) is not none
-}
-
-// Puts a rock on the spot, or lifts the one that's there. Returns false if that's refused.
-pub fn choose_for_rock(edit layout: Layout, spot: Spot) -> Bool {
-  {
-    if layout.labyrinth.ground.is_sand(spot) {
-      layout.put_rock(spot)
-    } else {
-      layout.lift_rock(spot)
-    }
-  } catch _ {
-    return false
-  }
-
-  true
 }
 
 test "rocks come and go as the book says, among steps" (index: CoveIndex, seed: Int) {

@@ -1,13 +1,15 @@
 import test_tabs { TestColor, css }
 import ./beach { Beach, Tide }
 import ./grid { Spot }
-import ./looking { colors_at, dotted_spots, expect_picture, paint_of, pinned_spots, scallop_pins }
+import ./helpers/looking {
+  colors_at, dotted_spots, expect_picture, paint_of, pinned_spots, scallop_pins,
+}
+import ./helpers/playing { open_beach, play, point_at_spot, settle }
+import ./helpers/sketches { at, sketch }
 import ./paint/grooves { meander }
 import ./paint/plane { Point, center, polar }
 import ./places { Place }
-import ./playing { open_beach, play, point_at_spot, settle }
 import ./shells { Dish, Kind, Shell }
-import ./sketches { at, sketch }
 
 with test_tabs
 

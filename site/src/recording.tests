@@ -2,15 +2,11 @@ import random
 import ./beach { Tide }
 import ./book { Book, is_solved_by_the_book }
 import ./grid { Direction, neighbor }
-import ./homemade { code_of, rhys_name, rhys_parcel, walk_from }
-import ./layout { choose_for_rock, layout_at }
+import ./helpers/samples { choose_for_rock, code_of, layout_at, rhys_name, rhys_parcel }
+import ./helpers/sketches { at, rows_of }
+import ./helpers/walking { walk_on }
 import ./places { Place }
 import ./shells { Dish }
-import ./sketches { at, rows_of }
-
-fn walk_on(edit recording: Recording, directions: Str) {
-  for to in walk_from(recording.beach.labyrinth.raker, directions) { recording.make(:step(to)) }
-}
 
 fn recorded(index: Int, directions: Str) -> Recording {
   var recording = Recording(layout_at(:cove(index)))

@@ -2,11 +2,14 @@
 // words.
 import test_tabs { BrowserTab, open_blank_tab }
 import ./beach { Beach, Tide }
-import ./looking { colors_at, expect_picture }
+import ./helpers/looking { colors_at, expect_picture }
+import ./helpers/making { make_from, use_at }
+import ./helpers/playing {
+  choose, click_spot, description, gauge, has_raker_at, play, press_button, settle, status,
+  tap_spot,
+}
+import ./helpers/sketches { sketch }
 import ./paint/plane { Point }
-import ./playing { choose, click_spot, description, gauge, has_raker_at, play, settle, status }
-import ./sketches { sketch }
-import ./workshop { make_from, press_button, tap_spot, use_at }
 
 with test_tabs
 

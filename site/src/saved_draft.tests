@@ -1,11 +1,12 @@
 import ./book { Book }
-import ./draft { Change, half_made, walk_on }
+import ./draft { Change }
 import ./grid { Direction, Spot, neighbor }
+import ./helpers/samples { half_made, layout_at }
+import ./helpers/sketches { at, rows_of }
+import ./helpers/walking { walk_on }
 import ./history { Winding }
-import ./layout { layout_at }
 import ./places { CoveIndex }
 import ./shells { Kind, Shape }
-import ./sketches { at, rows_of }
 
 type Deed =
   | walk(List<Direction>)

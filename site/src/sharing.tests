@@ -1,35 +1,18 @@
 import test_tabs { BrowserTab, css, open_blank_tab, wait }
 import ./beach { Beach, Tide }
-import ./homemade { code_of, rhys_name, rhys_parcel, walk_from }
-import ./looking { expect_picture }
+import ./helpers/looking { expect_picture }
+import ./helpers/making { draft_key, finish, listed, make_from, offers, record_rhys }
+import ./helpers/playing {
+  choose, description, gauge, has_raker_at, open_beach, play, press_button, status, tally, title,
+}
+import ./helpers/samples { code_of, rhys_name, rhys_parcel }
+import ./helpers/sketches { at, sketch }
+import ./helpers/walking { walk_from }
 import ./parcel { Parcel }
 import ./places { Place }
-import ./playing {
-  choose, description, gauge, has_raker_at, open_beach, play, status, tally, title,
-}
 import ./shells { Dish, Shell }
-import ./sketches { at, sketch }
-import ./workshop { make_from, offers, press_button, record_half }
 
 with test_tabs
-
-fn record_rhys(tab: BrowserTab) {
-  record_half(tab)
-  play(tab, "up left left")
-  press_button(tab, "Set the scallop's saucer")
-}
-
-fn finish(tab: BrowserTab, name: Str) {
-  tab.type("Name", name)
-  press_button(tab, "Finish")
-}
-
-fn listed(tab: BrowserTab, selector: Str = "") -> List<Text> {
-  press_button(tab, "Beaches")
-  names = tab.texts(css(".own button{selector}"))
-  press_button(tab, "Close")
-  names
-}
 
 test "a beach is made, named and sent to a friend, who wins its pearl" {
   set_time_limit(120s)
@@ -149,7 +132,7 @@ test "a made beach has hints, a saved walk and a prize, and is listed once among
   set_time_limit(120s)
   tab = make_from("9")
   record_rhys(tab)
-  complete = tab.stored(:local, "sand-labyrinth.draft")
+  complete = tab.stored(:local, draft_key)
   finish(tab, rhys_name)
   address = tab.address()
   play(tab, "left down h")
@@ -163,7 +146,7 @@ test "a made beach has hints, a saved walk and a prize, and is listed once among
   // The same draft is put back each time, since making it again would be slow.
   names = List.filled_by(12, n => "Beach {n}")
   for name in [Text(rhys_name)] + names {
-    tab.store(:local, "sand-labyrinth.draft", complete)
+    tab.store(:local, draft_key, complete)
     tab.visit("/?beach=9&making")
     tab.type("Name", name)
     tab.click("Finish")

@@ -1,8 +1,8 @@
 import random
 import ./beach { Tide }
+import ./helpers/sketches { at, sketch }
 import ./places { CoveIndex, Place }
 import ./shells { Dish, Kind, Shape, Shell }
-import ./sketches { at, sketch }
 
 // Tries every walk, and takes none of the solver's shortcuts.
 fn can_be_won(beach: Beach) -> Bool {

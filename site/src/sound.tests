@@ -1,5 +1,5 @@
 import test_tabs
-import ./playing { open_beach }
+import ./helpers/playing { open_beach }
 
 test "sound stays off once it's turned off" with test_tabs {
   tab = open_beach("/")

@@ -1,17 +1,17 @@
 // One draft in two tabs.
 import json
 import test_tabs { BrowserTab, css, wait }
-import ./draft { Draft, half_made, walk_on }
-import ./layout { layout_at }
-import ./playing {
-  choose, description, has_raker_at, open_beach, play, point_at_spot, status, title,
+import ./draft { Draft }
+import ./helpers/making { draft_key, make_from, use_at }
+import ./helpers/playing {
+  choose, description, has_raker_at, open_beach, play, point_at_spot, press_button, status, title,
 }
+import ./helpers/samples { half_made, layout_at }
+import ./helpers/walking { walk_on }
 import ./saved_draft { SavedDraft }
-import ./workshop { make_from, press_button, use_at }
 
 with test_tabs
 
-const draft_key = "sand-labyrinth.draft"
 const changed_elsewhere = "This draft was changed in another tab."
 
 test "an old tab shows the newer draft in place of its move, and can then go on with it" {

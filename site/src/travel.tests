@@ -1,5 +1,5 @@
 import test_tabs { BrowserTab, css, open_blank_tab }
-import ./playing {
+import ./helpers/playing {
   description, gauge, open_beach, play, settle, status, tally, title, winning_keys,
 }
 

@@ -1,9 +1,9 @@
 import ./book { Book }
 import ./grid { Direction, neighbor }
+import ./helpers/sketches { at }
 import ./hints { take_hint }
 import ./history { Winding }
-import ./places { CoveIndex, Place }
-import ./sketches { at }
+import ./places { Place }
 
 type Move = step(Direction) | wind(Winding) | follow_hint
 

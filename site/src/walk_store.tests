@@ -1,6 +1,6 @@
 import test_tabs { BrowserTab, css }
 import ./grid { direction_between }
-import ./playing {
+import ./helpers/playing {
   choose, description, gauge, has_raker_at, open_beach, play, status, tally, title, winning_keys,
 }
 

@@ -1,42 +1,16 @@
 import test_tabs { BrowserTab, css, wait }
 import ./beach { Beach, Tide }
-import ./looking { colors_at, expect_picture, pinned_spots }
+import ./helpers/looking { colors_at, expect_picture, pinned_spots }
+import ./helpers/making { draft_key, make_from, offers, record_half }
+import ./helpers/playing {
+  choose, click_spot, description, gauge, has_raker_at, open_beach, play, point_at_spot,
+  press_button, settle, status, tally, tap_spot, title,
+}
+import ./helpers/sketches { at, sketch }
 import ./paint/plane { Point }
 import ./shells { Dish, Shell }
-import ./sketches { at, sketch }
-import ./playing {
-  choose, click_spot, description, gauge, has_raker_at, open_beach, play, point_at_spot, status,
-  settle, tally, title,
-}
 
 with test_tabs
-
-const draft_key = "sand-labyrinth.draft"
-
-// Stet ignores a press that comes straight after one on another control in the same place.
-pub fn press_button(tab: BrowserTab, label: Str) {
-  tab.click(label)
-  wait(600ms)
-}
-
-pub fn make_from(code: Str) -> BrowserTab {
-  tab = open_beach("/?beach={code}")
-  choose(tab, "Make a beach")
-  wait(600ms)
-  tab
-}
-
-pub fn use_at(tab: BrowserTab, label: Str, column: Int, row: Int) {
-  press_button(tab, label)
-  click_spot(tab, column, row)
-}
-
-pub fn offers(tab: BrowserTab, label: Str) -> Bool {
-  press_button(tab, "Beaches")
-  is_offered = tab.is_visible(label)
-  press_button(tab, "Close")
-  is_offered
-}
 
 const ninth_shells = "The scallop is at column 2, row 3. The mussel is at column 4, row 4."
 
@@ -94,12 +68,6 @@ test "a shell is put, moved and taken off by the mouse or a finger" {
       + "The scallop is at column 1, row 1. The snail is at column 4, row 3."
   play(tab, "z z z")
   expect description(tab) == "The raker is at column 5, row 3. {ninth_shells}"
-}
-
-pub fn tap_spot(tab: BrowserTab, column: Int, row: Int) {
-  scale = tab.bounding_box(css("#board")).width / 5.0
-  tab.finger_down(css("#board"), (F64(column) + 0.5) * scale, (F64(row) + 0.5) * scale)
-  tab.finger_up()
 }
 
 test "or by the keys, which move the raker again once the shell is let go" {
@@ -194,13 +162,6 @@ test "with two tabs, each change to the draft is kept, and neither moves by itse
   expect has_raker_at(first, 5, 2)
   first.reload()
   expect has_raker_at(first, 4, 3)
-}
-
-// Leaves beach 9's draft in Record, with the mussel in its bowl after three steps.
-pub fn record_half(tab: BrowserTab) {
-  press_button(tab, "Record")
-  play(tab, "up left left")
-  press_button(tab, "Set the mussel's bowl")
 }
 
 test "a dish needs a wave to have just come, and can't go where its shell started" {

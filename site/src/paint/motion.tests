@@ -1,7 +1,7 @@
 import random
 import ../attempt { Attempt }
+import ../helpers/sketches { at }
 import ../places { Place }
-import ../sketches { at }
 import ../timeline { frame_at, time_after }
 
 test "a drifting shell goes round by the grooves, and not straight to its dish" {

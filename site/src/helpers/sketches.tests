@@ -1,7 +1,7 @@
 // Lets a test draw a labyrinth as rows of text. An arrow (^ > v <) is a groove, @ is the raker and
 // # is a rock.
-import ./grid { Direction, Ground, Spot, neighbor, spot_at, spot_count }
-import ./labyrinth { Labyrinth }
+import ../grid { Direction, Ground, Spot, neighbor, spot_at, spot_count }
+import ../labyrinth { Labyrinth }
 
 const arrows = "^>v<"
 

@@ -1,12 +1,12 @@
 // Helpers that read the canvas back. Positions are in spots, so (0.5, 0.5) is the middle of the
 // first spot.
-import test_tabs { BrowserTab, TestColor, css, open_blank_tab, wait }
-import ./grid { Ground, Spot }
-import ./labyrinth { Labyrinth }
-import ./beach { Beach }
-import ./shells { Kind }
-import ./paint/grooves { meander }
-import ./paint/plane { Point, center }
+import test_tabs { BrowserTab, TestColor, css }
+import ../beach { Beach }
+import ../grid { Ground, Spot }
+import ../labyrinth { Labyrinth }
+import ../paint/grooves { meander }
+import ../paint/plane { Point, center }
+import ../shells { Kind }
 
 pub fn colors_at(
   tab: BrowserTab,

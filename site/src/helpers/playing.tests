@@ -40,6 +40,18 @@ pub fn click_spot(tab: BrowserTab, column: Int, row: Int) {
   tab.pointer_up()
 }
 
+pub fn tap_spot(tab: BrowserTab, column: Int, row: Int) {
+  scale = tab.bounding_box(css("#board")).width / 5.0
+  tab.finger_down(css("#board"), (F64(column) + 0.5) * scale, (F64(row) + 0.5) * scale)
+  tab.finger_up()
+}
+
+// Stet ignores a press that comes straight after one on another control in the same place.
+pub fn press_button(tab: BrowserTab, label: Str) {
+  tab.click(label)
+  wait(600ms)
+}
+
 pub fn title(tab: BrowserTab) -> Text { tab.texts(css("hgroup h2")).join("") }
 pub fn gauge(tab: BrowserTab) -> Text { tab.texts(css(".gauge p")).join("") }
 pub fn status(tab: BrowserTab) -> Text { tab.texts(css("footer [role=status]")).join("") }
