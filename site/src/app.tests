@@ -1,8 +1,8 @@
 import random
 import test_tabs { css, wait }
 import ./helpers/playing {
-  click_spot, description, gauge, has_raker_at, open_beach, play, point_at_spot, settle, status,
-  title, winning_keys,
+  click_spot, description, gauge, has_raker_at, open_beach, play, point_at_spot, settle, spot_size,
+  status, title, winning_keys,
 }
 
 with test_tabs
@@ -47,7 +47,7 @@ test "a step that's refused says why, and costs nothing" {
   tab = open_beach("/?beach=9")
   play(tab, "right")
   expect status(tab) == "That's the edge of the labyrinth."
-  click_spot(tab, 3, 1)
+  click_spot(tab, 4, 2)
   expect status(tab) == "Take one step at a time: up, down, left or right."
   play(tab, "up up")
   expect status(tab) == "There's a rock in the way."
@@ -94,12 +94,12 @@ test "there's no Restart to take back after a step, a Redo or a hint, or with no
 
 test "a click steps, and a drag leads the raker until it's let go" {
   tab = open_beach("/?beach=9")
-  click_spot(tab, 3, 2)
+  click_spot(tab, 4, 3)
   tab.pointer_down()
-  point_at_spot(tab, 3, 3)
-  point_at_spot(tab, 2, 3)
+  point_at_spot(tab, 4, 4)
+  point_at_spot(tab, 3, 4)
   tab.pointer_up()
-  point_at_spot(tab, 2, 2)
+  point_at_spot(tab, 3, 3)
   settle(tab)
   expect description(tab).starts_with("The raker is at column 3, row 4.")
   expect gauge(tab) == "Last wave in 3 steps · carries 4 spots"
@@ -236,11 +236,11 @@ test "the largest beach fits a phone, whichever way it's held" {
 
 test "a finger's drag that's interrupted keeps the steps that it took" {
   tab = open_beach("/?beach=9")
-  scale = tab.bounding_box(css("#board")).width / 5.0
+  scale = spot_size(tab)
   tab.finger_down(css("#board"), 4.5 * scale, 2.5 * scale)
   tab.finger_move(css("#board"), 2.5 * scale, 2.5 * scale)
   tab.cancel_touch()
-  point_at_spot(tab, 1, 2)
+  point_at_spot(tab, 2, 3)
   expect description(tab).starts_with("The raker is at column 3, row 3.")
 }
 

@@ -1,6 +1,9 @@
 import random
 import test_tabs { BrowserTab, css, wait }
-import ./helpers/playing { description, gauge, open_beach, point_at_spot, settle, status, title }
+import ./helpers/playing {
+  click_spot, description, gauge, has_raker_at, open_beach, point_at_spot, settle, spot_size,
+  status, tap_spot, title,
+}
 import ./paint/plane { Point, center }
 import ./places { Place }
 import ./words
@@ -61,7 +64,7 @@ test "after a dialog closes, a press still steps if it's later or elsewhere" {
   tab = open_beach("/")
   tab.click("Beaches")
   tab.click("9. Cup and Saucer")
-  if each(false, true) { wait(600ms) } else { point_at_spot(tab, 3, 2) }
+  if each(false, true) { wait(600ms) } else { point_at_spot(tab, 4, 3) }
   tab.pointer_down()
   tab.pointer_up()
   expect gauge(tab) == "Wave in 2 steps · carries 4 spots"
@@ -69,21 +72,21 @@ test "after a dialog closes, a press still steps if it's later or elsewhere" {
 
 test "a drag that wavers on the line between two spots takes one step" {
   tab = open_beach("/?beach=9")
-  scale = tab.bounding_box(css("#board")).width / 5.0
-  point_at_spot(tab, 4, 2)
+  scale = spot_size(tab)
+  point_at_spot(tab, 5, 3)
   tab.pointer_down()
   for pixels in [1.0, -1.0, 1.0, -1.0, 1.0, -1.0, 1.0] {
     tab.point_at(css("#board"), 4.0 * scale + pixels, 2.5 * scale)
   }
 
-  point_at_spot(tab, 3, 2)
+  point_at_spot(tab, 4, 3)
   settle(tab)
   expect gauge(tab) == "Wave in 2 steps · carries 4 spots"
 }
 
 test "a drag goes on after another finger brushes the sand" {
   tab = open_beach("/?beach=9")
-  scale = tab.bounding_box(css("#board")).width / 5.0
+  scale = spot_size(tab)
   tab.finger_down(css("#board"), 4.5 * scale, 2.5 * scale)
   tab.finger_down(css("#board"), 0.5 * scale, 0.5 * scale, finger: 2)
   tab.finger_up(finger: 2)
@@ -95,9 +98,9 @@ test "a shaky drag along any walk takes just its steps, whatever else touches th
   set_time_limit(120s)
   var rng = random.new(each(0..3)), beach = copy Place.cove(8).puzzle().start
   tab = open_beach("/?beach=9")
-  scale = tab.bounding_box(css("#board")).width / 5.0
+  scale = spot_size(tab)
   rock = center(beach.labyrinth.ground.rocks[0]) * scale
-  point_at_spot(tab, 4, 2)
+  point_at_spot(tab, 5, 3)
   tab.pointer_down()
   while beach.outcome() == :playing {
     from = beach.labyrinth.raker
@@ -118,8 +121,8 @@ test "a shaky drag along any walk takes just its steps, whatever else touches th
 
 test "a step that's undone with the button still down stays undone" {
   tab = open_beach("/?beach=9")
-  scale = tab.bounding_box(css("#board")).width / 5.0
-  point_at_spot(tab, 3, 2)
+  scale = spot_size(tab)
+  point_at_spot(tab, 4, 3)
   tab.pointer_down()
   tab.press("z")
   tab.point_at(css("#board"), 3.5 * scale + 1.0, 2.5 * scale)
@@ -132,7 +135,7 @@ test "the mouse doesn't go on aiming at a spot of the last beach" {
   tab.click("9. Cup and Saucer")
 
   // On beach 17 this is a ring too, but it's further left.
-  point_at_spot(tab, 3, 1)
+  point_at_spot(tab, 4, 2)
   tab.back()
   expect title(tab) == "17. Delta" and tab.count(css(".aiming")) == 0
 }
@@ -146,10 +149,17 @@ test "however the sand shifts under a resting mouse, it aims only if it's on a r
 
   // Each of these is a ring on one of the two beaches.
   (column, row) = each((2.5, 0.5), (3.5, 1.5), (3.5, 2.5))
-  mouse = Point(board.x, board.y) + Point(column, row) * (board.width / 5.0)
+  mouse = Point(board.x, board.y) + Point(column, row) * spot_size(tab)
   tab.point_at(css("html"), mouse.x, mouse.y)
   if each(false, true) { tab.back() } else { tab.resize(1200, 640) }
   aims_at_rest = tab.count(css(".aiming"))
   tab.point_at(css("html"), mouse.x + 1.0, mouse.y)
   expect aims_at_rest <= tab.count(css(".aiming"))
+}
+
+test "a click or a tap steps on a beach of any width" {
+  (code, column, row) = each(("1", 2, 3), ("18", 5, 5))
+  tab = open_beach("/?beach={code}")
+  if each(false, true) { tap_spot(tab, column, row) } else { click_spot(tab, column, row) }
+  expect has_raker_at(tab, column, row)
 }

@@ -34,7 +34,7 @@ test progress_after {
 test "a new move drops what was undone, and a refused one doesn't" {
   var draft = half_made()
   draft.wind(:undo)
-  expect draft.step(at(0, 0)) fails :too_far
+  expect draft.step(at(1, 1)) fails :too_far
   expect draft.can_wind(:redo)
   walk_on(edit draft, "up")
   expect not draft.can_wind(:redo) and progress(draft) == (4, 0)
@@ -45,8 +45,8 @@ test "Lay out keeps the recording until a step is recorded on another layout" {
   draft.lay_out()
   expect progress(draft) == (0, 0) and not draft.can_wind(:undo)
   draft.wind(each(Winding.all))
-  expect draft.step(at(4, 0)) fails :rock
-  draft.change(:put(:mussel, at(3, 3)))
+  expect draft.step(at(5, 1)) fails :rock
+  draft.change(:put(:mussel, at(4, 4)))
   draft.change(:waves(3, 4))
   draft.record()
   expect progress(draft) == (3, 1)
@@ -59,16 +59,16 @@ test "Lay out keeps the recording until a step is recorded on another layout" {
   draft.lay_out()
   draft.wind(:undo)
   draft.record()
-  expect progress(draft) == (0, 0) and draft.beach().labyrinth.raker == at(4, 2)
+  expect progress(draft) == (0, 0) and draft.beach().labyrinth.raker == at(5, 3)
 }
 
 test "a rock is one change, which Undo takes back with the grooves that it turned" {
   var draft = Draft(layout_at(:cove(8)))
   start = draft.layouts.now().plan()
-  draft.change(:put_rock(at(2, 2)))
+  draft.change(:put_rock(at(3, 3)))
   rocked: List<Text> = [">>v<#", "^v>v<", "^<#v@", "^#>>^"]
   expect rows_of(draft.beach().labyrinth) == rocked
-  draft.change(:lift_rock(at(4, 0)))
+  draft.change(:lift_rock(at(5, 1)))
   draft.wind(:undo)
   expect rows_of(draft.beach().labyrinth) == rocked
   draft.wind(each(Winding.undo, Winding.restart))
@@ -80,19 +80,19 @@ test "a rock is one change, which Undo takes back with the grooves that it turne
 test "a rock sets the recording aside until it's undone, unless it's refused" {
   var draft = half_made()
   draft.lay_out()
-  expect draft.change(:put_rock(at(0, 2))) fails :cuts_off
-  expect draft.change(:lift_rock(at(0, 2))) fails :no_rock
+  expect draft.change(:put_rock(at(1, 3))) fails :cuts_off
+  expect draft.change(:lift_rock(at(1, 3))) fails :no_rock
   draft.record()
   expect progress(draft) == (3, 1)
   draft.lay_out()
-  draft.change(each(Change.put_rock(at(0, 3)), Change.lift_rock(at(4, 0))))
+  draft.change(each(Change.put_rock(at(1, 4)), Change.lift_rock(at(5, 1))))
   draft.record()
   expect progress(draft) == (0, 0) and not draft.can_wind(:redo)
 
   // None of these is a step, or touches the recording that's set aside.
   draft.wind(each(Winding.all))
   expect draft.make(:dish(:scallop, :bowl)) fails :no_wave
-  expect draft.step(at(0, 0)) fails :too_far
+  expect draft.step(at(1, 1)) fails :too_far
   draft.lay_out()
   draft.wind(:undo)
   draft.record()

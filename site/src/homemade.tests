@@ -16,8 +16,8 @@ test "an address opens the beach that it holds" {
   expect rows_of(start.labyrinth) == [">>v<#", "^v<^<", "^>vv@", "^#>>^"]
   expect start.tide == Tide { stride: 3, waves: 2, reach: 4 }
   expect start.shells == [
-    Shell { kind: :scallop, spot: at(1, 2), dish: Dish { spot: at(2, 1), shape: :saucer } },
-    Shell { kind: :mussel, spot: at(3, 3), dish: Dish { spot: at(3, 1), shape: :bowl } },
+    Shell { kind: :scallop, spot: at(2, 3), dish: Dish { spot: at(3, 2), shape: :saucer } },
+    Shell { kind: :mussel, spot: at(4, 4), dish: Dish { spot: at(4, 2), shape: :bowl } },
   ]
   expect is_solved_by_the_book(place.puzzle()) and place.next(77).code() == "medium-77"
 }
@@ -30,9 +30,9 @@ test "an address that's cut short, or has grown, names no beach" {
 
 test "nor does one whose grooves loop, or whose walk doesn't solve it" {
   var looped = rhys_parcel(), astray = rhys_parcel(), jumping = rhys_parcel()
-  looped.plan.outlets[at(0, 2)] = at(0, 3)
-  astray.walk = walk_from(at(4, 2), "left down left up up right")
-  jumping.walk[4] = at(0, 0)
+  looped.plan.outlets[at(1, 3)] = at(1, 4)
+  astray.walk = walk_from(at(5, 3), "left down left up up right")
+  jumping.walk[4] = at(1, 1)
   expect not opens(looped) and not opens(astray) and not opens(jumping)
 }
 
@@ -51,13 +51,13 @@ fn canal(
   })
 
   labyrinth = sketch(lines.map(line => line[..]))
-  head = at(columns - 1, rows - 1)
+  head = at(columns, rows)
   scallop = Shell { kind: :scallop, spot: head }
   Parcel {
     name: "Canal",
     plan: Plan.of(Beach(labyrinth, [scallop], Tide { stride, waves: 1, reach })),
     dishes: [Dish { spot: labyrinth.stream(head)[steps / stride * reach] }],
-    walk: List.filled_by(steps, step => at(0, 1 - step % 2)),
+    walk: List.filled_by(steps, step => at(1, 2 - step % 2)),
   }
 }
 
@@ -83,23 +83,23 @@ fn with_second(piece: Piece, dish: Spot, reach: Few = 1, steps: Int = 4) -> Parc
 }
 
 test "an address can't hold what making refuses" {
-  expect opens(with_second(Piece { kind: :snail, spot: at(5, 5) }, at(5, 4)))
+  expect opens(with_second(Piece { kind: :snail, spot: at(6, 6) }, at(6, 5)))
   for refused in [
-    with_second(Piece { kind: :scallop, spot: at(5, 5) }, at(5, 4)),  // Two of a kind.
-    with_second(Piece { kind: :snail, spot: at(6, 5) }, at(6, 4)),  // Two on a spot.
-    with_second(Piece { kind: :snail, spot: at(6, 4) }, at(6, 3)),  // Two dishes on a spot.
-    with_second(Piece { kind: :snail, spot: at(5, 5) }, at(5, 5)),  // A dish at its shell's start.
-    with_second(Piece { kind: :snail, spot: at(7, 5) }, at(7, 4)),  // Off the beach.
+    with_second(Piece { kind: :scallop, spot: at(6, 6) }, at(6, 5)),  // Two of a kind.
+    with_second(Piece { kind: :snail, spot: at(7, 6) }, at(7, 5)),  // Two on a spot.
+    with_second(Piece { kind: :snail, spot: at(7, 5) }, at(7, 4)),  // Two dishes on a spot.
+    with_second(Piece { kind: :snail, spot: at(6, 6) }, at(6, 6)),  // A dish at its shell's start.
+    with_second(Piece { kind: :snail, spot: at(8, 6) }, at(8, 5)),  // Off the beach.
     Parcel { ..canal(), plan: Plan { ..canal().plan, pieces: [] }, dishes: [] },
   ] {
     expect not opens(refused)
   }
 
   // The first wave takes a shell from the raker's start, or from beside it, to the raker's feet.
-  for (start, is_allowed) in [(at(1, 0), true), (at(0, 0), false)] {
+  for (start, is_allowed) in [(at(2, 1), true), (at(1, 1), false)] {
     var parcel = canal(stride: 3, reach: 2, steps: 3)
     parcel.plan.pieces[0].spot = start
-    parcel.dishes[0].spot = at(0, 1)
+    parcel.dishes[0].spot = at(1, 2)
     expect opens(parcel) == is_allowed
   }
 }

@@ -11,8 +11,8 @@ with test_tabs
 
 fn with_rock_and_snail() -> BrowserTab {
   tab = make_from("9")
-  use_at(tab, "Rock", 0, 3)
-  use_at(tab, "Snail", 0, 0)
+  use_at(tab, "Rock", 1, 4)
+  use_at(tab, "Snail", 1, 1)
   tab
 }
 
@@ -69,7 +69,7 @@ test "Redo outlasts a reload, until a new change" {
 test "Record goes back to the recording whenever its layout is back" {
   set_time_limit(120s)
   tab = make_from("9")
-  use_at(tab, "Rock", 0, 3)
+  use_at(tab, "Rock", 1, 4)
   record_half(tab)
   for detour in 0..3 {
     press_button(tab, "Lay out")
@@ -161,7 +161,7 @@ const saved_with_recording_aside = """
 test "a draft whose recording is set aside is saved in just the form that browsers have" {
   set_time_limit(120s)
   tab = make_from("9")
-  use_at(tab, "Rock", 0, 3)
+  use_at(tab, "Rock", 1, 4)
   record_half(tab)
   play(tab, "z")
   press_button(tab, "Lay out")
@@ -197,8 +197,8 @@ test "shells that are taken off and put back in another order lead back to the r
   }
 
   expect status(tab) == "There's no shell to record. Put one on the sand first."
-  use_at(tab, "Mussel", 3, 3)
-  use_at(tab, "Scallop", 1, 2)
+  use_at(tab, "Mussel", 4, 4)
+  use_at(tab, "Scallop", 2, 3)
   expect status(tab)
     == "Record goes back to your recording. Only a step recorded on another layout replaces it."
   press_button(tab, "Record")

@@ -3,21 +3,21 @@ import ./helpers/sketches { at, rows_of, sketch, try_sketch }
 
 test "a step cuts one groove and smooths another" {
   var labyrinth = sketch(["@v", "^<"])
-  labyrinth.step(at(1, 0))
+  labyrinth.step(at(2, 1))
   expect labyrinth.outlets == sketch([">@", "^<"]).outlets
-  expect labyrinth.stream(at(1, 1)) == [at(1, 1), at(0, 1), at(0, 0), at(1, 0)]
+  expect labyrinth.stream(at(2, 2)) == [at(2, 2), at(1, 2), at(1, 1), at(2, 1)]
 }
 
 test "the raker steps only to the sand beside them" {
   labyrinth = sketch([">>v", "^#@", "^<^"])
-  expect labyrinth.ground.sand_around(labyrinth.raker) == [at(2, 0), at(2, 2)]
+  expect labyrinth.ground.sand_around(labyrinth.raker) == [at(3, 1), at(3, 3)]
   for spot in 0..spot_count {
-    expect labyrinth.can_step(spot) == (spot == at(2, 0) or spot == at(2, 2))
+    expect labyrinth.can_step(spot) == (spot == at(3, 1) or spot == at(3, 3))
   }
 }
 
 test "the end of one row isn't beside the start of the next" {
-  expect not sketch([">>>>>>>@", "^^^^^^^^"]).can_step(at(0, 1))
+  expect not sketch([">>>>>>>@", "^^^^^^^^"]).can_step(at(1, 2))
 }
 
 test "grooves that break a rule make no labyrinth" {
@@ -50,23 +50,23 @@ fn rocked(rows: Str, column: Int, row: Int) -> Text {
 }
 
 test "a rock takes its spot's groove, and turns those that drained through it" {
-  expect rocked("@<< ^<<", 2, 0) == "@<# ^<<"
-  expect rocked("@<< ^<<", 1, 0) == "@#v ^<<"
-  expect rocked("@<<< ^>^^ ^<<<", 1, 0) == "@#v< ^>v^ ^<<<"  // Only the two nearest have to turn.
-  expect rocked("@<< ^#^ ^<^", 1, 0) == "@#v ^#v ^<<"        // The stream runs backward.
-  expect rocked("@v< ^<< ^^<", 1, 1) == "@<< ^#^ ^<<"        // Three streams met here.
+  expect rocked("@<< ^<<", 3, 1) == "@<# ^<<"
+  expect rocked("@<< ^<<", 2, 1) == "@#v ^<<"
+  expect rocked("@<<< ^>^^ ^<<<", 2, 1) == "@#v< ^>v^ ^<<<"  // Only the two nearest have to turn.
+  expect rocked("@<< ^#^ ^<^", 2, 1) == "@#v ^#v ^<<"        // The stream runs backward.
+  expect rocked("@v< ^<< ^^<", 2, 2) == "@<< ^#^ ^<<"        // Three streams met here.
 }
 
 test "a rock can't cut sand off, though it can leave the raker no sand but their own" {
-  expect rocked("@<<", 1, 0) == "refused"
-  expect rocked("@<# ^^< #^^", 1, 1) == "refused"  // The corners touch, but no groove is diagonal.
-  expect rocked("@<", 1, 0) == "@#"
+  expect rocked("@<<", 2, 1) == "refused"
+  expect rocked("@<# ^^< #^^", 2, 2) == "refused"  // The corners touch, but no groove is diagonal.
+  expect rocked("@<", 2, 1) == "@#"
 }
 
 test "a lifted rock's groove tries up, right, down and left, and needs sand" {
-  expect rocked("@<< ^#^ ^<<", 1, 1) == "@<< ^^^ ^<<"
-  expect rocked("@#v ^#v ^<<", 1, 1) == "@#v ^>v ^<<"
-  expect rocked("@## ^## ^<<", 1, 1) == "@## ^v# ^<<"
-  expect rocked("@## ^## ^##", 1, 1) == "@## ^<# ^##"
-  expect rocked("@## ^## ^##", 2, 1) == "refused"
+  expect rocked("@<< ^#^ ^<<", 2, 2) == "@<< ^^^ ^<<"
+  expect rocked("@#v ^#v ^<<", 2, 2) == "@#v ^>v ^<<"
+  expect rocked("@## ^## ^<<", 2, 2) == "@## ^v# ^<<"
+  expect rocked("@## ^## ^##", 2, 2) == "@## ^<# ^##"
+  expect rocked("@## ^## ^##", 3, 2) == "refused"
 }

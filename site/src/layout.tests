@@ -21,28 +21,28 @@ test "or from any wild one" (breadth: Breadth, seed: Size) {
 test "the raker rakes for as long as it likes, and no shell moves" {
   var layout = layout_at(:cove(0))
   for _ in 0..100 {
-    layout.step(at(1, 2))
-    layout.step(at(2, 2))
+    layout.step(at(2, 3))
+    layout.step(at(3, 3))
   }
 
   expect rows_of(layout.labyrinth) == ["v<<<", "v^v^", ">>@^"]
   expect layout.flaw() == Refusal.under_raker(:scallop)
-  expect layout.step(at(0, 0)) fails :too_far
-  expect layout.step(at(2, 3)) fails :edge
+  expect layout.step(at(1, 1)) fails :too_far
+  expect layout.step(at(3, 4)) fails :edge
 }
 
 // Beach 9 is drawn in playing.tests.
 test "a shell goes on any sand that has no other, and can be taken off" {
   var layout = layout_at(:cove(8))
-  expect layout.put(:snail, at(3, 3)) fails :on_shell(:mussel)
-  expect layout.put(:snail, at(4, 0)) fails :rock
-  expect layout.put(:snail, at(5, 0)) fails :edge
+  expect layout.put(:snail, at(4, 4)) fails :on_shell(:mussel)
+  expect layout.put(:snail, at(5, 1)) fails :rock
+  expect layout.put(:snail, at(6, 1)) fails :edge
   expect layout.take_off(:snail) fails :not_laid(:snail)
-  layout.put(:auger, at(0, 0))
-  layout.put(:mussel, at(3, 3))
-  layout.put(:scallop, at(1, 0))
-  layout.put(:snail, at(1, 2))
-  expect layout.pieces.map(it => it.spot) == [at(1, 0), at(3, 3), at(1, 2), at(0, 0)]
+  layout.put(:auger, at(1, 1))
+  layout.put(:mussel, at(4, 4))
+  layout.put(:scallop, at(2, 1))
+  layout.put(:snail, at(2, 3))
+  expect layout.pieces.map(it => it.spot) == [at(2, 1), at(4, 4), at(2, 3), at(1, 1)]
   expect layout.flaw() is none
   for kind in Kind.all { layout.take_off(kind) }
   expect layout.flaw() == Refusal.no_shells
@@ -50,15 +50,15 @@ test "a shell goes on any sand that has no other, and can be taken off" {
 
 test "a rock is refused on a shell, the raker or a rock, or where it would cut sand off" {
   var layout = layout_at(:cove(8))
-  expect layout.put_rock(at(3, 3)) fails :on_shell(:mussel)
-  expect layout.put_rock(at(4, 2)) fails :on_raker
-  expect layout.put_rock(at(4, 0)) fails :rock
-  expect layout.put_rock(at(5, 0)) fails :edge
-  expect layout.put_rock(at(0, 2)) fails :cuts_off
-  expect layout.lift_rock(each(at(0, 0), at(4, 2), at(5, 0))) fails :no_rock
-  layout.put_rock(at(0, 3))
-  layout.put_rock(at(0, 2))
-  expect layout.lift_rock(at(0, 3)) fails :walled_in
+  expect layout.put_rock(at(4, 4)) fails :on_shell(:mussel)
+  expect layout.put_rock(at(5, 3)) fails :on_raker
+  expect layout.put_rock(at(5, 1)) fails :rock
+  expect layout.put_rock(at(6, 1)) fails :edge
+  expect layout.put_rock(at(1, 3)) fails :cuts_off
+  expect layout.lift_rock(each(at(1, 1), at(5, 3), at(6, 1))) fails :no_rock
+  layout.put_rock(at(1, 4))
+  layout.put_rock(at(1, 3))
+  expect layout.lift_rock(at(1, 4)) fails :walled_in
   expect rows_of(layout.labyrinth) == [">>v<#", "^v<^<", "#>vv@", "##>>^"]
 }
 
@@ -87,7 +87,7 @@ test "rocks come and go as the book says, among steps" (index: CoveIndex, seed: 
   var book = Book.of(layout.beach())
   (columns, rows) = (layout.labyrinth.ground.columns, layout.labyrinth.ground.rows)
   for _ in 0..60 {
-    spot = at(rng.below(columns), rng.below(rows))
+    spot = at(1 + rng.below(columns), 1 + rng.below(rows))
     if layout.labyrinth.can_step(spot) and rng.chance(0.5) {
       layout.step(spot)
       book = Book.of(layout.beach())

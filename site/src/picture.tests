@@ -15,8 +15,8 @@ with test_tabs
 
 fn ninth(rows: [Str], scallop: Spot, mussel: Spot) -> Beach {
   shells = [
-    Shell { kind: :scallop, spot: scallop, dish: Dish { spot: at(3, 1) } },
-    Shell { kind: :mussel, spot: mussel, dish: Dish { spot: at(2, 3), shape: :saucer } },
+    Shell { kind: :scallop, spot: scallop, dish: Dish { spot: at(4, 2) } },
+    Shell { kind: :mussel, spot: mussel, dish: Dish { spot: at(3, 4), shape: :saucer } },
   ]
 
   Beach(sketch(rows), shells, Tide { stride: 3, waves: 2, reach: 4 })
@@ -30,11 +30,11 @@ test "the canvas shows the grooves, the raker, the shells and their dishes" {
 test "the canvas follows a step, a wave and a restart" {
   tab = open_beach("/?beach=9")
   play(tab, "left")
-  expect_picture(tab, ninth([">>v<#", "^v<^<", "^>v@<", "^#>>^"], at(1, 2), at(3, 3)))
+  expect_picture(tab, ninth([">>v<#", "^v<^<", "^>v@<", "^#>>^"], at(2, 3), at(4, 4)))
   play(tab, "up up")
-  expect_picture(tab, ninth([">>v@#", "^v<^<", "^>v^<", "^#>>^"], at(4, 3), at(3, 1)))
+  expect_picture(tab, ninth([">>v@#", "^v<^<", "^>v^<", "^#>>^"], at(5, 4), at(4, 2)))
   play(tab, "r")
-  expect_picture(tab, ninth([">>v<#", "^v<^<", "^>vv@", "^#>>^"], at(1, 2), at(3, 3)))
+  expect_picture(tab, ninth([">>v<#", "^v<^<", "^>vv@", "^#>>^"], at(2, 3), at(4, 4)))
 }
 
 test "the sea stays over the labyrinth at high tide, but draws back after a win" {
@@ -48,10 +48,10 @@ test "the sea stays over the labyrinth at high tide, but draws back after a win"
 
 test "the pin shows where the wave would leave a shell, after the step that's aimed at" {
   tab = open_beach("/?beach=9")
-  spots = [at(4, 3), at(3, 3), at(2, 2)]
+  spots = [at(5, 4), at(4, 4), at(3, 3)]
   expect scallop_pins(tab, spots) == [true, false, false]
   play(tab, "left")
-  point_at_spot(tab, 2, 2)
+  point_at_spot(tab, 3, 3)
   settle(tab)
   expect scallop_pins(tab, spots) == [false, false, true]
   play(tab, "z y")
@@ -67,10 +67,10 @@ test "every kind of shell has dots along its whole route, and one pin at the end
   settle(tab)
   labyrinth = sketch([">>>v>>v", "^v^>^v<", "v<#^#v^", "v#v#>v#", "v<>@<v<", ">>^^<<^"])
   routes: List<List<Spot>> = [
-    [at(3, 5), at(3, 4)],
-    [at(6, 0), at(6, 1), at(5, 1), at(5, 2), at(5, 3), at(5, 4), at(5, 5)],
-    [at(0, 4), at(0, 5), at(1, 5), at(2, 5), at(2, 4), at(3, 4)],
-    [at(6, 1), at(5, 1), at(5, 2), at(5, 3), at(5, 4), at(5, 5), at(4, 5)],
+    [at(4, 6), at(4, 5)],
+    [at(7, 1), at(7, 2), at(6, 2), at(6, 3), at(6, 4), at(6, 5), at(6, 6)],
+    [at(1, 5), at(1, 6), at(2, 6), at(3, 6), at(3, 5), at(4, 5)],
+    [at(7, 2), at(6, 2), at(6, 3), at(6, 4), at(6, 5), at(6, 6), at(5, 6)],
   ]
 
   for i, route in routes {
@@ -83,7 +83,7 @@ test "every kind of shell has dots along its whole route, and one pin at the end
 test "a shell that's home has no pin" {
   tab = open_beach("/?beach=9")
   labyrinth = Place.cove(8).puzzle().start.labyrinth
-  expect pinned_spots(tab, labyrinth, :mussel) == [at(4, 2)]
+  expect pinned_spots(tab, labyrinth, :mussel) == [at(5, 3)]
   play(tab, "left down left up")
   expect pinned_spots(tab, labyrinth, :mussel).is_empty()
 }
@@ -91,7 +91,7 @@ test "a shell that's home has no pin" {
 test "a gold ring marks the hinted spot" {
   tab = open_beach("/?beach=9")
   play(tab, "h")
-  rims = [at(3, 2), at(4, 1)].map(spot => center(spot) - Point(0.31, 0.31))
+  rims = [at(4, 3), at(5, 2)].map(spot => center(spot) - Point(0.31, 0.31))
   expect colors_at(tab, 5, rims).map(it => (it.r, it.g, it.b) == (240, 168, 24)) == [true, false]
 }
 
@@ -101,7 +101,7 @@ test "the arrows in the grooves point downstream" {
   // With less motion, each arrow rests halfway along its groove.
   tab.set_reduced_motion(true)
   settle(tab)
-  for (from, to) in [(at(0, 0), at(1, 0)), (at(3, 0), at(2, 0)), (at(0, 2), at(0, 1))] {
+  for (from, to) in [(at(1, 1), at(2, 1)), (at(4, 1), at(3, 1)), (at(1, 3), at(1, 2))] {
     middle = meander(center(from).toward(center(to), 0.5)) + Point(0.007, 0.012)
     ahead = (center(to) - center(from)) * 0.03
     expect colors_at(tab, 5, [middle + ahead, middle - ahead]).map(it => it.a > 128)
@@ -123,7 +123,7 @@ test "a crowded saucer shows its corners, with its own shell ticked inside and t
   tab = open_beach("/?beach=18")
   tab.resize(each(1280, 360), 720)
   play(tab, "down right right up down up down left left left")
-  middle = center(at(2, 5))
+  middle = center(at(3, 6))
   corners = [Point(1.0, 1.0), Point(1.0, -1.0), Point(-1.0, 1.0), Point(-1.0, -1.0)]
   expect colors_at(tab, 7, corners.map(corner => middle + corner * 0.312))
     .all(color => color == paint_of(:mussel))

@@ -32,7 +32,7 @@ test "a bowl that catches its shell sooner ends the beach sooner, and a saucer d
   recording.make(:dish(:scallop, shape))
   puzzle = recording.finish("").puzzle()
   expect puzzle.start.tide.waves == waves and puzzle.walk.size == 3 * waves
-  expect puzzle.start.shells[0].dish == Dish { spot: at(1, 1), shape }
+  expect puzzle.start.shells[0].dish == Dish { spot: at(2, 2), shape }
 }
 
 test "a dish is refused before a wave, after another step, or where its shell started" {
@@ -55,7 +55,7 @@ fn random_layout(edit rng: random.Rng) -> Layout {
   var layout = layout_at(:cove(rng.below(18)))
   (columns, rows) = layout.size()
   for _ in 0..rng.below(8) {
-    _ = choose_for_rock(edit layout, at(rng.below(columns), rng.below(rows)))
+    _ = choose_for_rock(edit layout, at(1 + rng.below(columns), 1 + rng.below(rows)))
   }
 
   ground = copy layout.labyrinth.ground

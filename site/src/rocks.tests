@@ -1,5 +1,4 @@
-// Putting down and lifting rocks on the page. Spots count from 0 in calls, and from 1 in the page's
-// words.
+// Putting down and lifting rocks on the page.
 import test_tabs { BrowserTab, open_blank_tab }
 import ./beach { Beach, Tide }
 import ./helpers/looking { colors_at, expect_picture }
@@ -32,10 +31,10 @@ test "a rock blocks the raker and the shells, in the draft alone, until it's und
   tab = make_from("9")
   expect status(tab).contains("pick a shell or a rock")
   press_button(tab, "Rock")
-  if each(false, true) { tap_spot(tab, 3, 2) } else { click_spot(tab, 3, 2) }
+  if each(false, true) { tap_spot(tab, 4, 3) } else { click_spot(tab, 4, 3) }
   play(tab, "left")
   expect status(tab) == "There's a rock in the way." and not is_picked(tab, "Rock")
-  use_at(tab, "Snail", 3, 2)
+  use_at(tab, "Snail", 4, 3)
   expect status(tab) == "There's a rock in the way."
   play(tab, "escape z")
   expect_sand(tab, ninth)
@@ -49,10 +48,10 @@ test "a rock blocks the raker and the shells, in the draft alone, until it's und
 test "a lifted rock's groove goes by the sand that's beside it then" {
   set_time_limit(120s)
   tab = make_from("8")
-  for column in [2, 3] { use_at(tab, "Rock", column, 0) }
+  for column in [3, 4] { use_at(tab, "Rock", column, 1) }
   expect_sand(tab, ">vv>v #v<v< >v<<^ ^@>>^")
   press_button(tab, "Restart")
-  for column in [3, 2] { use_at(tab, "Rock", column, 0) }
+  for column in [4, 3] { use_at(tab, "Rock", column, 1) }
   expect_sand(tab, ">v>>v #v<v< >v<<^ ^@>>^")
 }
 
@@ -91,15 +90,15 @@ test "Take off and Delete lift the rock that the picked one is over, or say that
 test "a refused rock stays picked and keeps the recording, and one that's put down sets it aside" {
   set_time_limit(120s)
   tab = make_from("9")
-  use_at(tab, "Snail", 0, 3)
+  use_at(tab, "Snail", 1, 4)
   press_button(tab, "Record")
   play(tab, "up left left")
   press_button(tab, "Lay out")
   press_button(tab, "Rock")
   for (column, row, words) in [
-    (0, 3, "The snail is there already. Pick a spot with no shell."),
-    (4, 2, "The raker is standing there. Pick another spot for the rock."),
-    (0, 2, "A rock there would cut some sand off from the raker, and all sand has to drain."),
+    (1, 4, "The snail is there already. Pick a spot with no shell."),
+    (5, 3, "The raker is standing there. Pick another spot for the rock."),
+    (1, 3, "A rock there would cut some sand off from the raker, and all sand has to drain."),
   ] {
     click_spot(tab, column, row)
     expect status(tab) == words and is_picked(tab, "Rock")
@@ -110,7 +109,7 @@ test "a refused rock stays picked and keeps the recording, and one that's put do
   press_button(tab, "Record")
   expect has_raker_at(tab, 3, 2)
   press_button(tab, "Lay out")
-  use_at(tab, "Rock", 3, 2)
+  use_at(tab, "Rock", 4, 3)
   press_button(tab, "Record")
   expect has_raker_at(tab, 5, 3) and tab.is_disabled("Undo") and tab.is_disabled("Redo")
 }
@@ -118,7 +117,7 @@ test "a refused rock stays picked and keeps the recording, and one that's put do
 test "Record lets go of the rock, and has none to pick" {
   tab = make_from("9")
   for label in ["Rock", "Record"] { press_button(tab, label) }
-  click_spot(tab, 4, 0)
+  click_spot(tab, 5, 1)
   play(tab, "delete enter")
   expect status(tab) == "There's a rock in the way." and not tab.is_visible("Rock")
 }
@@ -126,19 +125,19 @@ test "Record lets go of the rock, and has none to pick" {
 test "the grooves turn to go round a rock, and a rock with no sand beside it stays" {
   set_time_limit(120s)
   tab = make_from("9")
-  use_at(tab, "Rock", 2, 2)
+  use_at(tab, "Rock", 3, 3)
   expect_sand(tab, ">>v<# ^v>v< ^<#v@ ^#>>^")
   play(tab, "z")
   expect_sand(tab, ninth)
-  for row in [3, 2, 3] { use_at(tab, "Rock", 0, row) }
+  for row in [4, 3, 4] { use_at(tab, "Rock", 1, row) }
   expect status(tab).starts_with("That rock has no sand beside it") and is_picked(tab, "Rock")
 }
 
 test "the rocks survive a reload, and Restart brings back those that the draft started with" {
   set_time_limit(120s)
   tab = make_from("9")
-  for (column, row) in [(0, 3), (4, 0), (1, 3)] { use_at(tab, "Rock", column, row) }
-  use_at(tab, "Snail", 4, 0)
+  for (column, row) in [(1, 4), (5, 1), (2, 4)] { use_at(tab, "Rock", column, row) }
+  use_at(tab, "Snail", 5, 1)
   tab.reload()
   changed = ">>v<v ^v<^< ^>vv@ #^>>^"
   expect_sand(tab, changed)
@@ -183,7 +182,7 @@ test "a beach whose last column is all rock keeps its size for a friend" {
 test "a friend gets just the rocks that the maker left, and walks where one was lifted" {
   set_time_limit(120s)
   tab = make_from("9")
-  for (column, row) in [(1, 3), (3, 2)] { use_at(tab, "Rock", column, row) }
+  for (column, row) in [(2, 4), (4, 3)] { use_at(tab, "Rock", column, row) }
   press_button(tab, "Record")
   play(tab, "down left left")
   press_button(tab, "Set the mussel's saucer")

@@ -126,7 +126,7 @@ test "Record shows the latest recording on its own layout, and no steps on any o
   slips: List<Slip>,
 ) {
   var draft = Draft(layout_at(:cove(8)))
-  draft.change(:put_rock(at(0, 3)))
+  draft.change(:put_rock(at(1, 4)))
   draft.record()
   walk_on(edit draft, "up left left")
   var made_on = draft.layouts.now().plan(), latest = in_record(draft)
@@ -168,7 +168,7 @@ test "a draft that was saved before rocks could change opens as it did" {
   var draft = json.decode<SavedDraft>(saved_before_rocks).resume() else panic("it's dropped")
   expect draft.is_recording and draft.beach().steps == 1
   expect rows_of(draft.beach().labyrinth) == [">>v<#", "^v<^@", "^>vv^", "^#>>^"]
-  expect draft.beach().shells.map(it => it.spot) == [at(1, 2), at(3, 3), at(0, 3)]
+  expect draft.beach().shells.map(it => it.spot) == [at(2, 3), at(4, 4), at(1, 4)]
   draft.lay_out()
   draft.wind(:undo)
   expect draft.layouts.now().plan() == layout_at(:cove(8)).plan()
@@ -176,8 +176,8 @@ test "a draft that was saved before rocks could change opens as it did" {
 
 test "a saved layout may have other rocks than its origin, but not another size" {
   var saved = SavedDraft.of(Draft(layout_at(:cove(0))))
-  for row in 0..3 { saved.layout.outlets[at(3, row)] = none }
-  expect saved.resume()?.beach().labyrinth.ground.rocks == [at(3, 0), at(3, 1), at(3, 2)]
+  for row in 1..=3 { saved.layout.outlets[at(4, row)] = none }
+  expect saved.resume()?.beach().labyrinth.ground.rocks == [at(4, 1), at(4, 2), at(4, 3)]
   if each(false, true) { saved.layout.columns = 3 } else { saved.layout.rows = 4 }
   expect Layout.of(saved.layout) is not none and saved.resume() is none
 }
@@ -189,10 +189,10 @@ test "a draft that breaks a rule anywhere is dropped whole" {
     0 => saved.made = 5
     1 => saved.made = -1
     2 => saved.moves.swap(2, 3)
-    3 => saved.moves.push(:step(at(0, 0)))
-    4 => saved.layout.outlets[at(0, 2)] = at(0, 3)
-    5 => saved.layout.outlets[at(0, 2)] = none  // A groove runs into this rock.
-    6 => saved.layout.pieces[0].spot = at(4, 2)
+    3 => saved.moves.push(:step(at(1, 1)))
+    4 => saved.layout.outlets[at(1, 3)] = at(1, 4)
+    5 => saved.layout.outlets[at(1, 3)] = none  // A groove runs into this rock.
+    6 => saved.layout.pieces[0].spot = at(5, 3)
     7 => saved.layout.reach = 7
     8 => saved.origin.pieces[0].kind = :mussel
     9 => saved.undone = [Plan { ..saved.layout, reach: 7 }]
@@ -217,7 +217,7 @@ test "so is one whose recording for another layout breaks a rule" {
     2 => aside.layout.reach = 7
     else => aside = SavedRecording {
       layout: layout_at(:cove(0)).plan(),
-      moves: [:step(at(1, 2))],
+      moves: [:step(at(2, 3))],
       made: 1,
     }
   }

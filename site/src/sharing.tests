@@ -34,8 +34,8 @@ test "a beach is made, named and sent to a friend, who wins its pearl" {
   friend.visit(tab.address())
   wait(2s)
   shells = [
-    Shell { kind: :scallop, spot: at(1, 2), dish: Dish { spot: at(2, 1), shape: :saucer } },
-    Shell { kind: :mussel, spot: at(3, 3), dish: Dish { spot: at(3, 1) } },
+    Shell { kind: :scallop, spot: at(2, 3), dish: Dish { spot: at(3, 2), shape: :saucer } },
+    Shell { kind: :mussel, spot: at(4, 4), dish: Dish { spot: at(4, 2) } },
   ]
 
   labyrinth = sketch([">>v<#", "^v<^<", "^>vv@", "^#>>^"])
@@ -82,7 +82,7 @@ test "a draft is laid out afresh, recorded to its last wave, and finished with n
       + "The scallop is at column 3, row 3, and its bowl at column 2, row 3. "
       + "The snail is at column 1, row 1, and its saucer at column 3, row 1."
   made = Place.from_code(tab.address().replace("/?beach=", "")) else panic("it names no beach")
-  expect made.puzzle().start.labyrinth.outlets[at(2, 2)] == at(2, 1)
+  expect made.puzzle().start.labyrinth.outlets[at(3, 3)] == at(3, 2)
 }
 
 test "a bowl that catches its shell early brings the last wave forward, and a saucer doesn't" {
@@ -112,8 +112,8 @@ test "an address that's cut short, loops or isn't solved by its walk opens anoth
   set_time_limit(120s)
   code = code_of(rhys_parcel())
   var looped = rhys_parcel()
-  looped.plan.outlets[at(0, 2)] = at(0, 3)
-  astray = Parcel { ..rhys_parcel(), walk: walk_from(at(4, 2), "left down left up up right") }
+  looped.plan.outlets[at(1, 3)] = at(1, 4)
+  astray = Parcel { ..rhys_parcel(), walk: walk_from(at(5, 3), "left down left up up right") }
   tab = open_beach("/?beach={code}")
   for bad in [
     code[..code.size - 1],

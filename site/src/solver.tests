@@ -51,8 +51,8 @@ test "the solver misses no way home in the last steps of a named beach" (
 }
 
 test "running out of effort isn't mistaken for having no hope" {
-  scallop = Shell { kind: :scallop, spot: at(0, 0), dish: Dish { spot: at(2, 0) } }
+  scallop = Shell { kind: :scallop, spot: at(1, 1), dish: Dish { spot: at(3, 1) } }
   beach = Beach(sketch([">@<"]), [scallop], Tide { stride: 3, waves: 1, reach: 2 })
   expect solve(beach, 2) == :gave_up
-  expect solve(beach, 100) == :found([at(2, 0), at(1, 0), at(2, 0)])
+  expect solve(beach, 100) == :found([at(3, 1), at(2, 1), at(3, 1)])
 }

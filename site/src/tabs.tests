@@ -18,8 +18,8 @@ test "an old tab shows the newer draft in place of its move, and can then go on 
   set_time_limit(120s)
   first = make_from("9")
   second = open_beach(first.address())
-  use_at(first, "Rock", 0, 3)
-  use_at(first, "Snail", 0, 0)
+  use_at(first, "Rock", 1, 4)
+  use_at(first, "Snail", 1, 1)
   press_button(first, "Record")
   play(first, "up left left")
   match each(0..3) {
@@ -59,9 +59,9 @@ test "a drag in an old tab takes no step in the newer draft" {
   tab = make_from("9")
   newer = json.encode(SavedDraft.of(half_made()))
   tab.store(:local, draft_key, newer)
-  point_at_spot(tab, 4, 2)
+  point_at_spot(tab, 5, 3)
   tab.pointer_down()
-  for column in [3, 2] { point_at_spot(tab, column, 2) }
+  for column in [4, 3] { point_at_spot(tab, column, 3) }
   tab.pointer_up()
   expect status(tab) == changed_elsewhere and tab.stored(:local, draft_key) == newer
 }

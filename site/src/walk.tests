@@ -39,17 +39,17 @@ fn resumes(spots: List<Spot>, steps: Int) -> Bool {
   Walk { spots, steps, is_hinted: false }.resume(Place.cove(8).puzzle()) is not none
 }
 
-const to_a_win: List<Spot> = [at(3, 2), at(3, 3), at(2, 3), at(2, 2), at(2, 1), at(3, 1)]
-const to_high_tide: List<Spot> = [at(4, 1), at(4, 2), at(4, 1), at(4, 2), at(4, 1), at(4, 2)]
+const to_a_win: List<Spot> = [at(4, 3), at(4, 4), at(3, 4), at(3, 3), at(3, 2), at(4, 2)]
+const to_high_tide: List<Spot> = [at(5, 2), at(5, 3), at(5, 2), at(5, 3), at(5, 2), at(5, 3)]
 
 test "a walk is dropped whole if any step jumps, stands still, leaves the sand or is too late" {
   bad_walks: List<List<Spot>> = [
-    [at(3, 2), at(1, 2)],
-    [at(3, 2), at(3, 2)],
-    [at(4, 1), at(4, 0)],
-    [at(4, 1), at(5, 1)],
-    to_high_tide + [at(4, 1)],
-    to_a_win + [at(3, 2)],
+    [at(4, 3), at(2, 3)],
+    [at(4, 3), at(4, 3)],
+    [at(5, 2), at(5, 1)],
+    [at(5, 2), at(6, 2)],
+    to_high_tide + [at(5, 2)],
+    to_a_win + [at(4, 3)],
   ]
 
   for spots in bad_walks {

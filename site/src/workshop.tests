@@ -34,11 +34,11 @@ test "in Lay out, a click or a drag walks too, and a refusal says why" {
   tab = make_from("9")
   play(tab, "right")
   expect status(tab) == "That's the edge of the labyrinth."
-  click_spot(tab, 4, 0)
+  click_spot(tab, 5, 1)
   expect status(tab) == "There's a rock in the way."
-  click_spot(tab, 3, 2)
+  click_spot(tab, 4, 3)
   tab.pointer_down()
-  point_at_spot(tab, 2, 2)
+  point_at_spot(tab, 3, 3)
   tab.pointer_up()
   expect has_raker_at(tab, 3, 3) and status(tab).starts_with("Walk to rake the sand")
 }
@@ -48,10 +48,10 @@ test "a shell is put, moved and taken off by the mouse or a finger" {
   is_finger = each(false, true)
   tab = make_from("9")
   for (label, column, row, words) in [
-    ("Snail", 1, 2, "The scallop is there already. Pick a spot with no shell."),
-    ("", 4, 0, "There's a rock in the way."),
-    ("", 3, 2, "Walk to rake the sand"),
-    ("Scallop", 0, 0, "Walk to rake the sand"),
+    ("Snail", 2, 3, "The scallop is there already. Pick a spot with no shell."),
+    ("", 5, 1, "There's a rock in the way."),
+    ("", 4, 3, "Walk to rake the sand"),
+    ("Scallop", 1, 1, "Walk to rake the sand"),
   ] {
     if label != "" { press_button(tab, label) }
     if is_finger { tap_spot(tab, column, row) } else { click_spot(tab, column, row) }
@@ -83,8 +83,8 @@ test "or by the keys, which move the raker again once the shell is let go" {
   play(tab, "up escape left")
   tab.press_in("Mussel", "space")
   play(tab, "delete")
-  scallop = Shell { kind: :scallop, spot: at(1, 2) }
-  auger = Shell { kind: :auger, spot: at(3, 0) }
+  scallop = Shell { kind: :scallop, spot: at(2, 3) }
+  auger = Shell { kind: :auger, spot: at(4, 1) }
   raked = sketch([">>v<#", "^v<^<", "^>@<<", "^#>>^"])
   expect_picture(tab, Beach(raked, [scallop, auger], Tide { stride: 3, waves: 4, reach: 4 }))
   expect pinned_spots(tab, raked, :scallop).is_empty()
@@ -219,12 +219,12 @@ test "Record shows the forecast and the dishes, and the sea draws back from its 
   press_button(tab, "Record")
   labyrinth = sketch([">>v<#", "^v<^<", "^>vv@", "^#>>^"])
   settle(tab)
-  expect pinned_spots(tab, labyrinth, :scallop) == [at(4, 3)]
+  expect pinned_spots(tab, labyrinth, :scallop) == [at(5, 4)]
   play(tab, "up left left")
   press_button(tab, "Set the mussel's bowl")
   settle(tab)
-  scallop = Shell { kind: :scallop, spot: at(4, 3) }
-  mussel = Shell { kind: :mussel, spot: at(3, 1), dish: Dish { spot: at(3, 1) } }
+  scallop = Shell { kind: :scallop, spot: at(5, 4) }
+  mussel = Shell { kind: :mussel, spot: at(4, 2), dish: Dish { spot: at(4, 2) } }
   raked = sketch([">>v<#", "^v@<<", "^>vv^", "^#>>^"])
   expect_picture(tab, Beach(raked, [scallop, mussel], Tide { stride: 3, waves: 4, reach: 4 }))
   play(tab, "up down up down up down up down up")

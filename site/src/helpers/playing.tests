@@ -1,10 +1,13 @@
 // Helpers that play the page. Most tests use beach 9, whose waves come every 3 steps and carry 4.
+// Spots are (column, row), from 1 at the top left.
 //
 //     > > v < #
-//     ^ v < ^ <     The scallop's bowl is at (3, 1).
-//     ^ > v v @     The scallop is at (1, 2).
-//     ^ # > > ^     The mussel's saucer is at (2, 3), and the mussel is at (3, 3).
+//     ^ v < ^ <     The scallop's bowl is at (4, 2).
+//     ^ > v v @     The scallop is at (2, 3).
+//     ^ # > > ^     The mussel's saucer is at (3, 4), and the mussel is at (4, 4).
 import test_tabs { BrowserTab, becomes_true, css, open_blank_tab, wait }
+import ../paint/plane { Point, center }
+import ./sketches { at }
 
 pub const winning_keys = "left down left up up right"
 
@@ -29,9 +32,21 @@ pub fn settle(tab: BrowserTab) {
   wait(1s)
 }
 
+// The width of a spot in pixels, on whichever beach is showing.
+pub fn spot_size(tab: BrowserTab) -> F64 {
+  style = tab.attribute(css("#board"), "style") else ""
+  columns = style.strip_prefix("--columns: ")?.cut(';').0.to_int() else panic("it has no columns")
+  tab.bounding_box(css("#board")).width / F64(columns)
+}
+
+// Where the middle of a spot is on the board, in pixels.
+fn middle_of(tab: BrowserTab, column: Int, row: Int) -> Point {
+  center(at(column, row)) * spot_size(tab)
+}
+
 pub fn point_at_spot(tab: BrowserTab, column: Int, row: Int) {
-  scale = tab.bounding_box(css("#board")).width / 5.0
-  tab.point_at(css("#board"), (F64(column) + 0.5) * scale, (F64(row) + 0.5) * scale)
+  middle = middle_of(tab, column, row)
+  tab.point_at(css("#board"), middle.x, middle.y)
 }
 
 pub fn click_spot(tab: BrowserTab, column: Int, row: Int) {
@@ -41,8 +56,8 @@ pub fn click_spot(tab: BrowserTab, column: Int, row: Int) {
 }
 
 pub fn tap_spot(tab: BrowserTab, column: Int, row: Int) {
-  scale = tab.bounding_box(css("#board")).width / 5.0
-  tab.finger_down(css("#board"), (F64(column) + 0.5) * scale, (F64(row) + 0.5) * scale)
+  middle = middle_of(tab, column, row)
+  tab.finger_down(css("#board"), middle.x, middle.y)
   tab.finger_up()
 }
 

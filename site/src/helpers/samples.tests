@@ -43,8 +43,8 @@ pub fn rhys_parcel() -> Parcel {
   Parcel {
     name: rhys_name,
     plan: Plan.of(Place.cove(8).puzzle().start),
-    dishes: [Dish { spot: at(2, 1), shape: :saucer }, Dish { spot: at(3, 1), shape: :bowl }],
-    walk: walk_from(at(4, 2), "up left left up left left"),
+    dishes: [Dish { spot: at(3, 2), shape: :saucer }, Dish { spot: at(4, 2), shape: :bowl }],
+    walk: walk_from(at(5, 3), "up left left up left left"),
   }
 }
 

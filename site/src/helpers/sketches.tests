@@ -5,14 +5,15 @@ import ../labyrinth { Labyrinth }
 
 const arrows = "^>v<"
 
-pub fn at(column: Int, row: Int) -> Spot { spot_at(column, row) else panic("off the grid") }
+// Columns and rows count from 1 at the top left, in every test, as they do in the page's words.
+pub fn at(column: Int, row: Int) -> Spot { spot_at(column - 1, row - 1) else panic("off the grid") }
 
 pub fn try_sketch(rows: [Str]) -> Labyrinth? {
   var ground = Ground { columns: rows[0].size, rows: rows.size }
-  var outlets = List<Spot?>.filled(spot_count, none), raker = at(0, 0)
+  var outlets = List<Spot?>.filled(spot_count, none), raker = at(1, 1)
   for row, marks in rows {
     for column, mark in marks.bytes {
-      spot = at(column, row)
+      spot = at(column + 1, row + 1)
       if mark == '@' { raker = spot }
       if mark == '#' { ground.rocks.push(spot) }
       if arrows.bytes.find(mark) is some(i) { outlets[spot] = neighbor(spot, Direction.all[i]) }
@@ -27,7 +28,9 @@ pub fn sketch(rows: [Str]) -> Labyrinth { try_sketch(rows) else panic("not a lab
 // The rows that `sketch` would make this labyrinth from.
 pub fn rows_of(labyrinth: Labyrinth) -> List<Text> {
   List.filled_by(labyrinth.ground.rows, row => {
-    List.filled_by(labyrinth.ground.columns, column => mark_at(labyrinth, at(column, row))).join("")
+    List
+      .filled_by(labyrinth.ground.columns, column => mark_at(labyrinth, at(column + 1, row + 1)))
+      .join("")
   })
 }
 
