@@ -27,8 +27,13 @@ pub fn Attempt.new(puzzle: Puzzle) -> Attempt {
   Attempt { puzzle, history: History(puzzle.start) }
 }
 
-pub fn Attempt.beach(self) -> read Beach { @history.now() }
 pub fn Attempt.steps(self) -> Int { @history.at }
+
+pub fn Attempt.beach(self) -> read Beach {
+  claim identical(result, @beaches()[@steps()]) and result.steps == @steps()
+
+  @history.now()
+}
 
 // The beach after each number of steps, from none to the furthest that Redo reaches.
 pub fn Attempt.beaches(self) -> [Beach] { @history.versions }
@@ -65,9 +70,25 @@ pub fn Attempt.wind(edit self, winding: Winding) {
 }
 
 pub fn Attempt.wind_to(edit self, steps: Int) {
+  claim identical(@beaches(), (old self).beaches())
+  claim if 0 <= steps < @beaches().size { @steps() == steps }
   claim identical(@puzzle, old @puzzle) and @is_hinted == old @is_hinted
 
   @history.wind_to(steps)
 }
 
 pub fn Attempt.note_hint(edit self) { @is_hinted = true }
+
+// A slip onto Restart loses nothing, even if it's a double one. This is History's rule, but a
+// generic lemma there would be proved only for a sample type, and not for a real walk.
+pub proof fn undo_takes_back_a_restart(before: Attempt, is_double: Bool) {
+  claim if before.steps() > 0 { identical(restarted_and_undone(before, is_double), before) }
+}
+
+spec fn restarted_and_undone(before: Attempt, is_double: Bool) -> Attempt {
+  var attempt = before
+  attempt.wind(:restart)
+  if is_double { attempt.wind(:restart) }
+  attempt.wind(:undo)
+  attempt
+}

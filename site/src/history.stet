@@ -86,10 +86,3 @@ pub spec fn wound<T: Copy>(before: History<T>, winding: Winding) -> History<T> {
   history.wind(winding)
   history
 }
-
-// A slip onto Restart loses nothing, even if it's a double one.
-pub proof fn undo_takes_back_a_restart<T: Copy>(before: History<T>) {
-  spec restarted = wound(before, :restart)
-  claim if before.at > 0 { identical(wound(restarted, :undo), before) }
-  claim if before.at > 0 { identical(wound(wound(restarted, :restart), :undo), before) }
-}
