@@ -30,7 +30,7 @@ def hold_h(tab):
 
 def click_hint(tab):
     for _ in range(4):
-        tab.run("document.querySelector('footer .lead').click()")
+        tab.click("Hint")
 
 
 def work_done(tab):

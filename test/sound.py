@@ -24,7 +24,7 @@ IS_WON = "document.body.innerText.includes('Every shell is home')"
 
 
 def toggle_sound(tab):
-    tab.run("document.querySelector('[aria-label=Sound]').click()")
+    tab.click("Sound")
 
 
 def turn_off_in_another_tab(tab):
@@ -50,9 +50,8 @@ with open_beach("9", MICROPHONE) as tab:
     tab.press("asaw")
     tab.load(tab.run("location.href"))
     assert tab.has_raker_at(3, 3)
-    tab.run("document.querySelector('.tools button').click()")
-    assert tab.becomes_true("document.querySelector('.coves') != null")
-    tab.run("document.querySelector('.coves button').click()")
+    for label in ["Beaches", "1. First Footprints"]:
+        tab.click(label)
     assert tab.has_raker_at(1, 3)
     tab.run("history.back()")
     assert tab.has_raker_at(3, 3)

@@ -1,8 +1,8 @@
 import random
 import test_tabs { css, wait }
 import ./helpers/playing {
-  click_spot, description, gauge, has_raker_at, open_beach, play, point_at_spot, settle, spot_size,
-  status, title, winning_keys,
+  choose, click_spot, description, gauge, has_raker_at, open_beach, play, point_at_spot, settle,
+  spot_size, status, title, winning_keys,
 }
 
 with test_tabs
@@ -28,7 +28,7 @@ test "high tide names the shells that missed, and can be undone" {
   tab = open_beach("/?beach=9")
   play(tab, "up down up down up down up")
   expect status(tab) == "High tide. The scallop and mussel missed their dishes."
-  expect description(tab).starts_with("The raker is at column 5, row 3.")
+  expect has_raker_at(tab, 5, 3)
   tab.click("Undo")
   expect gauge(tab) == "Last wave in 1 step · carries 4 spots"
   tab.click("Restart")
@@ -57,9 +57,9 @@ test "a step that's refused says why, and costs nothing" {
 test "redo brings back undone steps, until a new one is taken" {
   tab = open_beach("/?beach=9")
   play(tab, "z left down z z z y y y")
-  expect description(tab).starts_with("The raker is at column 4, row 4.")
+  expect has_raker_at(tab, 4, 4)
   play(tab, "z z up y")
-  expect description(tab).starts_with("The raker is at column 5, row 2.")
+  expect has_raker_at(tab, 5, 2)
 }
 
 test "Undo takes back a Restart, even after a second one and a refused step" {
@@ -101,7 +101,7 @@ test "a click steps, and a drag leads the raker until it's let go" {
   tab.pointer_up()
   point_at_spot(tab, 3, 3)
   settle(tab)
-  expect description(tab).starts_with("The raker is at column 3, row 4.")
+  expect has_raker_at(tab, 3, 4)
   expect gauge(tab) == "Last wave in 3 steps · carries 4 spots"
 }
 
@@ -111,7 +111,7 @@ test "the other keys do what the usual ones do" {
     ("a", 4, 3), ("w", 4, 2), ("d", 5, 2), ("s", 5, 3), ("ctrl+z", 5, 2), ("ctrl+shift+z", 5, 3),
   ] {
     tab.press(key)
-    expect description(tab).starts_with("The raker is at column {column}, row {row}.")
+    expect has_raker_at(tab, column, row)
   }
 }
 
@@ -120,9 +120,9 @@ test "a right click takes no step" {
   tab = open_beach("/?beach=16")
   play(tab, "right right down")
   tab.right_click(css("#board"))
-  expect description(tab).starts_with("The raker is at column 4, row 2.")
+  expect has_raker_at(tab, 4, 2)
   tab.click(css("#board"))
-  expect description(tab).starts_with("The raker is at column 4, row 3.")
+  expect has_raker_at(tab, 4, 3)
 }
 
 test "an address that names no beach opens the first" {
@@ -141,7 +141,7 @@ test "a step can be taken while the picture is still rewinding" {
   tab = open_beach("/?beach=9")
   play(tab, winning_keys)
   play(tab, "r up")
-  expect description(tab).starts_with("The raker is at column 5, row 2.")
+  expect has_raker_at(tab, 5, 2)
   expect gauge(tab) == "Wave in 2 steps · carries 4 spots"
 }
 
@@ -167,8 +167,7 @@ test "a hint is gone after a step, an undo, a restart or a change of beach" {
   }
 
   play(tab, "h")
-  tab.click("Beaches")
-  tab.click("2. Second Wave")
+  choose(tab, "2. Second Wave")
   expect status(tab).starts_with("A wave carries a shell")
 }
 
@@ -241,7 +240,7 @@ test "a finger's drag that's interrupted keeps the steps that it took" {
   tab.finger_move(css("#board"), 2.5 * scale, 2.5 * scale)
   tab.cancel_touch()
   point_at_spot(tab, 2, 3)
-  expect description(tab).starts_with("The raker is at column 3, row 3.")
+  expect has_raker_at(tab, 3, 3)
 }
 
 test "random use never breaks the page" {

@@ -1,8 +1,8 @@
 import random
 import test_tabs { BrowserTab, css, wait }
 import ./helpers/playing {
-  click_spot, description, gauge, has_raker_at, open_beach, point_at_spot, settle, spot_size,
-  status, tap_spot, title,
+  choose, click_spot, description, gauge, has_raker_at, open_beach, point_at_spot, settle,
+  spot_size, status, tap_spot, title,
 }
 import ./paint/plane { Point, center }
 import ./places { Place }
@@ -48,7 +48,7 @@ test "no double click or tap on what closes a dialog reaches the sand" {
   }
 }
 
-test "nor does a double click beside a dialog, which closes it too" {
+test "a double click beside a dialog closes it, and doesn't reach the sand" {
   tab = open_beach("/?beach=16")
   tab.resize(1280, 1000)
   board = tab.bounding_box(css("#board"))
@@ -62,8 +62,7 @@ test "nor does a double click beside a dialog, which closes it too" {
 // The button for beach 9 lies over the spot above its raker.
 test "after a dialog closes, a press still steps if it's later or elsewhere" {
   tab = open_beach("/")
-  tab.click("Beaches")
-  tab.click("9. Cup and Saucer")
+  choose(tab, "9. Cup and Saucer")
   if each(false, true) { wait(600ms) } else { point_at_spot(tab, 4, 3) }
   tab.pointer_down()
   tab.pointer_up()
@@ -131,8 +130,7 @@ test "a step that's undone with the button still down stays undone" {
 
 test "the mouse doesn't go on aiming at a spot of the last beach" {
   tab = open_beach("/?beach=17")
-  tab.click("Beaches")
-  tab.click("9. Cup and Saucer")
+  choose(tab, "9. Cup and Saucer")
 
   // On beach 17 this is a ring too, but it's further left.
   point_at_spot(tab, 4, 2)
@@ -143,8 +141,7 @@ test "the mouse doesn't go on aiming at a spot of the last beach" {
 test "however the sand shifts under a resting mouse, it aims only if it's on a ring" {
   set_time_limit(120s)
   tab = open_beach("/?beach=17")
-  tab.click("Beaches")
-  tab.click("9. Cup and Saucer")
+  choose(tab, "9. Cup and Saucer")
   board = tab.bounding_box(css("#board"))
 
   // Each of these is a ring on one of the two beaches.

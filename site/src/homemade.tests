@@ -28,7 +28,7 @@ test "an address that's cut short, or has grown, names no beach" {
   for extra in ["A", "AAAA", "-", "="] { expect Place.from_code(code + extra) is none }
 }
 
-test "nor does one whose grooves loop, or whose walk doesn't solve it" {
+test "an address names no beach if its grooves loop, or its walk doesn't solve it" {
   var looped = rhys_parcel(), astray = rhys_parcel(), jumping = rhys_parcel()
   looped.plan.outlets[at(1, 3)] = at(1, 4)
   astray.walk = walk_from(at(5, 3), "left down left up up right")

@@ -14,7 +14,7 @@ fn expect_same_start(place: Place) {
 
 test "a draft can start from any named beach" { expect_same_start(:cove(each(0..18))) }
 
-test "or from any wild one" (breadth: Breadth, seed: Size) {
+test "a draft can start from any wild beach" (breadth: Breadth, seed: Size) {
   expect_same_start(:wild(breadth, seed))
 }
 
@@ -31,7 +31,7 @@ test "the raker rakes for as long as it likes, and no shell moves" {
   expect layout.step(at(3, 4)) fails :edge
 }
 
-// Beach 9 is drawn in playing.tests.
+// Beach 9 is drawn in helpers/playing.tests.
 test "a shell goes on any sand that has no other, and can be taken off" {
   var layout = layout_at(:cove(8))
   expect layout.put(:snail, at(4, 4)) fails :on_shell(:mussel)

@@ -78,7 +78,7 @@ fn is_allowed(edit recording: Recording, move: Move) -> Bool {
   true
 }
 
-// The ticket's words for when a dish can be set, with none of the game's own rules.
+// README.md's rule for when a dish can be set, with none of the game's own rules.
 fn set_dish_by_the_book(edit book: Book, start: Book, index: Int, shape: Shape) -> Bool {
   spot = book.shells[index].spot
   if book.steps == 0 or book.steps % book.tide.stride != 0 { return false }

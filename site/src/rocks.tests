@@ -1,11 +1,11 @@
 // Putting down and lifting rocks on the page.
-import test_tabs { BrowserTab, open_blank_tab }
+import test_tabs { BrowserTab }
 import ./beach { Beach, Tide }
 import ./helpers/looking { colors_at, expect_picture }
 import ./helpers/making { make_from, use_at }
 import ./helpers/playing {
-  choose, click_spot, description, gauge, has_raker_at, play, press_button, settle, status,
-  tap_spot,
+  choose, click_spot, description, gauge, has_raker_at, open_beach, play, press_button, settle,
+  status, tap_spot,
 }
 import ./helpers/sketches { sketch }
 import ./paint/plane { Point }
@@ -155,11 +155,7 @@ test "the rocks survive a reload, and Restart brings back those that the draft s
 // Finishes the draft, and opens its address in another browser.
 fn sent_from(tab: BrowserTab) -> BrowserTab {
   press_button(tab, "Finish")
-  friend = open_blank_tab(browser: "friend")
-  friend.set_frame_rate(1)
-  friend.resize(900, 640)
-  friend.visit(tab.address())
-  friend
+  open_beach(tab.address(), browser: "friend")
 }
 
 test "a beach whose last column is all rock keeps its size for a friend" {

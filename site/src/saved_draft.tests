@@ -205,7 +205,7 @@ test "a draft that breaks a rule anywhere is dropped whole" {
   expect saved.resume() is none
 }
 
-test "so is one whose recording for another layout breaks a rule" {
+test "a draft is dropped whole if its recording for another layout breaks a rule" {
   var draft = half_made()
   draft.change(:waves(2, 2))
   var saved = SavedDraft.of(draft)

@@ -1,4 +1,4 @@
-import test_tabs { BrowserTab, css, open_blank_tab, wait }
+import test_tabs { BrowserTab, css, wait }
 import ./beach { Beach, Tide }
 import ./helpers/looking { expect_picture }
 import ./helpers/making { draft_key, finish, listed, make_from, offers, record_rhys }
@@ -28,11 +28,7 @@ test "a beach is made, named and sent to a friend, who wins its pearl" {
   expect tab.address() == "/?beach={code_of(rhys_parcel())}" and title(tab) == rhys_name
   expect not offers(tab, "Go on making") and tally(tab) == "0 beaches solved, 0 pearls."
 
-  friend = open_blank_tab(browser: "friend")
-  friend.set_frame_rate(1)
-  friend.resize(900, 640)
-  friend.visit(tab.address())
-  wait(2s)
+  friend = open_beach(tab.address(), browser: "friend")
   shells = [
     Shell { kind: :scallop, spot: at(2, 3), dish: Dish { spot: at(3, 2), shape: :saucer } },
     Shell { kind: :mussel, spot: at(4, 4), dish: Dish { spot: at(4, 2) } },
@@ -187,24 +183,6 @@ test "where the browser can't save, a beach can still be made and opened" {
   finish(tab, rhys_name)
   expect tab.address() == "/?beach={code_of(rhys_parcel())}" and title(tab) == rhys_name
   expect listed(tab) == [rhys_name] and not offers(tab, "Go on making")
-}
-
-test "finishing in one tab spares the draft that another has started since, and its list" {
-  set_time_limit(120s)
-  first = make_from("9")
-  record_rhys(first)
-  second = open_beach("/?beach=1")
-  choose(second, "Make a beach")
-  press_button(second, "Start another")
-  press_button(first, "Finish")
-  second.reload()
-  press_button(second, "Record")
-  play(second, "right up right")
-  press_button(second, "Set the scallop's bowl")
-  finish(second, "Second")
-  expect listed(first) == ["Second", "A homemade beach"]
-  first.back()
-  expect title(first) == "9. Cup and Saucer"
 }
 
 // test/sharing.py has a browser that won't copy.

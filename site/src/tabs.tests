@@ -2,7 +2,7 @@
 import json
 import test_tabs { BrowserTab, css, wait }
 import ./draft { Draft }
-import ./helpers/making { draft_key, make_from, use_at }
+import ./helpers/making { draft_key, finish, listed, make_from, record_rhys, use_at }
 import ./helpers/playing {
   choose, description, has_raker_at, open_beach, play, point_at_spot, press_button, status, title,
 }
@@ -13,6 +13,20 @@ import ./saved_draft { SavedDraft }
 with test_tabs
 
 const changed_elsewhere = "This draft was changed in another tab."
+
+test "with two tabs, each change to the draft is kept, and neither moves by itself" {
+  first = make_from("9")
+  second = open_beach(first.address())
+  play(first, "up")
+  expect has_raker_at(second, 5, 3)
+  play(second, "left")
+  expect has_raker_at(second, 5, 2)
+  play(second, "left down")
+  play(first, "up y")
+  expect has_raker_at(first, 5, 2)
+  first.reload()
+  expect has_raker_at(first, 4, 3)
+}
 
 test "an old tab shows the newer draft in place of its move, and can then go on with it" {
   set_time_limit(120s)
@@ -52,6 +66,24 @@ test "a draft that was finished elsewhere goes on, until another replaces it" {
   tab.store(:local, draft_key, json.encode(SavedDraft.of(Draft(layout_at(:cove(0))))))
   play(tab, "y")
   expect has_raker_at(tab, 1, 3) and status(tab) == changed_elsewhere
+}
+
+test "finishing in one tab spares the draft that another has started since, and its list" {
+  set_time_limit(120s)
+  first = make_from("9")
+  record_rhys(first)
+  second = open_beach("/?beach=1")
+  choose(second, "Make a beach")
+  press_button(second, "Start another")
+  press_button(first, "Finish")
+  second.reload()
+  press_button(second, "Record")
+  play(second, "right up right")
+  press_button(second, "Set the scallop's bowl")
+  finish(second, "Second")
+  expect listed(first) == ["Second", "A homemade beach"]
+  first.back()
+  expect title(first) == "9. Cup and Saucer"
 }
 
 test "a drag in an old tab takes no step in the newer draft" {

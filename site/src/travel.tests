@@ -1,6 +1,6 @@
 import test_tabs { BrowserTab, css, open_blank_tab }
 import ./helpers/playing {
-  description, gauge, open_beach, play, settle, status, tally, title, winning_keys,
+  choose, description, gauge, open_beach, play, settle, status, tally, title, winning_keys,
 }
 
 with test_tabs
@@ -51,8 +51,7 @@ test "a hint costs the pearl even after a restart, but a later visit can earn it
 test "leaving in the middle of the winning wave keeps the prize" {
   tab = open_beach("/")
   for key in ["right", "up", "right"] { tab.press(key) }
-  tab.click("Beaches")
-  tab.click("11. Choppy Water")
+  choose(tab, "11. Choppy Water")
   settle(tab)
   expect gauge(tab) == "Wave in 2 steps · carries 2 spots"
   expect tally(tab) == "1 beach solved, 1 pearl."
@@ -60,11 +59,9 @@ test "leaving in the middle of the winning wave keeps the prize" {
 
 test "the daily beach and a wild one have addresses that can be shared" {
   tab = open_beach("/")
-  tab.click("Beaches")
-  tab.click("Today's beach")
+  choose(tab, "Today's beach")
   expect tab.address() == "/?beach=2027-03-01"
-  tab.click("Beaches")
-  tab.click("A large wild beach")
+  choose(tab, "A large wild beach")
   first_sight = description(tab)
   tab.reload()
   expect title(tab) == "A large wild beach" and description(tab) == first_sight
@@ -157,8 +154,7 @@ test "each wild beach is a new one, from the chart or by Next beach" {
   tab = open_beach("/")
   var addresses = Set<Text>()
   for _ in 0..2 {
-    tab.click("Beaches")
-    tab.click("A small wild beach")
+    choose(tab, "A small wild beach")
     _ = addresses.add(tab.address())
     follow_hints(tab, 6)
     tab.click("Next beach")
@@ -173,8 +169,7 @@ test "today's beach goes by the player's own date" {
   tab = open_blank_tab()
   tab.set_time_zone("Pacific/Honolulu")
   tab.visit("/")
-  tab.click("Beaches")
-  tab.click("Today's beach")
+  choose(tab, "Today's beach")
   expect tab.address() == "/?beach=2027-02-28"
 }
 
@@ -196,8 +191,7 @@ test "a mistyped link opens the first unsolved beach, and its word stays behind 
   tab = open_with_prizes(`"1":"tick"`)
   tab.visit("/?beach=19")
   expect title(tab) == "2. Second Wave" and status(tab) == no_such_beach
-  tab.click("Beaches")
-  tab.click("3. Odd Couple")
+  choose(tab, "3. Odd Couple")
   expect status(tab).starts_with("Each shell has its own bowl")
   tab.back()
   expect status(tab).starts_with("A wave carries a shell")

@@ -34,7 +34,7 @@ fn step_toward(edit attempt: Attempt, direction: Direction) {
   if neighbor(attempt.beach().labyrinth.raker, direction) is some(to) { _ = attempt.step(to) }
 }
 
-// Beach 9 is drawn in playing.tests.
+// Beach 9 is drawn in helpers/playing.tests.
 fn resumes(spots: List<Spot>, steps: Int) -> Bool {
   Walk { spots, steps, is_hinted: false }.resume(Place.cove(8).puzzle()) is not none
 }

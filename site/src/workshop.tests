@@ -70,7 +70,7 @@ test "a shell is put, moved and taken off by the mouse or a finger" {
   expect description(tab) == "The raker is at column 5, row 3. {ninth_shells}"
 }
 
-test "or by the keys, which move the raker again once the shell is let go" {
+test "a shell is put, moved and taken off by the keys, which move the raker again once it's let go" {
   tab = make_from("9")
   tab.press_in("Auger", "enter")
   play(tab, "right")
@@ -148,20 +148,6 @@ test "a damaged draft is dropped whole, and its address opens the beach instead"
     expect title(tab) == "9. Cup and Saucer" and tab.address() == "/?beach=9"
     expect tab.stored(:local, draft_key) is none and not offers(tab, "Go on making")
   }
-}
-
-test "with two tabs, each change to the draft is kept, and neither moves by itself" {
-  first = make_from("9")
-  second = open_beach(first.address())
-  play(first, "up")
-  expect has_raker_at(second, 5, 3)
-  play(second, "left")
-  expect has_raker_at(second, 5, 2)
-  play(second, "left down")
-  play(first, "up y")
-  expect has_raker_at(first, 5, 2)
-  first.reload()
-  expect has_raker_at(first, 4, 3)
 }
 
 test "a dish needs a wave to have just come, and can't go where its shell started" {

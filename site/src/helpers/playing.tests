@@ -11,9 +11,10 @@ import ./sketches { at }
 
 pub const winning_keys = "left down left up up right"
 
-// Frames are costly in a test's browser, so this tab has few.
-pub fn open_beach(address: Str) -> BrowserTab {
-  tab = open_blank_tab()
+// Frames are costly in a test's browser, so this tab has few. Tabs share what's saved unless they
+// name different browsers.
+pub fn open_beach(address: Str, browser: Str = "tab") -> BrowserTab {
+  tab = open_blank_tab(browser: browser)
   tab.set_frame_rate(1)
   tab.resize(900, 640)
   tab.visit(address)
