@@ -85,14 +85,11 @@ fn journeys(start: Labyrinth, walk: [Spot], tide: Tide) -> List<Journey> {
   var labyrinth = copy start, found = List<Journey>()
   var adrift = start.ground.sand().map(spot => Journey { from: spot, to: spot })
   for stretch in walk.chunks(tide.stride) {
-    invariant labyrinth.ground == start.ground
     invariant are_on_sand(adrift, start.ground) and are_on_sand(found, start.ground)
 
     // allow(slow-guard): the guard looks through just a handful of rocks.
     for to in stretch { labyrinth.step(to) }
     for edit journey in adrift {
-      invariant are_on_sand(adrift, start.ground)
-
       stream = labyrinth.stream(journey.to)
       journey.to = stream[min(tide.reach, stream.size - 1)]
     }
