@@ -100,6 +100,7 @@ pub view Board() {
     if @leader?.id == event.id { @leader = none }
   }
 
+  // As with the commands in keys.stet, a key doesn't count while Shift is held.
   fn press_key(event: KeyEvent) {
     if event.shift { return }
     if event.key == " " { event.prevent_default() }  // It would scroll the page.

@@ -44,7 +44,8 @@ pub fn put_down() {
   })
 }
 
-// These aren't among the commands in keys.stet, since they also press a button that has the focus.
+// Enter and Space aren't among the commands in keys.stet, since they have to be free to press a
+// button that has the focus. So only the board and the wave lists call this.
 pub fn put_down_by_key(event: KeyEvent) {
   if event.key is "Enter" | " " { put_down() }
 }
